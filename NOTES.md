@@ -1,0 +1,22 @@
+# Notes
+
+## Open questions
+- **How are the driver's files laid out?** SPEC.md doesn't say. We assume a folder for each port,
+  with the files `breaks`, `framing`, `parity`, `overruns` and `generation`, each holding one
+  decimal number. So each port has its own copy of the generation.
+- **In what order does a reload change those five files?** They can't all change at once, and half
+  of a reload looks just like a wrap. We assume any order, finished within a short time.
+- **Do breaks count as errors?** We add all four counters into a port's rate.
+- **What is a rate measured over?** We count the errors in a sliding window of time.
+
+## Rules that must always hold
+1. A reported delta is never negative.
+2. A counter that wraps is reported as its true growth: the new total plus 2^32 minus the old one.
+3. After a reload the delta is the new total. A reload is never taken for a wrap, even if the
+   watcher looks while the driver is halfway through it.
+4. Over a run without lost events, a counter's deltas add up to its growth: no error is counted
+   twice or left out.
+5. I'm warned when a port's rate of errors goes over its threshold, and never when it hasn't.
+6. A missing, half-written or garbled file is never taken for a total, and never stops the other
+   ports from being watched.
+7. After lost events, every port is read again.
