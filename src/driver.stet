@@ -1,0 +1,73 @@
+// Reads the driver's folder, which has a folder for each port.
+import io
+import ./counters { Counter, Generation, Reading }
+
+// A sysfs attribute is at most one page. This keeps a stray large file out of memory.
+const max_file_bytes = 4096
+
+// Why a port gave no reading.
+pub type Unreadable =
+  | absent  // There's no folder of that name.
+  | file_error(io.Error)
+  | bad_generation
+  | bad_total(Counter)
+  | reloading  // The generation changed while the totals were being read.
+
+pub Unreadable is Shown {
+  fn text(self) -> LogLine {
+    match self {
+      :absent => "its folder is gone"
+      :file_error(e) => e.text()
+      :bad_generation => "the file generation doesn't hold a whole number"
+      :bad_total(counter) => "the file {counter.name} doesn't hold a number from 0 to 4294967295"
+      :reloading => "its generation keeps changing"
+    }
+  }
+}
+
+// A hidden name is left alone, so that a port's folder can be filled and then renamed into place.
+pub fn may_be_port(name: Str) -> Bool { not name.is_empty() and not name.starts_with(".") }
+
+pub fn port_names(top: Path) -> List<Text> { io.list_names(top).filter(may_be_port) }
+
+pub fn read_port(top: Path, name: Str) -> Reading {
+  read_files(open_port(top, name)) catch io.Error(e) { fail Unreadable.file_error(e) }
+}
+
+// A Folder follows no link and refuses a pipe, so no file can hold up the other ports.
+fn open_port(top: Path, name: Str) -> io.Folder {
+  io.Folder.open_to_read(top).subfolder(name) catch io.Error {
+    reason: :missing | :not_folder,
+    ..,
+  } {
+    fail Unreadable.absent
+  }
+}
+
+fn read_files(folder: io.Folder) -> Reading {
+  reading = Reading {
+    generation: read_generation(folder),
+    breaks: read_total(folder, :breaks),
+    framing: read_total(folder, :framing),
+    parity: read_total(folder, :parity),
+    overruns: read_total(folder, :overruns),
+  }
+
+  if read_generation(folder) != reading.generation { fail Unreadable.reloading }
+  reading
+}
+
+fn read_generation(folder: io.Folder) -> Generation {
+  parse_generation(folder.read("generation", max_file_bytes)) else fail Unreadable.bad_generation
+}
+
+fn read_total(folder: io.Folder, counter: Counter) -> u32 {
+  parse_total(folder.read(counter.name, max_file_bytes)) else fail Unreadable.bad_total(counter)
+}
+
+fn parse_generation(contents: [u8]) -> Generation? {
+  Generation.of(try contents.trim().parse_digits(10))
+}
+
+// An empty file isn't 0. It's what a reader sees between a writer's open and its write.
+fn parse_total(contents: [u8]) -> u32? { u32.of(try contents.trim().parse_digits(10)) }
