@@ -1,8 +1,8 @@
 // serial-watch FOLDER
 import cli
 import logging
-import ./driver
-import ./report
+import sockets
+import ./watcher
 
 // Watches a serial driver's error counters, and logs how much they grow.
 data Options {
@@ -11,26 +11,21 @@ data Options {
 
 Options is cli.Cli { folder as "FOLDER" }
 
-fn log_baselines(top: Path) {
-  for name in driver.port_names(top) {
-    reading = driver.read_port(top, name) catch reason {
-      if reason is not :absent { report.unreadable(name, reason) }
-      continue
-    }
-
-    report.baseline(name, reading)
+fn watch(options: Options) -> u8 {
+  watcher.run(options.folder.path()) catch e {
+    logging.error("can't watch", [("reason", e.text())])
+    return 1
   }
+
+  0
 }
 
 fn main() -> u8 {
   options = cli.read<Options>("serial-watch") catch e { return cli.report(e) }
   level = logging.level_setting("LOG_LEVEL") else :info
   with Log = logging.JsonLogger.new(min_level: level) {
-    log_baselines(options.folder.path()) catch e {
-      logging.error("can't watch", [("reason", e.text())])
-      return 1
-    }
+    (exit_code, received) = sockets.until_signal([:int, :term, :hup], 5s, () => watch(options))
+    if received is some(signal) { Signals.exit_with_signal(signal) }
+    exit_code
   }
-
-  0
 }

@@ -1,4 +1,5 @@
 // These tests run the real main on a simulated machine.
+import io
 import server/scenarios { HostProcess, main_host, run_command, start_command, wait }
 
 fn with_machine(scene: fn()) { scenarios.run(main, autostart: false, scene) }
@@ -27,6 +28,14 @@ fn Run.log_after(edit self, time: Duration) -> Text {
   lines.map(line => copy line.trim_suffix("}")).join("\n")
 }
 
+// Starts a watcher on ttyS0 and ttyS1, whose totals are all 100, and skips their baselines.
+fn start_on_two_ports(options: Str = "") -> Run {
+  for name in ["ttyS0", "ttyS1"] { load(name, 1, 100) }
+  var run = Run { process: start_command("driver {options}".trim()) }
+  _ = run.log_after(1s)
+  run
+}
+
 test "each port's first reading is logged as its baseline" with scenarios {
   with_machine(() => {
     load("ttyS0", 1, 0)
@@ -44,5 +53,83 @@ test "a folder that isn't there is an error" with scenarios {
   with_machine(() => {
     outcome = run_command("driver")
     expect outcome.exit_code == 1 and outcome.stderr.contains("no such file or folder")
+  })
+}
+
+test "growth is logged once, for the counter that grew" with scenarios {
+  with_machine(() => {
+    var run = start_on_two_ports()
+    set("ttyS1/framing", 103)
+    expect run.log_after(1s) == "info delta port=ttyS1 counter=framing delta=3 total=103"
+    set("ttyS1/framing", 103)
+    set("ttyS1/notes", 5)
+    expect run.log_after(5s) == ""
+    main_host().run_function(() => io.save("driver/ttyS1/framing", "104\n"))
+    expect run.log_after(1s) == "info delta port=ttyS1 counter=framing delta=1 total=104"
+  })
+}
+
+test "a wrap is logged with the true growth" with scenarios {
+  with_machine(() => {
+    load("ttyS0", 1, 4_294_967_294)
+    var run = Run { process: start_command("driver") }
+    _ = run.log_after(1s)
+    set("ttyS0/overruns", 3)
+    expect run.log_after(1s) == """
+      info wrap port=ttyS0 counter=overruns from=4294967294 to=3
+      info delta port=ttyS0 counter=overruns delta=5 total=3
+      """
+  })
+}
+
+test "a reload is logged with the new totals" with scenarios {
+  with_machine(() => {
+    var run = start_on_two_ports()
+    load("ttyS0", 2, 0)
+    set("ttyS0/parity", 4)
+    expect run.log_after(1s) == """
+      info reload port=ttyS0 from=1 to=2
+      info delta port=ttyS0 counter=parity delta=4 total=4
+      """
+  })
+}
+
+test "a port that arrives later is watched too" with scenarios {
+  with_machine(() => {
+    var run = start_on_two_ports()
+    load("ttyUSB0", 1, 7)
+    expect run.log_after(1s)
+      == "info baseline port=ttyUSB0 generation=1 breaks=7 framing=7 parity=7 overruns=7"
+    set("ttyUSB0/breaks", 8)
+    expect run.log_after(1s) == "info delta port=ttyUSB0 counter=breaks delta=1 total=8"
+  })
+}
+
+test "after lost events, every port is read again" with scenarios {
+  with_machine(() => {
+    var run = start_on_two_ports()
+
+    // The watcher isn't told of these.
+    main_host().edit_disk(disk => {
+      disk.write_file("driver/ttyS0/breaks", "101")
+      disk.write_file("driver/ttyS1/parity", "102")
+    })
+
+    expect run.log_after(5s) == ""
+
+    main_host().run_function(() => Watch.emit(-1, :events_lost, false, 0, []))
+    expect run.log_after(1s) == """
+      warn events lost
+      info delta port=ttyS0 counter=breaks delta=1 total=101
+      info delta port=ttyS1 counter=parity delta=2 total=102
+      """
+  })
+}
+
+test "a signal stops the watcher quietly" with scenarios {
+  with_machine(() => {
+    var run = start_on_two_ports()
+    run.process.signal(:term)
+    expect run.process.wait_for_exit(1s) == 143 and run.log_after(0s) == ""
   })
 }

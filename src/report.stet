@@ -1,6 +1,6 @@
 // Every line that's logged about a port.
 import logging
-import ./counters { Reading }
+import ./counters { Counter, Reading, Step }
 import ./driver { Unreadable }
 
 pub fn baseline(name: Str, reading: Reading) {
@@ -16,6 +16,30 @@ pub fn baseline(name: Str, reading: Reading) {
       ("overruns", reading.overruns),
     ],
   )
+}
+
+pub fn growth(name: Str, step: Step) {
+  if step.is_reload() {
+    logging.log(
+      :info,
+      "reload",
+      [("port", "{name}")],
+      [("from", step.earlier.generation), ("to", step.later.generation)],
+    )
+  }
+
+  for counter in Counter.all {
+    fields: List<(LogLine, LogLine)> = [("port", "{name}"), ("counter", "{counter.name}")]
+    total = step.later.total(counter)
+    if step.is_wrap(counter) {
+      logging.log(:info, "wrap", fields, [("from", step.earlier.total(counter)), ("to", total)])
+    }
+
+    delta = step.delta(counter)
+    if delta > 0 {
+      logging.log(:info, "delta", fields, [("delta", delta), ("total", total)])
+    }
+  }
 }
 
 pub fn unreadable(name: Str, reason: Unreadable) {

@@ -2,7 +2,39 @@
 # Runs the built program, $PROGRAM, on real files. It starts in an empty folder.
 set -eu
 
-mkdir -p driver/ttyS0
-for file in generation breaks framing parity overruns; do echo 1 > driver/ttyS0/$file; done
-"$PROGRAM" driver 2> log
-grep -F '"msg":"baseline","port":"ttyS0","generation":1,"breaks":1' log
+# Gives a port this generation, and this total in each of its counters.
+load() {
+  mkdir -p "driver/$1"
+  for file in breaks framing parity overruns; do echo "$3" > "driver/$1/$file"; done
+  echo "$2" > "driver/$1/generation"
+}
+
+# Waits up to 20 seconds for the log to have this text.
+await() {
+  for _ in $(seq 400); do
+    if grep -qF -- "$1" log; then return; fi
+    sleep 0.05
+  done
+  echo "expected $1 in:"
+  cat log
+  exit 1
+}
+
+load ttyS0 1 4294967290
+: > log
+"$PROGRAM" driver 2> log &
+watcher=$!
+trap 'kill -KILL $watcher 2> /dev/null || true' EXIT
+await '"msg":"baseline","port":"ttyS0","generation":1,"breaks":4294967290'
+
+echo 4294967293 > driver/ttyS0/breaks
+await '"counter":"breaks","delta":3,"total":4294967293'
+
+echo 2 > driver/ttyS0/new && mv driver/ttyS0/new driver/ttyS0/parity
+await '"msg":"wrap","port":"ttyS0","counter":"parity","from":4294967290,"to":2'
+await '"counter":"parity","delta":8,"total":2'
+
+kill -TERM $watcher
+code=0
+wait $watcher || code=$?
+[ $code = 143 ]
