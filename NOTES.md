@@ -20,3 +20,9 @@
 6. A missing, half-written or garbled file is never taken for a total, and never stops the other
    ports from being watched.
 7. After lost events, every port is read again.
+
+## Other rules
+- A wrap, a reload and a port's first reading are believed only when the port is read again, a
+  settling time later, and has the same generation. Other growth is logged at once.
+- So what a port does within the settling time before a reload may go unreported: a wrap and the
+  growth after it, or the whole of a load that short.

@@ -1,4 +1,4 @@
-// serial-watch FOLDER
+// serial-watch FOLDER [--settle DURATION]
 import cli
 import logging
 import sockets
@@ -6,13 +6,16 @@ import ./watcher
 
 // Watches a serial driver's error counters, and logs how much they grow.
 data Options {
-  folder: cli.File,  // the driver's folder, which has a folder for each port
+  folder: cli.File,        // the driver's folder, which has a folder for each port
+  settle: Settle = 100ms,  // the longest that a reload takes to change a port's files
 }
 
-Options is cli.Cli { folder as "FOLDER" }
+type Settle = Duration where it >= 0s
+
+Options is cli.Cli { folder as "FOLDER", settle as "--settle DURATION" }
 
 fn watch(options: Options) -> u8 {
-  watcher.run(options.folder.path()) catch e {
+  watcher.run(options.folder.path(), options.settle) catch e {
     logging.error("can't watch", [("reason", e.text())])
     return 1
   }

@@ -32,7 +32,7 @@ fn Run.log_after(edit self, time: Duration) -> Text {
 fn start_on_two_ports(options: Str = "") -> Run {
   for name in ["ttyS0", "ttyS1"] { load(name, 1, 100) }
   var run = Run { process: start_command("driver {options}".trim()) }
-  _ = run.log_after(1s)
+  _ = run.log_after(5s)
   run
 }
 
@@ -90,6 +90,20 @@ test "a reload is logged with the new totals" with scenarios {
     expect run.log_after(1s) == """
       info reload port=ttyS0 from=1 to=2
       info delta port=ttyS0 counter=parity delta=4 total=4
+      """
+  })
+}
+
+test "half of a reload isn't taken for a wrap, whichever half comes first" with scenarios {
+  with_machine(() => {
+    var run = start_on_two_ports("--settle 2s")
+    set(each("ttyS0/breaks", "ttyS0/generation"), 2)
+    expect run.log_after(1s) == ""
+    load("ttyS0", 2, 0)
+    set("ttyS0/breaks", 2)
+    expect run.log_after(5s) == """
+      info reload port=ttyS0 from=1 to=2
+      info delta port=ttyS0 counter=breaks delta=2 total=2
       """
   })
 }

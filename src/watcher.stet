@@ -4,20 +4,20 @@ import logging
 import system
 import tasks
 import unix
-import ./counters { Reading, Step }
 import ./driver
-import ./report
+import ./monitor { Monitor }
 
 type Watcher {
   top: Path,
-  readings: Map<Text, Reading> = Map(),
+  settle: Duration,
+  monitors: Map<Text, Monitor> = Map(),
   // The ports that have to be read. Many changes to one port need only one reading.
   changed: Set<Text> = Set(),
 }
 
 // Watches the driver's folder until the task is canceled.
-pub fn run(top: Path) {
-  var watcher = Watcher { top }
+pub fn run(top: Path, settle: Duration) {
+  var watcher = Watcher { top, settle }
   watcher.watch() catch e {
     // Canceling the task also makes its file calls fail, which isn't worth reporting.
     if not tasks.is_canceled() { fail e }
@@ -30,9 +30,17 @@ fn Watcher.watch(edit self) {
   @rescan()
 
   while not tasks.is_canceled() {
-    for name in replace(edit @changed, Set()) { @check(name) }
-    for change in tree.next() else [] { @notice(change) }
+    @check_ports()
+    changes = tasks.limit_waits(@time_until_due(), () => tree.next())
+    for change in changes else [] { @notice(change) }
   }
+}
+
+fn Watcher.time_until_due(self) -> Duration {
+  earliest = @monitors.filter_map((_, watched) => watched.due_at()).min() else return forever
+
+  // A limit of 0s would skip the wait, and with it any changes that are ready.
+  max(earliest - Clock.monotonic(), 1ms)
 }
 
 fn Watcher.rescan(edit self) { @changed.extend(driver.port_names(@top)) }
@@ -49,16 +57,13 @@ fn Watcher.notice(edit self, change: unix.Change) {
   if driver.may_be_port(name) { @changed.add(name) }
 }
 
-fn Watcher.check(edit self, name: Str) {
-  reading = driver.read_port(@top, name) catch reason {
-    if reason is not :absent and not tasks.is_canceled() { report.unreadable(name, reason) }
-    return
+fn Watcher.check_ports(edit self) {
+  now = Clock.monotonic()
+  for name, watched in @monitors {
+    if watched.due_at() is some(time) and time <= now { @changed.add(name) }
   }
 
-  match @readings.get(name) {
-    none => report.baseline(name, reading)
-    some(earlier) => report.growth(name, Step { earlier, later: reading })
+  for name in replace(edit @changed, Set()) {
+    @monitors.get_or_insert(name, Monitor.new(name, @settle)).check(@top)
   }
-
-  @readings[name] = reading
 }

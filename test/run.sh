@@ -22,7 +22,7 @@ await() {
 
 load ttyS0 1 4294967290
 : > log
-"$PROGRAM" driver 2> log &
+"$PROGRAM" driver --settle 1s 2> log &
 watcher=$!
 trap 'kill -KILL $watcher 2> /dev/null || true' EXIT
 await '"msg":"baseline","port":"ttyS0","generation":1,"breaks":4294967290'
@@ -33,6 +33,11 @@ await '"counter":"breaks","delta":3,"total":4294967293'
 echo 2 > driver/ttyS0/new && mv driver/ttyS0/new driver/ttyS0/parity
 await '"msg":"wrap","port":"ttyS0","counter":"parity","from":4294967290,"to":2'
 await '"counter":"parity","delta":8,"total":2'
+
+load ttyS0 2 1
+await '"msg":"reload","port":"ttyS0","from":1,"to":2'
+await '"counter":"overruns","delta":1,"total":1'
+[ "$(grep -c '"msg":"wrap"' log)" = 1 ]
 
 kill -TERM $watcher
 code=0
