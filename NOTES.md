@@ -26,3 +26,7 @@
   settling time later, and has the same generation. Other growth is logged at once.
 - So what a port does within the settling time before a reload may go unreported: a wrap and the
   growth after it, or the whole of a load that short.
+- A port is read as a whole, so one bad file holds up its other counters until it's mended. It's
+  tried again every second, and `unreadable` is logged once, if the failure lasts a second.
+- A port that goes away keeps its last reading, and is compared with that if it comes back.
+- Hidden names and plain files in the driver's folder are ignored. No link below it is followed.

@@ -18,8 +18,8 @@ pub Unreadable is Shown {
     match self {
       :absent => "its folder is gone"
       :file_error(e) => e.text()
-      :bad_generation => "the file generation doesn't hold a whole number"
-      :bad_total(counter) => "the file {counter.name} doesn't hold a number from 0 to 4294967295"
+      :bad_generation => "the file generation isn't a whole number and a newline"
+      :bad_total(counter) => "the file {counter.name} isn't a 32-bit number and a newline"
       :reloading => "its generation keeps changing"
     }
   }
@@ -65,9 +65,8 @@ fn read_total(folder: io.Folder, counter: Counter) -> u32 {
   parse_total(folder.read(counter.name, max_file_bytes)) else fail Unreadable.bad_total(counter)
 }
 
-fn parse_generation(contents: [u8]) -> Generation? {
-  Generation.of(try contents.trim().parse_digits(10))
-}
+fn parse_generation(contents: [u8]) -> Generation? { Generation.of(try parse_line(contents)) }
+fn parse_total(contents: [u8]) -> u32? { u32.of(try parse_line(contents)) }
 
-// An empty file isn't 0. It's what a reader sees between a writer's open and its write.
-fn parse_total(contents: [u8]) -> u32? { u32.of(try contents.trim().parse_digits(10)) }
+// Without its newline a number may be unfinished, and the 1 of 105 would look like a wrap.
+fn parse_line(contents: [u8]) -> Int? { (try contents.strip_suffix("\n")).trim().parse_digits(10) }

@@ -5,7 +5,7 @@ fn disk_with_one_port() -> FakeDisk {
   for (file, contents) in [
     ("generation", "7\n"),
     ("breaks", "1\n"),
-    ("framing", "2"),
+    ("framing", "2\n"),
     ("parity", " 3\r\n"),
     ("overruns", "4294967295\n"),
   ] {
@@ -25,27 +25,19 @@ test "a port's five files make a reading" {
 test "every total reads back" (total: u32) { expect parse_total("{total}\n") == total }
 
 test "anything but one 32-bit number is refused" {
-  Fs.write_file(
-    "driver/ttyS0/parity",
-    each(
-      "",
-      "\n",
-      "-1",
-      "+1",
-      "1.0",
-      "0x10",
-      "1 2",
-      "1\n2\n",
-      "4294967296",
-      "99999999999999999999",
-    ),
-  )
+  line = each("", "-1", "+1", "1.0", "0x10", "1 2", "1\n2", "4294967296", "99999999999999999999")
+  Fs.write_file("driver/ttyS0/parity", "{line}\n")
+  expect read_port("driver", "ttyS0") fails Unreadable.bad_total(:parity)
+}
+
+test "a file that's only partly written is refused" {
+  Fs.write_file("driver/ttyS0/parity", each("", "1", "105"))
   expect read_port("driver", "ttyS0") fails Unreadable.bad_total(:parity)
 }
 
 test "a generation isn't limited to 32 bits, but has to be a number" {
   expect parse_generation("4294967296\n") == 4_294_967_296
-  Fs.write_file("driver/ttyS0/generation", each("", "-1", "new", "99999999999999999999"))
+  Fs.write_file("driver/ttyS0/generation", each("", "7", "-1\n", "new\n", "99999999999999999999\n"))
   expect read_port("driver", "ttyS0") fails Unreadable.bad_generation
 }
 

@@ -42,7 +42,7 @@ test "each port's first reading is logged as its baseline" with scenarios {
     load("ttyS1", 3, 500)
     set("version", 2)
     var run = Run { process: start_command("driver") }
-    expect run.log_after(1s) == """
+    expect run.log_after(5s) == """
       info baseline port=ttyS0 generation=1 breaks=0 framing=0 parity=0 overruns=0
       info baseline port=ttyS1 generation=3 breaks=500 framing=500 parity=500 overruns=500
       """
@@ -125,8 +125,8 @@ test "after lost events, every port is read again" with scenarios {
 
     // The watcher isn't told of these.
     main_host().edit_disk(disk => {
-      disk.write_file("driver/ttyS0/breaks", "101")
-      disk.write_file("driver/ttyS1/parity", "102")
+      disk.write_file("driver/ttyS0/breaks", "101\n")
+      disk.write_file("driver/ttyS1/parity", "102\n")
     })
 
     expect run.log_after(5s) == ""
@@ -136,6 +136,64 @@ test "after lost events, every port is read again" with scenarios {
       warn events lost
       info delta port=ttyS0 counter=breaks delta=1 total=101
       info delta port=ttyS1 counter=parity delta=2 total=102
+      """
+  })
+}
+
+test "a file that's caught being rewritten isn't mentioned" with scenarios {
+  with_machine(() => {
+    var run = start_on_two_ports()
+    main_host().write_file("driver/ttyS0/breaks", each("", "1"))
+    expect run.log_after(500ms) == ""
+    set("ttyS0/breaks", 105)
+    expect run.log_after(5s) == "info delta port=ttyS0 counter=breaks delta=5 total=105"
+  })
+}
+
+test "a garbled file is reported once, and costs no errors and no other port" with scenarios {
+  with_machine(() => {
+    var run = start_on_two_ports()
+    main_host().write_file("driver/ttyS0/breaks", "oops\n")
+    set("ttyS0/parity", 101)
+    set("ttyS1/parity", 102)
+    expect run.log_after(10s) == """
+      info delta port=ttyS1 counter=parity delta=2 total=102
+      warn unreadable port=ttyS0 reason=the file breaks isn't a 32-bit number and a newline
+      """
+    set("ttyS0/breaks", 103)
+    expect run.log_after(1s) == """
+      info readable again port=ttyS0
+      info delta port=ttyS0 counter=breaks delta=3 total=103
+      info delta port=ttyS0 counter=parity delta=1 total=101
+      """
+  })
+}
+
+test "a failure that ends without an event is retried" with scenarios {
+  with_machine(() => {
+    var run = start_on_two_ports()
+    main_host().edit_disk(disk => { disk.denied = ["driver/ttyS0/parity"] })
+    set("ttyS0/breaks", 101)
+    expect run.log_after(5s).starts_with("warn unreadable port=ttyS0")
+    main_host().edit_disk(disk => disk.denied.clear())
+    expect run.log_after(2s) == """
+      info readable again port=ttyS0
+      info delta port=ttyS0 counter=breaks delta=1 total=101
+      """
+  })
+}
+
+test "a port that goes away is remembered when it comes back" with scenarios {
+  with_machine(() => {
+    var run = start_on_two_ports()
+    main_host().run_function(() => io.remove_tree("driver/ttyS0"))
+    expect run.log_after(5s) == "warn unreadable port=ttyS0 reason=its folder is gone"
+    load("ttyS0", 2, 0)
+    set("ttyS0/framing", 1)
+    expect run.log_after(1s) == """
+      info readable again port=ttyS0
+      info reload port=ttyS0 from=1 to=2
+      info delta port=ttyS0 counter=framing delta=1 total=1
       """
   })
 }

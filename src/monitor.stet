@@ -1,29 +1,43 @@
 // Looks after one port: reads its files, and logs what has happened.
 import tasks
-import ./driver
+import ./driver { Unreadable }
 import ./report
 import ./tracker { Sample, Tracker }
 
-pub type Monitor { name: Text, tracker: Tracker, is_failing: Bool = false }
+// A file is briefly empty whenever it's rewritten, so a failure only matters if it lasts this long.
+const patience = 1s
+
+// Some failures, such as running out of file descriptors, end without any change to the files.
+const retry_interval = 1s
+
+// A run of failed readings.
+data Trouble { since: MonotonicTime, retry_at: MonotonicTime, is_reported: Bool = false }
+
+pub type Monitor {
+  name: Text,
+  tracker: Tracker,
+  trouble: Trouble? = none,
+  // False while the name has never been a folder, as with a plain file beside the ports.
+  pub readonly is_port: Bool = false,
+}
 
 pub fn Monitor.new(name: Str, settle: Duration) -> Monitor {
   Monitor { name, tracker: Tracker.new(settle) }
 }
 
 // When to check the port again, even if its files don't change.
-pub fn Monitor.due_at(self) -> MonotonicTime? {
-  if @is_failing { none } else { @tracker.settles_at() }
-}
+pub fn Monitor.due_at(self) -> MonotonicTime? { @trouble?.retry_at else @tracker.settles_at() }
 
 pub fn Monitor.check(edit self, top: Path) {
   began = Clock.monotonic()
   reading = driver.read_port(top, @name) catch reason {
-    @is_failing = true
-    if reason is not :absent and not tasks.is_canceled() { report.unreadable(@name, reason) }
+    if reason is not :absent { @is_port = true }
+    if not tasks.is_canceled() { @note_failure(reason, Clock.monotonic()) }
     return
   }
 
-  @is_failing = false
+  @is_port = true
+  if @trouble.take() is some(past) and past.is_reported { report.readable(@name) }
   @tracker.add(Sample { reading, began, ended: Clock.monotonic() })
   while @tracker.next() is some(finding) {
     match finding {
@@ -31,4 +45,11 @@ pub fn Monitor.check(edit self, top: Path) {
       :growth(step) => report.growth(@name, step)
     }
   }
+}
+
+fn Monitor.note_failure(edit self, reason: Unreadable, now: MonotonicTime) {
+  since = @trouble?.since else now
+  has_lasted = now - since >= patience
+  if has_lasted and @trouble?.is_reported != true { report.unreadable(@name, reason) }
+  @trouble = Trouble { since, retry_at: now + retry_interval, is_reported: has_lasted }
 }

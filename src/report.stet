@@ -45,3 +45,5 @@ pub fn growth(name: Str, step: Step) {
 pub fn unreadable(name: Str, reason: Unreadable) {
   logging.warn("unreadable", [("port", "{name}"), ("reason", reason.text())])
 }
+
+pub fn readable(name: Str) { logging.info("readable again", [("port", "{name}")]) }

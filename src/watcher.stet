@@ -43,7 +43,10 @@ fn Watcher.time_until_due(self) -> Duration {
   max(earliest - Clock.monotonic(), 1ms)
 }
 
-fn Watcher.rescan(edit self) { @changed.extend(driver.port_names(@top)) }
+fn Watcher.rescan(edit self) {
+  @changed.extend(@monitors.keys())
+  @changed.extend(driver.port_names(@top))
+}
 
 fn Watcher.notice(edit self, change: unix.Change) {
   if change.kind is :events_lost {
@@ -66,4 +69,7 @@ fn Watcher.check_ports(edit self) {
   for name in replace(edit @changed, Set()) {
     @monitors.get_or_insert(name, Monitor.new(name, @settle)).check(@top)
   }
+
+  // A port that has gone is kept, since its generation will say what happened if it comes back.
+  @monitors.retain((_, watched) => watched.is_port)
 }
