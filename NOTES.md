@@ -30,3 +30,5 @@
   tried again every second, and `unreadable` is logged once, if the failure lasts a second.
 - A port that goes away keeps its last reading, and is compared with that if it comes back.
 - Hidden names and plain files in the driver's folder are ignored. No link below it is followed.
+- A folder that can't be watched at the start is an error. If the watch is lost later, as when the
+  folder is removed, the ports are polled four times a second until it can be watched again.

@@ -21,7 +21,12 @@ fn Run.log_after(edit self, time: Duration) -> Text {
   log = @process.stderr()
   lines = log[@seen..].lines().map(line => {
     rest = line.cut_text(`"level":`).1 else panic("not a log record: {line}")
-    rest.replace(`,"msg":`, " ").replace(`":`, "=").replace(`,"`, " ").replace(`"`, "")
+    rest
+      .replace(`\"`, "")
+      .replace(`,"msg":`, " ")
+      .replace(`":`, "=")
+      .replace(`,"`, " ")
+      .replace(`"`, "")
   })
 
   @seen = log.size
@@ -195,6 +200,48 @@ test "a port that goes away is remembered when it comes back" with scenarios {
       info reload port=ttyS0 from=1 to=2
       info delta port=ttyS0 counter=framing delta=1 total=1
       """
+  })
+}
+
+test "a reload that replaces the driver's whole folder is followed" with scenarios {
+  with_machine(() => {
+    var run = start_on_two_ports()
+    main_host().run_function(() => io.remove_tree("driver"))
+    expect run.log_after(10s) == """
+      warn watch lost reason=driver: no such file or folder
+      warn unreadable port=ttyS0 reason=its folder is gone
+      warn unreadable port=ttyS1 reason=its folder is gone
+      """
+    for name in ["ttyS0", "ttyS1"] { load(name, 2, 0) }
+    expect run.log_after(1s) == """
+      info watching again
+      info readable again port=ttyS0
+      info readable again port=ttyS1
+      info reload port=ttyS0 from=1 to=2
+      info reload port=ttyS1 from=1 to=2
+      """
+    set("ttyS1/breaks", 1)
+    expect run.log_after(50ms) == "info delta port=ttyS1 counter=breaks delta=1 total=1"
+  })
+}
+
+test "the ports are polled while the system is out of watches" with scenarios {
+  with_machine(() => {
+    var run = start_on_two_ports()
+    main_host().edit_disk(disk => { disk.max_watches = 3 })
+    load("ttyS2", 1, 0)
+    expect run.log_after(1s) == """
+      warn watch lost reason=driver: too many files are open
+      info baseline port=ttyS2 generation=1 breaks=0 framing=0 parity=0 overruns=0
+      """
+    set("ttyS0/breaks", 101)
+    load("ttyS3", 1, 0)
+    expect run.log_after(1s) == """
+      info delta port=ttyS0 counter=breaks delta=1 total=101
+      info baseline port=ttyS3 generation=1 breaks=0 framing=0 parity=0 overruns=0
+      """
+    main_host().edit_disk(disk => { disk.max_watches = none })
+    expect run.log_after(1s) == "info watching again"
   })
 }
 

@@ -1,11 +1,15 @@
 // The event loop. It waits for files to change, and reads the ports that they belong to.
-import file_watch
+import file_watch { TreeWatch }
+import io
 import logging
 import system
 import tasks
 import unix
 import ./driver
 import ./monitor { Monitor }
+
+// How often to look for a folder that can't be watched any more.
+const poll_interval = 250ms
 
 type Watcher {
   top: Path,
@@ -25,15 +29,47 @@ pub fn run(top: Path, settle: Duration) {
 }
 
 fn Watcher.watch(edit self) {
-  // The watch begins before the first listing, so that no change can fall between the two.
-  var tree = file_watch.watch_tree(@top, [])
-  @rescan()
+  // At the start, a folder that can't be watched is probably a mistake, so that failure is final.
+  var tree = @start_watch()
+  loop {
+    @follow(tree) catch e {
+      if not tasks.is_canceled() { logging.warn("watch lost", [("reason", e.text())]) }
+    }
 
+    tree = @poll_until_watched() else return
+    logging.info("watching again")
+  }
+}
+
+// The watch begins before the listing, so that no change can fall between the two.
+fn Watcher.start_watch(edit self) -> TreeWatch {
+  tree = file_watch.watch_tree(@top, [])
+  @rescan()
+  tree
+}
+
+// Reads ports as they change, until the task is canceled or the watch fails.
+fn Watcher.follow(edit self, take tree: TreeWatch) {
   while not tasks.is_canceled() {
     @check_ports()
     changes = tasks.limit_waits(@time_until_due(), () => tree.next())
     for change in changes else [] { @notice(change) }
   }
+}
+
+// Unloading the driver may remove its whole folder, and the system may run out of watches. Until
+// there's a watch again, the ports are polled. Returns none if the task is canceled.
+fn Watcher.poll_until_watched(edit self) -> TreeWatch? {
+  while tasks.sleep(poll_interval) is :woke {
+    return @start_watch() catch _ {
+      // If the folder can't be listed either, each known port is still read, and says so itself.
+      @rescan() catch _ {}
+      @check_ports()
+      continue
+    }
+  }
+
+  none
 }
 
 fn Watcher.time_until_due(self) -> Duration {
@@ -49,15 +85,18 @@ fn Watcher.rescan(edit self) {
 }
 
 fn Watcher.notice(edit self, change: unix.Change) {
-  if change.kind is :events_lost {
-    logging.warn("events lost")
-    @rescan()
-    return
+  match change.kind {
+    :events_lost => {
+      logging.warn("events lost")
+      @rescan()
+    }
+    :watch_ended => fail io.error(@top, :missing)
+    // Every other kind counts, since a driver may rewrite a file, replace it or keep it open.
+    else => {
+      name = system.decode_file_name(change.name.cut('/').0)
+      if driver.may_be_port(name) { @changed.add(name) }
+    }
   }
-
-  // Every other kind counts, since a driver may rewrite a file, replace it or keep it open.
-  name = system.decode_file_name(change.name.cut('/').0)
-  if driver.may_be_port(name) { @changed.add(name) }
 }
 
 fn Watcher.check_ports(edit self) {

@@ -39,6 +39,13 @@ await '"msg":"reload","port":"ttyS0","from":1,"to":2'
 await '"counter":"overruns","delta":1,"total":1'
 [ "$(grep -c '"msg":"wrap"' log)" = 1 ]
 
+rm -r driver
+await '"msg":"watch lost"'
+load ttyS0 3 6
+await '"msg":"reload","port":"ttyS0","from":2,"to":3'
+echo 15 > driver/ttyS0/framing
+await '"counter":"framing","delta":9,"total":15'
+
 kill -TERM $watcher
 code=0
 wait $watcher || code=$?
