@@ -32,3 +32,5 @@
 - Hidden names and plain files in the driver's folder are ignored. No link below it is followed.
 - A folder that can't be watched at the start is an error. If the watch is lost later, as when the
   folder is removed, the ports are polled four times a second until it can be watched again.
+- An error counts toward the rate from when its delta is logged. So errors that built up while a
+  port couldn't be read count as if they came at once.

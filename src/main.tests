@@ -245,6 +245,41 @@ test "the ports are polled while the system is out of watches" with scenarios {
   })
 }
 
+test "a port warns once as its four counters pass the threshold, and again after it recovers"
+    with scenarios {
+  with_machine(() => {
+    var run = start_on_two_ports("--threshold 7 --window 30s")
+    load("ttyS1", 1, 101)
+    load("ttyS0", 1, 101)
+    expect not run.log_after(10s).contains("threshold")
+    load("ttyS0", 1, 102)
+    expect run.log_after(1s)
+      .ends_with("warn over threshold port=ttyS0 window=30s threshold=7 errors=8")
+    set("ttyS0/breaks", 103)
+    expect run.log_after(18s) == "info delta port=ttyS0 counter=breaks delta=1 total=103"
+    expect run.log_after(2s) == "info back within threshold port=ttyS0 window=30s threshold=7"
+    set("ttyS0/breaks", 106)
+    expect run.log_after(1s)
+      .ends_with("warn over threshold port=ttyS0 window=30s threshold=7 errors=8")
+  })
+}
+
+test "LOG_LEVEL=warn leaves only the warnings" with scenarios {
+  scenarios.run(main, autostart: false, settings: ["LOG_LEVEL=warn"], () => {
+    var run = start_on_two_ports()
+    set("ttyS0/parity", 111)
+    expect run.log_after(2m) == "warn over threshold port=ttyS0 window=60s threshold=10 errors=11"
+  })
+}
+
+test "a bad option is refused" with scenarios {
+  with_machine(() => {
+    for option in ["--threshold -1", "--window 0s", "--settle soon"] {
+      expect run_command("driver {option}").exit_code == 2
+    }
+  })
+}
+
 test "a signal stops the watcher quietly" with scenarios {
   with_machine(() => {
     var run = start_on_two_ports()

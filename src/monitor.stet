@@ -1,5 +1,7 @@
 // Looks after one port: reads its files, and logs what has happened.
 import tasks
+import ./alarm { Alarm, Limit }
+import ./counters { Counter }
 import ./driver { Unreadable }
 import ./report
 import ./tracker { Sample, Tracker }
@@ -16,19 +18,31 @@ data Trouble { since: MonotonicTime, retry_at: MonotonicTime, is_reported: Bool 
 pub type Monitor {
   name: Text,
   tracker: Tracker,
+  alarm: Alarm,
   trouble: Trouble? = none,
   // False while the name has never been a folder, as with a plain file beside the ports.
   pub readonly is_port: Bool = false,
 }
 
-pub fn Monitor.new(name: Str, settle: Duration) -> Monitor {
-  Monitor { name, tracker: Tracker.new(settle) }
+pub fn Monitor.new(name: Str, settle: Duration, limit: Limit) -> Monitor {
+  Monitor { name, tracker: Tracker.new(settle), alarm: Alarm.new(limit) }
 }
 
 // When to check the port again, even if its files don't change.
-pub fn Monitor.due_at(self) -> MonotonicTime? { @trouble?.retry_at else @tracker.settles_at() }
+pub fn Monitor.due_at(self) -> MonotonicTime? {
+  next_reading = @trouble?.retry_at else @tracker.settles_at()
+  [next_reading, @alarm.clears_at()].filter_map(time => time).min()
+}
 
 pub fn Monitor.check(edit self, top: Path) {
+  @take_sample(top)
+  errors = @report_findings()
+  if @alarm.update(Clock.monotonic(), errors) is some(crossing) {
+    report.crossing(@name, crossing, @alarm.limit)
+  }
+}
+
+fn Monitor.take_sample(edit self, top: Path) {
   began = Clock.monotonic()
   reading = driver.read_port(top, @name) catch reason {
     if reason is not :absent { @is_port = true }
@@ -37,14 +51,24 @@ pub fn Monitor.check(edit self, top: Path) {
   }
 
   @is_port = true
-  if @trouble.take() is some(past) and past.is_reported { report.readable(@name) }
   @tracker.add(Sample { reading, began, ended: Clock.monotonic() })
+  if @trouble.take() is some(past) and past.is_reported { report.readable(@name) }
+}
+
+// Returns the sum of the deltas that it logged.
+fn Monitor.report_findings(edit self) -> Size {
+  var errors = 0
   while @tracker.next() is some(finding) {
     match finding {
       :baseline(first) => report.baseline(@name, first)
-      :growth(step) => report.growth(@name, step)
+      :growth(step) => {
+        report.growth(@name, step)
+        errors += Counter.all.sum(counter => step.delta(counter))
+      }
     }
   }
+
+  errors
 }
 
 fn Monitor.note_failure(edit self, reason: Unreadable, now: MonotonicTime) {

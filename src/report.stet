@@ -1,5 +1,6 @@
 // Every line that's logged about a port.
 import logging
+import ./alarm { Crossing, Limit }
 import ./counters { Counter, Reading, Step }
 import ./driver { Unreadable }
 
@@ -39,6 +40,15 @@ pub fn growth(name: Str, step: Step) {
     if delta > 0 {
       logging.log(:info, "delta", fields, [("delta", delta), ("total", total)])
     }
+  }
+}
+
+pub fn crossing(name: Str, change: Crossing, limit: Limit) {
+  fields: List<(LogLine, LogLine)> = [("port", "{name}"), ("window", "{limit.window}")]
+  threshold: (LogLine, Int) = ("threshold", limit.threshold)
+  match change {
+    :over(errors) => logging.log(:warn, "over threshold", fields, [threshold, ("errors", errors)])
+    :back_within => logging.log(:info, "back within threshold", fields, [threshold])
   }
 }
 

@@ -5,6 +5,7 @@ import logging
 import system
 import tasks
 import unix
+import ./alarm { Limit }
 import ./driver
 import ./monitor { Monitor }
 
@@ -14,14 +15,15 @@ const poll_interval = 250ms
 type Watcher {
   top: Path,
   settle: Duration,
+  limit: Limit,
   monitors: Map<Text, Monitor> = Map(),
   // The ports that have to be read. Many changes to one port need only one reading.
   changed: Set<Text> = Set(),
 }
 
 // Watches the driver's folder until the task is canceled.
-pub fn run(top: Path, settle: Duration) {
-  var watcher = Watcher { top, settle }
+pub fn run(top: Path, settle: Duration, limit: Limit) {
+  var watcher = Watcher { top, settle, limit }
   watcher.watch() catch e {
     // Canceling the task also makes its file calls fail, which isn't worth reporting.
     if not tasks.is_canceled() { fail e }
@@ -106,7 +108,7 @@ fn Watcher.check_ports(edit self) {
   }
 
   for name in replace(edit @changed, Set()) {
-    @monitors.get_or_insert(name, Monitor.new(name, @settle)).check(@top)
+    @monitors.get_or_insert(name, Monitor.new(name, @settle, @limit)).check(@top)
   }
 
   // A port that has gone is kept, since its generation will say what happened if it comes back.

@@ -34,6 +34,8 @@ echo 2 > driver/ttyS0/new && mv driver/ttyS0/new driver/ttyS0/parity
 await '"msg":"wrap","port":"ttyS0","counter":"parity","from":4294967290,"to":2'
 await '"counter":"parity","delta":8,"total":2'
 
+await '"msg":"over threshold","port":"ttyS0","window":"60s","threshold":10,"errors":11'
+
 load ttyS0 2 1
 await '"msg":"reload","port":"ttyS0","from":1,"to":2'
 await '"counter":"overruns","delta":1,"total":1'
