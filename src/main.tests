@@ -264,6 +264,26 @@ test "a port warns once as its four counters pass the threshold, and again after
   })
 }
 
+test "a port can have a threshold of its own" with scenarios {
+  scenarios.run(main, autostart: false, settings: ["LOG_LEVEL=warn"], () => {
+    for name in ["ttyS0", "ttyS1", "ttyS2"] { load(name, 1, 0) }
+    process = start_command("driver --threshold 5 --port ttyS0=0 --port ttyS1=6 --port ttyS3=1")
+    var run = Run { process }
+    expect run.log_after(1s) == "warn no such port yet port=ttyS3"
+    load("ttyS3", 1, 0)
+    wait(1s)
+    for name, errors in Map.of_pairs([("ttyS0", 1), ("ttyS1", 6), ("ttyS2", 6), ("ttyS3", 2)]) {
+      set("{name}/parity", errors)
+    }
+
+    expect run.log_after(1s) == """
+      warn over threshold port=ttyS0 window=60s threshold=0 errors=1
+      warn over threshold port=ttyS2 window=60s threshold=5 errors=6
+      warn over threshold port=ttyS3 window=60s threshold=1 errors=2
+      """
+  })
+}
+
 test "LOG_LEVEL=warn leaves only the warnings" with scenarios {
   scenarios.run(main, autostart: false, settings: ["LOG_LEVEL=warn"], () => {
     var run = start_on_two_ports()
@@ -274,7 +294,15 @@ test "LOG_LEVEL=warn leaves only the warnings" with scenarios {
 
 test "a bad option is refused" with scenarios {
   with_machine(() => {
-    for option in ["--threshold -1", "--window 0s", "--settle soon"] {
+    for option in [
+      "--threshold -1",
+      "--window 0s",
+      "--settle soon",
+      "--port ttyS0",
+      "--port =1",
+      "--port ttyS0=-1",
+      "--port ttyS0=1 --port ttyS0=2",
+    ] {
       expect run_command("driver {option}").exit_code == 2
     }
   })

@@ -57,3 +57,5 @@ pub fn unreadable(name: Str, reason: Unreadable) {
 }
 
 pub fn readable(name: Str) { logging.info("readable again", [("port", "{name}")]) }
+
+pub fn unknown(name: Str) { logging.warn("no such port yet", [("port", "{name}")]) }

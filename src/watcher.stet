@@ -5,25 +5,25 @@ import logging
 import system
 import tasks
 import unix
-import ./alarm { Limit }
 import ./driver
 import ./monitor { Monitor }
+import ./options { Options }
+import ./report
 
 // How often to look for a folder that can't be watched any more.
 const poll_interval = 250ms
 
 type Watcher {
   top: Path,
-  settle: Duration,
-  limit: Limit,
+  options: Options,
   monitors: Map<Text, Monitor> = Map(),
   // The ports that have to be read. Many changes to one port need only one reading.
   changed: Set<Text> = Set(),
 }
 
 // Watches the driver's folder until the task is canceled.
-pub fn run(top: Path, settle: Duration, limit: Limit) {
-  var watcher = Watcher { top, settle, limit }
+pub fn run(chosen: Options) {
+  var watcher = Watcher { top: chosen.folder.path(), options: chosen }
   watcher.watch() catch e {
     // Canceling the task also makes its file calls fail, which isn't worth reporting.
     if not tasks.is_canceled() { fail e }
@@ -33,6 +33,12 @@ pub fn run(top: Path, settle: Duration, limit: Limit) {
 fn Watcher.watch(edit self) {
   // At the start, a folder that can't be watched is probably a mistake, so that failure is final.
   var tree = @start_watch()
+
+  // This may be a misspelling, or a port that hasn't been plugged in yet.
+  for own in @options.ports {
+    if not @changed.has(own.name) { report.unknown(own.name) }
+  }
+
   loop {
     @follow(tree) catch e {
       if not tasks.is_canceled() { logging.warn("watch lost", [("reason", e.text())]) }
@@ -108,7 +114,11 @@ fn Watcher.check_ports(edit self) {
   }
 
   for name in replace(edit @changed, Set()) {
-    @monitors.get_or_insert(name, Monitor.new(name, @settle, @limit)).check(@top)
+    if not @monitors.has(name) {
+      @monitors[name] = Monitor.new(name, @options.settle, @options.limit_for(name))
+    }
+
+    @monitors[name].check(@top)
   }
 
   // A port that has gone is kept, since its generation will say what happened if it comes back.
