@@ -34,3 +34,5 @@
   folder is removed, the ports are polled four times a second until it can be watched again.
 - An error counts toward the rate from when its delta is logged. So errors that built up while a
   port couldn't be read count as if they came at once.
+- At SIGINT, SIGTERM or SIGHUP every port is read a last time, and then the program ends by that
+  signal. Nothing is saved, so the next run starts from new baselines.

@@ -315,3 +315,19 @@ test "a signal stops the watcher quietly" with scenarios {
     expect run.process.wait_for_exit(1s) == 143 and run.log_after(0s) == ""
   })
 }
+
+test "a stop reports what's still held, and what hasn't been noticed yet" with scenarios {
+  with_machine(() => {
+    var run = start_on_two_ports("--threshold 9999999999 --settle 2s")
+    set("ttyS0/breaks", 99)
+    expect run.log_after(1s) == ""
+    main_host().edit_disk(disk => disk.write_file("driver/ttyS1/parity", "102\n"))
+    run.process.signal(:int)
+    expect run.process.wait_for_exit(3s) == 130
+    expect run.log_after(0s) == """
+      info delta port=ttyS1 counter=parity delta=2 total=102
+      info wrap port=ttyS0 counter=breaks from=100 to=99
+      info delta port=ttyS0 counter=breaks delta=4294967295 total=99
+      """
+  })
+}

@@ -34,6 +34,8 @@ pub fn Monitor.due_at(self) -> MonotonicTime? {
   [next_reading, @alarm.clears_at()].filter_map(time => time).min()
 }
 
+pub fn Monitor.is_settling(self) -> Bool { @tracker.settles_at() is not none }
+
 pub fn Monitor.check(edit self, top: Path) {
   @take_sample(top)
   errors = @report_findings()

@@ -28,6 +28,17 @@ pub fn run(chosen: Options) {
     // Canceling the task also makes its file calls fail, which isn't worth reporting.
     if not tasks.is_canceled() { fail e }
   }
+
+  tasks.uncanceled(forever, () => watcher.finish())
+}
+
+// Takes a last reading, so that the log accounts for the totals as they were at the stop.
+fn Watcher.finish(edit self) {
+  @poll()
+  if @monitors.any((_, watched) => watched.is_settling()) {
+    _ = tasks.sleep(@options.settle)
+    @poll()
+  }
 }
 
 fn Watcher.watch(edit self) {
@@ -70,14 +81,18 @@ fn Watcher.follow(edit self, take tree: TreeWatch) {
 fn Watcher.poll_until_watched(edit self) -> TreeWatch? {
   while tasks.sleep(poll_interval) is :woke {
     return @start_watch() catch _ {
-      // If the folder can't be listed either, each known port is still read, and says so itself.
-      @rescan() catch _ {}
-      @check_ports()
+      @poll()
       continue
     }
   }
 
   none
+}
+
+fn Watcher.poll(edit self) {
+  // If the folder can't be listed, each known port is still read, and reports its own failure.
+  @rescan() catch _ {}
+  @check_ports()
 }
 
 fn Watcher.time_until_due(self) -> Duration {
