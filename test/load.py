@@ -1,0 +1,120 @@
+#!/usr/bin/env python3
+"""Runs the built program against busy drivers, and checks that its deltas add up exactly."""
+import collections, json, os, random, signal, subprocess, threading, time
+
+COUNTERS = ["breaks", "framing", "parity", "overruns"]
+PORTS = [f"ttyS{n}" for n in range(96)]
+WRAP = 2**32
+SETTLE = 2  # seconds, which leaves room for a slow machine to finish a reload
+
+totals = {(port, counter): WRAP - 50 for port in PORTS for counter in COUNTERS}
+happened = collections.Counter()
+records = []
+
+
+def write(port, name, value, replace=False):
+    path = f"driver/{port}/{name}"
+    with open(path + ".new" if replace else path, "w") as file:
+        file.write(f"{value}\n")
+    if replace:
+        os.rename(path + ".new", path)
+
+
+def add_errors(ports, rng, rounds):
+    for _ in range(rounds):
+        key, errors = (rng.choice(ports), rng.choice(COUNTERS)), rng.randrange(1, 20)
+        totals[key] = (totals[key] + errors) % WRAP
+        happened[key] += errors
+        write(*key, totals[key], replace=rng.random() < 0.5)
+
+
+def reload(ports, rng):
+    for port in ports:
+        for name in rng.sample(COUNTERS + ["generation"], 5):
+            if name == "generation":
+                write(port, name, 2)
+            else:
+                totals[port, name] = 0
+                write(port, name, 0)
+            time.sleep(0.002)  # This lets the watcher see each stage.
+
+
+def in_parallel(work, *args):
+    threads = [
+        threading.Thread(target=work, args=(PORTS[n::4], random.Random(n), *args)) for n in range(4)
+    ]
+    for thread in threads:
+        thread.start()
+    for thread in threads:
+        thread.join()
+
+
+def logged(message):
+    return [record for record in records if record["msg"] == message]
+
+
+def deltas_add_up():
+    reported = collections.Counter()
+    for record in logged("delta"):
+        assert record["delta"] > 0, record
+        reported[record["port"], record["counter"]] += record["delta"]
+    return reported == happened
+
+
+def wait_until(what, is_done):
+    deadline = time.monotonic() + 20
+    while not is_done():
+        assert time.monotonic() < deadline, f"gave up waiting for {what}: {records[-5:]}"
+        time.sleep(0.05)
+
+
+def overflow_event_queue():
+    with open("/proc/sys/fs/inotify/max_queued_events") as file:
+        capacity = int(file.read())
+
+    # Linux merges an event with an identical one just before it, so two files take turns.
+    with open("driver/a", "wb", buffering=0) as a, open("driver/b", "wb", buffering=0) as b:
+        for _ in range(capacity):
+            a.write(b".")
+            b.write(b".")
+
+
+def read_log():
+    for line in watcher.stderr:
+        records.append(json.loads(line))
+
+
+for port in PORTS:
+    os.makedirs(f"driver/{port}")
+    write(port, "generation", 1)
+for key, total in totals.items():
+    write(*key, total)
+
+command = [os.environ["PROGRAM"], "driver", "--settle", f"{SETTLE}s", "--window", "1h"]
+watcher = subprocess.Popen(command, stderr=subprocess.PIPE)
+try:
+    threading.Thread(target=read_log, daemon=True).start()
+    wait_until("the baselines", lambda: len(logged("baseline")) == len(PORTS))
+
+    in_parallel(add_errors, 2500)
+    wait_until("the deltas of the wraps", deltas_add_up)
+    wraps = sum(errors >= 50 for errors in happened.values())
+
+    in_parallel(reload)
+    in_parallel(add_errors, 500)
+    wait_until("the reloads", lambda: len(logged("reload")) == len(PORTS))
+    wait_until("the deltas of the new load", deltas_add_up)
+
+    losses = len(logged("events lost"))
+    watcher.send_signal(signal.SIGSTOP)
+    os.waitpid(watcher.pid, os.WUNTRACED)
+    overflow_event_queue()
+    in_parallel(add_errors, 500)
+    watcher.send_signal(signal.SIGCONT)
+    wait_until("the deltas after lost events", deltas_add_up)
+
+    assert len(logged("events lost")) > losses
+    assert len(logged("wrap")) == wraps
+    assert sorted(record["port"] for record in logged("over threshold")) == sorted(PORTS)
+finally:
+    watcher.kill()
