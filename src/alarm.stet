@@ -15,7 +15,47 @@ data Burst { at: MonotonicTime, errors: Size }
 pub type Alarm {
   pub readonly limit: Limit,
   bursts: Deque<Burst> = Deque(),
-  errors: Int = 0,  // the sum of `bursts`
+  errors: Int = 0,
+  forgotten: ProofOnly<List<Burst>> = proof_only([]),  // the bursts before `bursts`
+  updated_at: MonotonicTime = MonotonicTime.distant_past(),
+}
+  claim @errors == @bursts.items().sum(burst => burst.errors)
+  claim is_in_order(@forgotten, @bursts.items(), @updated_at)
+  claim every burst in @bursts.items() { is_recent(burst, @updated_at, @limit.window) }
+  claim @errors > @limit.threshold
+    or every burst in @forgotten { not is_recent(burst, @updated_at, @limit.window) }
+
+spec fn is_recent(burst: Burst, now: MonotonicTime, window: Duration) -> Bool {
+  now - burst.at < window
+}
+
+spec fn is_in_order(forgotten: [Burst], kept: [Burst], now: MonotonicTime) -> Bool {
+  (every i in 0..kept.size {
+    every j in i..kept.size { kept[i].at <= kept[j].at <= now }
+  })
+    and every past in forgotten {
+      past.at <= now and every burst in kept { past.at <= burst.at }
+    }
+}
+
+// Every burst that the alarm was ever given.
+spec fn Alarm.history(self) -> [Burst] { @forgotten + @bursts.items() }
+
+// How many of all those errors were in the window at the last update.
+spec fn Alarm.rate(self) -> Int {
+  @history()
+    .sum(burst => if is_recent(burst, @updated_at, @limit.window) { burst.errors } else { 0 })
+}
+
+// Forgetting never changes which side of the threshold the rate is on.
+proof fn forgetting_is_safe(alarm: Alarm) {
+  claim alarm.is_over() == (alarm.rate() > alarm.limit.threshold)
+
+  sum_join(
+    alarm.forgotten,
+    alarm.bursts.items(),
+    burst => if is_recent(burst, alarm.updated_at, alarm.limit.window) { burst.errors } else { 0 },
+  )
 }
 
 pub fn Alarm.new(limit: Limit) -> Alarm { Alarm { limit } }
@@ -29,22 +69,50 @@ pub fn Alarm.clears_at(self) -> MonotonicTime? {
 
 // Counts the errors that were found now, which may be none.
 pub fn Alarm.update(edit self, now: MonotonicTime, errors: Size) -> Crossing? {
+  require now >= @updated_at
+  claim @updated_at == now and @limit == old @limit
+  claim @history() == old @history() + if errors > 0 { [Burst { at: now, errors }] } else { [] }
+
+  // There's a warning exactly when the rate has gone over, and an all-clear when it has come back.
+  spec was_too_high = old (@rate() > @limit.threshold)
+  claim (result is some(:over(_))) == (not was_too_high and @rate() > @limit.threshold)
+  claim (result is some(:back_within)) == (was_too_high and @rate() <= @limit.threshold)
+
+  proof forgetting_is_safe(self)
   was_over = @is_over()
+  @updated_at = now
   if errors > 0 {
     @bursts.push_back(Burst { at: now, errors })
     @errors += errors
   }
 
+  spec whole = @forgotten + @bursts.items()
   while @bursts.first() is some(oldest) and now - oldest.at >= @limit.window {
+    invariant @forgotten + @bursts.items() == whole
+      and is_in_order(@forgotten, @bursts.items(), now)
+    invariant @errors == @bursts.items().sum(burst => burst.errors)
+    invariant @errors > @limit.threshold
+      or every burst in @forgotten { not is_recent(burst, now, @limit.window) }
+
     @errors -= oldest.errors
+    @forgotten = proof_only(@forgotten + [oldest])
     @bursts.pop_front()
   }
 
   in_window = @errors
   while @bursts.first() is some(oldest) and @errors - oldest.errors > @limit.threshold {
+    invariant @forgotten + @bursts.items() == whole
+      and is_in_order(@forgotten, @bursts.items(), now)
+    invariant @errors == @bursts.items().sum(burst => burst.errors)
+    invariant @errors > @limit.threshold
+      or every burst in @forgotten { not is_recent(burst, now, @limit.window) }
+    invariant every burst in @bursts.items() { is_recent(burst, now, @limit.window) }
+
     @errors -= oldest.errors
+    @forgotten = proof_only(@forgotten + [oldest])
     @bursts.pop_front()
   }
 
+  proof forgetting_is_safe(self)
   if @is_over() == was_over { none } else if was_over { :back_within } else { :over(in_window) }
 }
