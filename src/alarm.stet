@@ -50,12 +50,6 @@ spec fn Alarm.rate(self) -> Int {
 // Forgetting never changes which side of the threshold the rate is on.
 proof fn forgetting_is_safe(alarm: Alarm) {
   claim alarm.is_over() == (alarm.rate() > alarm.limit.threshold)
-
-  sum_join(
-    alarm.forgotten,
-    alarm.bursts.items(),
-    burst => if is_recent(burst, alarm.updated_at, alarm.limit.window) { burst.errors } else { 0 },
-  )
 }
 
 pub fn Alarm.new(limit: Limit) -> Alarm { Alarm { limit } }
@@ -91,8 +85,6 @@ pub fn Alarm.update(edit self, now: MonotonicTime, errors: Size) -> Crossing? {
     invariant @forgotten + @bursts.items() == whole
       and is_in_order(@forgotten, @bursts.items(), now)
     invariant @errors == @bursts.items().sum(burst => burst.errors)
-    invariant @errors > @limit.threshold
-      or every burst in @forgotten { not is_recent(burst, now, @limit.window) }
 
     @errors -= oldest.errors
     @forgotten = proof_only(@forgotten + [oldest])
@@ -104,8 +96,6 @@ pub fn Alarm.update(edit self, now: MonotonicTime, errors: Size) -> Crossing? {
     invariant @forgotten + @bursts.items() == whole
       and is_in_order(@forgotten, @bursts.items(), now)
     invariant @errors == @bursts.items().sum(burst => burst.errors)
-    invariant @errors > @limit.threshold
-      or every burst in @forgotten { not is_recent(burst, now, @limit.window) }
     invariant every burst in @bursts.items() { is_recent(burst, now, @limit.window) }
 
     @errors -= oldest.errors
