@@ -331,3 +331,17 @@ test "a stop reports what's still held, and what hasn't been noticed yet" with s
       """
   })
 }
+
+test "a disk call that fails, at any point, delays a delta but doesn't lose it" with scenarios {
+  with_machine(() => {
+    var run = start_on_two_ports()
+    calls_before = each(0..60)
+    main_host().edit_disk(disk => { disk.failing_calls = [calls_before] })
+
+    // Unlike the test's other writes, this can't be the call that fails.
+    main_host().edit_disk(disk => disk.write_file("driver/ttyS0/parity", "103\n"))
+    main_host().run_function(() => Watch.emit(-1, :events_lost, false, 0, []))
+    lines = run.log_after(5s).lines().filter(line => line.contains(" port=")).join("\n")
+    expect lines == "info delta port=ttyS0 counter=parity delta=3 total=103"
+  })
+}
