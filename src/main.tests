@@ -345,3 +345,152 @@ test "a disk call that fails, at any point, delays a delta but doesn't lose it" 
     expect lines == "info delta port=ttyS0 counter=parity delta=3 total=103"
   })
 }
+
+// Starts a watcher on ttyS0 alone, with a settling time of a second, and skips its baseline.
+fn start_on_one_port(totals: [(Str, Int)] = []) -> Run {
+  load("ttyS0", 1, 0)
+  for (counter, total) in totals { set("ttyS0/{counter}", total) }
+  var run = Run { process: start_command("driver --settle 1s") }
+  _ = run.log_after(5s)
+  run
+}
+
+// Writes ttyS0's files in this order, 20ms apart.
+fn write_in_turn(writes: [(Str, Int)]) {
+  for (file, value) in writes {
+    set("ttyS0/{file}", value)
+    wait(20ms)
+  }
+}
+
+fn sum_of_deltas(log: Str) -> Int {
+  log.words().filter_map(word => (try word.strip_prefix("delta=")).to_int()).sum()
+}
+
+test "a new load's total that's written before its generation is counted once" with scenarios {
+  with_machine(() => {
+    var run = start_on_one_port()
+    write_in_turn([("framing", 6), ("generation", 2)])
+    expect run.log_after(5s) == """
+      info reload port=ttyS0 from=1 to=2
+      info delta port=ttyS0 counter=framing delta=6 total=6
+      """
+  })
+}
+
+test "a reload is logged the same way in each of its 120 orders" with scenarios {
+  with_machine(() => {
+    var run = start_on_one_port([("framing", 2), ("parity", 50)])
+    var left: List<(Str, Int)> = [
+      ("breaks", 1),
+      ("framing", 6),
+      ("parity", 0),
+      ("overruns", 0),
+      ("generation", 2),
+    ]
+    while not left.is_empty() { write_in_turn([left.remove(each(0..left.size))]) }
+    expect run.log_after(5s) == """
+      info reload port=ttyS0 from=1 to=2
+      info delta port=ttyS0 counter=breaks delta=1 total=1
+      info delta port=ttyS0 counter=framing delta=6 total=6
+      """
+  })
+}
+
+test "a rise is the old load's if the new load's total is lower" with scenarios {
+  with_machine(() => {
+    var run = start_on_one_port()
+    write_in_turn([("parity", 20)])
+    write_in_turn(each([("parity", 3), ("generation", 2)], [("generation", 2), ("parity", 3)]))
+    expect run.log_after(5s) == """
+      info delta port=ttyS0 counter=parity delta=20 total=20
+      warn over threshold port=ttyS0 window=60s threshold=10 errors=20
+      info reload port=ttyS0 from=1 to=2
+      info delta port=ttyS0 counter=parity delta=3 total=3
+      """
+  })
+}
+
+test "a total that rises on both sides of the new generation is counted once" with scenarios {
+  with_machine(() => {
+    var run = start_on_one_port()
+    write_in_turn([("framing", 4), ("generation", 2), ("framing", 7)])
+    expect run.log_after(5s) == """
+      info reload port=ttyS0 from=1 to=2
+      info delta port=ttyS0 counter=framing delta=7 total=7
+      """
+  })
+}
+
+test "a rise well before a reload is counted as well as the new total" with scenarios {
+  with_machine(() => {
+    var run = start_on_one_port()
+    set("ttyS0/framing", 6)
+    wait(3s)
+    set("ttyS0/generation", 2)
+    expect run.log_after(5s) == """
+      info delta port=ttyS0 counter=framing delta=6 total=6
+      info reload port=ttyS0 from=1 to=2
+      info delta port=ttyS0 counter=framing delta=6 total=6
+      warn over threshold port=ttyS0 window=60s threshold=10 errors=12
+      """
+  })
+}
+
+test "a reload that begins just as the last one settles is counted once" with scenarios {
+  with_machine(() => {
+    var run = start_on_one_port()
+    write_in_turn([("generation", 2), ("framing", 3)])
+    wait(900ms)
+    set("ttyS0/framing", 6)
+    wait(200ms)
+    set("ttyS0/generation", 3)
+    expect run.log_after(5s) == """
+      info reload port=ttyS0 from=1 to=2
+      info delta port=ttyS0 counter=framing delta=3 total=3
+      info reload port=ttyS0 from=2 to=3
+      info delta port=ttyS0 counter=framing delta=6 total=6
+      """
+  })
+}
+
+test "a port that never rests has its growth logged within the settling time" with scenarios {
+  with_machine(() => {
+    var run = start_on_one_port(), logged = 0, warned_at: Int? = none
+    for total in 1..=250 {
+      set("ttyS0/overruns", total)
+      log = run.log_after(20ms)
+      logged += sum_of_deltas(log)
+      if log.contains("over threshold") { warned_at = total }
+      expect total - 51 <= logged <= total
+    }
+
+    expect warned_at is some(total) and 11 <= total <= 11 + 51
+    expect logged + sum_of_deltas(run.log_after(5s)) == 250
+  })
+}
+
+test "growth is logged, and warns, though the port then goes away" with scenarios {
+  with_machine(() => {
+    var run = start_on_one_port()
+    set("ttyS0/breaks", 15)
+    wait(200ms)
+    main_host().run_function(() => io.remove_tree("driver/ttyS0", durable: false))
+    expect run.log_after(850ms) == """
+      info delta port=ttyS0 counter=breaks delta=15 total=15
+      warn over threshold port=ttyS0 window=60s threshold=10 errors=15
+      """
+    expect run.log_after(500ms) == "warn unreadable port=ttyS0 reason=its folder is gone"
+  })
+}
+
+test "growth is logged though the watcher is then stopped" with scenarios {
+  with_machine(() => {
+    var run = start_on_one_port()
+    set("ttyS0/parity", 5)
+    wait(200ms)
+    run.process.signal(:term)
+    expect run.process.wait_for_exit(100ms) == 143
+    expect run.log_after(0s) == "info delta port=ttyS0 counter=parity delta=5 total=5"
+  })
+}
