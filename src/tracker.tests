@@ -37,6 +37,17 @@ fn Bench.rest(edit self) {
   }
 }
 
+// Lets this much time pass, and reads the port whenever the tracker asks.
+fn Bench.pass(edit self, time: Duration) {
+  end = @now + time
+  while @tracker.settles_at() is some(due) and due <= end {
+    @now = max(@now, due)
+    @look()
+  }
+
+  @now = max(@now, end)
+}
+
 test "plain growth is found at once" {
   var bench = Bench.new(10)
   bench.totals[1] = 13
@@ -108,4 +119,89 @@ test "deltas add up to the errors, in whatever order a reload changes the files"
 
   bench.rest()
   expect bench.reported == happened
+}
+
+// With so few values, a new total is often below, equal to and above the old one.
+type Few = u32 where it <= 4
+
+// Five of these are shorter than the settling time.
+type Gap = Int where 0 <= it <= 17
+
+// Up to two settling times, in steps of a tenth.
+type Tenths = Int where 0 <= it <= 20
+
+// The files change in this order, and then any that it leaves out.
+data Reload { totals: [Few; 4], order: List<FileNumber>, gap_ms: Gap }
+
+fn Reload.files(self) -> List<FileNumber> { Set.of(@order + [0, 1, 2, 3, 4]).keys() }
+
+fn Bench.write(edit self, reload: Reload, file: FileNumber) {
+  if file == 4 { @generation += 1 } else { @totals[file] = reload.totals[file] }
+}
+
+type Action = errors(Counter, Few) | wait(Tenths) | look | reload(Reload, looks_after: [Bool; 5])
+
+test "no error is made up, wherever in a reload the watcher looks" (
+  start: Few,
+  actions: List<Action>,
+) {
+  var bench = Bench.new(start), happened = [0; 4]
+  for action in actions {
+    match action {
+      :errors(counter, count) => {
+        happened[Int(counter)] += count
+        bench.totals[Int(counter)] += count
+      }
+      :wait(tenths) => bench.now += settle / 10 * tenths
+      :look => bench.look()
+      :reload(reload, looks_after) => {
+        for i in 0..4 { happened[i] += reload.totals[i] }
+        for file in reload.files() {
+          bench.write(reload, file)
+          if looks_after[file] { bench.look() }
+          bench.now += 1ms * reload.gap_ms
+        }
+
+        // Each load is read at least once.
+        bench.look()
+      }
+    }
+
+    for i in 0..4 { expect bench.reported[i] <= happened[i] }
+  }
+
+  bench.rest()
+  for i in 0..4 { expect bench.reported[i] <= happened[i] }
+}
+
+// A load runs for over a settling time, has its last errors, and is replaced soon or much later.
+data Load { extra_time: Tenths, last_errors: [Few; 4], ends_soon: Bool, next: Reload }
+
+test "the only errors left out are a load's last, when the next load's total isn't lower" (
+  start: Few,
+  loads: List<Load>,
+) {
+  var bench = Bench.new(start), expected = [0; 4]
+  for load in loads {
+    bench.pass(settle + settle / 10 * load.extra_time)
+    for i in 0..4 {
+      bench.totals[i] += load.last_errors[i]
+      if not load.ends_soon or load.next.totals[i] < bench.totals[i] {
+        expected[i] += load.last_errors[i]
+      }
+
+      expected[i] += load.next.totals[i]
+    }
+
+    bench.look()
+    if not load.ends_soon { bench.pass(settle) }
+    for file in load.next.files() {
+      bench.write(load.next, file)
+      bench.look()
+      bench.pass(1ms * load.next.gap_ms)
+    }
+  }
+
+  bench.pass(settle)
+  expect bench.reported == expected
 }
