@@ -1,0 +1,118 @@
+// A port's growth that has been read, and that a reload could still explain.
+import ./counters { Counter, Step }
+
+// How much a counter grew to reach `total`. If the total fell, `errors` supposes that it wrapped.
+pub data Growth { counter: Counter, errors: Size, total: u32, fell_from: u32? = none }
+
+fn Growth.is_rise(self) -> Bool { @fell_from is none }
+
+// `due_at` is a settling time after the growth was read. An entry that's logged early is kept, so
+// that its errors aren't counted again if they turn out to be part of a new load's total.
+data Entry { growth: Growth, due_at: MonotonicTime, is_logged: Bool = false }
+
+pub type Backlog { entries: List<Entry> = [] }  // in the order that they're due
+
+// Holds each total that has changed.
+pub fn Backlog.add(edit self, step: Step, due_at: MonotonicTime) {
+  require not step.is_reload()
+
+  for counter in Counter.all {
+    fell_from: u32? = if step.is_wrap(counter) { step.earlier.total(counter) } else { none }
+    total = step.later.total(counter)
+    @hold(Growth { counter, errors: step.delta(counter), total, fell_from }, due_at)
+  }
+}
+
+fn Backlog.hold(edit self, growth: Growth, due_at: MonotonicTime) {
+  if growth.errors > 0 {
+    @entries.insert(@count_due(due_at), Entry { growth, due_at })
+  }
+}
+
+fn Backlog.count_due(self, now: MonotonicTime) -> Size {
+  @entries.partition_point(entry => entry.due_at <= now)
+}
+
+pub fn Backlog.first_due_at(self) -> MonotonicTime? { @entries.first()?.due_at }
+pub fn Backlog.last_due_at(self) -> MonotonicTime? { @entries.last()?.due_at }
+
+pub fn Backlog.next_due_after(self, time: MonotonicTime) -> MonotonicTime? {
+  @entries.get(@count_due(time))?.due_at
+}
+
+pub fn Backlog.has_fall(self) -> Bool { @entries.any(entry => not entry.growth.is_rise()) }
+
+// Releases all that's due. There has been no reload, so a total that fell has wrapped.
+pub fn Backlog.confirm(edit self, now: MonotonicTime) -> List<Growth> {
+  count = @count_due(now)
+  released = @entries[..count].filter(entry => not entry.is_logged).map(entry => entry.growth)
+  @entries.remove_range(0, count)
+  released
+}
+
+// Releases the rises that are due, with no reading to confirm them. Whichever load a rise belongs
+// to, that many errors did happen. A fall may be no errors at all, so it has to wait.
+pub fn Backlog.release_rises(edit self, now: MonotonicTime) -> List<Growth> {
+  var released = List<Growth>()
+  for edit entry in @entries {
+    if entry.due_at <= now and entry.growth.is_rise() and not entry.is_logged {
+      entry.is_logged = true
+      released.push(entry.growth)
+    }
+  }
+
+  released
+}
+
+// A reload has come after `time`. Releases and forgets the rises that were too early to be its.
+pub fn Backlog.close_load(edit self, time: MonotonicTime) -> List<Growth> {
+  released = @release_rises(time)
+  @entries.retain(entry => entry.due_at > time or not entry.is_logged)
+  released
+}
+
+// During a reload, a total that fell was reset. So this releases the rises before the fall, which
+// were the old load's, and holds the lower total as a rise from 0.
+pub fn Backlog.take_fall_as_reset(edit self, counter: Counter) -> List<Growth> {
+  at = @entries.find_last_where(entry => {
+    entry.growth.counter == counter and not entry.growth.is_rise()
+  }) else return []
+
+  var since_fall = @entries.split_off(at)
+  released = @entries
+    .filter(entry => entry.growth.counter == counter and entry.growth.is_rise())
+    .filter(entry => not entry.is_logged)
+    .map(entry => entry.growth)
+  @entries.retain(entry => entry.growth.counter != counter)
+
+  fall = since_fall.remove(0)
+  @hold(Growth { counter, errors: fall.growth.total, total: fall.growth.total }, fall.due_at)
+  @entries.append(since_fall)
+  released
+}
+
+// A new load has settled with this total, and the rises that are held are part of it. This holds
+// the rest. If the total has changed lately, the next reload may have written it, so the rest is
+// due when that change is.
+pub fn Backlog.start_load(edit self, counter: Counter, total: u32, settled_at: MonotonicTime) {
+  rises = @entries.filter(entry => entry.growth.counter == counter)
+  errors = total - rises.sum(entry => entry.growth.errors)
+  @hold(Growth { counter, errors, total }, rises.last()?.due_at else settled_at)
+}
+
+// Puts growth in the order of its counters, and joins each run of rises into one.
+pub fn combined(growths: [Growth]) -> List<Growth> {
+  var joined = List<Growth>()
+  for growth in growths.sorted_by(growth => Int(growth.counter)) {
+    if edit joined.last() is some(last)
+        and last.counter == growth.counter
+        and last.is_rise()
+        and growth.is_rise() {
+      last = Growth { ..growth, errors: last.errors + growth.errors }
+    } else {
+      joined.push(growth)
+    }
+  }
+
+  joined
+}
