@@ -1,31 +1,38 @@
 # Notes
 
 ## Open questions
-- **How are the driver's files laid out?** SPEC.md doesn't say. We assume a folder for each port,
-  with the files `breaks`, `framing`, `parity`, `overruns` and `generation`, each holding one
-  decimal number. So each port has its own copy of the generation.
-- **In what order does a reload change those five files?** They can't all change at once, and half
-  of a reload looks just like a wrap. We assume any order, finished within a short time.
-- **Do breaks count as errors?** We add all four counters into a port's rate.
-- **What is a rate measured over?** We count the errors in a sliding window of time.
+- **Which of the new load's totals is a rise compared with?** A busy load has several before it
+  settles. We use the lowest that's read, so a rise is the old load's once the total falls below it.
+- **What's the delta if a rise had to be logged before its reload could be read?** That happens when
+  the port stays unreadable, or the watcher is stopping. The whole new total would count the rise
+  twice, so we log only the rest of it.
 
 ## Rules that must always hold
 1. A reported delta is never negative.
 2. A counter that wraps is reported as its true growth: the new total plus 2^32 minus the old one.
-3. After a reload the delta is the new total. A reload is never taken for a wrap, even if the
-   watcher looks while the driver is halfway through it.
-4. Over a run without lost events, a counter's deltas add up to its growth: no error is counted
-   twice or left out.
-5. I'm warned when a port's rate of errors goes over its threshold, and never when it hasn't.
-6. A missing, half-written or garbled file is never taken for a total, and never stops the other
+3. After a reload the deltas add up to the new total. A reload is never taken for a wrap, even if
+   the watcher looks while the driver is halfway through it.
+4. No error is counted twice, wherever in a reload the watcher looks, in whatever order the reload
+   writes its five files, and whether a new total is below, equal to or above the old one.
+5. Away from a reload, and over a run without lost events, a counter's deltas add up to its growth.
+6. I'm warned when a port's rate of errors goes over its threshold, and never when it hasn't. So a
+   reload never causes a warning for errors that didn't happen.
+7. Growth is logged a settling time after it's read, or within two around a reload, however busy
+   the port is. It's logged, and can warn, even if the port then goes away or becomes unreadable,
+   or the watcher is stopped.
+8. A missing, half-written or garbled file is never taken for a total, and never stops the other
    ports from being watched.
-7. After lost events, every port is read again.
+9. After lost events, every port is read again.
 
 ## Other rules
-- A wrap, a reload and a port's first reading are believed only when the port is read again, a
-  settling time later, and has the same generation. Other growth is logged at once.
-- So what a port does within the settling time before a reload may go unreported: a wrap and the
-  growth after it, or the whole of a load that short.
+- A port's rate is the sum of all four counters, breaks included, in a sliding window of time.
+- A wrap and a port's first reading are believed only when the port is read again, a settling time
+  later, and has the same generation. Until then a wrap isn't logged, even at a stop, since half of
+  a reload looks the same. Growth that was read after it may be logged first.
+- Rises of one counter that come due together are logged as one delta.
+- Reloads that come within a settling time of each other are logged as one `reload`.
+- If a port can't be read after its generation has changed, the `reload` is still logged, with
+  what its totals were seen to rise by, counting from 0 where they fell.
 - A port is read as a whole, so one bad file holds up its other counters until it's mended. It's
   tried again every second, and `unreadable` is logged once, if the failure lasts a second.
 - A port that goes away keeps its last reading, and is compared with that if it comes back.
@@ -35,4 +42,5 @@
 - An error counts toward the rate from when its delta is logged. So errors that built up while a
   port couldn't be read count as if they came at once.
 - At SIGINT, SIGTERM or SIGHUP every port is read a last time, and then the program ends by that
-  signal. Nothing is saved, so the next run starts from new baselines.
+  signal. It first waits one settling time if a wrap or a new generation is held. Nothing is saved,
+  so the next run starts from new baselines.

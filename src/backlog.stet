@@ -12,6 +12,8 @@ data Entry { growth: Growth, due_at: MonotonicTime, is_logged: Bool = false }
 
 pub type Backlog { entries: List<Entry> = [] }  // in the order that they're due
 
+pub fn Backlog.new() -> Backlog { Backlog {} }
+
 // Holds each total that has changed.
 pub fn Backlog.add(edit self, step: Step, due_at: MonotonicTime) {
   require not step.is_reload()

@@ -221,7 +221,7 @@ test "a reload that replaces the driver's whole folder is followed" with scenari
       info reload port=ttyS1 from=1 to=2
       """
     set("ttyS1/breaks", 1)
-    expect run.log_after(50ms) == "info delta port=ttyS1 counter=breaks delta=1 total=1"
+    expect run.log_after(150ms) == "info delta port=ttyS1 counter=breaks delta=1 total=1"
   })
 }
 
@@ -363,6 +363,10 @@ fn write_in_turn(writes: [(Str, Int)]) {
   }
 }
 
+fn remove_port() {
+  main_host().run_function(() => io.remove_tree("driver/ttyS0", durable: false))
+}
+
 fn sum_of_deltas(log: Str) -> Int {
   log.words().filter_map(word => (try word.strip_prefix("delta=")).to_int()).sum()
 }
@@ -475,7 +479,7 @@ test "growth is logged, and warns, though the port then goes away" with scenario
     var run = start_on_one_port()
     set("ttyS0/breaks", 15)
     wait(200ms)
-    main_host().run_function(() => io.remove_tree("driver/ttyS0", durable: false))
+    remove_port()
     expect run.log_after(850ms) == """
       info delta port=ttyS0 counter=breaks delta=15 total=15
       warn over threshold port=ttyS0 window=60s threshold=10 errors=15
@@ -492,5 +496,61 @@ test "growth is logged though the watcher is then stopped" with scenarios {
     run.process.signal(:term)
     expect run.process.wait_for_exit(100ms) == 143
     expect run.log_after(0s) == "info delta port=ttyS0 counter=parity delta=5 total=5"
+  })
+}
+
+test "a reload's growth is logged though the port then goes away" with scenarios {
+  with_machine(() => {
+    // The reload never gets to the overruns, so they aren't the new load's.
+    var run = start_on_one_port([("overruns", 50)])
+    write_in_turn([("parity", 5), ("parity", 3), ("generation", 2)])
+    wait(200ms)
+    remove_port()
+    expect run.log_after(5s) == """
+      info delta port=ttyS0 counter=parity delta=5 total=5
+      info reload port=ttyS0 from=1 to=2
+      info delta port=ttyS0 counter=parity delta=3 total=3
+      warn unreadable port=ttyS0 reason=its folder is gone
+      """
+    set("ttyS0/parity", 3)
+    write_in_turn([("breaks", 0), ("framing", 0), ("overruns", 0), ("generation", 2)])
+    expect run.log_after(5s) == "info readable again port=ttyS0"
+  })
+}
+
+test "a fall isn't called a wrap when the port goes away, and holds up no growth" with scenarios {
+  with_machine(() => {
+    var run = start_on_one_port([("parity", 50)])
+    write_in_turn([("parity", 0), ("framing", 6)])
+    remove_port()
+    expect run.log_after(5s) == """
+      info delta port=ttyS0 counter=framing delta=6 total=6
+      warn unreadable port=ttyS0 reason=its folder is gone
+      """
+  })
+}
+
+test "a reload that a garbled file hides is counted once" with scenarios {
+  with_machine(() => {
+    var run = start_on_one_port()
+    write_in_turn([("framing", 6)])
+    main_host().write_file("driver/ttyS0/{each("breaks", "generation")}", "oops\n")
+    log = run.log_after(each(200ms, 3s))
+    write_in_turn([("generation", 2), ("breaks", 0)])
+    whole_log = log + "\n" + run.log_after(5s)
+    expect sum_of_deltas(whole_log) == 6 and whole_log.count("reload") == 1
+  })
+}
+
+test "a stop just after a reload logs the new load's errors once" with scenarios {
+  with_machine(() => {
+    var run = start_on_one_port([("framing", 2)])
+    write_in_turn([("framing", 6), ("generation", 2)])
+    run.process.signal(:term)
+    expect run.process.wait_for_exit(2s) == 143
+    expect run.log_after(0s) == """
+      info reload port=ttyS0 from=1 to=2
+      info delta port=ttyS0 counter=framing delta=6 total=6
+      """
   })
 }

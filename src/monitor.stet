@@ -1,10 +1,9 @@
 // Looks after one port: reads its files, and logs what has happened.
 import tasks
 import ./alarm { Alarm, Limit }
-import ./counters { Counter }
 import ./driver { Unreadable }
 import ./report
-import ./tracker { Sample, Tracker }
+import ./tracker { Finding, Sample, Tracker }
 
 // A file is briefly empty whenever it's rewritten, so a failure only matters if it lasts this long.
 const patience = 1s
@@ -30,52 +29,54 @@ pub fn Monitor.new(name: Str, settle: Duration, limit: Limit) -> Monitor {
 
 // When to check the port again, even if its files don't change.
 pub fn Monitor.due_at(self) -> MonotonicTime? {
-  next_reading = @trouble?.retry_at else @tracker.settles_at()
-  [next_reading, @alarm.clears_at()].filter_map(time => time).min()
+  [@trouble?.retry_at, @tracker.settles_at(), @alarm.clears_at()].filter_map(time => time).min()
 }
 
-pub fn Monitor.is_settling(self) -> Bool { @tracker.settles_at() is not none }
+pub fn Monitor.is_settling(self) -> Bool { @tracker.is_settling() }
 
-pub fn Monitor.check(edit self, top: Path) {
-  @take_sample(top)
-  errors = @report_findings()
-  if @alarm.update(Clock.monotonic(), errors) is some(crossing) {
-    report.crossing(@name, crossing, @alarm.limit)
-  }
-}
+pub fn Monitor.check(edit self, top: Path) { @log(@take_sample(top)) }
 
-fn Monitor.take_sample(edit self, top: Path) {
+// Logs the growth that's held, as the watcher is stopping.
+pub fn Monitor.flush(edit self) { @log(@tracker.flush()) }
+
+fn Monitor.take_sample(edit self, top: Path) -> List<Finding> {
   began = Clock.monotonic()
   reading = driver.read_port(top, @name) catch reason {
     if reason is not :absent { @is_port = true }
-    if not tasks.is_canceled() { @note_failure(reason, Clock.monotonic()) }
-    return
+    if tasks.is_canceled() { return [] }
+    @note_failure(reason, Clock.monotonic())
+    return @tracker.miss(began)
   }
 
   @is_port = true
-  @tracker.add(Sample { reading, began, ended: Clock.monotonic() })
+  sample = Sample { reading, began, ended: Clock.monotonic() }
   if @trouble.take() is some(past) and past.is_reported { report.readable(@name) }
+  @tracker.add(sample)
 }
 
-// Returns the sum of the deltas that it logged.
-fn Monitor.report_findings(edit self) -> Size {
+// Logs the findings, and counts their errors toward the port's rate.
+fn Monitor.log(edit self, findings: [Finding]) {
   var errors = 0
-  while @tracker.next() is some(finding) {
+  for finding in findings {
     match finding {
       :baseline(first) => report.baseline(@name, first)
-      :growth(step) => {
-        report.growth(@name, step)
-        errors += Counter.all.sum(counter => step.delta(counter))
+      :reload(from, to) => report.reload(@name, from, to)
+      :growth(growth) => {
+        report.growth(@name, growth)
+        errors += growth.errors
       }
     }
   }
 
-  errors
+  if @alarm.update(Clock.monotonic(), errors) is some(crossing) {
+    report.crossing(@name, crossing, @alarm.limit)
+  }
 }
 
 fn Monitor.note_failure(edit self, reason: Unreadable, now: MonotonicTime) {
   since = @trouble?.since else now
   has_lasted = now - since >= patience
   if has_lasted and @trouble?.is_reported != true { report.unreadable(@name, reason) }
-  @trouble = Trouble { since, retry_at: now + retry_interval, is_reported: has_lasted }
+  retry_at = if has_lasted { now + retry_interval } else { since + patience }
+  @trouble = Trouble { since, retry_at, is_reported: has_lasted }
 }

@@ -1,7 +1,8 @@
 // Every line that's logged about a port.
 import logging
 import ./alarm { Crossing, Limit }
-import ./counters { Counter, Reading, Step }
+import ./backlog { Growth }
+import ./counters { Generation, Reading }
 import ./driver { Unreadable }
 
 pub fn baseline(name: Str, reading: Reading) {
@@ -19,28 +20,17 @@ pub fn baseline(name: Str, reading: Reading) {
   )
 }
 
-pub fn growth(name: Str, step: Step) {
-  if step.is_reload() {
-    logging.log(
-      :info,
-      "reload",
-      [("port", "{name}")],
-      [("from", step.earlier.generation), ("to", step.later.generation)],
-    )
+pub fn reload(name: Str, from: Generation, to: Generation) {
+  logging.log(:info, "reload", [("port", "{name}")], [("from", from), ("to", to)])
+}
+
+pub fn growth(name: Str, change: Growth) {
+  fields: List<(LogLine, LogLine)> = [("port", "{name}"), ("counter", "{change.counter.name}")]
+  if change.fell_from is some(from) {
+    logging.log(:info, "wrap", fields, [("from", from), ("to", change.total)])
   }
 
-  for counter in Counter.all {
-    fields: List<(LogLine, LogLine)> = [("port", "{name}"), ("counter", "{counter.name}")]
-    total = step.later.total(counter)
-    if step.is_wrap(counter) {
-      logging.log(:info, "wrap", fields, [("from", step.earlier.total(counter)), ("to", total)])
-    }
-
-    delta = step.delta(counter)
-    if delta > 0 {
-      logging.log(:info, "delta", fields, [("delta", delta), ("total", total)])
-    }
-  }
+  logging.log(:info, "delta", fields, [("delta", change.errors), ("total", change.total)])
 }
 
 pub fn crossing(name: Str, change: Crossing, limit: Limit) {

@@ -1,93 +1,124 @@
-// Decides which of a port's readings to believe.
+// Decides what a port's readings mean, and when to believe them.
 //
-// A reload changes five files, one at a time. Halfway through, a total may have been reset under
-// the old generation, which looks like a wrap, or an old total may stand under the new generation.
-// So a wrap or a new generation is held back until any reload has had time to finish.
-import ./counters { Counter, Reading, Step }
+// A reload changes five files, one at a time. Halfway through, a new total may stand under the old
+// generation, where it looks like growth or a wrap, or an old total under the new generation. So
+// every change is held back until any reload has had time to finish.
+import ./backlog { Backlog, Growth, combined }
+import ./counters { Counter, Generation, Reading, Step }
 
 // A reading, and when it was taken. The process may be paused for any time while it reads.
 pub data Sample { reading: Reading, began: MonotonicTime, ended: MonotonicTime }
 
-pub type Finding = baseline(Reading) | growth(Step)
+pub type Finding = baseline(Reading) | reload(from: Generation, to: Generation) | growth(Growth)
 
 pub type Tracker {
   settle: Duration,  // the longest that a reload takes to change a port's files
-  accepted: Reading? = none,
-  held: Deque<Sample> = Deque(),
+  latest: Reading? = none,
+  accepted: Reading? = none,  // the last reading whose generation had settled
+  logged_generation: Generation? = none,
+  backlog: Backlog = Backlog.new(),
+  // A new load has nothing logged until this time.
+  paused_until: MonotonicTime = MonotonicTime.distant_past(),
+  // The last time that the port was known to have `latest`'s generation.
+  checked_at: MonotonicTime = MonotonicTime.distant_past(),
+  // The last time that the port was read, or couldn't be.
+  tried_at: MonotonicTime = MonotonicTime.distant_past(),
 }
-  claim every i in 0..@held.size { @held[i].reading.generation == @held[0].reading.generation }
 
 pub fn Tracker.new(settle: Duration) -> Tracker { Tracker { settle } }
 
-// Takes a port's newest sample. Call `next` afterward, until it returns none.
-pub fn Tracker.add(edit self, sample: Sample) {
-  claim @accepted == old @accepted and @held.last() == sample
-
-  // Only a reload makes the tracker forget a sample.
-  claim if (old @held).all(held => held.reading.generation == sample.reading.generation) {
-    @held.size == old @held.size + 1 and every i in 0..old @held.size { @held[i] == (old @held)[i] }
-  }
-
-  if @held.first() is some(oldest) and oldest.reading.generation != sample.reading.generation {
-    @held.clear()
-  }
-
-  @held.push_back(sample)
-}
-
 // When the port has to be read again to confirm what's held, even if its files don't change.
-pub fn Tracker.settles_at(self) -> MonotonicTime? { (try @held.first()).ended + @settle }
-
-// Whether the generation is the same as it was a whole settling time ago.
-spec fn Tracker.has_settled(self) -> Bool {
-  @held.size > 0 and @held[@held.size - 1].began >= @held[0].ended + @settle
+pub fn Tracker.settles_at(self) -> MonotonicTime? {
+  next_due = @backlog.next_due_after(@tried_at)
+  if @paused_until <= @tried_at {
+    next_due
+  } else {
+    min(@paused_until, next_due else @paused_until)
+  }
 }
 
-pub fn Tracker.next(edit self) -> Finding? {
-  // Each step starts where the last one ended, so no growth is counted twice or falls between two.
-  claim match result {
-    some(:baseline(reading)) => old @accepted is none and @accepted == reading
-    some(:growth(step)) => old @accepted == step.earlier and @accepted == step.later
-    none => identical(self, old self)
+// Whether a wrap or a new generation is held, which only a later reading can confirm.
+pub fn Tracker.is_settling(self) -> Bool { @has_new_generation() or @backlog.has_fall() }
+
+fn Tracker.has_new_generation(self) -> Bool { @latest?.generation != @accepted?.generation }
+
+// Takes a port's newest sample, and returns what can now be logged.
+pub fn Tracker.add(edit self, sample: Sample) -> List<Finding> {
+  var findings = as_findings(@record(sample))
+  if sample.began < @paused_until { return findings }
+
+  reading = sample.reading
+  earlier = replace(edit @accepted, reading) else {
+    @logged_generation = reading.generation
+    return [:baseline(reading)]
   }
 
-  // Within one generation every sample is used, in order, so no wrap is skipped.
-  claim if result is some(:growth(step)) and step.later.generation == step.earlier.generation {
-    step.later == (old @held)[0].reading
-      and @held.size == old @held.size - 1
-      and every i in 0..@held.size { @held[i] == (old @held)[i + 1] }
+  findings += @announce_reload()
+  step = Step { earlier, later: reading }
+  if step.is_reload() { @start_load(step) }
+  if sample.began >= @paused_until { findings += as_findings(@backlog.confirm(sample.began)) }
+  findings
+}
+
+// The port couldn't be read. Returns what can't wait for it any longer.
+pub fn Tracker.miss(edit self, began: MonotonicTime) -> List<Finding> {
+  @tried_at = began
+  if began < @paused_until { [] } else { @release_unconfirmed(began) }
+}
+
+// Returns all that's held and needs no other reading, since there may be none.
+pub fn Tracker.flush(edit self) -> List<Finding> {
+  @release_unconfirmed(MonotonicTime.distant_future())
+}
+
+fn Tracker.release_unconfirmed(edit self, due_by: MonotonicTime) -> List<Finding> {
+  @announce_reload() + as_findings(@backlog.release_rises(due_by))
+}
+
+// Holds the sample's changes. Returns any growth that it shows to be an old load's.
+fn Tracker.record(edit self, sample: Sample) -> List<Growth> {
+  reading = sample.reading
+  due_at = sample.ended + @settle
+  var released = List<Growth>()
+  if @latest?.generation != reading.generation {
+    released = @backlog.close_load(@checked_at)
+    @paused_until = due_at
   }
 
-  // A total that fell isn't called a wrap while a reload could still explain it.
-  claim if result is some(:growth(step)) and any counter: Counter { step.is_wrap(counter) } {
-    (old self).has_settled()
+  @checked_at = sample.began
+  @tried_at = sample.began
+  earlier = replace(edit @latest, reading) else return released
+  if @accepted is none { return released }
+
+  // The totals don't change along with the generation, so they're compared whatever it is.
+  later = Reading { ..reading, generation: earlier.generation }
+  @backlog.add(Step { earlier, later }, due_at)
+  if @has_new_generation() {
+    for counter in Counter.all { released += @backlog.take_fall_as_reset(counter) }
   }
 
-  // A generation's first totals are those that were read after it had settled.
-  claim if @accepted?.generation != (old @accepted)?.generation {
-    (old self).has_settled() and @accepted == (old @held).last()?.reading
+  released
+}
+
+fn Tracker.announce_reload(edit self) -> List<Finding> {
+  from = @logged_generation else return []
+  to = @latest?.generation else return []
+  @logged_generation = to
+  if from == to { [] } else { [:reload(from, to)] }
+}
+
+fn Tracker.start_load(edit self, step: Step) {
+  for counter in Counter.all {
+    @backlog.start_load(counter, u32(step.delta(counter)), @paused_until)
   }
 
-  claim if (old self).has_settled() { result is not none }
-
-  oldest = try @held.first()
-  newest = try @held.last()
-  has_settled = newest.began >= oldest.ended + @settle
-
-  if @accepted is some(earlier) and earlier.generation == oldest.reading.generation {
-    step = Step { earlier, later: oldest.reading }
-    if not has_settled and Counter.all.any(counter => step.is_wrap(counter)) { return none }
-    @held.pop_front()
-    @accepted = step.later
-    return :growth(step)
+  // Waiting for all the new totals gives each counter one delta, in any order of writing. A busy
+  // port isn't waited for, so that nothing is held for more than two settling times.
+  if @backlog.first_due_at() is some(first) and @backlog.last_due_at() is some(last) {
+    @paused_until = min(last, first + @settle)
   }
+}
 
-  // This generation is new to us. Its samples before the newest may have the old load's totals.
-  if not has_settled { return none }
-  later = newest.reading
-  @held.clear()
-  match replace(edit @accepted, later) {
-    some(earlier) => :growth(Step { earlier, later })
-    none => :baseline(later)
-  }
+fn as_findings(growths: [Growth]) -> List<Finding> {
+  combined(growths).map(growth => Finding.growth(growth))
 }

@@ -19,13 +19,14 @@ fn Bench.new(total: u32) -> Bench {
 fn Bench.look(edit self, takes: Duration = 0s) {
   [breaks, framing, parity, overruns] = @totals
   reading = Reading { generation: @generation, breaks, framing, parity, overruns }
-  @tracker.add(Sample { reading, began: @now, ended: @now + takes })
-  while @tracker.next() is some(finding) {
-    :growth(step) = finding else continue
-    for counter in Counter.all { @reported[Int(counter)] += step.delta(counter) }
-  }
-
+  @count(@tracker.add(Sample { reading, began: @now, ended: @now + takes }))
   @now += takes + 1ms
+}
+
+fn Bench.count(edit self, findings: [Finding]) {
+  for finding in findings {
+    if finding is :growth(growth) { @reported[Int(growth.counter)] += growth.errors }
+  }
 }
 
 // Reads the port whenever the tracker asks, until nothing is held.
@@ -48,9 +49,14 @@ fn Bench.pass(edit self, time: Duration) {
   @now = max(@now, end)
 }
 
-test "plain growth is found at once" {
+test "plain growth is found after exactly the settling time" {
   var bench = Bench.new(10)
+  start = bench.now
   bench.totals[1] = 13
+  bench.look()
+  bench.now = start + settle - 1ms
+  bench.look()
+  expect bench.reported == [0, 0, 0, 0]
   bench.look()
   expect bench.reported == [0, 3, 0, 0] and bench.tracker.settles_at() is none
 }

@@ -35,9 +35,14 @@ pub fn run(chosen: Options) {
 // Takes a last reading, so that the log accounts for the totals as they were at the stop.
 fn Watcher.finish(edit self) {
   @poll()
+  for _, edit watched in @monitors {
+    if not watched.is_settling() { watched.flush() }
+  }
+
   if @monitors.any((_, watched) => watched.is_settling()) {
     _ = tasks.sleep(@options.settle)
     @poll()
+    for _, edit watched in @monitors { watched.flush() }
   }
 }
 
