@@ -5,7 +5,8 @@
   settles. We use the lowest that's read, so a rise is the old load's once the total falls below it.
 - **What's the delta if a rise had to be logged before its reload could be read?** That happens when
   the port stays unreadable, or the watcher is stopping. The whole new total would count the rise
-  twice, so we log only the rest of it.
+  twice, so we log only the rest of it. But if the port's folder was gone, or still had the old
+  generation, a settling time after the rise, then the rise was the old load's, and we log it all.
 
 ## Rules that must always hold
 1. A reported delta is never negative.

@@ -34,6 +34,17 @@ pub fn read_port(top: Path, name: Str) -> Reading {
   read_files(open_port(top, name)) catch io.Error(e) { fail Unreadable.file_error(e) }
 }
 
+// What can still be seen of a port that gives no reading.
+pub type Glimpse = gone | generation(Generation) | nothing
+
+pub fn glimpse_port(top: Path, name: Str) -> Glimpse {
+  generation = read_generation(open_port(top, name)) catch e {
+    return if e is Unreadable(:absent) { :gone } else { :nothing }
+  }
+
+  :generation(generation)
+}
+
 // A Folder follows no link and refuses a pipe, so no file can hold up the other ports.
 fn open_port(top: Path, name: Str) -> io.Folder {
   io.Folder.open_to_read(top).subfolder(name) catch io.Error {

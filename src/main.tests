@@ -534,7 +534,9 @@ test "a reload that a garbled file hides is counted once" with scenarios {
   with_machine(() => {
     var run = start_on_one_port()
     write_in_turn([("framing", 6)])
-    main_host().write_file("driver/ttyS0/{each("breaks", "generation")}", "oops\n")
+    garbled = each("breaks", "generation")
+    set("ttyS0/{garbled}", -1)
+    if garbled != "generation" { set("ttyS0/generation", 2) }
     log = run.log_after(each(200ms, 3s))
     write_in_turn([("generation", 2), ("breaks", 0)])
     whole_log = log + "\n" + run.log_after(5s)
@@ -552,5 +554,24 @@ test "a stop just after a reload logs the new load's errors once" with scenarios
       info reload port=ttyS0 from=1 to=2
       info delta port=ttyS0 counter=framing delta=6 total=6
       """
+  })
+}
+
+test "a reload long after a port was lost is logged with its whole total" with scenarios {
+  with_machine(() => {
+    var run = start_on_one_port()
+    write_in_turn([("framing", 4)])
+    if each(true, false) { write_in_turn([("generation", 2)]) }
+    if each(true, false) { remove_port() } else { set("ttyS0/breaks", -1) }
+    expect sum_of_deltas(run.log_after(5s)) == 4
+    write_in_turn([
+      ("generation", 3),
+      ("breaks", 0),
+      ("framing", 6),
+      ("parity", 0),
+      ("overruns", 0),
+    ])
+    expect run.log_after(5s)
+      .ends_with("to=3\ninfo delta port=ttyS0 counter=framing delta=6 total=6")
   })
 }

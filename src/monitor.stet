@@ -45,7 +45,7 @@ fn Monitor.take_sample(edit self, top: Path) -> List<Finding> {
     if reason is not :absent { @is_port = true }
     if tasks.is_canceled() { return [] }
     @note_failure(reason, Clock.monotonic())
-    return @tracker.miss(began)
+    return @tracker.miss(began, driver.glimpse_port(top, @name))
   }
 
   @is_port = true

@@ -5,6 +5,7 @@
 // every change is held back until any reload has had time to finish.
 import ./backlog { Backlog, Growth, combined }
 import ./counters { Counter, Generation, Reading, Step }
+import ./driver { Glimpse }
 
 // A reading, and when it was taken. The process may be paused for any time while it reads.
 pub data Sample { reading: Reading, began: MonotonicTime, ended: MonotonicTime }
@@ -19,7 +20,7 @@ pub type Tracker {
   backlog: Backlog = Backlog.new(),
   // A new load has nothing logged until this time.
   paused_until: MonotonicTime = MonotonicTime.distant_past(),
-  // The last time that the port was known to have `latest`'s generation.
+  // The last time that no reload had followed `latest`, as far as the files showed.
   checked_at: MonotonicTime = MonotonicTime.distant_past(),
   // The last time that the port was read, or couldn't be.
   tried_at: MonotonicTime = MonotonicTime.distant_past(),
@@ -61,8 +62,15 @@ pub fn Tracker.add(edit self, sample: Sample) -> List<Finding> {
 }
 
 // The port couldn't be read. Returns what can't wait for it any longer.
-pub fn Tracker.miss(edit self, began: MonotonicTime) -> List<Finding> {
+pub fn Tracker.miss(edit self, began: MonotonicTime, glimpse: Glimpse) -> List<Finding> {
   @tried_at = began
+  rules_out_reload = match glimpse {
+    :gone => true
+    :generation(generation) => @latest?.generation == generation
+    :nothing => false
+  }
+
+  if rules_out_reload { @checked_at = began }
   if began < @paused_until { [] } else { @release_unconfirmed(began) }
 }
 
