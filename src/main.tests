@@ -575,3 +575,28 @@ test "a reload long after a port was lost is logged with its whole total" with s
       .ends_with("to=3\ninfo delta port=ttyS0 counter=framing delta=6 total=6")
   })
 }
+
+test "growth isn't kept waiting for a poll, when the watch is lost" with scenarios {
+  with_machine(() => {
+    var run = start_on_two_ports()
+    write_in_turn([("breaks", 101)])
+    main_host().run_function(() => io.remove_tree("driver", durable: false))
+    expect run.log_after(120ms).ends_with("info delta port=ttyS0 counter=breaks delta=1 total=101")
+  })
+}
+
+test "growth isn't kept waiting for a wrap to settle, when the watcher is stopped" with scenarios {
+  with_machine(() => {
+    var run = start_on_one_port([("parity", 4_294_967_295)])
+    set("ttyS0/framing", 6)
+    wait(800ms)
+    write_in_turn([("parity", 0)])
+    run.process.signal(:term)
+    expect run.log_after(250ms) == "info delta port=ttyS0 counter=framing delta=6 total=6"
+    expect run.process.wait_for_exit(1s) == 143
+    expect run.log_after(0s) == """
+      info wrap port=ttyS0 counter=parity from=4294967295 to=0
+      info delta port=ttyS0 counter=parity delta=1 total=0
+      """
+  })
+}

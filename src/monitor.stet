@@ -32,6 +32,7 @@ pub fn Monitor.due_at(self) -> MonotonicTime? {
   [@trouble?.retry_at, @tracker.settles_at(), @alarm.clears_at()].filter_map(time => time).min()
 }
 
+pub fn Monitor.settles_at(self) -> MonotonicTime? { @tracker.settles_at() }
 pub fn Monitor.is_settling(self) -> Bool { @tracker.is_settling() }
 
 pub fn Monitor.check(edit self, top: Path) { @log(@take_sample(top)) }

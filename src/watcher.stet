@@ -40,7 +40,7 @@ fn Watcher.finish(edit self) {
   }
 
   if @monitors.any((_, watched) => watched.is_settling()) {
-    _ = tasks.sleep(@options.settle)
+    _ = @sleep(@options.settle)
     @poll()
     for _, edit watched in @monitors { watched.flush() }
   }
@@ -76,7 +76,7 @@ fn Watcher.start_watch(edit self) -> TreeWatch {
 fn Watcher.follow(edit self, take tree: TreeWatch) {
   while not tasks.is_canceled() {
     @check_ports()
-    changes = tasks.limit_waits(@time_until_due(), () => tree.next())
+    changes = tasks.limit_waits(@time_until(Monitor.due_at), () => tree.next())
     for change in changes else [] { @notice(change) }
   }
 }
@@ -84,7 +84,7 @@ fn Watcher.follow(edit self, take tree: TreeWatch) {
 // Unloading the driver may remove its whole folder, and the system may run out of watches. Until
 // there's a watch again, the ports are polled. Returns none if the task is canceled.
 fn Watcher.poll_until_watched(edit self) -> TreeWatch? {
-  while tasks.sleep(poll_interval) is :woke {
+  while @sleep(poll_interval) {
     return @start_watch() catch _ {
       @poll()
       continue
@@ -94,14 +94,26 @@ fn Watcher.poll_until_watched(edit self) -> TreeWatch? {
   none
 }
 
+// Lets time pass without a watch, but wakes for what the ports hold, so that it isn't logged late.
+// Returns false if the task is canceled.
+fn Watcher.sleep(edit self, time: Duration) -> Bool {
+  end = Clock.monotonic() + time
+  while tasks.sleep(min(@time_until(Monitor.settles_at), end - Clock.monotonic())) is :woke {
+    if Clock.monotonic() >= end { return true }
+    @check_ports()
+  }
+
+  false
+}
+
 fn Watcher.poll(edit self) {
   // If the folder can't be listed, each known port is still read, and reports its own failure.
   @rescan() catch _ {}
   @check_ports()
 }
 
-fn Watcher.time_until_due(self) -> Duration {
-  earliest = @monitors.filter_map((_, watched) => watched.due_at()).min() else return forever
+fn Watcher.time_until(self, deadline: fn(Monitor) -> MonotonicTime?) -> Duration {
+  earliest = @monitors.filter_map((_, watched) => deadline(watched)).min() else return forever
 
   // A limit of 0s would skip the wait, and with it any changes that are ready.
   max(earliest - Clock.monotonic(), 1ms)
