@@ -145,13 +145,19 @@ fn Bench.write(edit self, reload: Reload, file: FileNumber) {
   if file == 4 { @generation += 1 } else { @totals[file] = reload.totals[file] }
 }
 
-type Action = errors(Counter, Few) | wait(Tenths) | look | reload(Reload, looks_after: [Bool; 5])
+type Action =
+  | errors(Counter, Few)
+  | wait(Tenths)
+  | look
+  | miss(can_see_generation: Bool)
+  | flush
+  | reload(Reload, looks_after: [Bool; 5])
 
 test "no error is made up, wherever in a reload the watcher looks" (
   start: Few,
   actions: List<Action>,
 ) {
-  var bench = Bench.new(start), happened = [0; 4]
+  var bench = Bench.new(start), happened = [0; 4], is_load_unread = false
   for action in actions {
     match action {
       :errors(counter, count) => {
@@ -159,17 +165,25 @@ test "no error is made up, wherever in a reload the watcher looks" (
         bench.totals[Int(counter)] += count
       }
       :wait(tenths) => bench.now += settle / 10 * tenths
-      :look => bench.look()
+      :look => {
+        bench.look()
+        is_load_unread = false
+      }
+      :miss(can_see_generation) => {
+        glimpse: Glimpse = if can_see_generation { :generation(bench.generation) } else { :nothing }
+        bench.count(bench.tracker.miss(bench.now, glimpse))
+      }
+      :flush => bench.count(bench.tracker.flush())
       :reload(reload, looks_after) => {
+        // Each load is read at least once.
+        if is_load_unread { bench.look() }
+        is_load_unread = true
         for i in 0..4 { happened[i] += reload.totals[i] }
         for file in reload.files() {
           bench.write(reload, file)
           if looks_after[file] { bench.look() }
           bench.now += 1ms * reload.gap_ms
         }
-
-        // Each load is read at least once.
-        bench.look()
       }
     }
 
@@ -210,4 +224,57 @@ test "the only errors left out are a load's last, when the next load's total isn
 
   bench.pass(settle)
   expect bench.reported == expected
+}
+
+data Burst { counter: Counter, errors: Few, is_readable: Bool, then_wait: Tenths }
+
+test "growth that was read is logged within the settling time, readable or not" (
+  bursts: List<Burst>,
+) {
+  var bench = Bench.new(0), history = List<(MonotonicTime, Int)>()
+  for burst in bursts {
+    bench.totals[Int(burst.counter)] += burst.errors
+    history.push((bench.now, burst.errors))
+    bench.look()
+    end = bench.now + settle / 10 * burst.then_wait
+    while bench.tracker.settles_at() is some(due) and due <= end {
+      bench.now = max(bench.now, due)
+      if burst.is_readable {
+        bench.look()
+      } else {
+        bench.count(bench.tracker.miss(bench.now, :nothing))
+      }
+    }
+
+    bench.now = max(bench.now, end)
+    expect bench.reported.sum() >= history.sum(((at, n)) => if at + settle <= end { n } else { 0 })
+  }
+
+  bench.count(bench.tracker.flush())
+  expect bench.reported.sum() == bursts.sum(burst => Int(burst.errors))
+}
+
+test "a busy port's errors are logged within two settling times, across a reload" (
+  next: Reload,
+  busy: Counter,
+) {
+  var bench = Bench.new(1000), history = List<(MonotonicTime, Int)>()
+  for tick in 0..60 {
+    // The reload takes 40ms, and every total falls, so nothing may be left out.
+    if next.files().get(tick - 20) is some(file) {
+      bench.write(next, file)
+      if file < 4 { history.push((bench.now, next.totals[file])) }
+      bench.look()
+    }
+
+    bench.totals[Int(busy)] += 1
+    history.push((bench.now, 1))
+    bench.look()
+    bench.pass(8ms)
+    overdue = history.sum(((at, n)) => if at + settle * 2 < bench.now { n } else { 0 })
+    expect bench.reported.sum() >= overdue
+  }
+
+  bench.pass(settle)
+  expect bench.reported.sum() == history.sum(((_, n)) => n)
 }
