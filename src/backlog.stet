@@ -4,19 +4,62 @@ import ./counters { Counter, Step }
 // How much a counter grew to reach `total`. If the total fell, `errors` supposes that it wrapped.
 pub data Growth { counter: Counter, errors: Size, total: u32, fell_from: u32? = none }
 
-fn Growth.is_rise(self) -> Bool { @fell_from is none }
+pub fn Growth.is_rise(self) -> Bool { @fell_from is none }
 
 // `due_at` is a settling time after the growth was read. An entry that's logged early is kept, so
 // that its errors aren't counted again if they turn out to be part of a new load's total.
-data Entry { growth: Growth, due_at: MonotonicTime, is_logged: Bool = false }
+pub data Entry { growth: Growth, due_at: MonotonicTime, is_logged: Bool = false }
 
-pub type Backlog { entries: List<Entry> = [] }  // in the order that they're due
+pub type Backlog { pub readonly entries: List<Entry> = [] }
+  claim every i in 0..@entries.size {
+    every j in i..@entries.size { @entries[i].due_at <= @entries[j].due_at }
+  }
+
+pub spec fn errors_of(growth: Growth, counter: Counter) -> Int {
+  if growth.counter == counter { growth.errors } else { 0 }
+}
+
+pub spec fn errors_in(growths: [Growth], counter: Counter) -> Int {
+  growths.sum(growth => errors_of(growth, counter))
+}
+
+pub spec fn Growth.is_fall_of(self, counter: Counter) -> Bool {
+  @counter == counter and not @is_rise()
+}
+
+pub spec fn falls_in(growths: [Growth], counter: Counter) -> Int {
+  growths.count(growth => growth.is_fall_of(counter))
+}
+
+// How many of a counter's falls are still to be logged.
+pub spec fn Backlog.falls(self, counter: Counter) -> Int {
+  @entries.count(entry => not entry.is_logged and entry.growth.is_fall_of(counter))
+}
+
+// How many of a counter's errors are still to be logged.
+pub spec fn Backlog.owed(self, counter: Counter) -> Int {
+  @entries.sum(entry => if entry.is_logged { 0 } else { errors_of(entry.growth, counter) })
+}
+
+// Whether every fall that's held was in `earlier` too.
+pub spec fn Backlog.has_no_new_fall(self, earlier: Backlog) -> Bool {
+  every entry in @entries { entry.growth.is_rise() or earlier.entries.has(entry) }
+}
 
 pub fn Backlog.new() -> Backlog { Backlog {} }
 
 // Holds each total that has changed.
 pub fn Backlog.add(edit self, step: Step, due_at: MonotonicTime) {
   require not step.is_reload()
+  claim every counter: Counter {
+    @owed(counter) == (old self).owed(counter) + step.delta(counter)
+  }
+
+  claim every counter: Counter {
+    @falls(counter) == (old self).falls(counter) + if step.is_wrap(counter) { 1 } else { 0 }
+  }
+
+  claim every entry in @entries { (old @entries).has(entry) or entry.due_at == due_at }
 
   for counter in Counter.all {
     fell_from: u32? = if step.is_wrap(counter) { step.earlier.total(counter) } else { none }
@@ -26,6 +69,17 @@ pub fn Backlog.add(edit self, step: Step, due_at: MonotonicTime) {
 }
 
 fn Backlog.hold(edit self, growth: Growth, due_at: MonotonicTime) {
+  claim every counter: Counter {
+    @owed(counter) == (old self).owed(counter) + errors_of(growth, counter)
+      and @falls(counter)
+        == (old self).falls(counter)
+          + if growth.errors > 0 and growth.is_fall_of(counter) { 1 } else { 0 }
+  }
+
+  claim every entry in @entries {
+    (old @entries).has(entry) or entry == Entry { growth, due_at }
+  }
+
   if growth.errors > 0 {
     @entries.insert(@count_due(due_at), Entry { growth, due_at })
   }
@@ -46,6 +100,20 @@ pub fn Backlog.has_fall(self) -> Bool { @entries.any(entry => not entry.growth.i
 
 // Releases all that's due. There has been no reload, so a total that fell has wrapped.
 pub fn Backlog.confirm(edit self, now: MonotonicTime) -> List<Growth> {
+  claim every counter: Counter {
+    errors_in(result, counter) + @owed(counter) == (old self).owed(counter)
+  }
+
+  claim every counter: Counter {
+    falls_in(result, counter) + @falls(counter) == (old self).falls(counter)
+  }
+
+  claim every growth in result {
+    any entry in old @entries { entry.growth == growth and entry.due_at <= now }
+  }
+
+  claim every entry in @entries { entry.due_at > now and (old @entries).has(entry) }
+
   count = @count_due(now)
   released = @entries[..count].filter(entry => not entry.is_logged).map(entry => entry.growth)
   @entries.remove_range(0, count)
@@ -55,6 +123,15 @@ pub fn Backlog.confirm(edit self, now: MonotonicTime) -> List<Growth> {
 // Releases the rises that are due, with no reading to confirm them. Whichever load a rise belongs
 // to, that many errors did happen. A fall may be no errors at all, so it has to wait.
 pub fn Backlog.release_rises(edit self, now: MonotonicTime) -> List<Growth> {
+  claim every counter: Counter {
+    errors_in(result, counter) + @owed(counter) == (old self).owed(counter)
+  }
+
+  claim result.all(growth => growth.is_rise()) and @has_no_new_fall(old self)
+  claim every entry in @entries {
+    entry.is_logged or entry.due_at > now or not entry.growth.is_rise()
+  }
+
   var released = List<Growth>()
   for edit entry in @entries {
     if entry.due_at <= now and entry.growth.is_rise() and not entry.is_logged {
@@ -68,6 +145,8 @@ pub fn Backlog.release_rises(edit self, now: MonotonicTime) -> List<Growth> {
 
 // A reload has come after `time`. Releases and forgets the rises that were too early to be its.
 pub fn Backlog.close_load(edit self, time: MonotonicTime) -> List<Growth> {
+  claim result.all(growth => growth.is_rise()) and @has_no_new_fall(old self)
+
   released = @release_rises(time)
   @entries.retain(entry => entry.due_at > time or not entry.is_logged)
   released
@@ -76,6 +155,9 @@ pub fn Backlog.close_load(edit self, time: MonotonicTime) -> List<Growth> {
 // During a reload, a total that fell was reset. So this releases the rises before the fall, which
 // were the old load's, and holds the lower total as a rise from 0.
 pub fn Backlog.take_fall_as_reset(edit self, counter: Counter) -> List<Growth> {
+  claim result.all(growth => growth.is_rise()) and @has_no_new_fall(old self)
+  claim every entry in @entries { entry.growth.counter != counter or entry.growth.is_rise() }
+
   at = @entries.find_last_where(entry => {
     entry.growth.counter == counter and not entry.growth.is_rise()
   }) else return []
@@ -97,6 +179,9 @@ pub fn Backlog.take_fall_as_reset(edit self, counter: Counter) -> List<Growth> {
 // the rest. If the total has changed lately, the next reload may have written it, so the rest is
 // due when that change is.
 pub fn Backlog.start_load(edit self, counter: Counter, total: u32, settled_at: MonotonicTime) {
+  claim @entries.sum(entry => errors_of(entry.growth, counter)) == total
+  claim @has_no_new_fall(old self)
+
   rises = @entries.filter(entry => entry.growth.counter == counter)
   errors = total - rises.sum(entry => entry.growth.errors)
   @hold(Growth { counter, errors, total }, rises.last()?.due_at else settled_at)
@@ -104,8 +189,18 @@ pub fn Backlog.start_load(edit self, counter: Counter, total: u32, settled_at: M
 
 // Puts growth in the order of its counters, and joins each run of rises into one.
 pub fn combined(growths: [Growth]) -> List<Growth> {
+  claim every counter: Counter { errors_in(result, counter) == errors_in(growths, counter) }
+  claim every counter: Counter { falls_in(result, counter) == falls_in(growths, counter) }
+  claim every growth in result { growth.is_rise() or growths.has(growth) }
+
   var joined = List<Growth>()
-  for growth in growths.sorted_by(growth => Int(growth.counter)) {
+  sorted = growths.sorted_by(growth => Int(growth.counter))
+  for at, growth in sorted {
+    invariant every counter: Counter {
+      errors_in(joined, counter) == errors_in(sorted[..at], counter)
+        and falls_in(joined, counter) == falls_in(sorted[..at], counter)
+    }
+
     if edit joined.last() is some(last)
         and last.counter == growth.counter
         and last.is_rise()

@@ -3,7 +3,7 @@
 // A reload changes five files, one at a time. Halfway through, a new total may stand under the old
 // generation, where it looks like growth or a wrap, or an old total under the new generation. So
 // every change is held back until any reload has had time to finish.
-import ./backlog { Backlog, Growth, combined }
+import ./backlog { Backlog, Growth, combined, errors_in, errors_of, falls_in }
 import ./counters { Counter, Generation, Reading, Step }
 import ./driver { Glimpse }
 
@@ -25,6 +25,23 @@ pub type Tracker {
   // The last time that the port was read, or couldn't be.
   tried_at: MonotonicTime = MonotonicTime.distant_past(),
 }
+  // A total that falls around a reload is never held as a wrap.
+  claim (@accepted is not none and @latest?.generation == @accepted?.generation)
+    or every entry in @backlog.entries { entry.growth.is_rise() }
+
+spec fn errors_found(findings: [Finding], counter: Counter) -> Int {
+  findings.sum(finding => if finding is :growth(growth) { errors_of(growth, counter) } else { 0 })
+}
+
+spec fn falls_found(findings: [Finding], counter: Counter) -> Int {
+  findings.count(finding => finding is :growth(growth) and growth.is_fall_of(counter))
+}
+
+spec fn has_no_wrap(findings: [Finding]) -> Bool {
+  every finding in findings {
+    if finding is :growth(growth) { growth.is_rise() }
+  }
+}
 
 pub fn Tracker.new(settle: Duration) -> Tracker { Tracker { settle } }
 
@@ -45,6 +62,58 @@ fn Tracker.has_new_generation(self) -> Bool { @latest?.generation != @accepted?.
 
 // Takes a port's newest sample, and returns what can now be logged.
 pub fn Tracker.add(edit self, sample: Sample) -> List<Finding> {
+  spec is_same_generation = (old @latest)?.generation == sample.reading.generation
+  spec settled_at = sample.ended + old @settle
+  claim @latest == sample.reading and @settle == old @settle
+
+  // Away from a reload, all growth since the last reading is logged or held, and so is each wrap.
+  // None of it is counted twice.
+  spec is_away_from_reload = is_same_generation and not (old self).has_new_generation()
+  claim if is_away_from_reload and old @latest is some(earlier) {
+    every counter: Counter {
+      step = Step { earlier, later: sample.reading }
+      wraps = if step.is_wrap(counter) { 1 } else { 0 }
+      errors_found(result, counter) + @backlog.owed(counter)
+          == (old @backlog).owed(counter) + step.delta(counter)
+        and falls_found(result, counter) + @backlog.falls(counter)
+          == (old @backlog).falls(counter) + wraps
+    }
+  }
+
+  // A fall is held for a settling time, and only while the generation stays the same.
+  claim every entry in @backlog.entries {
+    entry.growth.is_rise()
+      or entry.due_at == settled_at
+      or (is_same_generation and (old @backlog).entries.has(entry))
+  }
+
+  // It isn't called a wrap before that time is up.
+  claim every finding in result {
+    if finding is :growth(growth) and not growth.is_rise() {
+      sample.began >= settled_at
+        or (is_same_generation and any entry in (old @backlog).entries {
+          entry.growth == growth and entry.due_at <= sample.began
+        })
+    }
+  }
+
+  // A generation's first totals are those that were read after it had settled.
+  spec waits_until = if is_same_generation { old @paused_until } else { settled_at }
+  claim if sample.began >= waits_until {
+    @accepted == sample.reading
+  } else {
+    @accepted == old @accepted and @paused_until == waits_until
+  }
+
+  claim if old @accepted is none and sample.began >= waits_until {
+    result == [:baseline(sample.reading)]
+  }
+
+  // Nothing is held past its time, except while a new load is waited for.
+  claim if old @accepted is not none and sample.began >= @paused_until {
+    every entry in @backlog.entries { entry.due_at > sample.began }
+  }
+
   var findings = as_findings(@record(sample))
   if sample.began < @paused_until { return findings }
 
@@ -63,6 +132,11 @@ pub fn Tracker.add(edit self, sample: Sample) -> List<Finding> {
 
 // The port couldn't be read. Returns what can't wait for it any longer.
 pub fn Tracker.miss(edit self, began: MonotonicTime, glimpse: Glimpse) -> List<Finding> {
+  claim has_no_wrap(result) and @latest == old @latest
+  claim every counter: Counter {
+    errors_found(result, counter) + @backlog.owed(counter) == (old @backlog).owed(counter)
+  }
+
   @tried_at = began
   rules_out_reload = match glimpse {
     :gone => true
@@ -76,6 +150,13 @@ pub fn Tracker.miss(edit self, began: MonotonicTime, glimpse: Glimpse) -> List<F
 
 // Returns all that's held and needs no other reading, since there may be none.
 pub fn Tracker.flush(edit self) -> List<Finding> {
+  claim has_no_wrap(result) and @latest == old @latest
+  claim every counter: Counter {
+    errors_found(result, counter) + @backlog.owed(counter) == (old @backlog).owed(counter)
+  }
+
+  claim every entry in @backlog.entries { entry.is_logged or not entry.growth.is_rise() }
+
   @release_unconfirmed(MonotonicTime.distant_future())
 }
 
@@ -96,12 +177,12 @@ fn Tracker.record(edit self, sample: Sample) -> List<Growth> {
   @checked_at = sample.began
   @tried_at = sample.began
   earlier = replace(edit @latest, reading) else return released
-  if @accepted is none { return released }
+  settled_generation = @accepted?.generation else return released
 
   // The totals don't change along with the generation, so they're compared whatever it is.
   later = Reading { ..reading, generation: earlier.generation }
   @backlog.add(Step { earlier, later }, due_at)
-  if @has_new_generation() {
+  if reading.generation != settled_generation {
     for counter in Counter.all { released += @backlog.take_fall_as_reset(counter) }
   }
 
@@ -128,5 +209,11 @@ fn Tracker.start_load(edit self, step: Step) {
 }
 
 fn as_findings(growths: [Growth]) -> List<Finding> {
+  claim every counter: Counter { errors_found(result, counter) == errors_in(growths, counter) }
+  claim every counter: Counter { falls_found(result, counter) == falls_in(growths, counter) }
+  claim every finding in result {
+    finding is :growth(growth) and (growth.is_rise() or growths.has(growth))
+  }
+
   combined(growths).map(growth => Finding.growth(growth))
 }
