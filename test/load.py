@@ -34,8 +34,11 @@ def reload(ports, rng):
             if name == "generation":
                 write(port, name, 2)
             else:
-                totals[port, name] = 0
-                write(port, name, 0)
+                # The new total may be below the old one, equal to it or above it.
+                old = totals[port, name] % 1000
+                totals[port, name] = total = rng.choice([0, old // 2, old, old + 5])
+                happened[port, name] += total
+                write(port, name, total)
             time.sleep(0.002)  # This lets the watcher see each stage.
 
 
@@ -58,7 +61,7 @@ def deltas_add_up():
     for record in logged("delta"):
         assert record["delta"] > 0, record
         reported[record["port"], record["counter"]] += record["delta"]
-    return reported == happened
+    return reported == +happened
 
 
 def wait_until(what, is_done):
