@@ -7,6 +7,10 @@
   the port stays unreadable, or the watcher is stopping. The whole new total would count the rise
   twice, so we log only the rest of it. But if the port's folder was gone, or still had the old
   generation, a settling time after the rise, then the rise was the old load's, and we log it all.
+- **May a total that reads the same twice be taken as unchanged?** We take it so. That's wrong only
+  if the watcher is stalled from the middle of one reload to the middle of the next, and the second
+  writes back the very total that was last read. That total is then counted for both loads. To doubt
+  it would lose the errors of any short load that began with the same total as the last.
 
 ## Rules that must always hold
 1. A reported delta is never negative.

@@ -30,7 +30,7 @@ The log goes to standard error, as JSON lines. Each also has a `time`, which is 
 | `--threshold N` | 10 | Warn when a port has more than N errors in the window |
 | `--port NAME=N` | | Give one port a threshold of its own. It can be repeated |
 | `--window DURATION` | 60s | The time over which errors are counted |
-| `--settle DURATION` | 100ms | The longest that a reload takes to change a port's five files. One that takes longer may be logged as a wrap |
+| `--settle DURATION` | 100ms | The longest that a reload takes to change a port's five files. Growth is held this long. A reload that takes longer may be logged as a wrap, or counted twice |
 
 Set `LOG_LEVEL=warn` for the warnings alone. The watcher runs until it gets a signal. It exits with
 1 if it can't watch the folder at the start, and with 2 for a bad option.
@@ -46,22 +46,45 @@ Set `LOG_LEVEL=warn` for the warnings alone. The watcher runs until it gets a si
 | `watch lost`, `watching again` | The folder can't be watched any more, or can again |
 | `no such port yet` | `--port` names a port that isn't there at the start |
 
+## Around a reload
+A reload writes a port's five files in any order, so a total that changes may already be the new
+load's. Growth is therefore logged a settling time after it's read, or within two around a reload.
+It's still logged if the port goes away or can't be read, or the watcher is stopped.
+
+One rule covers a total that rose within the settling time before the generation changed. If the new
+load's total is lower, the rise was the old load's, and is logged before the `reload`. Otherwise
+it's taken as the new load's, and adds nothing of its own. So these errors can be missed:
+- **The old load's errors in its last settling time, if the new load's total for that counter is as
+  high or higher.** If `framing` goes from 0 to 4, and the driver is at once reloaded with 6, the log
+  has 6 errors and not 10. The same goes for the last rise before the watcher was paused, or couldn't
+  read the generation, if a reload came meanwhile.
+- **A wrap within the settling time before a reload,** since it looks like the reset.
+- **The first errors of a load that lasts less than two settling times,** since the next load may
+  have written them.
+- **Errors between a load's last reading and the reload,** which are in no file.
+
 ## What's proved
 - The delta between two readings is never negative. It's the new total if the generation changed,
   the new total plus 2^32 minus the old one if the total fell, and otherwise the difference.
-- Over any run of readings, with any wraps and reloads, a counter's deltas add up to its true
-  growth, if it grows by less than 2^32 between readings. Errors that come between a load's last
-  reading and the next reload are in no file, and can't be counted.
-- Each pair of readings that's compared starts where the last pair ended, and once a generation has
-  settled, none of its readings is skipped unless another generation is seen while it's held.
+- By that formula, a counter's deltas add up to its true growth over any run of readings, with any
+  wraps and reloads, if it grows by less than 2^32 between readings and no reading catches a reload
+  halfway.
+- Away from a reload, all the growth and every wrap since the last reading is either passed on to
+  the log or held, and none of it twice. Once a new load's wait is over, a reading passes on all
+  that has been held for a settling time.
 - A total that fell is called a wrap only once a reading, taken a whole settling time later, has
-  the same generation.
+  the same generation. A load's first totals are those that were read after it had settled.
+- A failed reading or a stop discards no growth, and calls nothing a wrap. A stop passes on every
+  rise that's held.
 - Given a port's errors and their times, a warning is raised exactly when the count in the window
   goes from within the threshold to over it, and an all-clear exactly when it comes back.
 
 ## What's only tested
-Everything around those rules: parsing the files, waking on changes and timers, rescanning after
-lost events, choosing a port's threshold and adding up its four counters, and what's written in the
-log. So is the end result that a half-finished reload, in any order, adds no false errors.
-src/main.tests runs the program on a simulated machine. The scripts in test/ run it on real files,
-with 96 busy ports and a real overflow of the event queue.
+That a reload adds no false errors and misses only those above, and how soon growth is logged.
+src/tracker.tests draws reloads in any order and with any totals, and compares what's reported with
+what happened. It supposes that each load is read at least once after its files are all written.
+
+Also everything around those rules: parsing the files, waking on changes and timers, rescanning
+after lost events, choosing a port's threshold and adding up its four counters, and what's written
+in the log. src/main.tests runs the program on a simulated machine. The scripts in test/ run it on
+real files, with 96 busy ports, torn reloads and a real overflow of the event queue.
