@@ -15,8 +15,8 @@
 ## Rules that must always hold
 1. A reported delta is never negative.
 2. A counter that wraps is reported as its true growth: the new total plus 2^32 minus the old one.
-3. After a reload the deltas add up to the new total. A reload is never taken for a wrap, even if
-   the watcher looks while the driver is halfway through it.
+3. After a reload the deltas add up to the new total, less any of it that had to be logged first.
+   A reload is never taken for a wrap, even if the watcher looks while it's halfway through.
 4. No error is counted twice, wherever in a reload the watcher looks, in whatever order the reload
    writes its five files, and whether a new total is below, equal to or above the old one.
 5. Away from a reload, and over a run without lost events, a counter's deltas add up to its growth.

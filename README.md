@@ -84,7 +84,7 @@ That a reload adds no false errors and misses only those above, and how soon gro
 src/tracker.tests draws reloads in any order and with any totals, and compares what's reported with
 what happened. It supposes that each load is read at least once after its files are all written.
 
-Also everything around those rules: parsing the files, waking on changes and timers, rescanning
-after lost events, choosing a port's threshold and adding up its four counters, and what's written
-in the log. src/main.tests runs the program on a simulated machine. The scripts in test/ run it on
-real files, with 96 busy ports, torn reloads and a real overflow of the event queue.
+Also everything around those rules: parsing the files, waking on changes, timers and signals,
+rescanning after lost events, choosing a port's threshold and adding up its four counters, and
+what's written in the log. src/main.tests runs the program on a simulated machine. The scripts in
+test/ run it on real files, with 96 busy ports, torn reloads and a real overflow of the event queue.
