@@ -1,12 +1,15 @@
+import arrays
+
 const settle = 100ms
 
-// A simulated port and its tracker, and the sums of the deltas that were found.
+// A simulated port and its tracker, and the sums of the deltas and wraps that were found.
 type Bench {
   now: MonotonicTime,
   generation: Size = 1,
   totals: [u32; 4] = [0; 4],
   tracker: Tracker = Tracker.new(settle),
   reported: [Int; 4] = [0; 4],
+  wraps: [Int; 4] = [0; 4],
 }
 
 fn Bench.new(total: u32) -> Bench {
@@ -25,7 +28,9 @@ fn Bench.look(edit self, takes: Duration = 0s) {
 
 fn Bench.count(edit self, findings: [Finding]) {
   for finding in findings {
-    if finding is :growth(growth) { @reported[Int(growth.counter)] += growth.errors }
+    :growth(growth) = finding else continue
+    @reported[Int(growth.counter)] += growth.errors
+    if growth.fell_from is not none { @wraps[Int(growth.counter)] += 1 }
   }
 }
 
@@ -130,6 +135,13 @@ test "deltas add up to the errors, in whatever order a reload changes the files"
 // With so few values, a new total is often below, equal to and above the old one.
 type Few = u32 where it <= 4
 
+// A total that's a few errors after 0, or a few before a wrap.
+data Total { few: Few, is_near_wrap: Bool }
+
+fn Total.value(self) -> u32 {
+  if @is_near_wrap { 4_294_967_295 - @few } else { @few }
+}
+
 // Five of these are shorter than the settling time.
 type Gap = Int where 0 <= it <= 17
 
@@ -137,12 +149,12 @@ type Gap = Int where 0 <= it <= 17
 type Tenths = Int where 0 <= it <= 20
 
 // The files change in this order, and then any that it leaves out.
-data Reload { totals: [Few; 4], order: List<FileNumber>, gap_ms: Gap }
+data Reload { totals: [Total; 4], order: List<FileNumber>, gap_ms: Gap }
 
 fn Reload.files(self) -> List<FileNumber> { Set.of(@order + [0, 1, 2, 3, 4]).keys() }
 
 fn Bench.write(edit self, reload: Reload, file: FileNumber) {
-  if file == 4 { @generation += 1 } else { @totals[file] = reload.totals[file] }
+  if file == 4 { @generation += 1 } else { @totals[file] = reload.totals[file].value() }
 }
 
 type Action =
@@ -154,15 +166,15 @@ type Action =
   | reload(Reload, looks_after: [Bool; 5])
 
 test "no error is made up, wherever in a reload the watcher looks" (
-  start: Few,
+  start: Total,
   actions: List<Action>,
 ) {
-  var bench = Bench.new(start), happened = [0; 4], is_load_unread = false
+  var bench = Bench.new(start.value()), happened = [0; 4], is_load_unread = false
   for action in actions {
     match action {
       :errors(counter, count) => {
         happened[Int(counter)] += count
-        bench.totals[Int(counter)] += count
+        bench.totals[Int(counter)] +%= count
       }
       :wait(tenths) => bench.now += settle / 10 * tenths
       :look => {
@@ -178,7 +190,7 @@ test "no error is made up, wherever in a reload the watcher looks" (
         // Each load is read at least once.
         if is_load_unread { bench.look() }
         is_load_unread = true
-        for i in 0..4 { happened[i] += reload.totals[i] }
+        for i in 0..4 { happened[i] += reload.totals[i].value() }
         for file in reload.files() {
           bench.write(reload, file)
           if looks_after[file] { bench.look() }
@@ -197,20 +209,26 @@ test "no error is made up, wherever in a reload the watcher looks" (
 // A load runs for over a settling time, has its last errors, and is replaced soon or much later.
 data Load { extra_time: Tenths, last_errors: [Few; 4], ends_soon: Bool, next: Reload }
 
-test "the only errors left out are a load's last, when the next load's total isn't lower" (
-  start: Few,
+test "the only errors left out are a load's last, if they wrap or the next total isn't lower" (
+  start: Total,
   loads: List<Load>,
 ) {
-  var bench = Bench.new(start), expected = [0; 4]
+  var bench = Bench.new(start.value()), expected = [0; 4], wraps = [0; 4], late_wraps = [0; 4]
   for load in loads {
     bench.pass(settle + settle / 10 * load.extra_time)
-    for i in 0..4 {
-      bench.totals[i] += load.last_errors[i]
-      if not load.ends_soon or load.next.totals[i] < bench.totals[i] {
-        expected[i] += load.last_errors[i]
+    for i, errors in load.last_errors {
+      bench.totals[i] +%= errors
+      has_wrapped = bench.totals[i] < errors
+      if not load.ends_soon {
+        expected[i] += errors
+        if has_wrapped { wraps[i] += 1 }
+      } else if has_wrapped {
+        late_wraps[i] += bench.totals[i]
+      } else if load.next.totals[i].value() < bench.totals[i] {
+        expected[i] += errors
       }
 
-      expected[i] += load.next.totals[i]
+      expected[i] += load.next.totals[i].value()
     }
 
     bench.look()
@@ -223,7 +241,26 @@ test "the only errors left out are a load's last, when the next load's total isn
   }
 
   bench.pass(settle)
-  expect bench.reported == expected
+  expect bench.wraps == wraps
+
+  // A wrap just before a reload looks like a reset. The errors after it may still be logged.
+  for i in 0..4 {
+    expect expected[i] <= bench.reported[i] <= expected[i] + late_wraps[i]
+  }
+}
+
+test "a new load's total can wrap, but one that does so before it settles looks like the reset" {
+  var bench = Bench.new(each(0, 7, 4_294_967_290, 4_294_967_295))
+  bench.generation = 2
+  bench.totals = [4_294_967_290; 4]
+  bench.look()
+  bench.totals[0] = 4
+  bench.rest()
+  bench.totals[1] = 4
+  bench.rest()
+  expect bench.wraps == [0, 1, 0, 0]
+  expect bench.reported[1..] == [4_294_967_300, 4_294_967_290, 4_294_967_290]
+  expect 4 <= bench.reported[0] <= 4_294_967_294
 }
 
 data Burst { counter: Counter, errors: Few, is_readable: Bool, then_wait: Tenths }
@@ -255,15 +292,18 @@ test "growth that was read is logged within the settling time, readable or not" 
 }
 
 test "a busy port's errors are logged within two settling times, across a reload" (
-  next: Reload,
+  totals: [Few; 4],
+  order: List<FileNumber>,
   busy: Counter,
 ) {
+  small_totals = arrays.map(totals, few => Total { few, is_near_wrap: false })
+  next = Reload { totals: small_totals, order, gap_ms: 0 }
   var bench = Bench.new(1000), history = List<(MonotonicTime, Int)>()
   for tick in 0..60 {
     // The reload takes 40ms, and every total falls, so nothing may be left out.
     if next.files().get(tick - 20) is some(file) {
       bench.write(next, file)
-      if file < 4 { history.push((bench.now, next.totals[file])) }
+      if file < 4 { history.push((bench.now, totals[file])) }
       bench.look()
     }
 

@@ -5,6 +5,7 @@ import collections, json, os, random, signal, subprocess, threading, time
 COUNTERS = ["breaks", "framing", "parity", "overruns"]
 PORTS = [f"ttyS{n}" for n in range(96)]
 WRAP = 2**32
+NEAR_WRAP = WRAP - 1000  # The errors that are drawn while a new load settles stay below 1,000.
 SETTLE = 2  # seconds, which leaves room for a slow machine to finish a reload
 
 totals = {(port, counter): WRAP - 50 for port in PORTS for counter in COUNTERS}
@@ -34,12 +35,22 @@ def reload(ports, rng):
             if name == "generation":
                 write(port, name, 2)
             else:
-                # The new total may be below the old one, equal to it or above it.
+                # The new total may be below the old one, equal to it, above it or near a wrap.
                 old = totals[port, name] % 1000
-                totals[port, name] = total = rng.choice([0, old // 2, old, old + 5])
+                totals[port, name] = total = rng.choice([0, old // 2, old, old + 5, NEAR_WRAP])
                 happened[port, name] += total
                 write(port, name, total)
             time.sleep(0.002)  # This lets the watcher see each stage.
+
+
+def wrap_high_totals():
+    high = [key for key, total in totals.items() if total >= NEAR_WRAP]
+    assert high
+    for key in high:
+        totals[key] = (totals[key] + 1000) % WRAP
+        happened[key] += 1000
+        write(*key, totals[key])
+    return len(high)
 
 
 def in_parallel(work, *args):
@@ -107,6 +118,9 @@ try:
     in_parallel(add_errors, 500)
     wait_until("the reloads", lambda: len(logged("reload")) == len(PORTS))
     wait_until("the deltas of the new load", deltas_add_up)
+
+    wraps += wrap_high_totals()
+    wait_until("the deltas of the new load's wraps", deltas_add_up)
 
     losses = len(logged("events lost"))
     watcher.send_signal(signal.SIGSTOP)
