@@ -2,11 +2,19 @@ import arrays
 
 const settle = 100ms
 
+// A reading that the tracker was given, and the generation of the load that wrote each total.
+data Sight { sample: Sample, written_by: [Size; 4] }
+
+fn Sight.total(self, counter: Counter) -> u32 { @sample.reading.total(counter) }
+
 // A simulated port and its tracker, and the sums of the deltas and wraps that were found.
 type Bench {
   now: MonotonicTime,
   generation: Size = 1,
   totals: [u32; 4] = [0; 4],
+  written_by: [Size; 4] = [1; 4],
+  sights: List<Sight> = [],
+  glimpses: List<(MonotonicTime, Generation)> = [],  // what the failed readings showed
   tracker: Tracker = Tracker.new(settle),
   reported: [Int; 4] = [0; 4],
   wraps: [Int; 4] = [0; 4],
@@ -22,8 +30,28 @@ fn Bench.new(total: u32) -> Bench {
 fn Bench.look(edit self, takes: Duration = 0s) {
   [breaks, framing, parity, overruns] = @totals
   reading = Reading { generation: @generation, breaks, framing, parity, overruns }
-  @count(@tracker.add(Sample { reading, began: @now, ended: @now + takes }))
+  sample = Sample { reading, began: @now, ended: @now + takes }
+  @sights.push(Sight { sample, written_by: @written_by })
+  @count(@tracker.add(sample))
   @now += takes + 1ms
+}
+
+type Failure = bad_total | bad_generation | gone
+
+// Fails to read the port.
+fn Bench.miss(edit self, failure: Failure) {
+  // A reload that finishes just before its port goes away can't be told from a later one. That's an
+  // open question in NOTES.md, so here a port only goes once its load has been read.
+  is_load_read =
+    @written_by == [@generation; 4] and @sights.last()?.sample.reading.generation == @generation
+  glimpse: Glimpse = match failure {
+    :bad_total => :generation(@generation)
+    :gone if is_load_read => :gone
+    :gone | :bad_generation => :nothing
+  }
+
+  if glimpse is not :nothing { @glimpses.push((@now, @generation)) }
+  @count(@tracker.miss(@now, glimpse))
 }
 
 fn Bench.count(edit self, findings: [Finding]) {
@@ -154,56 +182,130 @@ data Reload { totals: [Total; 4], order: List<FileNumber>, gap_ms: Gap }
 fn Reload.files(self) -> List<FileNumber> { Set.of(@order + [0, 1, 2, 3, 4]).keys() }
 
 fn Bench.write(edit self, reload: Reload, file: FileNumber) {
-  if file == 4 { @generation += 1 } else { @totals[file] = reload.totals[file].value() }
+  if file == 4 {
+    @generation += 1
+  } else {
+    @totals[file] = reload.totals[file].value()
+    @written_by[file] += 1
+  }
 }
 
-type Action =
-  | errors(Counter, Few)
-  | wait(Tenths)
-  | look
-  | miss(can_see_generation: Bool)
-  | flush
-  | reload(Reload, looks_after: [Bool; 5])
+// These can happen at any time, even between two of a reload's writes.
+type Incident = errors(Counter, Few) | look | miss(Failure) | flush
 
-test "no error is made up, wherever in a reload the watcher looks" (
+type Action =
+  | happen(Incident)
+  | wait(Tenths)
+  | slow_look(Tenths)
+  | outage(Failure, Tenths)  // The port is tried whenever the tracker asks, and can't be read.
+  | reload(Reload, after_writes: [(Incident?, Incident?); 5])
+
+// A bench, and the errors that have really happened on it.
+type Trial { bench: Bench, happened: [Int; 4] = [0; 4] }
+
+fn Trial.happen(edit self, incident: Incident) {
+  match incident {
+    :errors(counter, count) => {
+      @happened[Int(counter)] += count
+      @bench.totals[Int(counter)] +%= count
+    }
+    :look => @bench.look()
+    :miss(failure) => @bench.miss(failure)
+    :flush => @bench.count(@bench.tracker.flush())
+  }
+
+  for i in 0..4 { expect @bench.reported[i] <= @happened[i] }
+}
+
+fn Trial.act(edit self, action: Action) {
+  match action {
+    :happen(incident) => @happen(incident)
+    :wait(tenths) => @bench.now += settle / 10 * tenths
+    :slow_look(tenths) => @bench.look(settle / 10 * tenths)
+    :outage(failure, tenths) => {
+      end = @bench.now + settle / 10 * tenths
+      while @bench.tracker.settles_at() is some(due) and due <= end {
+        @bench.now = max(@bench.now, due)
+        @happen(:miss(failure))
+      }
+
+      @bench.now = end
+    }
+    :reload(reload, after_writes) => {
+      // Each load is read at least once.
+      last = @bench.sights.last() else panic("the baseline was read")
+      if last.written_by != @bench.written_by
+          or last.sample.reading.generation != @bench.generation {
+        @happen(:look)
+      }
+
+      for file in reload.files() {
+        if file < 4 { @happened[file] += reload.totals[file].value() }
+        @bench.write(reload, file)
+        (first, second) = after_writes[file]
+        for incident in [first, second].filter_map(incident => incident) { @happen(incident) }
+        @bench.now += 1ms * reload.gap_ms
+      }
+    }
+  }
+
+  for i in 0..4 { expect @bench.reported[i] <= @happened[i] }
+}
+
+// Whether the port was read with this generation, a whole settling time after the sight.
+fn Bench.was_read_after(self, sight: Sight, generation: Generation) -> Bool {
+  @sights.any(later => {
+    later.sample.reading.generation == generation
+      and later.sample.began >= sight.sample.ended + settle
+  })
+}
+
+fn Bench.was_glimpsed_after(self, sight: Sight, generation: Generation) -> Bool {
+  @glimpses.any(((at, shown)) => shown == generation and at >= sight.sample.ended + settle)
+}
+
+// The errors of one load that README.md gives no excuse for missing. This looks at the whole run,
+// and knows which load wrote each total, as the tracker can't.
+fn Bench.errors_to_log(self, counter: Counter, load: Generation) -> Int {
+  own = @sights.filter(sight => sight.written_by[Int(counter)] == load)
+  first = @sights.first_where(sight => sight.sample.reading.generation == load) else return 0
+  settled = own.filter(sight => sight.sample.began >= first.sample.ended + settle)
+  if settled.first()?.sample.reading.generation != load { return 0 }
+
+  next = @sights.first_where(sight => sight.written_by[Int(counter)] > load)
+  is_next_lower = next is some(sight) and sight.total(counter) < own[own.size - 1].total(counter)
+  var errors = 0, total = if load == 1 { settled[0].total(counter) } else { 0 }
+  for sight in settled {
+    is_excused = not @was_read_after(sight, load)
+      and (sight.total(counter) < total or not (is_next_lower or @was_glimpsed_after(sight, load)))
+    if not is_excused { errors += sight.total(counter) -% total }
+    total = sight.total(counter)
+  }
+
+  errors
+}
+
+test "no error is made up, and none is lost without an excuse, whatever is read or missed" (
   start: Total,
   actions: List<Action>,
 ) {
-  var bench = Bench.new(start.value()), happened = [0; 4], is_load_unread = false
-  for action in actions {
-    match action {
-      :errors(counter, count) => {
-        happened[Int(counter)] += count
-        bench.totals[Int(counter)] +%= count
-      }
-      :wait(tenths) => bench.now += settle / 10 * tenths
-      :look => {
-        bench.look()
-        is_load_unread = false
-      }
-      :miss(can_see_generation) => {
-        glimpse: Glimpse = if can_see_generation { :generation(bench.generation) } else { :nothing }
-        bench.count(bench.tracker.miss(bench.now, glimpse))
-      }
-      :flush => bench.count(bench.tracker.flush())
-      :reload(reload, looks_after) => {
-        // Each load is read at least once.
-        if is_load_unread { bench.look() }
-        is_load_unread = true
-        for i in 0..4 { happened[i] += reload.totals[i].value() }
-        for file in reload.files() {
-          bench.write(reload, file)
-          if looks_after[file] { bench.look() }
-          bench.now += 1ms * reload.gap_ms
-        }
-      }
-    }
+  var trial = Trial { bench: Bench.new(start.value()) }
+  for action in actions { trial.act(action) }
 
-    for i in 0..4 { expect bench.reported[i] <= happened[i] }
-  }
-
+  edit bench = trial.bench
   bench.rest()
-  for i in 0..4 { expect bench.reported[i] <= happened[i] }
+  bench.now += settle
+  bench.look()
+  for i, counter in Counter.all {
+    expect bench.reported[i] <= trial.happened[i]
+    to_log = List.filled_by(bench.generation, n => bench.errors_to_log(counter, load: n + 1))
+    expect bench.reported[i] >= to_log.sum()
+
+    // Whichever load a rise belongs to, that many errors are logged.
+    totals = bench.sights.map(sight => Int(sight.total(counter)))
+    rises = List.filled_by(totals.size - 1, n => max(totals[n + 1] - totals[n], 0))
+    expect bench.reported[i] >= rises.sum()
+  }
 }
 
 // A load runs for over a settling time, has its last errors, and is replaced soon or much later.
@@ -276,11 +378,7 @@ test "growth that was read is logged within the settling time, readable or not" 
     end = bench.now + settle / 10 * burst.then_wait
     while bench.tracker.settles_at() is some(due) and due <= end {
       bench.now = max(bench.now, due)
-      if burst.is_readable {
-        bench.look()
-      } else {
-        bench.count(bench.tracker.miss(bench.now, :nothing))
-      }
+      if burst.is_readable { bench.look() } else { bench.miss(:bad_generation) }
     }
 
     bench.now = max(bench.now, end)
