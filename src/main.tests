@@ -544,6 +544,20 @@ test "a reload that a garbled file hides is counted once" with scenarios {
   })
 }
 
+test "a rise doesn't wait for a second reload, if the generation was garbled when it came due"
+    with scenarios {
+  with_machine(() => {
+    var run = start_on_one_port()
+    set("ttyS0/framing", 6)
+    wait(900ms)
+    write_in_turn([("generation", 2), ("generation", -1)])
+    wait(800ms)
+    set("ttyS0/generation", 3)
+    expect run.log_after(250ms) == "info delta port=ttyS0 counter=framing delta=6 total=6"
+    expect run.log_after(5s) == "info reload port=ttyS0 from=1 to=3"
+  })
+}
+
 test "a stop just after a reload logs the new load's errors once" with scenarios {
   with_machine(() => {
     var run = start_on_one_port([("framing", 2)])

@@ -164,13 +164,14 @@ fn Tracker.release_unconfirmed(edit self, due_by: MonotonicTime) -> List<Finding
   @announce_reload() + as_findings(@backlog.release_rises(due_by))
 }
 
-// Holds the sample's changes. Returns any growth that it shows to be an old load's.
+// Holds the sample's changes. Returns any growth that has to be logged before a reload.
 fn Tracker.record(edit self, sample: Sample) -> List<Growth> {
   reading = sample.reading
   due_at = sample.ended + @settle
   var released = List<Growth>()
   if @latest?.generation != reading.generation {
-    released = @backlog.close_load(@checked_at)
+    // A rise that came due during a failed reading has waited for one load, and can't for another.
+    released = @backlog.close_load(@checked_at) + @backlog.release_rises(@tried_at)
     @paused_until = due_at
   }
 

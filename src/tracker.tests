@@ -82,6 +82,17 @@ fn Bench.pass(edit self, time: Duration) {
   @now = max(@now, end)
 }
 
+// The same, but each try to read the port fails.
+fn Bench.pass_unread(edit self, time: Duration, failure: Failure) {
+  end = @now + time
+  while @tracker.settles_at() is some(due) and due <= end {
+    @now = max(@now, due)
+    @miss(failure)
+  }
+
+  @now = max(@now, end)
+}
+
 test "plain growth is found after exactly the settling time" {
   var bench = Bench.new(10)
   start = bench.now
@@ -222,15 +233,7 @@ fn Trial.act(edit self, action: Action) {
     :happen(incident) => @happen(incident)
     :wait(tenths) => @bench.now += settle / 10 * tenths
     :slow_look(tenths) => @bench.look(settle / 10 * tenths)
-    :outage(failure, tenths) => {
-      end = @bench.now + settle / 10 * tenths
-      while @bench.tracker.settles_at() is some(due) and due <= end {
-        @bench.now = max(@bench.now, due)
-        @happen(:miss(failure))
-      }
-
-      @bench.now = end
-    }
+    :outage(failure, tenths) => @bench.pass_unread(settle / 10 * tenths, failure)
     :reload(reload, after_writes) => {
       // Each load is read at least once.
       last = @bench.sights.last() else panic("the baseline was read")
@@ -387,6 +390,26 @@ test "growth that was read is logged within the settling time, readable or not" 
 
   bench.count(bench.tracker.flush())
   expect bench.reported.sum() == bursts.sum(burst => Int(burst.errors))
+}
+
+// A port gains errors or is reloaded, and is read. Then time passes, in which it may be unreadable.
+data Spell { errors: Few, is_reloaded: Bool, failure: Failure?, lasts: Tenths }
+
+test "a rise is logged within two settling times, through any reloads and failures" (
+  spells: List<Spell>,
+) {
+  var bench = Bench.new(0), history = List<(MonotonicTime, Int)>()
+  for spell in spells {
+    bench.totals[0] += spell.errors
+    if spell.is_reloaded { bench.generation += 1 }
+    bench.written_by = [bench.generation; 4]
+    history.push((bench.now, spell.errors))
+    bench.look()
+    time = settle / 20 * spell.lasts
+    if spell.failure is some(failure) { bench.pass_unread(time, failure) } else { bench.pass(time) }
+    overdue = history.sum(((at, n)) => if at + settle * 2 < bench.now { n } else { 0 })
+    expect bench.reported[0] >= overdue
+  }
 }
 
 test "a busy port's errors are logged within two settling times, across a reload" (
