@@ -28,6 +28,12 @@ pub type Tracker {
   // A total that falls around a reload is never held as a wrap.
   claim (@accepted is not none and @latest?.generation == @accepted?.generation)
     or every entry in @backlog.entries { entry.growth.is_rise() }
+  // Until the baseline, nothing is held or logged.
+  claim if @accepted is none {
+    @logged_generation is none and @backlog.entries.is_empty()
+  } else {
+    @logged_generation is not none and @latest is not none
+  }
 
 spec fn errors_found(findings: [Finding], counter: Counter) -> Int {
   findings.sum(finding => if finding is :growth(growth) { errors_of(growth, counter) } else { 0 })
@@ -40,6 +46,16 @@ spec fn falls_found(findings: [Finding], counter: Counter) -> Int {
 spec fn has_no_wrap(findings: [Finding]) -> Bool {
   every finding in findings {
     if finding is :growth(growth) { growth.is_rise() }
+  }
+}
+
+// Whether there's one `reload` if these generations differ, with both of them, and none otherwise.
+spec fn announces(findings: [Finding], from: Generation?, to: Generation?) -> Bool {
+  reloads = findings.count(finding => finding is :reload(_, _))
+  if from is some(earlier) and to is some(later) and earlier != later {
+    reloads == 1 and findings.has(:reload(earlier, later))
+  } else {
+    reloads == 0
   }
 }
 
@@ -109,6 +125,11 @@ pub fn Tracker.add(edit self, sample: Sample) -> List<Finding> {
     result == [:baseline(sample.reading)]
   }
 
+  // A generation that has changed and settled gives a `reload`, and nothing else does.
+  claim announces(result, from: old @logged_generation, to: @logged_generation)
+  claim @logged_generation
+    == if sample.began >= waits_until { sample.reading.generation } else { old @logged_generation }
+
   // Nothing is held past its time, except while a new load is waited for.
   claim if old @accepted is not none and sample.began >= @paused_until {
     every entry in @backlog.entries { entry.due_at > sample.began }
@@ -137,6 +158,15 @@ pub fn Tracker.miss(edit self, began: MonotonicTime, glimpse: Glimpse) -> List<F
     errors_found(result, counter) + @backlog.owed(counter) == (old @backlog).owed(counter)
   }
 
+  // A new generation still gives its `reload`, once it has had time to settle.
+  claim announces(result, from: old @logged_generation, to: @logged_generation)
+  claim @logged_generation
+    == if @accepted is not none and began >= @paused_until {
+      @latest?.generation
+    } else {
+      old @logged_generation
+    }
+
   @tried_at = began
   rules_out_reload = match glimpse {
     :gone => true
@@ -156,6 +186,8 @@ pub fn Tracker.flush(edit self) -> List<Finding> {
   }
 
   claim every entry in @backlog.entries { entry.is_logged or not entry.growth.is_rise() }
+  claim announces(result, from: old @logged_generation, to: @logged_generation)
+  claim if @accepted is not none { @logged_generation == @latest?.generation }
 
   @release_unconfirmed(MonotonicTime.distant_future())
 }
@@ -198,6 +230,8 @@ fn Tracker.announce_reload(edit self) -> List<Finding> {
 }
 
 fn Tracker.start_load(edit self, step: Step) {
+  proved require @accepted == step.later and @latest == step.later
+
   for counter in Counter.all {
     @backlog.start_load(counter, u32(step.delta(counter)), @paused_until)
   }
@@ -212,6 +246,7 @@ fn Tracker.start_load(edit self, step: Step) {
 fn as_findings(growths: [Growth]) -> List<Finding> {
   claim every counter: Counter { errors_found(result, counter) == errors_in(growths, counter) }
   claim every counter: Counter { falls_found(result, counter) == falls_in(growths, counter) }
+  claim result.count(finding => finding is :reload(_, _)) == 0
   claim every finding in result {
     finding is :growth(growth) and (growth.is_rise() or growths.has(growth))
   }
