@@ -1,6 +1,8 @@
 // A port's growth that has been read, and that a reload could still explain.
 import ./counters { Counter, Step }
 
+part backlog_lemmas
+
 // How much a counter grew to reach `total`. If the total fell, `errors` supposes that it wrapped.
 pub data Growth { counter: Counter, errors: Size, total: u32, fell_from: u32? = none }
 
@@ -14,6 +16,7 @@ pub type Backlog { pub readonly entries: List<Entry> = [] }
   claim every i in 0..@entries.size {
     every j in i..@entries.size { @entries[i].due_at <= @entries[j].due_at }
   }
+  claim every entry in @entries { entry.growth.is_rise() or not entry.is_logged }
 
 pub spec fn errors_of(growth: Growth, counter: Counter) -> Int {
   if growth.counter == counter { growth.errors } else { 0 }
@@ -41,6 +44,25 @@ pub spec fn Backlog.owed(self, counter: Counter) -> Int {
   @entries.sum(entry => if entry.is_logged { 0 } else { errors_of(entry.growth, counter) })
 }
 
+// A counter's entries from its last fall on. These are part of its latest total.
+pub spec fn since_fall(entries: [Entry], counter: Counter) -> [Entry] {
+  last = entries.last() else return []
+  if last.growth.is_fall_of(counter) { return [last] }
+  since_fall(entries[..entries.size - 1], counter)
+    + if last.growth.counter == counter { [last] } else { [] }
+}
+
+// How much of a counter's latest total was logged early, and is still kept.
+pub spec fn Backlog.logged_early(self, counter: Counter) -> Int {
+  claim result >= 0
+
+  since_fall(@entries, counter).sum(entry => if entry.is_logged { entry.growth.errors } else { 0 })
+}
+
+pub spec fn Backlog.has_only_rises(self) -> Bool {
+  every entry in @entries { entry.growth.is_rise() }
+}
+
 // Whether every fall that's held was in `earlier` too.
 pub spec fn Backlog.has_no_new_fall(self, earlier: Backlog) -> Bool {
   every entry in @entries { entry.growth.is_rise() or earlier.entries.has(entry) }
@@ -51,6 +73,7 @@ pub fn Backlog.new() -> Backlog { Backlog {} }
 // Holds each total that has changed.
 pub fn Backlog.add(edit self, step: Step, due_at: MonotonicTime) {
   require not step.is_reload()
+  require (@last_due_at() else due_at) <= due_at
   claim every counter: Counter {
     @owed(counter) == (old self).owed(counter) + step.delta(counter)
   }
@@ -60,6 +83,10 @@ pub fn Backlog.add(edit self, step: Step, due_at: MonotonicTime) {
   }
 
   claim every entry in @entries { (old @entries).has(entry) or entry.due_at == due_at }
+  claim every counter: Counter {
+    @logged_early(counter)
+      == if step.is_wrap(counter) { 0 } else { (old self).logged_early(counter) }
+  }
 
   for counter in Counter.all {
     fell_from: u32? = if step.is_wrap(counter) { step.earlier.total(counter) } else { none }
@@ -78,6 +105,22 @@ fn Backlog.hold(edit self, growth: Growth, due_at: MonotonicTime) {
 
   claim every entry in @entries {
     (old @entries).has(entry) or entry == Entry { growth, due_at }
+  }
+
+  spec is_last = every entry in old @entries { entry.due_at <= due_at }
+  claim every counter: Counter {
+    if is_last {
+      @logged_early(counter)
+        == if growth.errors > 0 and growth.is_fall_of(counter) {
+          0
+        } else {
+          (old self).logged_early(counter)
+        }
+    }
+  }
+
+  claim if is_last {
+    @entries == old @entries + if growth.errors > 0 { [Entry { growth, due_at }] } else { [] }
   }
 
   if growth.errors > 0 {
@@ -113,8 +156,18 @@ pub fn Backlog.confirm(edit self, now: MonotonicTime) -> List<Growth> {
   }
 
   claim every entry in @entries { entry.due_at > now and (old @entries).has(entry) }
+  claim every counter: Counter { @logged_early(counter) <= (old self).logged_early(counter) }
 
   count = @count_due(now)
+  prove @entries == @entries[..count] + @entries[count..]
+  prove every counter: Counter {
+    since_fall(@entries, counter) == since_fall(@entries[count..], counter)
+      or since_fall(@entries, counter)
+        == since_fall(@entries[..count], counter) + since_fall(@entries[count..], counter)
+  } by {
+    since_fall_of_join(@entries[..count], @entries[count..], counter)
+  }
+
   released = @entries[..count].filter(entry => not entry.is_logged).map(entry => entry.growth)
   @entries.remove_range(0, count)
   released
@@ -132,6 +185,18 @@ pub fn Backlog.release_rises(edit self, now: MonotonicTime) -> List<Growth> {
     entry.is_logged or entry.due_at > now or not entry.growth.is_rise()
   }
 
+  claim every counter: Counter {
+    @logged_early(counter) <= (old self).logged_early(counter) + errors_in(result, counter)
+  } by {
+    logging_keeps_since_fall(old @entries, counter, now)
+  }
+
+  claim if every entry in old @entries { entry.due_at > now or not entry.growth.is_rise() } {
+    result == []
+  }
+
+  claim @entries == (old @entries).map(entry => logged_if_due(entry, now))
+
   var released = List<Growth>()
   for edit entry in @entries {
     if entry.due_at <= now and entry.growth.is_rise() and not entry.is_logged {
@@ -147,31 +212,82 @@ pub fn Backlog.release_rises(edit self, now: MonotonicTime) -> List<Growth> {
 pub fn Backlog.close_load(edit self, time: MonotonicTime) -> List<Growth> {
   claim result.all(growth => growth.is_rise()) and @has_no_new_fall(old self)
 
+  claim every counter: Counter {
+    errors_in(result, counter) + @owed(counter) == (old self).owed(counter)
+      and @logged_early(counter) <= (old self).logged_early(counter)
+  } by {
+    closing_keeps_logged_early(old @entries, counter, time)
+  }
+
+  claim every entry in @entries { entry.due_at > time or not entry.growth.is_rise() }
+
   released = @release_rises(time)
   @entries.retain(entry => entry.due_at > time or not entry.is_logged)
+  prove @entries == closed(old @entries, time)
   released
 }
 
-// During a reload, a total that fell was reset. So this releases the rises before the fall, which
-// were the old load's, and holds the lower total as a rise from 0.
-pub fn Backlog.take_fall_as_reset(edit self, counter: Counter) -> List<Growth> {
+// During a reload, a total that fell was reset.
+pub fn Backlog.take_falls_as_resets(edit self) -> List<Growth> {
+  claim result.all(growth => growth.is_rise()) and @has_only_rises()
+  claim every counter: Counter {
+    @logged_early(counter) == (old self).logged_early(counter)
+      and ((old self).falls(counter) > 0 or errors_in(result, counter) == 0)
+  }
+
+  var released = List<Growth>()
+  for at, next in Counter.all {
+    invariant released.all(growth => growth.is_rise())
+    invariant every entry in @entries { Int(entry.growth.counter) >= at or entry.growth.is_rise() }
+    invariant every counter: Counter {
+      @logged_early(counter) == (old self).logged_early(counter)
+        and ((old self).falls(counter) > 0
+          or (errors_in(released, counter) == 0 and @falls(counter) == 0))
+    }
+
+    released += @take_fall_as_reset(next)
+  }
+
+  released
+}
+
+// Releases the rises before the counter's last fall, which were the old load's, and holds the lower
+// total as a rise from 0.
+fn Backlog.take_fall_as_reset(edit self, counter: Counter) -> List<Growth> {
   claim result.all(growth => growth.is_rise()) and @has_no_new_fall(old self)
   claim every entry in @entries { entry.growth.counter != counter or entry.growth.is_rise() }
+  claim every other: Counter { @logged_early(other) == (old self).logged_early(other) }
+  claim every other: Counter {
+    if other != counter or (old self).falls(counter) == 0 {
+      errors_in(result, other) == 0 and @falls(other) == (old self).falls(other)
+    }
+  }
 
   at = @entries.find_last_where(entry => {
     entry.growth.counter == counter and not entry.growth.is_rise()
   }) else return []
 
-  var since_fall = @entries.split_off(at)
+  spec (before, after) = (@entries[..at], @entries[at + 1..])
+  prove @entries == before + [@entries[at]] + after
+
+  var since = @entries.split_off(at)
   released = @entries
     .filter(entry => entry.growth.counter == counter and entry.growth.is_rise())
     .filter(entry => not entry.is_logged)
     .map(entry => entry.growth)
   @entries.retain(entry => entry.growth.counter != counter)
 
-  fall = since_fall.remove(0)
+  spec others = @entries
+
+  fall = since.remove(0)
+  prove every entry in others { entry.due_at <= fall.due_at }
   @hold(Growth { counter, errors: fall.growth.total, total: fall.growth.total }, fall.due_at)
-  @entries.append(since_fall)
+  @entries.append(since)
+  prove @entries == reset(before, fall, after)
+  prove every other: Counter { is_reset_of(@entries, old @entries, fall, other) } by {
+    resetting(before, fall, after, other)
+  }
+
   released
 }
 
@@ -180,6 +296,14 @@ pub fn Backlog.take_fall_as_reset(edit self, counter: Counter) -> List<Growth> {
 // due when that change is.
 pub fn Backlog.start_load(edit self, counter: Counter, total: u32, settled_at: MonotonicTime) {
   claim @entries.sum(entry => errors_of(entry.growth, counter)) == total
+  proved require @has_only_rises()
+  claim @has_only_rises()
+  claim @owed(counter) + @logged_early(counter) == total
+  claim every other: Counter {
+    @logged_early(other) == (old self).logged_early(other)
+      and (other == counter or @owed(other) == (old self).owed(other))
+  }
+
   claim @has_no_new_fall(old self)
 
   rises = @entries.filter(entry => entry.growth.counter == counter)

@@ -36,6 +36,8 @@ pub type Tracker {
   }
 
 spec fn errors_found(findings: [Finding], counter: Counter) -> Int {
+  claim result >= 0
+
   findings.sum(finding => if finding is :growth(growth) { errors_of(growth, counter) } else { 0 })
 }
 
@@ -46,6 +48,23 @@ spec fn falls_found(findings: [Finding], counter: Counter) -> Int {
 spec fn has_no_wrap(findings: [Finding]) -> Bool {
   every finding in findings {
     if finding is :growth(growth) { growth.is_rise() }
+  }
+}
+
+// A counter's errors that are found after the last `reload`, or all of them if there's none.
+spec fn errors_since_reload(findings: [Finding], counter: Counter) -> Int {
+  last = findings.last() else return 0
+  if last is :reload(_, _) { return 0 }
+  errors_since_reload(findings[..findings.size - 1], counter) + errors_found([last], counter)
+}
+
+proof fn errors_since_reload_of_join(earlier: [Finding], later: [Finding], counter: Counter) {
+  require later.count(finding => finding is :reload(_, _)) == 0
+  claim errors_since_reload(earlier + later, counter)
+    == errors_since_reload(earlier, counter) + errors_found(later, counter)
+
+  if later.size > 0 {
+    errors_since_reload_of_join(earlier, later[..later.size - 1], counter)
   }
 }
 
@@ -130,6 +149,39 @@ pub fn Tracker.add(edit self, sample: Sample) -> List<Finding> {
   claim @logged_generation
     == if sample.began >= waits_until { sample.reading.generation } else { old @logged_generation }
 
+  // A new load's deltas add up to its total, less any of it that had to be logged early. From here
+  // on, each reading adds its growth to that sum, as above.
+  spec starts_load = sample.began >= waits_until
+    and (old @accepted) is some(settled)
+    and settled.generation != sample.reading.generation
+  claim if starts_load and is_same_generation and old @latest is some(earlier) {
+    every counter: Counter {
+      total = sample.reading.total(counter)
+      has_fallen = total < earlier.total(counter)
+      early = if has_fallen { 0 } else { (old @backlog).logged_early(counter) }
+      if @logged_generation != old @logged_generation or not has_fallen {
+        errors_since_reload(result, counter) + @backlog.owed(counter) + early == total
+      }
+    }
+  }
+
+  // That leaves out a load that settles at its first reading, and a total that falls after a failed
+  // reading has given the `reload`. None of the total is lost there either.
+  claim if starts_load {
+    every counter: Counter {
+      errors_found(result, counter) + @backlog.owed(counter) + (old @backlog).logged_early(counter)
+        >= sample.reading.total(counter)
+    }
+  }
+
+  // Only a failed reading or a stop makes a rise be logged early, and then it really is logged.
+  claim every counter: Counter {
+    is_overdue = not is_same_generation and old @tried_at > old @checked_at
+    @backlog.logged_early(counter)
+      <= (old @backlog).logged_early(counter)
+        + if is_overdue { errors_found(result, counter) } else { 0 }
+  }
+
   // Nothing is held past its time, except while a new load is waited for.
   claim if old @accepted is not none and sample.began >= @paused_until {
     every entry in @backlog.entries { entry.due_at > sample.began }
@@ -144,11 +196,37 @@ pub fn Tracker.add(edit self, sample: Sample) -> List<Finding> {
     return [:baseline(reading)]
   }
 
+  prove every counter: Counter {
+    errors_since_reload(findings, counter) == errors_found(findings, counter)
+  } by {
+    errors_since_reload_of_join([], findings, counter)
+  }
+
   findings += @announce_reload()
   step = Step { earlier, later: reading }
+  spec recorded = @backlog
+  prove every counter: Counter {
+    recorded.logged_early(counter)
+        <= (old @backlog).logged_early(counter) + errors_found(findings, counter)
+      and errors_found(findings, counter) >= 0
+  }
+
   if step.is_reload() { @start_load(step) }
-  if sample.began >= @paused_until { findings += as_findings(@backlog.confirm(sample.began)) }
-  findings
+  prove every counter: Counter {
+    @backlog.logged_early(counter) == recorded.logged_early(counter)
+  }
+
+  if sample.began < @paused_until { return findings }
+
+  confirmed = as_findings(@backlog.confirm(sample.began))
+  prove every counter: Counter {
+    errors_since_reload(findings + confirmed, counter)
+      == errors_since_reload(findings, counter) + errors_found(confirmed, counter)
+  } by {
+    errors_since_reload_of_join(findings, confirmed, counter)
+  }
+
+  findings + confirmed
 }
 
 // The port couldn't be read. Returns what can't wait for it any longer.
@@ -156,6 +234,8 @@ pub fn Tracker.miss(edit self, began: MonotonicTime, glimpse: Glimpse) -> List<F
   claim has_no_wrap(result) and @latest == old @latest
   claim every counter: Counter {
     errors_found(result, counter) + @backlog.owed(counter) == (old @backlog).owed(counter)
+      and @backlog.logged_early(counter)
+        <= (old @backlog).logged_early(counter) + errors_found(result, counter)
   }
 
   // A new generation still gives its `reload`, once it has had time to settle.
@@ -183,6 +263,8 @@ pub fn Tracker.flush(edit self) -> List<Finding> {
   claim has_no_wrap(result) and @latest == old @latest
   claim every counter: Counter {
     errors_found(result, counter) + @backlog.owed(counter) == (old @backlog).owed(counter)
+      and @backlog.logged_early(counter)
+        <= (old @backlog).logged_early(counter) + errors_found(result, counter)
   }
 
   claim every entry in @backlog.entries { entry.is_logged or not entry.growth.is_rise() }
@@ -198,6 +280,34 @@ fn Tracker.release_unconfirmed(edit self, due_by: MonotonicTime) -> List<Finding
 
 // Holds the sample's changes. Returns any growth that has to be logged before a reload.
 fn Tracker.record(edit self, sample: Sample) -> List<Growth> {
+  spec is_same_generation = (old @latest)?.generation == sample.reading.generation
+  claim identical(self, Tracker {
+    ..old self,
+    latest: sample.reading,
+    backlog: @backlog,
+    paused_until: if is_same_generation { old @paused_until } else { sample.ended + @settle },
+    checked_at: sample.began,
+    tried_at: sample.began,
+  })
+
+  claim if is_same_generation and (old self).has_new_generation() and old @latest is some(earlier) {
+    every counter: Counter {
+      if sample.reading.total(counter) < earlier.total(counter) {
+        @backlog.logged_early(counter) == 0
+      } else {
+        @backlog.logged_early(counter) == (old @backlog).logged_early(counter)
+          and errors_in(result, counter) == 0
+      }
+    }
+  }
+
+  claim every counter: Counter {
+    is_overdue = not is_same_generation and old @tried_at > old @checked_at
+    @backlog.logged_early(counter)
+      <= (old @backlog).logged_early(counter)
+        + if is_overdue { errors_in(result, counter) } else { 0 }
+  }
+
   reading = sample.reading
   due_at = sample.ended + @settle
   var released = List<Growth>()
@@ -215,14 +325,22 @@ fn Tracker.record(edit self, sample: Sample) -> List<Growth> {
   // The totals don't change along with the generation, so they're compared whatever it is.
   later = Reading { ..reading, generation: earlier.generation }
   @backlog.add(Step { earlier, later }, due_at)
-  if reading.generation != settled_generation {
-    for counter in Counter.all { released += @backlog.take_fall_as_reset(counter) }
-  }
-
+  if reading.generation != settled_generation { released += @backlog.take_falls_as_resets() }
   released
 }
 
 fn Tracker.announce_reload(edit self) -> List<Finding> {
+  claim identical(self, Tracker { ..old self, logged_generation: @logged_generation })
+  claim @logged_generation == if @accepted is none { none } else { @latest?.generation }
+  claim result
+    == if old @logged_generation is some(from) and @logged_generation is some(to) and from != to {
+      [:reload(from, to)]
+    } else {
+      []
+    }
+
+  claim every counter: Counter { errors_found(result, counter) == 0 }
+
   from = @logged_generation else return []
   to = @latest?.generation else return []
   @logged_generation = to
@@ -231,6 +349,14 @@ fn Tracker.announce_reload(edit self) -> List<Finding> {
 
 fn Tracker.start_load(edit self, step: Step) {
   proved require @accepted == step.later and @latest == step.later
+  proved require step.is_reload() and @backlog.has_only_rises()
+  claim every counter: Counter {
+    @backlog.owed(counter) + @backlog.logged_early(counter) == step.later.total(counter)
+      and @backlog.logged_early(counter) == (old @backlog).logged_early(counter)
+  }
+
+  claim @backlog.has_only_rises()
+  claim identical(self, Tracker { ..old self, backlog: @backlog, paused_until: @paused_until })
 
   for counter in Counter.all {
     @backlog.start_load(counter, u32(step.delta(counter)), @paused_until)
