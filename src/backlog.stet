@@ -39,9 +39,18 @@ pub spec fn Backlog.falls(self, counter: Counter) -> Int {
   @entries.count(entry => not entry.is_logged and entry.growth.is_fall_of(counter))
 }
 
+pub spec fn Entry.owed(self, counter: Counter) -> Int {
+  if @is_logged { 0 } else { errors_of(@growth, counter) }
+}
+
 // How many of a counter's errors are still to be logged.
 pub spec fn Backlog.owed(self, counter: Counter) -> Int {
-  @entries.sum(entry => if entry.is_logged { 0 } else { errors_of(entry.growth, counter) })
+  @entries.sum(entry => entry.owed(counter))
+}
+
+// How many of those are rises, which are errors whether or not a reload comes.
+pub spec fn Backlog.owed_rises(self, counter: Counter) -> Int {
+  @entries.sum(entry => if entry.growth.is_rise() { entry.owed(counter) } else { 0 })
 }
 
 // A counter's entries from its last fall on. These are part of its latest total.
@@ -61,6 +70,13 @@ pub spec fn Backlog.logged_early(self, counter: Counter) -> Int {
 
 pub spec fn Backlog.has_only_rises(self) -> Bool {
   every entry in @entries { entry.growth.is_rise() }
+}
+
+// Whether all the rises that `earlier` owed are still owed, or have been released.
+pub spec fn Backlog.keeps_rises(self, earlier: Backlog, released: [Growth]) -> Bool {
+  every counter: Counter {
+    errors_in(released, counter) + @owed_rises(counter) >= earlier.owed_rises(counter)
+  }
 }
 
 // Whether every fall that's held was in `earlier` too.
@@ -88,6 +104,12 @@ pub fn Backlog.add(edit self, step: Step, due_at: MonotonicTime) {
       == if step.is_wrap(counter) { 0 } else { (old self).logged_early(counter) }
   }
 
+  claim every counter: Counter {
+    @owed_rises(counter)
+      == (old self).owed_rises(counter)
+        + if step.is_wrap(counter) { 0 } else { step.delta(counter) }
+  }
+
   for counter in Counter.all {
     fell_from: u32? = if step.is_wrap(counter) { step.earlier.total(counter) } else { none }
     total = step.later.total(counter)
@@ -105,6 +127,12 @@ fn Backlog.hold(edit self, growth: Growth, due_at: MonotonicTime) {
 
   claim every entry in @entries {
     (old @entries).has(entry) or entry == Entry { growth, due_at }
+  }
+
+  claim every counter: Counter {
+    @owed_rises(counter)
+      == (old self).owed_rises(counter)
+        + if growth.is_rise() { errors_of(growth, counter) } else { 0 }
   }
 
   spec is_last = every entry in old @entries { entry.due_at <= due_at }
@@ -157,6 +185,7 @@ pub fn Backlog.confirm(edit self, now: MonotonicTime) -> List<Growth> {
 
   claim every entry in @entries { entry.due_at > now and (old @entries).has(entry) }
   claim every counter: Counter { @logged_early(counter) <= (old self).logged_early(counter) }
+  claim @keeps_rises(old self, result)
 
   count = @count_due(now)
   prove @entries == @entries[..count] + @entries[count..]
@@ -195,6 +224,7 @@ pub fn Backlog.release_rises(edit self, now: MonotonicTime) -> List<Growth> {
     result == []
   }
 
+  claim @keeps_rises(old self, result)
   claim @entries == (old @entries).map(entry => logged_if_due(entry, now))
 
   var released = List<Growth>()
@@ -220,6 +250,7 @@ pub fn Backlog.close_load(edit self, time: MonotonicTime) -> List<Growth> {
   }
 
   claim every entry in @entries { entry.due_at > time or not entry.growth.is_rise() }
+  claim @keeps_rises(old self, result)
 
   released = @release_rises(time)
   @entries.retain(entry => entry.due_at > time or not entry.is_logged)
@@ -230,6 +261,7 @@ pub fn Backlog.close_load(edit self, time: MonotonicTime) -> List<Growth> {
 // During a reload, a total that fell was reset.
 pub fn Backlog.take_falls_as_resets(edit self) -> List<Growth> {
   claim result.all(growth => growth.is_rise()) and @has_only_rises()
+  claim @keeps_rises(old self, result)
   claim every counter: Counter {
     @logged_early(counter) == (old self).logged_early(counter)
       and ((old self).falls(counter) > 0 or errors_in(result, counter) == 0)
@@ -237,7 +269,7 @@ pub fn Backlog.take_falls_as_resets(edit self) -> List<Growth> {
 
   var released = List<Growth>()
   for at, next in Counter.all {
-    invariant released.all(growth => growth.is_rise())
+    invariant released.all(growth => growth.is_rise()) and @keeps_rises(old self, released)
     invariant every entry in @entries { Int(entry.growth.counter) >= at or entry.growth.is_rise() }
     invariant every counter: Counter {
       @logged_early(counter) == (old self).logged_early(counter)
@@ -256,6 +288,7 @@ pub fn Backlog.take_falls_as_resets(edit self) -> List<Growth> {
 fn Backlog.take_fall_as_reset(edit self, counter: Counter) -> List<Growth> {
   claim result.all(growth => growth.is_rise()) and @has_no_new_fall(old self)
   claim every entry in @entries { entry.growth.counter != counter or entry.growth.is_rise() }
+  claim @keeps_rises(old self, result)
   claim every other: Counter { @logged_early(other) == (old self).logged_early(other) }
   claim every other: Counter {
     if other != counter or (old self).falls(counter) == 0 {
@@ -278,6 +311,11 @@ fn Backlog.take_fall_as_reset(edit self, counter: Counter) -> List<Growth> {
   @entries.retain(entry => entry.growth.counter != counter)
 
   spec others = @entries
+  prove every other: Counter {
+    errors_in(released, other)
+        + others.sum(entry => if entry.growth.is_rise() { entry.owed(other) } else { 0 })
+      == before.sum(entry => if entry.growth.is_rise() { entry.owed(other) } else { 0 })
+  }
 
   fall = since.remove(0)
   prove every entry in others { entry.due_at <= fall.due_at }
@@ -297,7 +335,7 @@ fn Backlog.take_fall_as_reset(edit self, counter: Counter) -> List<Growth> {
 pub fn Backlog.start_load(edit self, counter: Counter, total: u32, settled_at: MonotonicTime) {
   claim @entries.sum(entry => errors_of(entry.growth, counter)) == total
   proved require @has_only_rises()
-  claim @has_only_rises()
+  claim @has_only_rises() and @keeps_rises(old self, [])
   claim @owed(counter) + @logged_early(counter) == total
   claim every other: Counter {
     @logged_early(other) == (old self).logged_early(other)

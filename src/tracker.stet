@@ -115,6 +115,15 @@ pub fn Tracker.add(edit self, sample: Sample) -> List<Finding> {
     }
   }
 
+  // Even around a reload, no rise that's read is ever discarded.
+  claim if old @accepted is not none and old @latest is some(earlier) {
+    every counter: Counter {
+      rise = max(Int(sample.reading.total(counter)) - earlier.total(counter), 0)
+      errors_found(result, counter) + @backlog.owed_rises(counter)
+        >= (old @backlog).owed_rises(counter) + rise
+    }
+  }
+
   // A fall is held for a settling time, and only while the generation stays the same.
   claim every entry in @backlog.entries {
     entry.growth.is_rise()
@@ -234,6 +243,8 @@ pub fn Tracker.miss(edit self, began: MonotonicTime, glimpse: Glimpse) -> List<F
   claim has_no_wrap(result) and @latest == old @latest
   claim every counter: Counter {
     errors_found(result, counter) + @backlog.owed(counter) == (old @backlog).owed(counter)
+      and errors_found(result, counter) + @backlog.owed_rises(counter)
+        >= (old @backlog).owed_rises(counter)
       and @backlog.logged_early(counter)
         <= (old @backlog).logged_early(counter) + errors_found(result, counter)
   }
@@ -263,6 +274,8 @@ pub fn Tracker.flush(edit self) -> List<Finding> {
   claim has_no_wrap(result) and @latest == old @latest
   claim every counter: Counter {
     errors_found(result, counter) + @backlog.owed(counter) == (old @backlog).owed(counter)
+      and errors_found(result, counter) + @backlog.owed_rises(counter)
+        >= (old @backlog).owed_rises(counter)
       and @backlog.logged_early(counter)
         <= (old @backlog).logged_early(counter) + errors_found(result, counter)
   }
@@ -306,6 +319,14 @@ fn Tracker.record(edit self, sample: Sample) -> List<Growth> {
     @backlog.logged_early(counter)
       <= (old @backlog).logged_early(counter)
         + if is_overdue { errors_in(result, counter) } else { 0 }
+  }
+
+  claim if @accepted is not none and old @latest is some(earlier) {
+    every counter: Counter {
+      rise = max(Int(sample.reading.total(counter)) - earlier.total(counter), 0)
+      errors_in(result, counter) + @backlog.owed_rises(counter)
+        >= (old @backlog).owed_rises(counter) + rise
+    }
   }
 
   reading = sample.reading
@@ -355,7 +376,7 @@ fn Tracker.start_load(edit self, step: Step) {
       and @backlog.logged_early(counter) == (old @backlog).logged_early(counter)
   }
 
-  claim @backlog.has_only_rises()
+  claim @backlog.has_only_rises() and @backlog.keeps_rises(old @backlog, [])
   claim identical(self, Tracker { ..old self, backlog: @backlog, paused_until: @paused_until })
 
   for counter in Counter.all {
