@@ -36,6 +36,7 @@ pub spec fn falls_in(growths: [Growth], counter: Counter) -> Int {
 
 // How many of a counter's falls are still to be logged.
 pub spec fn Backlog.falls(self, counter: Counter) -> Int {
+  opaque
   @entries.count(entry => not entry.is_logged and entry.growth.is_fall_of(counter))
 }
 
@@ -45,16 +46,24 @@ pub spec fn Entry.owed(self, counter: Counter) -> Int {
 
 // How many of a counter's errors are still to be logged.
 pub spec fn Backlog.owed(self, counter: Counter) -> Int {
+  opaque
   @entries.sum(entry => entry.owed(counter))
 }
 
 // How many of those are rises, which are errors whether or not a reload comes.
 pub spec fn Backlog.owed_rises(self, counter: Counter) -> Int {
-  @entries.sum(entry => if entry.growth.is_rise() { entry.owed(counter) } else { 0 })
+  opaque
+  rises_in(@entries, counter)
+}
+
+spec fn rises_in(entries: [Entry], counter: Counter) -> Int {
+  entries.sum(entry => if entry.growth.is_rise() { entry.owed(counter) } else { 0 })
 }
 
 // A counter's entries from its last fall on. These are part of its latest total.
 pub spec fn since_fall(entries: [Entry], counter: Counter) -> [Entry] {
+  claim every entry in result { entries.has(entry) and entry.growth.counter == counter }
+
   last = entries.last() else return []
   if last.growth.is_fall_of(counter) { return [last] }
   since_fall(entries[..entries.size - 1], counter)
@@ -63,9 +72,37 @@ pub spec fn since_fall(entries: [Entry], counter: Counter) -> [Entry] {
 
 // How much of a counter's latest total was logged early, and is still kept.
 pub spec fn Backlog.logged_early(self, counter: Counter) -> Int {
+  opaque
+
   claim result >= 0
 
-  since_fall(@entries, counter).sum(entry => if entry.is_logged { entry.growth.errors } else { 0 })
+  logged_errors(since_fall(@entries, counter))
+}
+
+spec fn logged_errors(entries: [Entry]) -> Int {
+  entries.sum(entry => if entry.is_logged { entry.growth.errors } else { 0 })
+}
+
+// What an entry adds to its counter's total, if it's due at `from` or later.
+pub spec fn Entry.share(self, from: MonotonicTime) -> Int {
+  if @due_at < from { 0 } else if @growth.is_rise() { @growth.errors } else { @growth.total }
+}
+
+// How much of a counter's latest total is in the entries that are due at `from` or later. A new
+// load's total doesn't count that much again.
+pub spec fn Backlog.share(self, counter: Counter, from: MonotonicTime) -> Int {
+  opaque
+
+  claim result >= 0
+
+  since_fall(@entries, counter).sum(entry => entry.share(from))
+}
+
+pub spec fn Backlog.whole_share(self, counter: Counter) -> Int {
+  claim every from: MonotonicTime { @share(counter, from) <= result }
+  claim if @has_only_rises() { result == @owed(counter) + @logged_early(counter) }
+
+  @share(counter, MonotonicTime.distant_past())
 }
 
 pub spec fn Backlog.has_only_rises(self) -> Bool {
@@ -76,6 +113,14 @@ pub spec fn Backlog.has_only_rises(self) -> Bool {
 pub spec fn Backlog.keeps_rises(self, earlier: Backlog, released: [Growth]) -> Bool {
   every counter: Counter {
     errors_in(released, counter) + @owed_rises(counter) >= earlier.owed_rises(counter)
+  }
+}
+
+// Whether no share has grown, and those that are due after this time are as they were.
+pub spec fn Backlog.keeps_shares(self, earlier: Backlog, after: MonotonicTime) -> Bool {
+  every counter: Counter, from: MonotonicTime {
+    @share(counter, from) <= earlier.share(counter, from)
+      and (from <= after or @share(counter, from) == earlier.share(counter, from))
   }
 }
 
@@ -110,6 +155,16 @@ pub fn Backlog.add(edit self, step: Step, due_at: MonotonicTime) {
         + if step.is_wrap(counter) { 0 } else { step.delta(counter) }
   }
 
+  claim every counter: Counter, from: MonotonicTime {
+    total = step.later.total(counter)
+    @share(counter, from)
+      == if step.is_wrap(counter) {
+        if from <= due_at { total } else { 0 }
+      } else {
+        (old self).share(counter, from) + if from <= due_at { step.delta(counter) } else { 0 }
+      }
+  }
+
   for counter in Counter.all {
     fell_from: u32? = if step.is_wrap(counter) { step.earlier.total(counter) } else { none }
     total = step.later.total(counter)
@@ -136,8 +191,9 @@ fn Backlog.hold(edit self, growth: Growth, due_at: MonotonicTime) {
   }
 
   spec is_last = every entry in old @entries { entry.due_at <= due_at }
+  spec is_after_falls = is_last or ((old self).has_only_rises() and growth.is_rise())
   claim every counter: Counter {
-    if is_last {
+    if is_after_falls {
       @logged_early(counter)
         == if growth.errors > 0 and growth.is_fall_of(counter) {
           0
@@ -145,6 +201,22 @@ fn Backlog.hold(edit self, growth: Growth, due_at: MonotonicTime) {
           (old self).logged_early(counter)
         }
     }
+  }
+
+  claim every counter: Counter, from: MonotonicTime {
+    added = if growth.errors > 0 and growth.counter == counter {
+      Entry { growth, due_at }.share(from)
+    } else {
+      0
+    }
+
+    kept = if growth.errors > 0 and growth.is_fall_of(counter) {
+      0
+    } else {
+      (old self).share(counter, from)
+    }
+
+    if is_after_falls { @share(counter, from) == kept + added }
   }
 
   claim if is_last {
@@ -186,19 +258,12 @@ pub fn Backlog.confirm(edit self, now: MonotonicTime) -> List<Growth> {
   claim every entry in @entries { entry.due_at > now and (old @entries).has(entry) }
   claim every counter: Counter { @logged_early(counter) <= (old self).logged_early(counter) }
   claim @keeps_rises(old self, result)
+  claim @keeps_shares(old self, after: now)
 
   count = @count_due(now)
-  prove @entries == @entries[..count] + @entries[count..]
-  prove every counter: Counter {
-    since_fall(@entries, counter) == since_fall(@entries[count..], counter)
-      or since_fall(@entries, counter)
-        == since_fall(@entries[..count], counter) + since_fall(@entries[count..], counter)
-  } by {
-    since_fall_of_join(@entries[..count], @entries[count..], counter)
-  }
-
   released = @entries[..count].filter(entry => not entry.is_logged).map(entry => entry.growth)
   @entries.remove_range(0, count)
+  proof confirming(old self, self, count, now)
   released
 }
 
@@ -216,8 +281,6 @@ pub fn Backlog.release_rises(edit self, now: MonotonicTime) -> List<Growth> {
 
   claim every counter: Counter {
     @logged_early(counter) <= (old self).logged_early(counter) + errors_in(result, counter)
-  } by {
-    logging_keeps_since_fall(old @entries, counter, now)
   }
 
   claim if every entry in old @entries { entry.due_at > now or not entry.growth.is_rise() } {
@@ -225,7 +288,11 @@ pub fn Backlog.release_rises(edit self, now: MonotonicTime) -> List<Growth> {
   }
 
   claim @keeps_rises(old self, result)
-  claim @entries == (old @entries).map(entry => logged_if_due(entry, now))
+  claim every counter: Counter, from: MonotonicTime {
+    @share(counter, from) == (old self).share(counter, from)
+  }
+
+  claim @entries == logged_if_due(old @entries, now)
 
   var released = List<Growth>()
   for edit entry in @entries {
@@ -235,6 +302,7 @@ pub fn Backlog.release_rises(edit self, now: MonotonicTime) -> List<Growth> {
     }
   }
 
+  proof logging_early(old self, self, now)
   released
 }
 
@@ -245,16 +313,15 @@ pub fn Backlog.close_load(edit self, time: MonotonicTime) -> List<Growth> {
   claim every counter: Counter {
     errors_in(result, counter) + @owed(counter) == (old self).owed(counter)
       and @logged_early(counter) <= (old self).logged_early(counter)
-  } by {
-    closing_keeps_logged_early(old @entries, counter, time)
   }
 
   claim every entry in @entries { entry.due_at > time or not entry.growth.is_rise() }
-  claim @keeps_rises(old self, result)
+  claim @keeps_rises(old self, result) and @keeps_shares(old self, after: time)
 
   released = @release_rises(time)
+  spec logged = self
   @entries.retain(entry => entry.due_at > time or not entry.is_logged)
-  prove @entries == closed(old @entries, time)
+  proof closing(old self, logged, self, time)
   released
 }
 
@@ -267,6 +334,10 @@ pub fn Backlog.take_falls_as_resets(edit self) -> List<Growth> {
       and ((old self).falls(counter) > 0 or errors_in(result, counter) == 0)
   }
 
+  claim every counter: Counter, from: MonotonicTime {
+    @share(counter, from) == (old self).share(counter, from)
+  }
+
   var released = List<Growth>()
   for at, next in Counter.all {
     invariant released.all(growth => growth.is_rise()) and @keeps_rises(old self, released)
@@ -275,6 +346,10 @@ pub fn Backlog.take_falls_as_resets(edit self) -> List<Growth> {
       @logged_early(counter) == (old self).logged_early(counter)
         and ((old self).falls(counter) > 0
           or (errors_in(released, counter) == 0 and @falls(counter) == 0))
+    }
+
+    invariant every counter: Counter, from: MonotonicTime {
+      @share(counter, from) == (old self).share(counter, from)
     }
 
     released += @take_fall_as_reset(next)
@@ -289,6 +364,10 @@ fn Backlog.take_fall_as_reset(edit self, counter: Counter) -> List<Growth> {
   claim result.all(growth => growth.is_rise()) and @has_no_new_fall(old self)
   claim every entry in @entries { entry.growth.counter != counter or entry.growth.is_rise() }
   claim @keeps_rises(old self, result)
+  claim every other: Counter, from: MonotonicTime {
+    @share(other, from) == (old self).share(other, from)
+  }
+
   claim every other: Counter { @logged_early(other) == (old self).logged_early(other) }
   claim every other: Counter {
     if other != counter or (old self).falls(counter) == 0 {
@@ -301,31 +380,22 @@ fn Backlog.take_fall_as_reset(edit self, counter: Counter) -> List<Growth> {
   }) else return []
 
   spec (before, after) = (@entries[..at], @entries[at + 1..])
-  prove @entries == before + [@entries[at]] + after
-
-  var since = @entries.split_off(at)
+  var from_fall = @entries.split_off(at)
   released = @entries
     .filter(entry => entry.growth.counter == counter and entry.growth.is_rise())
     .filter(entry => not entry.is_logged)
     .map(entry => entry.growth)
   @entries.retain(entry => entry.growth.counter != counter)
 
-  spec others = @entries
   prove every other: Counter {
-    errors_in(released, other)
-        + others.sum(entry => if entry.growth.is_rise() { entry.owed(other) } else { 0 })
-      == before.sum(entry => if entry.growth.is_rise() { entry.owed(other) } else { 0 })
+    errors_in(released, other) == if other == counter { rises_in(before, counter) } else { 0 }
   }
 
-  fall = since.remove(0)
-  prove every entry in others { entry.due_at <= fall.due_at }
+  fall = from_fall.remove(0)
+  prove every entry in @entries { entry.due_at <= fall.due_at }
   @hold(Growth { counter, errors: fall.growth.total, total: fall.growth.total }, fall.due_at)
-  @entries.append(since)
-  prove @entries == reset(before, fall, after)
-  prove every other: Counter { is_reset_of(@entries, old @entries, fall, other) } by {
-    resetting(before, fall, after, other)
-  }
-
+  @entries.append(from_fall)
+  proof resetting(old self, self, before, fall, after)
   released
 }
 
@@ -333,8 +403,8 @@ fn Backlog.take_fall_as_reset(edit self, counter: Counter) -> List<Growth> {
 // the rest. If the total has changed lately, the next reload may have written it, so the rest is
 // due when that change is.
 pub fn Backlog.start_load(edit self, counter: Counter, total: u32, settled_at: MonotonicTime) {
+  proved require @has_only_rises() and @whole_share(counter) <= total
   claim @entries.sum(entry => errors_of(entry.growth, counter)) == total
-  proved require @has_only_rises()
   claim @has_only_rises() and @keeps_rises(old self, [])
   claim @owed(counter) + @logged_early(counter) == total
   claim every other: Counter {
@@ -344,9 +414,19 @@ pub fn Backlog.start_load(edit self, counter: Counter, total: u32, settled_at: M
 
   claim @has_no_new_fall(old self)
 
+  // The rest is due no sooner than any of the counter's rises.
+  claim every other: Counter, from: MonotonicTime {
+    share = (old self).share(other, from)
+    rest = if other == counter { total - (old self).whole_share(counter) } else { 0 }
+    share <= @share(other, from) <= share + rest
+      and (share == 0 or @share(other, from) == share + rest)
+  }
+
   rises = @entries.filter(entry => entry.growth.counter == counter)
   errors = total - rises.sum(entry => entry.growth.errors)
+  proof only_rises(self, counter)
   @hold(Growth { counter, errors, total }, rises.last()?.due_at else settled_at)
+  proof only_rises(self, counter)
 }
 
 // Puts growth in the order of its counters, and joins each run of rises into one.

@@ -34,6 +34,10 @@ pub type Tracker {
   } else {
     @logged_generation is not none and @latest is not none
   }
+  // What's held of a total is never more than the total, so a new load's rest isn't negative.
+  claim if @latest is some(reading) {
+    every counter: Counter { @backlog.whole_share(counter) <= reading.total(counter) }
+  }
 
 spec fn errors_found(findings: [Finding], counter: Counter) -> Int {
   claim result >= 0
