@@ -16,7 +16,9 @@ pub type Backlog { pub readonly entries: List<Entry> = [] }
   claim every i in 0..@entries.size {
     every j in i..@entries.size { @entries[i].due_at <= @entries[j].due_at }
   }
-  claim every entry in @entries { entry.growth.is_rise() or not entry.is_logged }
+  claim every entry in @entries {
+    entry.growth.is_rise() or (not entry.is_logged and entry.growth.errors >= entry.growth.total)
+  }
 
 pub spec fn errors_of(growth: Growth, counter: Counter) -> Int {
   if growth.counter == counter { growth.errors } else { 0 }
@@ -105,6 +107,24 @@ pub spec fn Backlog.whole_share(self, counter: Counter) -> Int {
   @share(counter, MonotonicTime.distant_past())
 }
 
+// If this is a fall that's due at `from` or later, the errors that it has only if it's a wrap.
+pub spec fn Entry.doubtful(self, counter: Counter, from: MonotonicTime) -> Int {
+  if @growth.is_fall_of(counter) and @due_at >= from {
+    max(@growth.errors - @growth.total, 0)
+  } else {
+    0
+  }
+}
+
+// How many of the errors that are owed would be dropped, if a reload were read before `from`.
+pub spec fn Backlog.doubtful(self, counter: Counter, from: MonotonicTime) -> Int {
+  opaque
+
+  claim 0 <= result <= @owed(counter) and (result == 0 or not @has_only_rises())
+
+  @entries.sum(entry => entry.doubtful(counter, from))
+}
+
 pub spec fn Backlog.has_only_rises(self) -> Bool {
   every entry in @entries { entry.growth.is_rise() }
 }
@@ -120,7 +140,9 @@ pub spec fn Backlog.keeps_rises(self, earlier: Backlog, released: [Growth]) -> B
 pub spec fn Backlog.keeps_shares(self, earlier: Backlog, after: MonotonicTime) -> Bool {
   every counter: Counter, from: MonotonicTime {
     @share(counter, from) <= earlier.share(counter, from)
-      and (from <= after or @share(counter, from) == earlier.share(counter, from))
+      and (from <= after
+        or (@share(counter, from) == earlier.share(counter, from)
+          and @doubtful(counter, from) == earlier.doubtful(counter, from)))
   }
 }
 
@@ -165,6 +187,13 @@ pub fn Backlog.add(edit self, step: Step, due_at: MonotonicTime) {
       }
   }
 
+  claim every counter: Counter, from: MonotonicTime {
+    is_doubtful = step.is_wrap(counter) and from <= due_at
+    @doubtful(counter, from)
+      == (old self).doubtful(counter, from)
+        + if is_doubtful { step.delta(counter) - step.later.total(counter) } else { 0 }
+  }
+
   for counter in Counter.all {
     fell_from: u32? = if step.is_wrap(counter) { step.earlier.total(counter) } else { none }
     total = step.later.total(counter)
@@ -173,6 +202,7 @@ pub fn Backlog.add(edit self, step: Step, due_at: MonotonicTime) {
 }
 
 fn Backlog.hold(edit self, growth: Growth, due_at: MonotonicTime) {
+  proved require growth.is_rise() or growth.errors >= growth.total
   claim every counter: Counter {
     @owed(counter) == (old self).owed(counter) + errors_of(growth, counter)
       and @falls(counter)
@@ -188,6 +218,11 @@ fn Backlog.hold(edit self, growth: Growth, due_at: MonotonicTime) {
     @owed_rises(counter)
       == (old self).owed_rises(counter)
         + if growth.is_rise() { errors_of(growth, counter) } else { 0 }
+  }
+
+  claim every counter: Counter, from: MonotonicTime {
+    @doubtful(counter, from)
+      == (old self).doubtful(counter, from) + Entry { growth, due_at }.doubtful(counter, from)
   }
 
   spec is_last = every entry in old @entries { entry.due_at <= due_at }
@@ -290,6 +325,7 @@ pub fn Backlog.release_rises(edit self, now: MonotonicTime) -> List<Growth> {
   claim @keeps_rises(old self, result)
   claim every counter: Counter, from: MonotonicTime {
     @share(counter, from) == (old self).share(counter, from)
+      and @doubtful(counter, from) == (old self).doubtful(counter, from)
   }
 
   claim @entries == logged_if_due(old @entries, now)
@@ -336,6 +372,8 @@ pub fn Backlog.take_falls_as_resets(edit self) -> List<Growth> {
 
   claim every counter: Counter, from: MonotonicTime {
     @share(counter, from) == (old self).share(counter, from)
+      and errors_in(result, counter) + @owed(counter)
+        <= (old self).owed(counter) - (old self).doubtful(counter, from)
   }
 
   var released = List<Growth>()
@@ -350,6 +388,8 @@ pub fn Backlog.take_falls_as_resets(edit self) -> List<Growth> {
 
     invariant every counter: Counter, from: MonotonicTime {
       @share(counter, from) == (old self).share(counter, from)
+        and errors_in(released, counter) + @owed(counter) - @doubtful(counter, from)
+          <= (old self).owed(counter) - (old self).doubtful(counter, from)
     }
 
     released += @take_fall_as_reset(next)
@@ -366,6 +406,8 @@ fn Backlog.take_fall_as_reset(edit self, counter: Counter) -> List<Growth> {
   claim @keeps_rises(old self, result)
   claim every other: Counter, from: MonotonicTime {
     @share(other, from) == (old self).share(other, from)
+      and errors_in(result, other) + @owed(other) - @doubtful(other, from)
+        <= (old self).owed(other) - (old self).doubtful(other, from)
   }
 
   claim every other: Counter { @logged_early(other) == (old self).logged_early(other) }

@@ -202,4 +202,23 @@ proof fn resetting(earlier: Backlog, later: Backlog, before: [Entry], fall: Entr
         and later.falls(counter) == earlier.falls(counter)
     }
   }
+
+  claim every counter: Counter, from: MonotonicTime {
+    released = if counter == fall.growth.counter { rises_in(before, counter) } else { 0 }
+    released + later.owed(counter) - later.doubtful(counter, from)
+      <= earlier.owed(counter) - earlier.doubtful(counter, from)
+  } by {
+    dropping_falls(before, fall.growth.counter, counter, from)
+  }
+}
+
+proof fn dropping_falls(entries: [Entry], dropped: Counter, counter: Counter, from: MonotonicTime) {
+  require every entry in entries { entry.growth.is_rise() or not entry.is_logged }
+
+  spec kept = without_counter(entries, dropped)
+  claim (if counter == dropped { rises_in(entries, counter) } else { 0 })
+      + kept.sum(entry => entry.owed(counter))
+      - kept.sum(entry => entry.doubtful(counter, from))
+    <= entries.sum(entry => entry.owed(counter))
+      - entries.sum(entry => entry.doubtful(counter, from))
 }

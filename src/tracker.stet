@@ -7,6 +7,8 @@ import ./backlog { Backlog, Growth, combined, errors_in, errors_of, falls_in }
 import ./counters { Counter, Generation, Reading, Step }
 import ./driver { Glimpse }
 
+part audit, tracker_lemmas
+
 // A reading, and when it was taken. The process may be paused for any time while it reads.
 pub data Sample { reading: Reading, began: MonotonicTime, ended: MonotonicTime }
 
@@ -62,16 +64,6 @@ spec fn errors_since_reload(findings: [Finding], counter: Counter) -> Int {
   errors_since_reload(findings[..findings.size - 1], counter) + errors_found([last], counter)
 }
 
-proof fn errors_since_reload_of_join(earlier: [Finding], later: [Finding], counter: Counter) {
-  require later.count(finding => finding is :reload(_, _)) == 0
-  claim errors_since_reload(earlier + later, counter)
-    == errors_since_reload(earlier, counter) + errors_found(later, counter)
-
-  if later.size > 0 {
-    errors_since_reload_of_join(earlier, later[..later.size - 1], counter)
-  }
-}
-
 // Whether there's one `reload` if these generations differ, with both of them, and none otherwise.
 spec fn announces(findings: [Finding], from: Generation?, to: Generation?) -> Bool {
   reloads = findings.count(finding => finding is :reload(_, _))
@@ -103,7 +95,7 @@ fn Tracker.has_new_generation(self) -> Bool { @latest?.generation != @accepted?.
 pub fn Tracker.add(edit self, sample: Sample) -> List<Finding> {
   spec is_same_generation = (old @latest)?.generation == sample.reading.generation
   spec settled_at = sample.ended + old @settle
-  claim @latest == sample.reading and @settle == old @settle
+  claim @latest == sample.reading and @settle == old @settle and @checked_at == sample.began
 
   // Away from a reload, all growth since the last reading is logged or held, and so is each wrap.
   // None of it is counted twice.
@@ -153,8 +145,9 @@ pub fn Tracker.add(edit self, sample: Sample) -> List<Finding> {
     @accepted == old @accepted and @paused_until == waits_until
   }
 
-  claim if old @accepted is none and sample.began >= waits_until {
-    result == [:baseline(sample.reading)]
+  claim if old @accepted is none {
+    @backlog.entries.is_empty()
+      and result == if sample.began >= waits_until { [:baseline(sample.reading)] } else { [] }
   }
 
   // A generation that has changed and settled gives a `reload`, and nothing else does.
@@ -195,51 +188,48 @@ pub fn Tracker.add(edit self, sample: Sample) -> List<Finding> {
         + if is_overdue { errors_found(result, counter) } else { 0 }
   }
 
+  // No error is counted twice. audit.stet says what that means, and what it assumes.
+  claim every counter: Counter, earlier: Truth, truth: Truth, counted: Int {
+    if is_next(old self, counter, earlier, truth, counted) and truth.sample == sample {
+      is_sound(self, counter, truth, counted + errors_found(result, counter))
+    }
+  }
+
   // Nothing is held past its time, except while a new load is waited for.
   claim if old @accepted is not none and sample.began >= @paused_until {
     every entry in @backlog.entries { entry.due_at > sample.began }
   }
 
-  var findings = as_findings(@record(sample))
-  if sample.began < @paused_until { return findings }
-
-  reading = sample.reading
-  earlier = replace(edit @accepted, reading) else {
-    @logged_generation = reading.generation
-    return [:baseline(reading)]
-  }
-
-  prove every counter: Counter {
-    errors_since_reload(findings, counter) == errors_found(findings, counter)
+  released = as_findings(@record(sample))
+  prove every counter: Counter, earlier: Truth, truth: Truth, counted: Int {
+    if is_next(old self, counter, earlier, truth, counted) and truth.sample == sample {
+      is_sound(self, counter, truth, counted + errors_found(released, counter))
+    }
   } by {
-    errors_since_reload_of_join([], findings, counter)
+    recording(old self, self, counter, earlier, truth, counted, errors_found(released, counter))
   }
 
-  findings += @announce_reload()
-  step = Step { earlier, later: reading }
-  spec recorded = @backlog
-  prove every counter: Counter {
-    recorded.logged_early(counter)
-        <= (old @backlog).logged_early(counter) + errors_found(findings, counter)
-      and errors_found(findings, counter) >= 0
+  spec recorded = self
+  if sample.began < @paused_until { return released }
+
+  if @accepted is none {
+    @accepted = sample.reading
+    @logged_generation = sample.reading.generation
+    return [:baseline(sample.reading)]
   }
 
-  if step.is_reload() { @start_load(step) }
-  prove every counter: Counter {
-    @backlog.logged_early(counter) == recorded.logged_early(counter)
-  }
-
-  if sample.began < @paused_until { return findings }
-
-  confirmed = as_findings(@backlog.confirm(sample.began))
-  prove every counter: Counter {
-    errors_since_reload(findings + confirmed, counter)
-      == errors_since_reload(findings, counter) + errors_found(confirmed, counter)
+  reloads = @announce_reload()
+  confirmed = as_findings(@accept(sample))
+  prove every counter: Counter, truth: Truth, counted: Int {
+    if is_sound(recorded, counter, truth, counted) and truth.sample == sample {
+      is_sound(self, counter, truth, counted + errors_found(confirmed, counter))
+    }
   } by {
-    errors_since_reload_of_join(findings, confirmed, counter)
+    accepting(recorded, self, counter, truth, counted, errors_found(confirmed, counter))
   }
 
-  findings + confirmed
+  proof joining(released, reloads, confirmed)
+  released + reloads + confirmed
 }
 
 // The port couldn't be read. Returns what can't wait for it any longer.
@@ -333,6 +323,28 @@ fn Tracker.record(edit self, sample: Sample) -> List<Growth> {
     }
   }
 
+  claim if is_same_generation
+      and not (old self).has_new_generation()
+      and old @latest is some(earlier) {
+    result == [] and every counter: Counter {
+      step = Step { earlier, later: sample.reading }
+      @backlog.owed(counter) == (old @backlog).owed(counter) + step.delta(counter)
+        and @backlog.falls(counter)
+          == (old @backlog).falls(counter) + if step.is_wrap(counter) { 1 } else { 0 }
+    }
+  }
+
+  claim result.all(growth => growth.is_rise()) and (@accepted is not none or result == [])
+  claim every entry in @backlog.entries {
+    entry.growth.is_rise()
+      or entry.due_at == sample.ended + @settle
+      or (is_same_generation and (old @backlog).entries.has(entry))
+  }
+
+  claim every counter: Counter, from: MonotonicTime {
+    is_recorded(old self, self, sample, counter, from, errors_in(result, counter))
+  }
+
   reading = sample.reading
   due_at = sample.ended + @settle
   var released = List<Growth>()
@@ -352,6 +364,51 @@ fn Tracker.record(edit self, sample: Sample) -> List<Growth> {
   @backlog.add(Step { earlier, later }, due_at)
   if reading.generation != settled_generation { released += @backlog.take_falls_as_resets() }
   released
+}
+
+// The sample's generation has settled. Returns the growth that this confirms.
+fn Tracker.accept(edit self, sample: Sample) -> List<Growth> {
+  proved require @accepted is not none
+    and @latest == sample.reading
+    and sample.began >= @paused_until
+  claim identical(self, Tracker {
+    ..old self,
+    accepted: sample.reading,
+    backlog: @backlog,
+    paused_until: @paused_until,
+  })
+
+  claim every counter: Counter {
+    if (old self).has_new_generation() {
+      errors_in(result, counter) + @backlog.owed(counter) + (old @backlog).logged_early(counter)
+        == sample.reading.total(counter)
+    } else {
+      errors_in(result, counter) + @backlog.owed(counter) == (old @backlog).owed(counter)
+        and falls_in(result, counter) + @backlog.falls(counter) == (old @backlog).falls(counter)
+    }
+  }
+
+  claim every counter: Counter {
+    @backlog.logged_early(counter) <= (old @backlog).logged_early(counter)
+  }
+
+  claim @backlog.keeps_rises(old @backlog, result) and @backlog.has_no_new_fall(old @backlog)
+  claim every growth in result {
+    growth.is_rise() or any entry in (old @backlog).entries {
+      entry.growth == growth and entry.due_at <= sample.began
+    }
+  }
+
+  claim sample.began < @paused_until
+    or every entry in @backlog.entries { entry.due_at > sample.began }
+  claim every counter: Counter, from: MonotonicTime {
+    is_accepted(old self, self, sample, counter, from)
+  }
+
+  earlier = replace(edit @accepted, sample.reading) else panic("the baseline comes first")
+  step = Step { earlier, later: sample.reading }
+  if step.is_reload() { @start_load(step) }
+  if sample.began < @paused_until { [] } else { @backlog.confirm(sample.began) }
 }
 
 fn Tracker.announce_reload(edit self) -> List<Finding> {
@@ -382,6 +439,11 @@ fn Tracker.start_load(edit self, step: Step) {
 
   claim @backlog.has_only_rises() and @backlog.keeps_rises(old @backlog, [])
   claim identical(self, Tracker { ..old self, backlog: @backlog, paused_until: @paused_until })
+  claim every counter: Counter, from: MonotonicTime {
+    share = (old @backlog).share(counter, from)
+    rest = step.later.total(counter) - (old @backlog).whole_share(counter)
+    share == 0 or @backlog.share(counter, from) == share + rest
+  }
 
   for counter in Counter.all {
     @backlog.start_load(counter, u32(step.delta(counter)), @paused_until)

@@ -38,8 +38,8 @@ fn Bench.look(edit self, takes: Duration = 0s) {
 
 type Failure = bad_total | bad_generation | gone
 
-// Fails to read the port.
-fn Bench.miss(edit self, failure: Failure) {
+// Fails to read the port, and returns what could be seen of it.
+fn Bench.miss(edit self, failure: Failure) -> Glimpse {
   // A reload that finishes just before its port goes away can't be told from a later one. That's an
   // open question in NOTES.md, so here a port only goes once its load has been read.
   is_load_read =
@@ -52,6 +52,7 @@ fn Bench.miss(edit self, failure: Failure) {
 
   if glimpse is not :nothing { @glimpses.push((@now, @generation)) }
   @count(@tracker.miss(@now, glimpse))
+  glimpse
 }
 
 fn Bench.count(edit self, findings: [Finding]) {
@@ -87,7 +88,7 @@ fn Bench.pass_unread(edit self, time: Duration, failure: Failure) {
   end = @now + time
   while @tracker.settles_at() is some(due) and due <= end {
     @now = max(@now, due)
-    @miss(failure)
+    _ = @miss(failure)
   }
 
   @now = max(@now, end)
@@ -212,7 +213,30 @@ type Action =
   | reload(Reload, after_writes: [(Incident?, Incident?); 5])
 
 // A bench, and the errors that have really happened on it.
-type Trial { bench: Bench, happened: [Int; 4] = [0; 4] }
+type Trial {
+  bench: Bench,
+  happened: [Int; 4] = [0; 4],
+  reload_began: MonotonicTime = MonotonicTime.distant_past(),
+  truths: List<Truth> = [],  // at the last reading, for each counter
+}
+
+// Reads the port. The proof in audit.stet would be empty if no driver could meet its assumptions,
+// so this checks that every drawn one does.
+fn Trial.look(edit self, takes: Duration) {
+  @bench.look(takes)
+  sight = @bench.sights[@bench.sights.size - 1]
+  truths = Counter.all.map(counter => Truth {
+    sample: sight.sample,
+    total: sight.total(counter),
+    written_by: sight.written_by[Int(counter)],
+    happened: @happened[Int(counter)],
+    reload_began: @reload_began,
+  })
+
+  expect truths.all(truth => truth.is_timely(settle))
+  for i, earlier in @truths { expect truths[i].can_follow(earlier) }
+  @truths = truths
+}
 
 fn Trial.happen(edit self, incident: Incident) {
   match incident {
@@ -220,8 +244,11 @@ fn Trial.happen(edit self, incident: Incident) {
       @happened[Int(counter)] += count
       @bench.totals[Int(counter)] +%= count
     }
-    :look => @bench.look()
-    :miss(failure) => @bench.miss(failure)
+    :look => @look(0s)
+    :miss(failure) => {
+      glimpse = @bench.miss(failure)
+      expect @truths.all(truth => truth.allows_miss(@bench.now, glimpse, settle))
+    }
     :flush => @bench.count(@bench.tracker.flush())
   }
 
@@ -232,7 +259,7 @@ fn Trial.act(edit self, action: Action) {
   match action {
     :happen(incident) => @happen(incident)
     :wait(tenths) => @bench.now += settle / 10 * tenths
-    :slow_look(tenths) => @bench.look(settle / 10 * tenths)
+    :slow_look(tenths) => @look(settle / 10 * tenths)
     :outage(failure, tenths) => @bench.pass_unread(settle / 10 * tenths, failure)
     :reload(reload, after_writes) => {
       // Each load is read at least once.
@@ -242,6 +269,7 @@ fn Trial.act(edit self, action: Action) {
         @happen(:look)
       }
 
+      @reload_began = @bench.now
       for file in reload.files() {
         if file < 4 { @happened[file] += reload.totals[file].value() }
         @bench.write(reload, file)
@@ -381,7 +409,7 @@ test "growth that was read is logged within the settling time, readable or not" 
     end = bench.now + settle / 10 * burst.then_wait
     while bench.tracker.settles_at() is some(due) and due <= end {
       bench.now = max(bench.now, due)
-      if burst.is_readable { bench.look() } else { bench.miss(:bad_generation) }
+      if burst.is_readable { bench.look() } else { _ = bench.miss(:bad_generation) }
     }
 
     bench.now = max(bench.now, end)
