@@ -2,8 +2,21 @@
 import cli
 import logging
 import sockets
+import ./alarm { Alarm }
+import ./monitor { Monitor }
 import ./options { Options }
+import ./report
+import ./tracker { Tracker }
 import ./watcher
+
+// So the claims on these functions cover every delta and every warning of the rate.
+claim never uses report.growth except [Monitor.log]
+claim never uses report.crossing except [Monitor.log]
+claim never uses Alarm.update except [Monitor.log]
+claim never uses Monitor.log except [Monitor.check, Monitor.flush]
+claim never uses Tracker.add except [Monitor.check]
+claim never uses Tracker.miss except [Monitor.check]
+claim never uses Tracker.flush except [Monitor.flush]
 
 fn watch(chosen: Options) -> u8 {
   watcher.run(chosen) catch e {

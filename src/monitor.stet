@@ -1,6 +1,7 @@
 // Looks after one port: reads its files, and logs what has happened.
 import tasks
 import ./alarm { Alarm, Limit }
+import ./backlog { Growth }
 import ./driver { Unreadable }
 import ./report
 import ./tracker { Finding, Sample, Tracker }
@@ -24,6 +25,8 @@ pub type Monitor {
 }
 
 pub fn Monitor.new(name: Str, settle: Duration, limit: Limit) -> Monitor {
+  claim result.name == name and result.alarm.limit == limit
+
   Monitor { name, tracker: Tracker.new(settle), alarm: Alarm.new(limit) }
 }
 
@@ -35,10 +38,34 @@ pub fn Monitor.due_at(self) -> MonotonicTime? {
 pub fn Monitor.settles_at(self) -> MonotonicTime? { @tracker.settles_at() }
 pub fn Monitor.is_settling(self) -> Bool { @tracker.is_settling() }
 
-pub fn Monitor.check(edit self, top: Path) { @log(@take_sample(top)) }
+pub fn Monitor.check(edit self, top: Path) {
+  // All that the tracker finds is logged, once, and nothing else is.
+  claim Monitor.log.calls.size == 1 and Tracker.add.calls.size + Tracker.miss.calls.size <= 1
+  claim before Monitor.log(_, findings) {
+    (every Tracker.add returned found { found == findings })
+      and (every Tracker.miss returned found { found == findings })
+      and (Tracker.add called or Tracker.miss called or findings == [])
+  }
+
+  // Only a whole reading of this port is given to the tracker, and each one is.
+  claim before Tracker.add(_, sample) {
+    last driver.read_port(_, name) returned reading
+      and name == old @name
+      and reading == sample.reading
+  }
+
+  claim after driver.read_port returned _ { Tracker.add called }
+
+  @log(@take_sample(top))
+}
 
 // Logs the growth that's held, as the watcher is stopping.
-pub fn Monitor.flush(edit self) { @log(@tracker.flush()) }
+pub fn Monitor.flush(edit self) {
+  claim Monitor.log.calls.size == 1 and Tracker.flush.calls.size == 1
+  claim before Monitor.log(_, findings) { last Tracker.flush returned found and found == findings }
+
+  @log(@tracker.flush())
+}
 
 fn Monitor.take_sample(edit self, top: Path) -> List<Finding> {
   began = Clock.monotonic()
@@ -55,10 +82,53 @@ fn Monitor.take_sample(edit self, top: Path) -> List<Finding> {
   @tracker.add(sample)
 }
 
+spec fn growths_in(findings: [Finding]) -> [Growth] {
+  findings.flat_map(finding => if finding is :growth(growth) { [growth] } else { [] })
+}
+
 // Logs the findings, and counts their errors toward the port's rate.
 fn Monitor.log(edit self, findings: [Finding]) {
+  // Each growth is logged once, in order, under this port's name.
+  spec growths = growths_in(findings)
+  claim report.growth.calls.size == growths.size
+  claim before report.growth(name, growth) {
+    name == old @name and growths.get(report.growth.calls.size) == growth
+  }
+
+  // The alarm is then given the sum of those deltas, over all four counters, and nothing else.
+  claim Alarm.update.calls.size == 1
+  claim before Alarm.update(updated, now, errors) {
+    identical(updated, old @alarm)
+      and errors == growths.sum(growth => growth.errors)
+      and last Clock.monotonic() returned time
+      and time == now
+  }
+
+  // A crossing is logged exactly when the alarm gives one.
+  claim report.crossing.calls.size <= 1
+  claim before report.crossing(name, crossing, limit) {
+    name == old @name
+      and limit == (old @alarm).limit
+      and last Alarm.update returned answer
+      and answer == crossing
+  }
+
+  claim after Alarm.update returned some(_) { report.crossing called }
+
+  // Each `reload` is logged too.
+  claim report.reload.calls.size == findings.count(finding => finding is :reload(_, _))
+  claim before report.reload(name, from, to) {
+    name == old @name and findings.has(:reload(from, to))
+  }
+
   var errors = 0
-  for finding in findings {
+  for at, finding in findings {
+    invariant report.growth.calls.size == growths_in(findings[..at]).size
+    invariant errors == growths_in(findings[..at]).sum(growth => growth.errors)
+    invariant report.reload.calls.size == findings[..at].count(done => done is :reload(_, _))
+
+    prove growths
+      == growths_in(findings[..at]) + growths_in([finding]) + growths_in(findings[at + 1..])
     match finding {
       :baseline(first) => report.baseline(@name, first)
       :reload(from, to) => report.reload(@name, from, to)

@@ -40,6 +40,10 @@ pub PortThreshold is FromText {
 }
 
 pub fn Options.limit_for(self, name: Str) -> Limit {
+  claim result.window == @window
+  claim (any own in @ports { own.name == name and own.threshold == result.threshold })
+    or (result.threshold == @threshold and every own in @ports { own.name != name })
+
   own = @ports.first_where(candidate => candidate.name == name)
   Limit { threshold: own?.threshold else @threshold, window: @window }
 }

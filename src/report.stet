@@ -25,6 +25,16 @@ pub fn reload(name: Str, from: Generation, to: Generation) {
 }
 
 pub fn growth(name: Str, change: Growth) {
+  // There's one `delta`, with these errors. A total that fell has a `wrap` before it.
+  claim logging.log.calls.size == if change.is_rise() { 1 } else { 2 }
+  claim before logging.log(_, message, _, numbers) {
+    if not change.is_rise() and logging.log.calls.size == 0 {
+      message == "wrap"
+    } else {
+      message == "delta" and numbers.map(number => number.1) == [change.errors, change.total]
+    }
+  }
+
   fields: List<(LogLine, LogLine)> = [("port", "{name}"), ("counter", "{change.counter.name}")]
   if change.fell_from is some(from) {
     logging.log(:info, "wrap", fields, [("from", from), ("to", change.total)])
@@ -34,6 +44,15 @@ pub fn growth(name: Str, change: Growth) {
 }
 
 pub fn crossing(name: Str, change: Crossing, limit: Limit) {
+  claim logging.log.calls.size == 1
+  claim before logging.log(level, message, _, _) {
+    if change is :over(_) {
+      level is :warn and message == "over threshold"
+    } else {
+      level is :info and message == "back within threshold"
+    }
+  }
+
   fields: List<(LogLine, LogLine)> = [("port", "{name}"), ("window", "{limit.window}")]
   threshold: (LogLine, Int) = ("threshold", limit.threshold)
   match change {

@@ -140,6 +140,10 @@ fn Watcher.notice(edit self, change: unix.Change) {
 }
 
 fn Watcher.check_ports(edit self) {
+  claim before Monitor.new(name, settle, limit) {
+    settle == (old @options).settle and limit == (old @options).limit_for(name)
+  }
+
   now = Clock.monotonic()
   for name, watched in @monitors {
     if watched.due_at() is some(time) and time <= now { @changed.add(name) }
