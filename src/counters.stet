@@ -11,6 +11,8 @@ pub type Generation = Int where it >= 0
 pub data Reading { generation: Generation, breaks: u32, framing: u32, parity: u32, overruns: u32 }
 
 pub fn Reading.total(self, counter: Counter) -> u32 {
+  claim result == [@breaks, @framing, @parity, @overruns][Int(counter)]
+
   match counter {
     :breaks => @breaks
     :framing => @framing

@@ -56,6 +56,24 @@ fn open_port(top: Path, name: Str) -> io.Folder {
 }
 
 fn read_files(folder: io.Folder) -> Reading {
+  // Each total is its own file's, and all four were read between two readings of the generation.
+  claim if succeeds {
+    read_total never failed
+      and read_total.calls.size == 4
+      and every read_total(_, counter) returned total { total == result.total(counter) }
+  }
+
+  claim if succeeds {
+    every counter: Counter { read_total(_, counter) called }
+  }
+
+  claim before read_total(_, _) { read_generation.calls.size == 1 }
+  claim if succeeds {
+    read_generation never failed
+      and read_generation.calls.size == 2
+      and every read_generation returned generation { generation == result.generation }
+  }
+
   reading = Reading {
     generation: read_generation(folder),
     breaks: read_total(folder, :breaks),
@@ -69,11 +87,28 @@ fn read_files(folder: io.Folder) -> Reading {
 }
 
 fn read_generation(folder: io.Folder) -> Generation {
+  claim if succeeds {
+    any io.Folder.read(_, name, _) returned contents {
+      name == "generation" and spells(contents, result)
+    }
+  }
+
   parse_generation(folder.read("generation", max_file_bytes)) else fail Unreadable.bad_generation
 }
 
 fn read_total(folder: io.Folder, counter: Counter) -> u32 {
+  claim if succeeds {
+    any io.Folder.read(_, name, _) returned contents {
+      name == counter.name and spells(contents, result)
+    }
+  }
+
   parse_total(folder.read(counter.name, max_file_bytes)) else fail Unreadable.bad_total(counter)
+}
+
+// Whether a file is complete, and has this number in decimal, with only blanks around it.
+spec fn spells(contents: [u8], number: Int) -> Bool {
+  contents.last() == '\n' and contents[..contents.size - 1].trim().parse_digits(10) == number
 }
 
 fn parse_generation(contents: [u8]) -> Generation? { Generation.of(try parse_line(contents)) }
