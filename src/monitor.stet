@@ -32,6 +32,10 @@ pub fn Monitor.new(name: Str, settle: Duration, limit: Limit) -> Monitor {
 
 // When to check the port again, even if its files don't change.
 pub fn Monitor.due_at(self) -> MonotonicTime? {
+  claim if @tracker.settles_at() is some(time) { result is some(due) and due <= time }
+  claim if @alarm.clears_at() is some(time) { result is some(due) and due <= time }
+  claim if @trouble is some(past) { result is some(due) and due <= past.retry_at }
+
   [@trouble?.retry_at, @tracker.settles_at(), @alarm.clears_at()].filter_map(time => time).min()
 }
 

@@ -78,6 +78,14 @@ pub fn Tracker.new(settle: Duration) -> Tracker { Tracker { settle } }
 
 // When the port has to be read again to confirm what's held, even if its files don't change.
 pub fn Tracker.settles_at(self) -> MonotonicTime? {
+  // That's no later than anything comes due, and never a time that has been tried already.
+  claim every entry in @backlog.entries {
+    entry.due_at <= @tried_at or (result is some(time) and time <= entry.due_at)
+  }
+
+  claim @paused_until <= @tried_at or (result is some(time) and time <= @paused_until)
+  claim if result is some(time) { time > @tried_at }
+
   next_due = @backlog.next_due_after(@tried_at)
   if @paused_until <= @tried_at {
     next_due
@@ -241,6 +249,11 @@ pub fn Tracker.miss(edit self, began: MonotonicTime, glimpse: Glimpse) -> List<F
         >= (old @backlog).owed_rises(counter)
       and @backlog.logged_early(counter)
         <= (old @backlog).logged_early(counter) + errors_found(result, counter)
+  }
+
+  // A rise that's due doesn't wait for the port, unless a new load is being waited for.
+  claim began < @paused_until or every entry in @backlog.entries {
+    entry.is_logged or entry.due_at > began or not entry.growth.is_rise()
   }
 
   // A new generation still gives its `reload`, once it has had time to settle.

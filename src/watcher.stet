@@ -120,11 +120,23 @@ fn Watcher.time_until(self, deadline: fn(Monitor) -> MonotonicTime?) -> Duration
 }
 
 fn Watcher.rescan(edit self) {
+  claim every name, _ in @monitors { @changed.has(name) }
+  claim if succeeds {
+    any driver.port_names(_) returned names {
+      every name in names { @changed.has(name) }
+    }
+  }
+
   @changed.extend(@monitors.keys())
   @changed.extend(driver.port_names(@top))
 }
 
 fn Watcher.notice(edit self, change: unix.Change) {
+  // After lost events, every port that's known has to be read, and the folder is listed for others.
+  claim if change.kind is :events_lost {
+    Watcher.rescan called and every name, _ in @monitors { @changed.has(name) }
+  }
+
   match change.kind {
     :events_lost => {
       logging.warn("events lost")
