@@ -1,5 +1,6 @@
 // These tests run the real main on a simulated machine.
 import io
+import unix
 import server/scenarios { HostProcess, main_host, run_command, start_command, wait }
 
 fn with_machine(scene: fn()) { scenarios.run(main, autostart: false, scene) }
@@ -142,6 +143,45 @@ test "after lost events, every port is read again" with scenarios {
       info delta port=ttyS0 counter=breaks delta=1 total=101
       info delta port=ttyS1 counter=parity delta=2 total=102
       """
+  })
+}
+
+test "after lost events, a port that came or went meanwhile is noticed" with scenarios {
+  with_machine(() => {
+    var run = start_on_two_ports()
+    main_host().edit_disk(disk => {
+      disk.files.retain((path, _) => not path.contains("ttyS1"))
+      disk.folders.retain((path, _) => not path.contains("ttyS1"))
+      for file in ["generation", "breaks", "framing", "parity", "overruns"] {
+        disk.write_file("driver/ttyS2/{file}", "7\n")
+      }
+    })
+
+    expect run.log_after(5s) == ""
+
+    main_host().run_function(() => Watch.emit(-1, :events_lost, false, 0, []))
+    expect run.log_after(5s) == """
+      warn events lost
+      info baseline port=ttyS2 generation=7 breaks=7 framing=7 parity=7 overruns=7
+      warn unreadable port=ttyS1 reason=its folder is gone
+      """
+  })
+}
+
+test "a hidden folder that arrives later isn't a port" with scenarios {
+  with_machine(() => {
+    var run = start_on_two_ports()
+    load(".ttyS2", 1, 0)
+    expect run.log_after(5s) == ""
+  })
+}
+
+test "a port that's garbled from the start is reported" with scenarios {
+  with_machine(() => {
+    load("ttyS0", 1, -1)
+    var run = Run { process: start_command("driver") }
+    expect run.log_after(5s)
+      == "warn unreadable port=ttyS0 reason=the file breaks isn't a 32-bit number and a newline"
   })
 }
 
@@ -328,6 +368,27 @@ test "a stop reports what's still held, and what hasn't been noticed yet" with s
       info delta port=ttyS1 counter=parity delta=2 total=102
       info wrap port=ttyS0 counter=breaks from=100 to=99
       info delta port=ttyS0 counter=breaks delta=4294967295 total=99
+      """
+  })
+}
+
+test "a stop waits out a long settling time, and logs the growth that came meanwhile"
+    with scenarios {
+  with_machine(() => {
+    for name in ["ttyS0", "ttyS1"] { load(name, 1, 4_294_967_290) }
+    var run = Run { process: start_command("driver --settle 20s") }
+    _ = run.log_after(1m)
+    set("ttyS0/breaks", 0)
+    expect run.log_after(1s) == ""
+    (signal, exit_code) = each<(unix.SignalKind, Int)>((:hup, 129), (:int, 130), (:term, 143))
+    run.process.signal(signal)
+    wait(10s)
+    set("ttyS1/parity", 4_294_967_292)
+    expect run.process.wait_for_exit(11s) == exit_code
+    expect run.log_after(0s) == """
+      info wrap port=ttyS0 counter=breaks from=4294967290 to=0
+      info delta port=ttyS0 counter=breaks delta=6 total=0
+      info delta port=ttyS1 counter=parity delta=2 total=4294967292
       """
   })
 }

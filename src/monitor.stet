@@ -60,6 +60,19 @@ pub fn Monitor.check(edit self, top: Path) {
 
   claim after driver.read_port returned _ { Tracker.add called }
 
+  // The tracker's proofs rely on `began` being no later than the reading, and `ended` no earlier.
+  claim before driver.read_port(_, _) { Clock.monotonic.calls.size == 1 }
+  claim before Tracker.add(_, sample) {
+    Clock.monotonic.calls.map(call => call.result) == [some(sample.began), some(sample.ended)]
+  }
+
+  claim before Tracker.miss(_, began, glimpse) {
+    Clock.monotonic.calls.first()?.result == began
+      and last driver.glimpse_port(_, name) returned seen
+      and name == old @name
+      and seen == glimpse
+  }
+
   @log(@take_sample(top))
 }
 
