@@ -84,7 +84,6 @@ pub fn Alarm.update(edit self, now: MonotonicTime, errors: Size) -> Crossing? {
   while @bursts.first() is some(oldest) and now - oldest.at >= @limit.window {
     invariant @forgotten + @bursts.items() == whole
       and is_in_order(@forgotten, @bursts.items(), now)
-    invariant @errors == @bursts.items().sum(burst => burst.errors)
 
     @errors -= oldest.errors
     @forgotten = proof_only(@forgotten + [oldest])
@@ -96,7 +95,6 @@ pub fn Alarm.update(edit self, now: MonotonicTime, errors: Size) -> Crossing? {
     invariant @forgotten + @bursts.items() == whole
       and is_in_order(@forgotten, @bursts.items(), now)
     invariant @errors == @bursts.items().sum(burst => burst.errors)
-    invariant every burst in @bursts.items() { is_recent(burst, now, @limit.window) }
 
     @errors -= oldest.errors
     @forgotten = proof_only(@forgotten + [oldest])

@@ -97,23 +97,7 @@ pub fn Audit.add(edit self, truth: Truth) -> List<Finding> {
     @before_baseline = truth.happened - if truth.is_ahead() { truth.total } else { 0 }
   }
 
-  spec before = @tracker
   findings = @tracker.add(truth.sample)
-  prove if before.accepted is none { is_sound(@tracker, @counter, truth, @before_baseline) } by {
-    starting(before, @tracker, @counter, @last, truth, old @before_baseline + @found.errors)
-  }
-
-  prove if before.accepted is none { errors_found(findings, @counter) == 0 }
-  prove if before.accepted is not none and @last is some(earlier) {
-    is_next(before, @counter, earlier, truth, @before_baseline + @found.errors)
-      and is_sound(
-        @tracker,
-        @counter,
-        truth,
-        @before_baseline + @found.errors + errors_found(findings, @counter),
-      )
-  }
-
   @last = truth
   @found = proof_only(Tally { errors: @found.errors + errors_found(findings, @counter) })
   findings

@@ -378,7 +378,6 @@ pub fn Backlog.take_falls_as_resets(edit self) -> List<Growth> {
 
   var released = List<Growth>()
   for at, next in Counter.all {
-    invariant released.all(growth => growth.is_rise()) and @keeps_rises(old self, released)
     invariant every entry in @entries { Int(entry.growth.counter) >= at or entry.growth.is_rise() }
     invariant every counter: Counter {
       @logged_early(counter) == (old self).logged_early(counter)

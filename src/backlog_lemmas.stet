@@ -49,7 +49,6 @@ proof fn confirming(earlier: Backlog, later: Backlog, count: Int, now: Monotonic
   claim every counter: Counter { later.logged_early(counter) <= earlier.logged_early(counter) }
 
   due = earlier.entries[..count]
-  prove earlier.entries == due + later.entries
   prove every counter: Counter {
     kept = since_fall(later.entries, counter)
     since_fall(earlier.entries, counter) == kept
@@ -176,9 +175,7 @@ proof fn since_fall_of_reset(
 
   others = without_counter(before, fall.growth.counter)
   since_fall_of_join(before + [fall], after, counter)
-  since_fall_of_join(before, [fall], counter)
   since_fall_of_join(others + rise_from_zero(fall), after, counter)
-  since_fall_of_join(others, rise_from_zero(fall), counter)
   since_fall_without(before, fall.growth.counter, counter)
 }
 

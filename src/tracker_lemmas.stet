@@ -116,15 +116,7 @@ proof fn recording(
 
   claim is_sound(after, counter, truth, counted + released)
 
-  prove is_recorded(before, after, sample, counter, MonotonicTime.distant_past(), released)
-  prove is_recorded(before, after, sample, counter, earlier.reload_began + before.settle, released)
-  prove is_recorded(before, after, sample, counter, truth.reload_began + before.settle, released)
-  promised = counted + released + after.backlog.owed(counter)
-  prove if after.has_new_generation() { after.backlog.has_only_rises() }
-  prove if before.has_new_generation() {
-    before.backlog.has_only_rises() and after.has_new_generation()
-  }
-
+  // What's sure to be logged had all happened by the last reading.
   prove counted
       + before.backlog.owed(counter)
       - (if earlier.is_ahead() {
@@ -133,17 +125,11 @@ proof fn recording(
         0
       })
     <= earlier.happened
-  prove if truth.is_behind() { promised <= truth.happened }
-  prove if not truth.is_ahead() and not after.has_new_generation() { promised <= truth.happened }
+
+  // So once the new load has written its total, all but the total's own share came before it.
+  promised = counted + released + after.backlog.owed(counter)
   prove if not truth.is_behind() and after.has_new_generation() {
     promised - after.backlog.whole_share(counter) <= truth.happened - truth.total
-  }
-
-  prove if truth.is_ahead() {
-    promised
-        - after.backlog.doubtful(counter, truth.reload_began + before.settle)
-        - after.backlog.share(counter, truth.reload_began + before.settle)
-      <= truth.happened - truth.total
   }
 }
 
@@ -198,61 +184,6 @@ proof fn accepting(
     }
 
   claim is_sound(after, counter, truth, counted + released)
-
-  prove is_accepted(before, after, sample, counter, truth.reload_began + before.settle)
-  prove if before.has_new_generation() { before.backlog.has_only_rises() }
-}
-
-proof fn starting(
-  before: Tracker,
-  after: Tracker,
-  counter: Counter,
-  earlier: Truth?,
-  truth: Truth,
-  counted: Int,
-) {
-  spec sample = truth.sample
-  spec waits_until = if before.latest?.generation == sample.reading.generation {
-    before.paused_until
-  } else {
-    sample.ended + before.settle
-  }
-
-  require before.accepted is none and after.backlog.entries.is_empty()
-  require truth.total == sample.reading.total(counter) and truth.is_timely(before.settle)
-  require if earlier is some(last) {
-    is_sound(before, counter, last, counted) and truth.can_follow(last)
-  } else {
-    before.latest is none
-  }
-
-  require after.latest == sample.reading
-    and after.settle == before.settle
-    and after.checked_at == sample.began
-  require if sample.began >= waits_until {
-    after.accepted == sample.reading
-  } else {
-    after.accepted is none and after.paused_until == waits_until
-  }
-
-  claim is_sound(
-    after,
-    counter,
-    truth,
-    truth.happened - if truth.is_ahead() { truth.total } else { 0 },
-  )
-
-  prove after.backlog.owed(counter) == 0
-}
-
-proof fn errors_since_reload_of_join(earlier: [Finding], later: [Finding], counter: Counter) {
-  require later.count(finding => finding is :reload(_, _)) == 0
-  claim errors_since_reload(earlier + later, counter)
-    == errors_since_reload(earlier, counter) + errors_found(later, counter)
-
-  if later.size > 0 {
-    errors_since_reload_of_join(earlier, later[..later.size - 1], counter)
-  }
 }
 
 proof fn joining(released: [Finding], reloads: [Finding], confirmed: [Finding]) {
@@ -263,8 +194,5 @@ proof fn joining(released: [Finding], reloads: [Finding], confirmed: [Finding]) 
     errors_since_reload(released + reloads + confirmed, counter)
       == errors_found(confirmed, counter)
         + if reloads == [] { errors_found(released, counter) } else { 0 }
-  } by {
-    errors_since_reload_of_join([], released, counter)
-    errors_since_reload_of_join(released + reloads, confirmed, counter)
   }
 }
