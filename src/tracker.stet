@@ -103,7 +103,8 @@ fn Tracker.has_new_generation(self) -> Bool { @latest?.generation != @accepted?.
 pub fn Tracker.add(edit self, sample: Sample) -> List<Finding> {
   spec is_same_generation = (old @latest)?.generation == sample.reading.generation
   spec settled_at = sample.ended + old @settle
-  claim @latest == sample.reading and @settle == old @settle and @checked_at == sample.began
+  claim @latest == sample.reading and @settle == old @settle
+  claim @checked_at == sample.began and @tried_at == sample.began
 
   // Away from a reload, all growth since the last reading is logged or held, and so is each wrap.
   // None of it is counted twice.
@@ -243,6 +244,8 @@ pub fn Tracker.add(edit self, sample: Sample) -> List<Finding> {
 // The port couldn't be read. Returns what can't wait for it any longer.
 pub fn Tracker.miss(edit self, began: MonotonicTime, glimpse: Glimpse) -> List<Finding> {
   claim has_no_wrap(result) and @latest == old @latest
+  claim @accepted == old @accepted and @paused_until == old @paused_until and @settle == old @settle
+  claim @tried_at == began
   claim every counter: Counter {
     errors_found(result, counter) + @backlog.owed(counter) == (old @backlog).owed(counter)
       and errors_found(result, counter) + @backlog.owed_rises(counter)
@@ -279,6 +282,8 @@ pub fn Tracker.miss(edit self, began: MonotonicTime, glimpse: Glimpse) -> List<F
 // Returns all that's held and needs no other reading, since there may be none.
 pub fn Tracker.flush(edit self) -> List<Finding> {
   claim has_no_wrap(result) and @latest == old @latest
+  claim @accepted == old @accepted and @paused_until == old @paused_until and @settle == old @settle
+  claim @tried_at == old @tried_at
   claim every counter: Counter {
     errors_found(result, counter) + @backlog.owed(counter) == (old @backlog).owed(counter)
       and errors_found(result, counter) + @backlog.owed_rises(counter)

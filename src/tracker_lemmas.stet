@@ -2,7 +2,8 @@
 part of tracker
 
 // Why no error will be counted twice, whatever comes next. `counted` is the errors that were
-// found, and those from before the baseline.
+// found, and those from before the baseline. While the total is ahead of the generation, what the
+// next load has written must stay in entries that aren't due until its reload is over.
 spec fn is_sound(tracker: Tracker, counter: Counter, truth: Truth, counted: Int) -> Bool {
   opaque
   backlog = tracker.backlog
