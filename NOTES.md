@@ -4,9 +4,13 @@
 - **Which of the new load's totals is a rise compared with?** A busy load has several before it
   settles. We use the lowest that's read, so a rise is the old load's once the total falls below it.
 - **What's the delta if a rise had to be logged before its reload could be read?** That happens when
-  the port stays unreadable, or the watcher is stopping. The whole new total would count the rise
-  twice, so we log only the rest of it. But if the port's folder was gone, or still had the old
-  generation, a settling time after the rise, then the rise was the old load's, and we log it all.
+  the port is unreadable as the rise comes due, or the watcher is stopping. The whole new total
+  would count the rise twice, so we log only the rest of it. But if the port still had the old
+  generation a settling time after the rise, then the rise was the old load's, and we log it all.
+- **Is a rise the old load's, if the port's folder was gone a settling time after it?** We take it
+  so. That breaks rule 4 if the rise was a reload's, and the folder went away before the new
+  generation was read, and comes back with it. To doubt it would lose the last errors of any port
+  that's unplugged, and comes back with a new load whose total is as high.
 - **May a total that reads the same twice be taken as unchanged?** We take it so. That's wrong only
   if the watcher is stalled from the middle of one reload to the middle of the next, and the second
   writes back the very total that was last read. That total is then counted for both loads. To doubt
@@ -34,6 +38,7 @@
 - A wrap and a port's first reading are believed only when the port is read again, a settling time
   later, and has the same generation. Until then a wrap isn't logged, even at a stop, since half of
   a reload looks the same. Growth that was read after it may be logged first.
+- A total that falls before a new generation has settled is taken as reset, and counts from 0.
 - Rises of one counter that come due together are logged as one delta.
 - Reloads that come within a settling time of each other are logged as one `reload`.
 - If a port can't be read after its generation has changed, the `reload` is still logged, with

@@ -58,33 +58,71 @@ it's taken as the new load's, and adds nothing of its own. So these errors can b
   high or higher.** If `framing` goes from 0 to 4, and the driver is at once reloaded with 6, the log
   has 6 errors and not 10. The same goes for the last rise before the watcher was paused, or couldn't
   read the generation, if a reload came meanwhile.
-- **A wrap within the settling time before a reload,** since it looks like the reset.
+- **A wrap within the settling time before or after a reload,** since it looks like the reset. So
+  does an earlier wrap, if the port can't be read from then until the reload.
 - **The first errors of a load that lasts less than two settling times,** since the next load may
-  have written them.
+  have written them. The same goes for a load that can't be read once it has settled.
 - **Errors between a load's last reading and the reload,** which are in no file.
 
+A new load's total is counted twice in two cases, where the files look just as they would if the
+errors had happened twice. Both are open questions in NOTES.md.
+- The total is read before its generation is written, and the port's folder then goes away before
+  that generation is read, and comes back with it after the settling time.
+- The watcher is stalled from the middle of one reload to the middle of the next, and the second
+  writes back the very total that was last read.
+
 ## What's proved
+**The formula** (src/counters.stet)
 - The delta between two readings is never negative. It's the new total if the generation changed,
   the new total plus 2^32 minus the old one if the total fell, and otherwise the difference.
 - By that formula, a counter's deltas add up to its true growth over any run of readings, with any
   wraps and reloads, if it grows by less than 2^32 between readings and no reading catches a reload
   halfway.
+
+**What a port's readings are taken to mean** (src/tracker.stet)
 - Away from a reload, all the growth and every wrap since the last reading is either passed on to
   the log or held, and none of it twice. Once a new load's wait is over, a reading passes on all
   that has been held for a settling time.
 - A total that fell is called a wrap only once a reading, taken a whole settling time later, has
   the same generation. A load's first totals are those that were read after it had settled.
+- A generation that has changed gives one `reload` when it has settled, or at a stop, whether or not
+  the port can still be read. Nothing else gives one.
+- When a new load is read and has settled, its deltas since the `reload`, logged or held, add up to
+  its total, less any of it that a failed reading or a stop had logged early. In two cases it's
+  only proved that none of the total is lost, and none counted twice: with `--settle 0s`, and if the
+  total falls at that reading, after a failed one gave the `reload`.
+- No rise that's read after the baseline is discarded, even around a reload.
 - A failed reading or a stop discards no growth, and calls nothing a wrap. A stop passes on every
-  rise that's held.
-- Given a port's errors and their times, a warning is raised exactly when the count in the window
-  goes from within the threshold to over it, and an all-clear exactly when it comes back.
+  rise that's held, and a failed reading every one that's due, unless a new load is being waited for.
+
+**No error is counted twice** (src/audit.stet)
+- Over any run of readings, failed readings and stops, a counter's deltas never add up to more
+  errors than have happened since the baseline. That covers any totals, wraps and order of writing.
+  If the baseline catches a reload halfway, the new load's errors count from 0.
+- This assumes that generations go up, that each reload ends within the settling time and before the
+  next begins, and that neither of the two cases above occurs.
+
+**Warnings** (src/monitor.stet, src/alarm.stet)
+- Each delta that's passed on is logged once. The port's alarm is given the sum of those deltas, over
+  all four counters, and nothing else. It has the port's own threshold, or else the common one.
+- Given those errors and their times, a warning is logged exactly when the count in the window goes
+  from within the threshold to over it, and an all-clear exactly when an update finds it back.
+
+**Reading the files** (src/driver.stet)
+- Each number of a reading comes from its own file, which held a decimal number and ended with a
+  newline. The generation was the same before and after the four totals.
 
 ## What's only tested
-That a reload adds no false errors and misses only those above, and how soon growth is logged.
-src/tracker.tests draws reloads in any order and with any totals, and compares what's reported with
-what happened. It supposes that each load is read at least once after its files are all written.
+That a reload misses only the errors that are listed above, and how soon growth is logged.
+src/tracker.tests draws reloads in any order, with totals near 0 and near a wrap, mixes in failed
+readings and stops, and checks what's reported against what happened, from above and from below.
+It also checks that its driver meets the assumptions of the proof.
 
-Also everything around those rules: parsing the files, waking on changes, timers and signals,
-rescanning after lost events, choosing a port's threshold and adding up its four counters, and
-what's written in the log. src/main.tests runs the program on a simulated machine. The scripts in
-test/ run it on real files, with 96 busy ports, torn reloads and a real overflow of the event queue.
+Also the event loop: waking on changes, timers and signals, and the last reading at a stop. It's
+proved that lost events mark every known port to be read, and that a port asks to be woken by the
+time anything that it holds comes due, but only tested that the loop then reads it. So are that a
+good file is accepted, that a bad one holds up no other port, and the rest of each line in the log.
+src/main.tests runs the program on a simulated machine. The scripts in test/ run it on real files,
+with 96 busy ports, torn reloads, wraps after a reload and a real overflow of the event queue.
+
+That the clock never runs backward is checked at run time.
