@@ -93,7 +93,7 @@ errors had happened twice. Both are open questions in NOTES.md.
   total falls at that reading, after a failed one gave the `reload`.
 - No rise that's read after the baseline is discarded, even around a reload.
 - A failed reading or a stop discards no growth, and calls nothing a wrap. A stop passes on every
-  rise that's held, and a failed reading every one that's due, unless a new load is being waited for.
+  rise that's held, and a failed reading every one that's due, unless a new load is awaited.
 
 **No error is counted twice** (src/audit.stet)
 - Over any run of readings, failed readings and stops, a counter's deltas never add up to more
@@ -103,8 +103,8 @@ errors had happened twice. Both are open questions in NOTES.md.
   next begins, and that neither of the two cases above occurs.
 
 **Warnings** (src/monitor.stet, src/alarm.stet)
-- Each delta that's passed on is logged once. The port's alarm is given the sum of those deltas, over
-  all four counters, and nothing else. It has the port's own threshold, or else the common one.
+- Each delta that's passed on is logged once. The port's alarm is given the sum of those deltas,
+  over all four counters, and nothing else. It has the port's own threshold, or else the common one.
 - Given those errors and their times, a warning is logged exactly when the count in the window goes
   from within the threshold to over it, and an all-clear exactly when an update finds it back.
 
