@@ -1,5 +1,3 @@
-import arrays
-
 const settle = 100ms
 
 // A reading that the tracker was given, and the generation of the load that wrote each total.
@@ -445,8 +443,8 @@ test "a busy port's errors are logged within two settling times, across a reload
   order: List<FileNumber>,
   busy: Counter,
 ) {
-  small_totals = arrays.map(totals, few => Total { few, is_near_wrap: false })
-  next = Reload { totals: small_totals, order, gap_ms: 0 }
+  var next = Reload { totals: [Total { few: 0, is_near_wrap: false }; 4], order, gap_ms: 0 }
+  for i, few in totals { next.totals[i].few = few }
   var bench = Bench.new(1000), history = List<(MonotonicTime, Int)>()
   for tick in 0..60 {
     // The reload takes 40ms, and every total falls, so nothing may be left out.
