@@ -1,4 +1,5 @@
 // These tests run the real main on a simulated machine.
+import file_details
 import io
 import unix
 import server/scenarios { HostProcess, main_host, run_command, start_command, wait }
@@ -262,6 +263,38 @@ test "a reload that replaces the driver's whole folder is followed" with scenari
       """
     set("ttyS1/breaks", 1)
     expect run.log_after(150ms) == "info delta port=ttyS1 counter=breaks delta=1 total=1"
+  })
+}
+
+// Fills this folder with a ttyS0 that has this generation and no errors.
+fn make_driver(folder: Str, generation: Int) {
+  main_host().write_file("{folder}/ttyS0/generation", "{generation}\n")
+  for counter in ["breaks", "framing", "parity", "overruns"] {
+    main_host().write_file("{folder}/ttyS0/{counter}", "0\n")
+  }
+}
+
+test "a link to the driver's folder is followed when it's pointed at a new load" with scenarios {
+  with_machine(() => {
+    for generation in 1..=2 { make_driver("load{generation}", generation) }
+    main_host().run_function(() => file_details.make_symlink("load1", "driver"))
+    var run = Run { process: start_command("driver") }
+    _ = run.log_after(5s)
+    main_host().run_function(() => {
+      file_details.make_symlink("load2", "next")
+      io.rename("next", "driver")
+    })
+
+    expect run.log_after(2s) == """
+      warn watch lost reason=its path leads to another folder now
+      info watching again
+      info reload port=ttyS0 from=1 to=2
+      """
+    main_host().write_file("load2/ttyS0/parity", "50\n")
+    expect run.log_after(150ms) == """
+      info delta port=ttyS0 counter=parity delta=50 total=50
+      warn over threshold port=ttyS0 window=60s threshold=10 errors=50
+      """
   })
 }
 

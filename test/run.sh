@@ -48,6 +48,18 @@ await '"msg":"reload","port":"ttyS0","from":2,"to":3'
 echo 15 > driver/ttyS0/framing
 await '"counter":"framing","delta":9,"total":15'
 
+# Linux doesn't report the removal of a folder that's open, as it is when a shell is in it.
+exec 3< driver
+rm -r driver/ttyS0
+sleep 0.5
+rmdir driver
+load ttyS0 4 0
+await '"msg":"reload","port":"ttyS0","from":3,"to":4'
+sleep 1.5  # By now the watcher has no reason of its own to read the port again.
+echo 50 > driver/ttyS0/parity
+await '"counter":"parity","delta":50,"total":50'
+exec 3<&-
+
 kill -TERM $watcher
 code=0
 wait $watcher || code=$?
