@@ -298,6 +298,51 @@ test "a link to the driver's folder is followed when it's pointed at a new load"
   })
 }
 
+// The ways in which lab/current/driver can come to be another folder. `current` is a link.
+type Replacement = remove_folder | move_folder | repoint_link | move_target | move_parent
+
+fn replace_driver(how: Replacement, generation: Int) {
+  main_host().run_function(() => {
+    match how {
+      :remove_folder => io.remove_tree("lab/current/driver", durable: false)
+      :move_folder => io.rename("lab/current/driver", "old{generation}", durable: false)
+      :repoint_link => io.remove("lab/current", durable: false)
+      :move_target => io.rename("lab/load{generation - 1}", "old{generation}", durable: false)
+      :move_parent => io.rename("lab", "old{generation}", durable: false)
+    }
+  })
+
+  link_new_driver(generation)
+}
+
+fn link_new_driver(generation: Int) {
+  make_driver("lab/load{generation}/driver", generation)
+  main_host().run_function(() => {
+    io.remove("lab/current", durable: false)
+    file_details.make_symlink_below(io.Folder.open_to_edit("lab"), "current", "load{generation}")
+  })
+}
+
+test "errors are logged from whichever folder the path leads to, however it came to"
+    with scenarios {
+  with_machine(() => {
+    link_new_driver(1)
+    var run = Run { process: start_command("lab/current/driver") }
+    _ = run.log_after(5s)
+    for generation in 2..=3 {
+      replace_driver(each(Replacement.all), generation)
+      parity = "lab/load{generation}/driver/ttyS0/parity"
+      wait(each(0ms, 600ms))
+      main_host().write_file(parity, "3\n")
+      expect sum_of_deltas(run.log_after(1500ms)) == 3
+
+      // By now it's woken by the new folder's changes.
+      main_host().write_file(parity, "5\n")
+      expect run.log_after(150ms) == "info delta port=ttyS0 counter=parity delta=2 total=5"
+    }
+  })
+}
+
 test "the ports are polled while the system is out of watches" with scenarios {
   with_machine(() => {
     var run = start_on_two_ports()
