@@ -49,6 +49,8 @@
 - Hidden names and plain files in the driver's folder are ignored. No link below it is followed.
 - A folder that can't be watched at the start is an error. If the watch is lost later, as when the
   folder is removed, the ports are polled four times a second until it can be watched again.
+- The watcher follows the path that it's given. If that comes to lead to another folder, as when a
+  link is repointed, the watch is lost within a second, and the new folder is watched.
 - An error counts toward the rate from when its delta is logged. So errors that built up while a
   port couldn't be read count as if they came at once.
 - At SIGINT, SIGTERM or SIGHUP every port is read a last time, and then the program ends by that

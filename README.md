@@ -5,8 +5,9 @@ much each one grows, tells a driver reload from a 32-bit wrap, and warns when a 
 errors goes over its threshold. It runs on Linux, and can only read the folder that it's given.
 
 The driver's folder has a folder for each port, with the files `breaks`, `framing`, `parity`,
-`overruns` and `generation`. Each holds a decimal number and a newline. The watcher sleeps until
-inotify reports a change, so the files have to be written or replaced as ordinary files are.
+`overruns` and `generation`. Each holds a decimal number and a newline. A port is read when inotify
+reports a change, so its files have to be written or replaced as ordinary files are, and not through
+a memory mapping or a hard link elsewhere. The whole folder may be replaced too.
 
 ## Running it
 Build it with `stet build`, which writes tmp/main. Then play the driver:
@@ -43,7 +44,7 @@ Set `LOG_LEVEL=warn` for the warnings alone. The watcher runs until it gets a si
 | `over threshold`, `back within threshold` | A port's rate crossed its threshold. There's one line for each crossing |
 | `unreadable`, `readable again` | A port's files have been missing or garbled for a second, or are mended |
 | `events lost` | The system dropped events, so every port is read again |
-| `watch lost`, `watching again` | The folder can't be watched any more, or can again |
+| `watch lost`, `watching again` | The folder was replaced or can't be watched any more, or is watched again |
 | `no such port yet` | `--port` names a port that isn't there at the start |
 
 ## Around a reload

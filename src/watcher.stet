@@ -1,4 +1,5 @@
 // The event loop. It waits for files to change, and reads the ports that they belong to.
+import error
 import file_watch { TreeWatch }
 import io
 import logging
@@ -12,6 +13,13 @@ import ./report
 
 // How often to look for a folder that can't be watched any more.
 const poll_interval = 250ms
+
+// How often to check that the path still leads to the folder that's watched. Linux doesn't report
+// that a link was repointed, a folder above was moved, or a folder that's open was removed.
+const path_check_interval = 1s
+
+// A watch, and the folder that the path led to when it began.
+type FolderWatch { tree: TreeWatch, folder: io.Stat }
 
 type Watcher {
   top: Path,
@@ -48,7 +56,7 @@ fn Watcher.finish(edit self) {
 
 fn Watcher.watch(edit self) {
   // At the start, a folder that can't be watched is probably a mistake, so that failure is final.
-  var tree = @start_watch()
+  var watching = @start_watch()
 
   // This may be a misspelling, or a port that hasn't been plugged in yet.
   for own in @options.ports {
@@ -56,34 +64,42 @@ fn Watcher.watch(edit self) {
   }
 
   loop {
-    @follow(tree) catch e {
-      if not tasks.is_canceled() { logging.warn("watch lost", [("reason", e.text())]) }
+    @follow(watching) catch e {
+      if not tasks.is_canceled() { logging.warn("watch lost", [("reason", "{e}")]) }
     }
 
-    tree = @poll_until_watched() else return
+    watching = @poll_until_watched() else return
     logging.info("watching again")
   }
 }
 
-// The watch begins before the listing, so that no change can fall between the two.
-fn Watcher.start_watch(edit self) -> TreeWatch {
+// The folder is identified, then watched and then listed, so that no change falls between these.
+fn Watcher.start_watch(edit self) -> FolderWatch {
+  folder = @find_folder()
   tree = file_watch.watch_tree(@top, [])
   @rescan()
-  tree
+  FolderWatch { tree, folder }
 }
 
+fn Watcher.find_folder(self) -> io.Stat { io.stat(@top) else fail io.error(@top, :missing) }
+
 // Reads ports as they change, until the task is canceled or the watch fails.
-fn Watcher.follow(edit self, take tree: TreeWatch) {
+fn Watcher.follow(edit self, take watching: FolderWatch) {
   while not tasks.is_canceled() {
     @check_ports()
-    changes = tasks.limit_waits(@time_until(Monitor.due_at), () => tree.next())
+    if not @find_folder().is_same_file(watching.folder) {
+      fail error.other("its path leads to another folder now")
+    }
+
+    time_limit = min(@time_until(Monitor.due_at), path_check_interval)
+    changes = tasks.limit_waits(time_limit, () => watching.tree.next())
     for change in changes else [] { @notice(change) }
   }
 }
 
 // Unloading the driver may remove its whole folder, and the system may run out of watches. Until
 // there's a watch again, the ports are polled. Returns none if the task is canceled.
-fn Watcher.poll_until_watched(edit self) -> TreeWatch? {
+fn Watcher.poll_until_watched(edit self) -> FolderWatch? {
   while @sleep(poll_interval) {
     return @start_watch() catch _ {
       @poll()
