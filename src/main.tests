@@ -669,6 +669,24 @@ test "a fall isn't called a wrap when the port goes away, and holds up no growth
   })
 }
 
+test "a wrap is logged, and warns, though another counter's file is then garbled" with scenarios {
+  with_machine(() => {
+    var run = start_on_one_port([("parity", 4_294_967_291)])
+    write_in_turn([("parity", 50), ("breaks", -1)])
+    expect run.log_after(5s) == """
+      info wrap port=ttyS0 counter=parity from=4294967291 to=50
+      info delta port=ttyS0 counter=parity delta=55 total=50
+      warn over threshold port=ttyS0 window=60s threshold=10 errors=55
+      warn unreadable port=ttyS0 reason=the file breaks isn't a 32-bit number and a newline
+      """
+    write_in_turn([("generation", 2), ("parity", 0), ("breaks", 0)])
+    expect run.log_after(5s) == """
+      info readable again port=ttyS0
+      info reload port=ttyS0 from=1 to=2
+      """
+  })
+}
+
 test "a reload that a garbled file hides is counted once" with scenarios {
   with_machine(() => {
     var run = start_on_one_port()
