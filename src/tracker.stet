@@ -259,6 +259,14 @@ pub fn Tracker.miss(edit self, began: MonotonicTime, glimpse: Glimpse) -> List<F
     entry.is_logged or entry.due_at > began or not entry.growth.is_rise()
   }
 
+  // If the settled generation can still be read, nothing that's due waits, not even a wrap.
+  spec shows_no_reload = glimpse is :generation(shown)
+    and (old @accepted)?.generation == shown
+    and (old @latest)?.generation == shown
+  claim if shows_no_reload and began >= @paused_until {
+    every entry in @backlog.entries { entry.due_at > began }
+  }
+
   // A new generation still gives its `reload`, once it has had time to settle.
   claim announces(result, from: old @logged_generation, to: @logged_generation)
   claim @logged_generation

@@ -12,7 +12,8 @@ type Bench {
   totals: [u32; 4] = [0; 4],
   written_by: [Size; 4] = [1; 4],
   sights: List<Sight> = [],
-  glimpses: List<(MonotonicTime, Generation)> = [],  // what the failed readings showed
+  glimpses: List<(MonotonicTime, Generation)> = [],  // the generations that failed readings showed
+  absences: List<(MonotonicTime, Generation)> = [],  // when the port was gone, and its generation
   tracker: Tracker = Tracker.new(settle),
   reported: [Int; 4] = [0; 4],
   wraps: [Int; 4] = [0; 4],
@@ -48,7 +49,8 @@ fn Bench.miss(edit self, failure: Failure) -> Glimpse {
     :gone | :bad_generation => :nothing
   }
 
-  if glimpse is not :nothing { @glimpses.push((@now, @generation)) }
+  if glimpse is :generation(shown) { @glimpses.push((@now, shown)) }
+  if glimpse is :gone { @absences.push((@now, @generation)) }
   @count(@tracker.miss(@now, glimpse))
   glimpse
 }
@@ -281,16 +283,16 @@ fn Trial.act(edit self, action: Action) {
   for i in 0..4 { expect @bench.reported[i] <= @happened[i] }
 }
 
-// Whether the port was read with this generation, a whole settling time after the sight.
+// Whether any reading, even one that failed, had this generation a settling time after the sight.
 fn Bench.was_read_after(self, sight: Sight, generation: Generation) -> Bool {
-  @sights.any(later => {
-    later.sample.reading.generation == generation
-      and later.sample.began >= sight.sample.ended + settle
+  readings = @sights.map(later => (later.sample.began, later.sample.reading.generation))
+  (readings + @glimpses).any(((at, shown)) => {
+    shown == generation and at >= sight.sample.ended + settle
   })
 }
 
-fn Bench.was_glimpsed_after(self, sight: Sight, generation: Generation) -> Bool {
-  @glimpses.any(((at, shown)) => shown == generation and at >= sight.sample.ended + settle)
+fn Bench.was_gone_after(self, sight: Sight, generation: Generation) -> Bool {
+  @absences.any(((at, load)) => load == generation and at >= sight.sample.ended + settle)
 }
 
 // The errors of one load that README.md gives no excuse for missing. This looks at the whole run,
@@ -306,7 +308,7 @@ fn Bench.errors_to_log(self, counter: Counter, load: Generation) -> Int {
   var errors = 0, total = if load == 1 { settled[0].total(counter) } else { 0 }
   for sight in settled {
     is_excused = not @was_read_after(sight, load)
-      and (sight.total(counter) < total or not (is_next_lower or @was_glimpsed_after(sight, load)))
+      and (sight.total(counter) < total or not (is_next_lower or @was_gone_after(sight, load)))
     if not is_excused { errors += sight.total(counter) -% total }
     total = sight.total(counter)
   }
@@ -416,6 +418,22 @@ test "growth that was read is logged within the settling time, readable or not" 
 
   bench.count(bench.tracker.flush())
   expect bench.reported.sum() == bursts.sum(burst => Int(burst.errors))
+}
+
+test "even a wrap is logged within the settling time, as long as the generation can be read" (
+  start: Total,
+  bursts: List<Burst>,
+) {
+  var bench = Bench.new(start.value()), history = List<(MonotonicTime, Int)>()
+  for burst in bursts {
+    bench.totals[Int(burst.counter)] +%= burst.errors
+    history.push((bench.now, burst.errors))
+    bench.look()
+    time = settle / 10 * burst.then_wait
+    if burst.is_readable { bench.pass(time) } else { bench.pass_unread(time, :bad_total) }
+    overdue = history.sum(((at, n)) => if at + settle < bench.now { n } else { 0 })
+    expect overdue <= bench.reported.sum() <= history.sum(((_, n)) => n)
+  }
 }
 
 // A port gains errors or is reloaded, and is read. Then time passes, in which it may be unreadable.
