@@ -35,9 +35,10 @@
 
 ## Other rules
 - A port's rate is the sum of all four counters, breaks included, in a sliding window of time.
-- A wrap and a port's first reading are believed only when the port is read again, a settling time
-  later, and has the same generation. Until then a wrap isn't logged, even at a stop, since half of
-  a reload looks the same. Growth that was read after it may be logged first.
+- A port's first reading is believed only when the port is read again, a settling time later, and
+  has the same generation. So is a wrap, though for that only the generation has to be readable.
+  Until then a wrap isn't logged, even at a stop, since half of a reload looks the same. Growth that
+  was read after it may be logged first.
 - A total that falls before a new generation has settled is taken as reset, and counts from 0.
 - Rises of one counter that come due together are logged as one delta.
 - Reloads that come within a settling time of each other are logged as one `reload`.

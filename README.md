@@ -60,7 +60,7 @@ it's taken as the new load's, and adds nothing of its own. So these errors can b
   has 6 errors and not 10. The same goes for the last rise before the watcher was paused, or couldn't
   read the generation, if a reload came meanwhile.
 - **A wrap within the settling time before or after a reload,** since it looks like the reset. So
-  does an earlier wrap, if the port can't be read from then until the reload.
+  does an earlier wrap, if the generation can't be read from then until the reload or a stop.
 - **The first errors of a load that lasts less than two settling times,** since the next load may
   have written them. The same goes for a load that can't be read once it has settled.
 - **Errors between a load's last reading and the reload,** which are in no file.
@@ -84,8 +84,8 @@ errors had happened twice. Both are open questions in NOTES.md.
 - Away from a reload, all the growth and every wrap since the last reading is either passed on to
   the log or held, and none of it twice. Once a new load's wait is over, a reading passes on all
   that has been held for a settling time.
-- A total that fell is called a wrap only once a reading, taken a whole settling time later, has
-  the same generation. A load's first totals are those that were read after it had settled.
+- A total that fell is called a wrap only once the same generation is read, a whole settling time
+  later. A load's first totals are those that were read after it had settled.
 - A generation that has changed gives one `reload` when it has settled, or at a stop, whether or not
   the port can still be read. Nothing else gives one.
 - When a new load is read and has settled, its deltas since the `reload`, logged or held, add up to
@@ -93,8 +93,9 @@ errors had happened twice. Both are open questions in NOTES.md.
   only proved that none of the total is lost, and none counted twice: with `--settle 0s`, and if the
   total falls at that reading, after a failed one gave the `reload`.
 - No rise that's read after the baseline is discarded, even around a reload.
-- A failed reading or a stop discards no growth, and calls nothing a wrap. A stop passes on every
-  rise that's held, and a failed reading every one that's due, unless a new load is awaited.
+- A failed reading discards no growth. Unless a new load is awaited, it passes on every rise that's
+  due, and every wrap too if the generation can still be read and is the same.
+- A stop passes on every rise that's held, and calls nothing a wrap.
 
 **No error is counted twice** (src/audit.stet)
 - Over any run of readings, failed readings and stops, a counter's deltas never add up to more

@@ -243,9 +243,8 @@ pub fn Tracker.add(edit self, sample: Sample) -> List<Finding> {
 
 // The port couldn't be read. Returns what can't wait for it any longer.
 pub fn Tracker.miss(edit self, began: MonotonicTime, glimpse: Glimpse) -> List<Finding> {
-  claim has_no_wrap(result) and @latest == old @latest
+  claim @latest == old @latest and @tried_at == began
   claim @accepted == old @accepted and @paused_until == old @paused_until and @settle == old @settle
-  claim @tried_at == began
   claim every counter: Counter {
     errors_found(result, counter) + @backlog.owed(counter) == (old @backlog).owed(counter)
       and errors_found(result, counter) + @backlog.owed_rises(counter)
@@ -267,6 +266,14 @@ pub fn Tracker.miss(edit self, began: MonotonicTime, glimpse: Glimpse) -> List<F
     every entry in @backlog.entries { entry.due_at > began }
   }
 
+  // That's the only time that a fall is called a wrap, and only once it has been held until due.
+  claim every finding in result {
+    if finding is :growth(growth) and not growth.is_rise() {
+      shows_no_reload
+        and any entry in (old @backlog).entries { entry.growth == growth and entry.due_at <= began }
+    }
+  }
+
   // A new generation still gives its `reload`, once it has had time to settle.
   claim announces(result, from: old @logged_generation, to: @logged_generation)
   claim @logged_generation
@@ -277,14 +284,14 @@ pub fn Tracker.miss(edit self, began: MonotonicTime, glimpse: Glimpse) -> List<F
     }
 
   @tried_at = began
-  rules_out_reload = match glimpse {
-    :gone => true
-    :generation(generation) => @latest?.generation == generation
-    :nothing => false
-  }
+  is_same_generation = glimpse is :generation(generation) and @latest?.generation == generation
+  if is_same_generation or glimpse is :gone { @checked_at = began }
+  if began < @paused_until { return [] }
 
-  if rules_out_reload { @checked_at = began }
-  if began < @paused_until { [] } else { @release_unconfirmed(began) }
+  // The generation alone confirms a wrap, but a new load needs its totals read too.
+  is_confirmed = is_same_generation and not @has_new_generation()
+  released = if is_confirmed { @backlog.confirm(began) } else { @backlog.release_rises(began) }
+  @announce_reload() + as_findings(released)
 }
 
 // Returns all that's held and needs no other reading, since there may be none.
@@ -304,11 +311,7 @@ pub fn Tracker.flush(edit self) -> List<Finding> {
   claim announces(result, from: old @logged_generation, to: @logged_generation)
   claim if @accepted is not none { @logged_generation == @latest?.generation }
 
-  @release_unconfirmed(MonotonicTime.distant_future())
-}
-
-fn Tracker.release_unconfirmed(edit self, due_by: MonotonicTime) -> List<Finding> {
-  @announce_reload() + as_findings(@backlog.release_rises(due_by))
+  @announce_reload() + as_findings(@backlog.release_rises(MonotonicTime.distant_future()))
 }
 
 // Holds the sample's changes. Returns any growth that has to be logged before a reload.
