@@ -728,6 +728,22 @@ test "a stop just after a reload logs the new load's errors once" with scenarios
   })
 }
 
+test "a stop halfway through a reload logs the new load's whole total" with scenarios {
+  with_machine(() => {
+    var run = start_on_one_port([("breaks", 9), ("framing", 20)])
+    write_in_turn([("breaks", 0)])
+    run.process.signal(:term)
+    wait(200ms)
+    write_in_turn([("framing", 24), ("generation", 2)])
+    expect run.process.wait_for_exit(2s) == 143
+    expect run.log_after(0s) == """
+      info reload port=ttyS0 from=1 to=2
+      info delta port=ttyS0 counter=framing delta=24 total=24
+      warn over threshold port=ttyS0 window=60s threshold=10 errors=24
+      """
+  })
+}
+
 test "a reload long after a port was lost is logged with its whole total" with scenarios {
   with_machine(() => {
     var run = start_on_one_port()
