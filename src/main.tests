@@ -744,6 +744,31 @@ test "a stop halfway through a reload logs the new load's whole total" with scen
   })
 }
 
+test "wherever in a reload a stop comes, a logged reload has the whole new totals" with scenarios {
+  with_machine(() => {
+    var run = start_on_one_port([("breaks", 9), ("framing", 2), ("parity", 1)])
+    var left: List<(Str, Int)> = [("breaks", 3), ("framing", 6), ("generation", 2)]
+    stop_at = each(0..left.size)
+    var is_reload_seen = false
+    while not left.is_empty() {
+      (file, value) = left.remove(each(0..left.size))
+      write_in_turn([(file, value)])
+      if left.size >= stop_at and file != "framing" { is_reload_seen = true }
+      if left.size == stop_at {
+        run.process.signal(:term)
+        wait(each(50ms, 800ms))
+      }
+    }
+
+    expect run.process.wait_for_exit(2s) == 143
+    log = run.log_after(0s)
+
+    // A rise alone is no sign of a reload, so the watcher doesn't wait for one.
+    expect (log.count("reload"), sum_of_deltas(log))
+      == if is_reload_seen { (1, 3 + 6 + 1) } else { (0, 6 - 2) }
+  })
+}
+
 test "a reload long after a port was lost is logged with its whole total" with scenarios {
   with_machine(() => {
     var run = start_on_one_port()
