@@ -55,5 +55,6 @@
 - An error counts toward the rate from when its delta is logged. So errors that built up while a
   port couldn't be read count as if they came at once.
 - At SIGINT, SIGTERM or SIGHUP every port is read a last time, and then the program ends by that
-  signal. It first waits one settling time if a wrap or a new generation is held. Nothing is saved,
-  so the next run starts from new baselines.
+  signal. It first waits a settling time, at most twice, while a wrap or a new generation is held.
+  A reload that first shows after the signal may be logged with only what its totals rose by.
+  Nothing is saved, so the next run starts from new baselines.

@@ -31,7 +31,7 @@ fn main() -> u8 {
   chosen = cli.read<Options>("serial-watch") catch e { return cli.report(e) }
   level = logging.level_setting("LOG_LEVEL") else :info
   with Log = logging.JsonLogger.new(min_level: level) {
-    grace = chosen.settle + 5s  // The last reading may have to settle.
+    grace = chosen.settle * watcher.max_waits_at_stop + 5s
     (exit_code, received) = sockets.until_signal([:int, :term, :hup], grace, () => watch(chosen))
     if received is some(signal) { Signals.exit_with_signal(signal) }
     exit_code

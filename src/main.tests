@@ -471,6 +471,19 @@ test "a stop waits out a long settling time, and logs the growth that came meanw
   })
 }
 
+test "a stop waits out two long settling times, for a reload that had begun" with scenarios {
+  with_machine(() => {
+    load("ttyS0", 1, 1)
+    var run = Run { process: start_command("driver --settle 20s") }
+    _ = run.log_after(1m)
+    set("ttyS0/breaks", 0)
+    run.process.signal(:term)
+    wait(10s)
+    set("ttyS0/generation", 2)
+    expect run.process.wait_for_exit(31s) == 143 and sum_of_deltas(run.log_after(0s)) == 3
+  })
+}
+
 test "a disk call that fails, at any point, delays a delta but doesn't lose it" with scenarios {
   with_machine(() => {
     var run = start_on_two_ports()

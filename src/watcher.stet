@@ -18,6 +18,9 @@ const poll_interval = 250ms
 // that a link was repointed, a folder above was moved, or a folder that's open was removed.
 const path_check_interval = 1s
 
+// A total that fell takes one settling time to show itself as a reload, and the new load another.
+pub const max_waits_at_stop = 2
+
 // A watch, and the folder that the path led to when it began.
 type FolderWatch { tree: TreeWatch, folder: io.Stat }
 
@@ -43,15 +46,17 @@ pub fn run(chosen: Options) {
 // Takes a last reading, so that the log accounts for the totals as they were at the stop.
 fn Watcher.finish(edit self) {
   @poll()
-  for _, edit watched in @monitors {
-    if not watched.is_settling() { watched.flush() }
-  }
+  for _ in 0..max_waits_at_stop {
+    if not @monitors.any((_, watched) => watched.is_settling()) { break }
+    for _, edit watched in @monitors {
+      if not watched.is_settling() { watched.flush() }
+    }
 
-  if @monitors.any((_, watched) => watched.is_settling()) {
     _ = @sleep(@options.settle)
     @poll()
-    for _, edit watched in @monitors { watched.flush() }
   }
+
+  for _, edit watched in @monitors { watched.flush() }
 }
 
 fn Watcher.watch(edit self) {
