@@ -41,11 +41,12 @@ spec fn is_in_order(forgotten: [Burst], kept: [Burst], now: MonotonicTime) -> Bo
 // Every burst that the alarm was ever given.
 spec fn Alarm.history(self) -> [Burst] { @forgotten + @bursts.items() }
 
-// How many of all those errors were in the window at the last update.
-spec fn Alarm.rate(self) -> Int {
-  @history()
-    .sum(burst => if is_recent(burst, @updated_at, @limit.window) { burst.errors } else { 0 })
+// How many of all those errors are in the window at this time.
+spec fn Alarm.rate_at(self, time: MonotonicTime) -> Int {
+  @history().sum(burst => if is_recent(burst, time, @limit.window) { burst.errors } else { 0 })
 }
+
+spec fn Alarm.rate(self) -> Int { @rate_at(@updated_at) }
 
 // Forgetting never changes which side of the threshold the rate is on.
 proof fn forgetting_is_safe(alarm: Alarm) {
@@ -58,6 +59,13 @@ fn Alarm.is_over(self) -> Bool { @errors > @limit.threshold }
 
 // When the rate will be back within the threshold, if there are no more errors.
 pub fn Alarm.clears_at(self) -> MonotonicTime? {
+  // There's such a time whenever the rate is too high, and the rate doesn't come back before it.
+  claim (result is not none) == (@rate() > @limit.threshold)
+  claim every time: MonotonicTime {
+    if result is some(clear) and time < clear { @rate_at(time) > @limit.threshold }
+  }
+
+  proof forgetting_is_safe(self)
   if @is_over() { (try @bursts.first()).at + @limit.window } else { none }
 }
 

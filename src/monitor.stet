@@ -26,6 +26,7 @@ pub type Monitor {
 
 pub fn Monitor.new(name: Str, settle: Duration, limit: Limit) -> Monitor {
   claim result.name == name and result.alarm.limit == limit
+  claim identical(result.tracker, Tracker.new(settle))
 
   Monitor { name, tracker: Tracker.new(settle), alarm: Alarm.new(limit) }
 }

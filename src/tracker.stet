@@ -74,7 +74,11 @@ spec fn announces(findings: [Finding], from: Generation?, to: Generation?) -> Bo
   }
 }
 
-pub fn Tracker.new(settle: Duration) -> Tracker { Tracker { settle } }
+pub fn Tracker.new(settle: Duration) -> Tracker {
+  claim result.settle == settle and result.latest is none
+
+  Tracker { settle }
+}
 
 // When the port has to be read again to confirm what's held, even if its files don't change.
 pub fn Tracker.settles_at(self) -> MonotonicTime? {
