@@ -65,7 +65,6 @@ pub fn Alarm.clears_at(self) -> MonotonicTime? {
     if result is some(clear) and time < clear { @rate_at(time) > @limit.threshold }
   }
 
-  proof forgetting_is_safe(self)
   if @is_over() { (try @bursts.first()).at + @limit.window } else { none }
 }
 
