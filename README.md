@@ -38,7 +38,7 @@ Set `LOG_LEVEL=warn` for the warnings alone. The watcher runs until it gets a si
 
 | `msg` | When |
 |-|-|
-| `baseline` | A port's first reading. Deltas count from here |
+| `baseline` | A port's totals, a settling time after it's first read. Deltas count from here |
 | `delta` | A counter grew. A delta of 0 isn't logged |
 | `wrap`, `reload` | A total fell in the same generation, or the generation changed. The deltas follow |
 | `over threshold`, `back within threshold` | A port's rate crossed its threshold. There's one line for each crossing |
@@ -50,7 +50,7 @@ Set `LOG_LEVEL=warn` for the warnings alone. The watcher runs until it gets a si
 ## Around a reload
 A reload writes a port's five files in any order, so a total that changes may already be the new
 load's. Growth is therefore logged a settling time after it's read, or within two around a reload.
-It's still logged if the port goes away or can't be read, or the watcher is stopped.
+A rise is still logged if the port goes away or can't be read, or the watcher is stopped.
 
 One rule covers a total that rose within the settling time before the generation changed. If the new
 load's total is lower, the rise was the old load's, and is logged before the `reload`. Otherwise
@@ -62,7 +62,8 @@ it's taken as the new load's, and adds nothing of its own. So these errors can b
 - **A wrap within the settling time before or after a reload,** since it looks like the reset. So
   does an earlier wrap, if the generation can't be read from then until the reload or a stop.
 - **The first errors of a load that lasts less than two settling times,** since the next load may
-  have written them. The same goes for a load that can't be read once it has settled.
+  have written them. The same goes for a load that can't be read once it has settled, and for one
+  whose reload first shows after the watcher was told to stop.
 - **Errors between a load's last reading and the reload,** which are in no file.
 
 A new load's total is counted twice in two cases, where the files look just as they would if the
@@ -86,8 +87,8 @@ errors had happened twice. Both are open questions in NOTES.md.
   that has been held for a settling time.
 - A total that fell is called a wrap only once the same generation is read, a whole settling time
   later. A load's first totals are those that were read after it had settled.
-- A generation that has changed gives one `reload` when it has settled, or at a stop, whether or not
-  the port can still be read. Nothing else gives one.
+- Once a whole reading has a new generation, there's one `reload` when that has settled, or at a
+  stop, whether or not the port can still be read. Nothing else gives one.
 - When a new load is read and has settled, its deltas since the `reload`, logged or held, add up to
   its total, less any of it that a failed reading or a stop had logged early. In two cases it's
   only proved that none of the total is lost, and none counted twice: with `--settle 0s`, and if the
@@ -107,8 +108,10 @@ errors had happened twice. Both are open questions in NOTES.md.
 **Warnings** (src/monitor.stet, src/alarm.stet)
 - Each delta that's passed on is logged once. The port's alarm is given the sum of those deltas,
   over all four counters, and nothing else. It has the port's own threshold, or else the common one.
-- Given those errors and their times, a warning is logged exactly when the count in the window goes
-  from within the threshold to over it, and an all-clear exactly when an update finds it back.
+- Each time that the watcher looks at a port, it counts the errors that were logged in the window.
+  It warns exactly when that count has gone over the threshold since the last look, and gives an
+  all-clear exactly when it has come back. Errors count from when they're logged, so those that
+  built up during an outage can warn, however slowly they came.
 
 **Reading the files** (src/driver.stet)
 - Each number of a reading comes from its own file, which held a decimal number and ended with a
@@ -120,10 +123,11 @@ src/tracker.tests draws reloads in any order, with totals near 0 and near a wrap
 readings and stops, and checks what's reported against what happened, from above and from below.
 It also checks that its driver meets the assumptions of the proof.
 
-Also the event loop: waking on changes, timers and signals, and the last reading at a stop. It's
-proved that lost events mark every known port to be read, and that a port asks to be woken by the
-time anything that it holds comes due, but only tested that the loop then reads it. So are that a
-good file is accepted, that a bad one holds up no other port, and the rest of each line in the log.
+Also the event loop: waking on changes, timers and signals, following a folder that's replaced, and
+the last readings at a stop. It's proved that lost events mark every known port to be read, and that
+a port asks to be woken by the time anything that it holds comes due or its rate falls back, but
+only tested that the loop then reads it. So are that a good file is accepted, that a bad one holds
+up no other port, and the rest of each line in the log.
 src/main.tests runs the program on a simulated machine. The scripts in test/ run it on real files,
 with 96 busy ports, torn reloads, wraps after a reload and a real overflow of the event queue.
 
