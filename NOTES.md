@@ -1,29 +1,7 @@
 # Notes
 
 ## Open questions
-- **Which of the new load's totals is a rise compared with?** A busy load has several before it
-  settles. We use the lowest that's read, so a rise is the old load's once the total falls below it.
-- **What's the delta if a rise had to be logged before its reload could be read?** That happens when
-  the port is unreadable as the rise comes due, or the watcher is stopping. The whole new total
-  would count the rise twice, so we log only the rest of it. But if the port still had the old
-  generation a settling time after the rise, then the rise was the old load's, and we log it all.
-- **Is a rise the old load's, if the port's folder was gone a settling time after it?** We take it
-  so. That breaks rule 4 if the rise was a reload's, and the folder went away before the new
-  generation was read, and comes back with it. To doubt it would lose the last errors of any port
-  that's unplugged, and comes back with a new load whose total is as high.
-- **May a total that reads the same twice be taken as unchanged?** We take it so. That's wrong only
-  if the watcher is stalled from the middle of one reload to the middle of the next, and the second
-  writes back the very total that was last read. That total is then counted for both loads. To doubt
-  it would lose the errors of any short load that began with the same total as the last.
-- **When did the errors happen that built up while a port couldn't be read?** We count them as if
-  they came at once, and so too after the watcher was stalled. That breaks rule 6 if they came
-  slowly. To spread them over the outage would hide a burst, just when a line is failing.
-- **Has a total wrapped, if it fell and the port's folder was then gone?** We don't say so until
-  the same generation is read again. That breaks rule 7 if it never is. To believe it would log
-  about 2^32 errors for a reload that resets a total and then removes the folder.
-- **Has a total wrapped, if its port comes back with the same generation and a lower total?** The
-  spec's formula says so, and we follow it. So if a port that's plugged in again starts from 0 with
-  no reload, about 2^32 errors are logged. To count from 0 would lose a real wrap while it was away.
+None.
 
 ## Rules that must always hold
 1. A reported delta is never negative.
@@ -32,17 +10,34 @@
    A reload is never taken for a wrap, even if the watcher looks while it's halfway through.
 4. No error is counted twice, wherever in a reload the watcher looks, in whatever order the reload
    writes its five files, and whether a new total is below, equal to or above the old one.
+   The exceptions are answers 3 and 4, below.
 5. Away from a reload, and over a run without lost events, a counter's deltas add up to its growth.
 6. I'm warned when a port's rate of errors goes over its threshold, and never when it hasn't. So a
-   reload never causes a warning for errors that didn't happen.
+   reload never causes a warning for errors that didn't happen. The exception is answer 5.
 7. Growth is logged a settling time after it's read, or within two around a reload, however busy
    the port is. It's logged, and can warn, even if the port then goes away or becomes unreadable,
-   or the watcher is stopped.
+   or the watcher is stopped. The exception is answer 6.
 8. A missing, half-written or garbled file is never taken for a total, and never stops the other
    ports from being watched.
 9. After lost events, every port is read again.
 
 ## Other rules
+The owner gave these seven answers for cases that the files can't tell apart.
+1. A rise is compared with the lowest total that's read of the new load. So it's the old load's once
+   the total falls below it.
+2. If a rise had to be logged before its reload could be read, only the rest of the new total
+   follows, unless the port still had the old generation a settling time after the rise.
+3. A rise is the old load's if the port's folder was gone a settling time after it. If it was really
+   a reload's, and the folder comes back with the new generation, it's counted twice.
+4. A total that reads the same twice is unchanged. If the watcher is stalled from the middle of one
+   reload to the middle of the next, which writes back that very total, it counts for both loads.
+5. Errors that built up while a port couldn't be read, or the watcher was stalled, count as if they
+   came when they're logged. So they can warn, however slowly they came.
+6. A fall isn't a wrap until the same generation is read again, so it's never logged if the port
+   goes for good.
+7. A port that comes back with the same generation and a lower total has wrapped, as SPEC.md says.
+
+The rest:
 - A port's rate is the sum of all four counters, breaks included, in a sliding window of time.
 - A port's first reading is believed only when the port is read again, a settling time later, and
   has the same generation. That later reading is the baseline.

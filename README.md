@@ -67,11 +67,18 @@ it's taken as the new load's, and adds nothing of its own. So these errors can b
 - **Errors between a load's last reading and the reload,** which are in no file.
 
 A new load's total is counted twice in two cases, where the files look just as they would if the
-errors had happened twice. Both are open questions in NOTES.md.
+errors had happened twice.
 - The total is read before its generation is written, and the port's folder then goes away before
   that generation is read, and comes back with it after the settling time.
 - The watcher is stalled from the middle of one reload to the middle of the next, and the second
   writes back the very total that was last read.
+
+## When a port goes away
+The files can't tell a wrap from a reset here either, which leaves two more limits.
+- **A wrap just before a port goes for good is never logged,** since a fall isn't a wrap until the
+  same generation is read again.
+- **A port that comes back with the same generation and a lower total has wrapped.** So if it's
+  plugged in again and starts from 0 with no reload, up to 2^32 errors are logged.
 
 ## What's proved
 **The formula** (src/counters.stet)

@@ -34,7 +34,7 @@ pub fn Truth.can_follow(self, earlier: Truth) -> Bool {
   // A total counts its own load's errors, though it may have wrapped any number of times.
   shown = if @written_by == earlier.written_by { @total -% earlier.total } else { @total }
 
-  // The one case that no reading can show. It's the last open question in NOTES.md.
+  // The one case that no reading can show. It's answer 4 in NOTES.md.
   hides_a_load = earlier.is_behind()
     and @is_ahead()
     and @generation() == earlier.generation()
