@@ -1,6 +1,7 @@
 // These tests run the real main on a simulated machine.
 import file_details
 import io
+import system
 import unix
 import server/scenarios { HostProcess, main_host, run_command, start_command, wait }
 
@@ -823,5 +824,125 @@ test "growth isn't kept waiting for a wrap to settle, when the watcher is stoppe
       info wrap port=ttyS0 counter=parity from=4294967295 to=0
       info delta port=ttyS0 counter=parity delta=1 total=0
       """
+  })
+}
+
+// A log that refuses one line, by whichever port it's written, and takes those before and after.
+// It prints that line instead, so that the test can see what was lost.
+shared type FlakyLog { refused_line: Int, lines: Int = 0 }
+
+fn FlakyLog.accepts(edit self, line: Str) -> Bool {
+  @lines += 1
+  if @lines == @refused_line { Console.print(line) }
+  @lines != @refused_line
+}
+
+FlakyLog is Log {
+  forward is_enabled
+
+  fn line(edit self, line: LogLine) {
+    if @accepts(line) { Log.line(line) }
+  }
+
+  fn record(edit self, record: system.LogRecord) {
+    if @accepts(record.message) { Log.record(record) }
+  }
+}
+
+FlakyLog is unix.Stderr {
+  fn write(edit self, bytes: [u8]) -> Stderr.write {
+    if @accepts(bytes.utf8_lossy()) { Stderr.write(bytes) } else { :failed(:full) }
+  }
+}
+
+fn with_flaky_log(refused_line: Int, level: Str, scene: fn()) {
+  scenarios.run(
+    () => with Log, Stderr = FlakyLog { refused_line } { main() },
+    autostart: false,
+    settings: ["LOG_LEVEL={level}"],
+    scene,
+  )
+}
+
+// What happens to the driver in a tour that has the watcher log every kind of line.
+type Incident = start | wrap | quiet | reload | lose_events | lose_folder | restore_folder
+
+fn cause(incident: Incident, lose_events: fn()) {
+  match incident {
+    :start | :quiet => {}
+    :wrap => set("ttyS0/parity", 50)
+    :reload => load("ttyS0", 2, 0)
+    :lose_events => lose_events()
+    :lose_folder => main_host().run_function(() => io.remove_tree("driver", durable: false))
+    :restore_folder => load("ttyS0", 2, 0)
+  }
+}
+
+// Plays the tour until a line is lost, and returns within 100ms of that.
+fn tour_until_line_is_lost(lose_events: fn()) -> Run {
+  load("ttyS0", 1, 100)
+  process = start_command("driver --port ttyS9=1 --window 3s")
+  for incident in Incident.all {
+    cause(incident, lose_events)
+    for _ in 0..20 {
+      wait(100ms)
+      if not process.stdout().is_empty() { return Run { process } }
+    }
+  }
+
+  Run { process }
+}
+
+const tour_log: List<Text> = [
+  "warn no such port yet port=ttyS9",
+  "info baseline port=ttyS0 generation=1 breaks=100 framing=100 parity=100 overruns=100",
+  "info wrap port=ttyS0 counter=parity from=100 to=50",
+  "info delta port=ttyS0 counter=parity delta=4294967246 total=50",
+  "warn over threshold port=ttyS0 window=3s threshold=10 errors=4294967246",
+  "info back within threshold port=ttyS0 window=3s threshold=10",
+  "info reload port=ttyS0 from=1 to=2",
+  "warn events lost",
+  "warn watch lost reason=driver: no such file or folder",
+  "warn unreadable port=ttyS0 reason=its folder is gone",
+  "info watching again",
+  "info readable again port=ttyS0",
+]
+
+test "whichever line is lost, the watcher ends with 3, and its log has just the lines before it"
+    with scenarios {
+  level = each("info", "warn")
+  lines = tour_log.filter(line => level == "info" or line.starts_with("warn"))
+  written = each(0..=lines.size)
+  with_flaky_log(written + 1, level, () => {
+    var run = tour_until_line_is_lost(() => {
+      main_host().run_function(() => Watch.emit(-1, :events_lost, false, 0, []))
+    })
+
+    expect run.process.wait_for_exit(900ms) == if written < lines.size { 3 } else { none }
+    expect run.log_after(0s) == lines[..written].join("\n")
+  })
+}
+
+test "a lost line ends the watcher at once, though a wrap or a reload is settling" with scenarios {
+  with_flaky_log(2, "info", () => {
+    load("ttyS0", 1, 100)
+    process = start_command("driver --settle 20s")
+    wait(1m)
+    set(each("ttyS0/parity", "ttyS0/generation"), 2)
+    wait(1s)
+    main_host().run_function(() => Watch.emit(-1, :events_lost, false, 0, []))
+    expect process.wait_for_exit(1s) == 3
+  })
+}
+
+test "after a stop the watcher ends by the signal, whichever line is lost" with scenarios {
+  (signal, exit_code) = each<(unix.SignalKind, Int)>((:hup, 129), (:int, 130), (:term, 143))
+
+  // After the baseline, the stop logs a delta, a wrap, its delta and a warning.
+  with_flaky_log(each(2..=5), "info", () => {
+    run = start_on_one_port([("parity", 100)])
+    write_in_turn([("breaks", 1), ("parity", 50)])
+    run.process.signal(signal)
+    expect run.process.wait_for_exit(2s) == exit_code and not run.process.stdout().is_empty()
   })
 }
