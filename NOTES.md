@@ -20,6 +20,9 @@ None.
 8. A missing, half-written or garbled file is never taken for a total, and never stops the other
    ports from being watched.
 9. After lost events, every port is read again.
+10. While the watcher runs, and hasn't been told to stop, no line of its log has been lost. The
+    first that can't be written whole ends it within a second, with 3, which means nothing else.
+11. A log that's slow or dead never keeps a signal from ending it.
 
 ## Other rules
 The owner gave these seven answers for cases that the files can't tell apart.
@@ -64,3 +67,5 @@ The rest:
   signal. It first waits a settling time, at most twice, while a wrap or a new generation is held.
   A reload that first shows after the signal may be logged with only what its totals rose by.
   Nothing is saved, so the next run starts from new baselines.
+- After a signal, a stalled reader is waited for about 5 seconds, and lines may then be lost.
+- When the log dies, the ports aren't read a last time, and no later line is tried.

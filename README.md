@@ -33,8 +33,17 @@ The log goes to standard error, as JSON lines. Each also has a `time`, which is 
 | `--window DURATION` | 60s | The time over which errors are counted |
 | `--settle DURATION` | 100ms | The longest that a reload takes to change a port's five files. Growth is held this long. A reload that takes longer may be logged as a wrap, or counted twice |
 
-Set `LOG_LEVEL=warn` for the warnings alone. The watcher runs until it gets a signal. It exits with
-1 if it can't watch the folder at the start, and with 2 for a bad option.
+Set `LOG_LEVEL=warn` for the warnings alone. The watcher runs until it gets a signal, and then ends
+by that signal, even if its log has failed or its reader has stalled. Otherwise it exits with:
+
+| Code | When |
+|-|-|
+| 1 | It can't watch the folder at the start, whether or not it can log that |
+| 2 | An option is bad, whether or not it can log that |
+| 3 | A line of the log couldn't be written whole, as when its reader has ended or its file can't grow. The watcher ends within a second, and the log may end with part of that line |
+
+A reader that's only slow is waited for, and loses no line unless the watcher is stopped. A dead log
+isn't noticed until there's a line to write, and a line that `LOG_LEVEL` leaves out doesn't count.
 
 | `msg` | When |
 |-|-|
@@ -124,6 +133,11 @@ The files can't tell a wrap from a reset here either, which leaves two more limi
 - Each number of a reading comes from its own file, which held a decimal number and ended with a
   newline. The generation was the same before and after the four totals.
 
+**Writing the log** (src/strict_log.stet)
+- Each line that's given to the log before a stop, and that `LOG_LEVEL` keeps, is passed to standard
+  error once, with its newline, until a write fails. The log is marked dead exactly then, and
+  nothing more is written. That the watcher then ends is only tested.
+
 ## What's only tested
 That a reload misses only the errors that are listed above, and how soon growth is logged.
 src/tracker.tests draws reloads in any order, with totals near 0 and near a wrap, mixes in failed
@@ -137,5 +151,9 @@ only tested that the loop then reads it. So are that a good file is accepted, th
 up no other port, and the rest of each line in the log.
 src/main.tests runs the program on a simulated machine. The scripts in test/ run it on real files,
 with 96 busy ports, torn reloads, wraps after a reload and a real overflow of the event queue.
+
+That a dead log ends the watcher with 3, that a slow one loses nothing, and that neither keeps a
+signal from ending it. src/main.tests loses each kind of line in turn, and test/broken_log.py uses
+real pipes, a full device and a file that can't grow.
 
 That the clock never runs backward is checked at run time.

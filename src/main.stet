@@ -2,10 +2,12 @@
 import cli
 import logging
 import sockets
+import unix
 import ./alarm { Alarm }
 import ./monitor { Monitor }
 import ./options { Options }
 import ./report
+import ./strict_log { StrictLog }
 import ./tracker { Tracker }
 import ./watcher
 
@@ -18,13 +20,16 @@ claim never uses Tracker.add except [Monitor.check]
 claim never uses Tracker.miss except [Monitor.check]
 claim never uses Tracker.flush except [Monitor.flush]
 
-fn watch(chosen: Options) -> u8 {
-  watcher.run(chosen) catch e {
+// And the claims on the strict log cover all that it writes.
+claim never uses Stderr.write except [StrictLog.write]
+
+fn watch(chosen: Options, level: logging.Level) -> u8 {
+  ending = watcher.run(chosen, level) catch e {
     logging.error("can't watch", [("reason", e.text())])
     return 1
   }
 
-  0
+  if ending is :log_died { 3 } else { 0 }
 }
 
 fn main() -> u8 {
@@ -32,7 +37,8 @@ fn main() -> u8 {
   level = logging.level_setting("LOG_LEVEL") else :info
   with Log = logging.JsonLogger.new(min_level: level) {
     grace = chosen.settle * watcher.max_waits_at_stop + 5s
-    (exit_code, received) = sockets.until_signal([:int, :term, :hup], grace, () => watch(chosen))
+    (exit_code, received) =
+      sockets.until_signal(watcher.stop_signals, grace, () => watch(chosen, level))
     if received is some(signal) { Signals.exit_with_signal(signal) }
     exit_code
   }

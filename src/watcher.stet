@@ -3,6 +3,7 @@ import error
 import file_watch { TreeWatch }
 import io
 import logging
+import sockets
 import system
 import tasks
 import unix
@@ -10,6 +11,7 @@ import ./driver
 import ./monitor { Monitor }
 import ./options { Options }
 import ./report
+import ./strict_log { StrictLog }
 
 // How often to look for a folder that can't be watched any more.
 const poll_interval = 250ms
@@ -20,6 +22,11 @@ const path_check_interval = 1s
 
 // A total that fell takes one settling time to show itself as a reload, and the new load another.
 pub const max_waits_at_stop = 2
+
+pub const stop_signals: List<unix.SignalKind> = [:int, :term, :hup]
+
+// How long after a signal a stalled reader may hold up the stop. The ordinary log allows the same.
+const log_grace = 5s
 
 // A watch, and the folder that the path led to when it began.
 type FolderWatch { tree: TreeWatch, folder: io.Stat }
@@ -32,15 +39,37 @@ type Watcher {
   changed: Set<Text> = Set(),
 }
 
-// Watches the driver's folder until the task is canceled.
-pub fn run(chosen: Options) {
+// Why the watcher ended.
+pub type Ending = stopped | log_died
+
+// Watches the driver's folder until a signal stops it, or a line of the log can't be written.
+pub fn run(chosen: Options, level: logging.Level) -> Ending {
   var watcher = Watcher { top: chosen.folder.path(), options: chosen }
-  watcher.watch() catch e {
-    // Canceling the task also makes its file calls fail, which isn't worth reporting.
-    if not tasks.is_canceled() { fail e }
+
+  // A write to a stalled reader can't be canceled, so this grace period is what ends it. It's
+  // shorter than main's, which has to allow for the settling times in `finish`.
+  (ending, _) =
+    sockets.until_signal(stop_signals, log_grace, () => watcher.watch_while_logged(level))
+
+  // From here on the signal ends the watcher, whatever becomes of its lines. So they go to the
+  // ordinary log, which gives up on a stalled reader by itself.
+  if ending is :stopped { tasks.uncanceled(forever, () => watcher.finish()) }
+  ending
+}
+
+fn Watcher.watch_while_logged(edit self, level: logging.Level) -> Ending {
+  var log = StrictLog.new(level)
+  death = log.death
+  with Log = edit log {
+    tasks.cancel_on_wake(death, () => {
+      @watch() catch e {
+        // Canceling the task also makes its file calls fail, which isn't worth reporting.
+        if not tasks.is_canceled() { fail e }
+      }
+    })
   }
 
-  tasks.uncanceled(forever, () => watcher.finish())
+  if log.is_dead { :log_died } else { :stopped }
 }
 
 // Takes a last reading, so that the log accounts for the totals as they were at the stop.
