@@ -150,6 +150,28 @@ def stalled_reader_ends_after_stop(stop):
         expect_end(watcher, -stop, 2)
 
 
+def stalled_reader_resumes_after_stop(blocks):
+    driver, (reader, log) = make_driver(200), small_pipe(blocks)
+    with watching(log, driver) as watcher:
+        stall(reader)
+        watcher.terminate()
+        time.sleep(1)
+        assert sorted(json.loads(line)["port"] for line in reader) == sorted(os.listdir(driver))
+        expect_end(watcher, -signal.SIGTERM, 2)
+
+
+def stop_outlasts_the_logs_grace():
+    """The 5 seconds that a stalled reader gets don't cut short a stop whose log is being read."""
+    driver, (reader, log) = make_driver(), small_pipe()
+    write(driver, "parity", 2**32 - 1)
+    with watching(log, driver, "--settle", "7s") as watcher:
+        reader.readline()
+        write(driver, "parity", 0)
+        watcher.terminate()
+        assert [json.loads(line)["msg"] for line in reader] == ["wrap", "delta"]
+        expect_end(watcher, -signal.SIGTERM, 2)
+
+
 def stop_with_dead_log(stop):
     driver, (reader, log) = make_driver(), small_pipe()
     with watching(log, driver, "--settle", "1s") as watcher:
@@ -168,6 +190,7 @@ def bad_start_keeps_its_code(dead_log):
 
 
 CASES = [
+    (stop_outlasts_the_logs_grace,),
     *[(stop_with_stalled_reader, blocks, settle) for blocks in BOTH for settle in ["100ms", "3s"]],
     (reader_ends,),
     *[(dead_from_the_start, log) for log in DEAD_LOGS],
@@ -176,6 +199,7 @@ CASES = [
     *[(slow_reader_loses_nothing, blocks) for blocks in BOTH],
     (stalled_reader_ends,),
     *[(stalled_reader_ends_after_stop, stop) for stop in SIGNALS],
+    *[(stalled_reader_resumes_after_stop, blocks) for blocks in BOTH],
     *[(stop_with_dead_log, stop) for stop in SIGNALS],
     *[(bad_start_keeps_its_code, log) for log in DEAD_LOGS],
 ]
