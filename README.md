@@ -134,9 +134,9 @@ The files can't tell a wrap from a reset here either, which leaves two more limi
   newline. The generation was the same before and after the four totals.
 
 **Writing the log** (src/strict_log.stet)
-- Each line that's given to the log before a stop, and that `LOG_LEVEL` keeps, is passed to standard
-  error once, with its newline, until a write fails. The log is marked dead exactly then, and
-  nothing more is written. That the watcher then ends is only tested.
+- Each record that this log is given, and that its level keeps, is passed to standard error once,
+  with its newline, until a write fails. The log is marked dead exactly then, and writes no more.
+  That the watcher uses it for every line until a stop, and ends when it's dead, is only tested.
 
 ## What's only tested
 That a reload misses only the errors that are listed above, and how soon growth is logged.

@@ -26,7 +26,10 @@ pub StrictLog is Log {
   fn record(edit self, record: LogRecord) {
     // A record is written once, unless its level leaves it out, and nothing else is written.
     claim logging.to_json.calls.size == 1 and StrictLog.write.calls.size <= 1
-    claim before logging.to_json(_, level, _, _) { level == (old @min_level) }
+    claim before logging.to_json(given, level, _, _) {
+      identical(given, record) and level == (old @min_level)
+    }
+
     claim after logging.to_json returned some(_) { StrictLog.write called }
     claim before StrictLog.write(_, line) {
       last logging.to_json returned some(json) and json == line
