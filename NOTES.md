@@ -10,7 +10,9 @@ None.
    A reload is never taken for a wrap, even if the watcher looks while it's halfway through.
 4. No error is counted twice, wherever in a reload the watcher looks, in whatever order the reload
    writes its five files, and whether a new total is below, equal to or above the old one.
-   The exceptions are answers 3 and 4, below.
+   The exceptions are answers 3 and 4, below, and two repeats with `--state`. After any end but a
+   stop by signal with a working log, the next run may repeat the last second of lines that were
+   written. If saves were failing at the end, it may repeat everything since the last save.
 5. Away from a reload, and over a run without lost events, a counter's deltas add up to its growth.
 6. I'm warned when a port's rate of errors goes over its threshold, and never when it hasn't. So a
    reload never causes a warning for errors that didn't happen. The exception is answer 5.
@@ -23,6 +25,11 @@ None.
 10. While the watcher runs, and hasn't been told to stop, no line of its log has been lost. The
     first that can't be written whole ends it within a second, with 3, which means nothing else.
 11. A log that's slow or dead never keeps a signal from ending it.
+12. The state file never counts as logged a line that wasn't written whole, so no way of ending
+    loses a delta or a warning that a paused watcher would have given.
+13. Across stops by signal, with the log and the state file working, no error is counted twice, in
+    the deltas or the rate, beyond answers 3 and 4.
+14. However the watcher ends, the state file is whole, and the next run accepts it.
 
 ## Other rules
 The owner gave these seven answers for cases that the files can't tell apart.
@@ -66,6 +73,29 @@ The rest:
 - At SIGINT, SIGTERM or SIGHUP every port is read a last time, and then the program ends by that
   signal. It first waits a settling time, at most twice, while a wrap or a new generation is held.
   A reload that first shows after the signal may be logged with only what its totals rose by.
-  Nothing is saved, so the next run starts from new baselines.
+  Without `--state` nothing is saved, so the next run starts from new baselines.
 - After a signal, a stalled reader is waited for about 5 seconds, and lines may then be lost.
 - When the log dies, the ports aren't read a last time, and no later line is tried.
+
+With `--state FILE`:
+- The time between runs is a pause of one watcher. So a port that was logged as `unreadable` isn't
+  logged so again while it stays that way, and gets `readable again` once it's mended.
+- A port is in FILE once its `baseline` is written. A line that `LOG_LEVEL` leaves out is written.
+- All the `resumed` lines come first, and then any lines that the last run still owed. If only some
+  of one reading's `wrap`, `reload` and `delta` lines were written, they're all owed.
+- An owed warning is logged as it was, with its own window, threshold and errors, however late.
+- Errors from earlier runs count toward the rate until they're a window old, by the calendar clock.
+  Those dated in the future count as if logged at the start.
+- If a port's threshold or the window has changed, its rate starts from 0. If it stood warned, it
+  first gets `back within threshold`, which has the new window and threshold.
+- What the last run held is due when it was, but no later than this run's settling time.
+- FILE is saved at most four times a second, apart from a stop, and only after a change. The start
+  counts as one, and so does a step of the calendar clock.
+- FILE itself is locked, so it's refused if it can't be written, and under any other name for it
+  while it's in use. If it's a link, the file that it leads to is saved.
+- If FILE is removed while the watcher runs, the next save creates it again. That save fails if
+  another watcher has taken the name.
+- FILE is checked before the driver's folder, so if both are bad the exit code is 4. A run that
+  exits with 1, 2 or 4 leaves an existing FILE as it was.
+- A save that fails is warned of once, and tried again each second.
+- At a stop, no line is tried after one that's lost, since the next run logs them.
