@@ -1,12 +1,15 @@
 // serial-watch FOLDER [--threshold N] [--port NAME=N]... [--window DURATION] [--settle DURATION]
+//   [--state FILE]
 import cli
 import logging
 import sockets
+import tasks
 import unix
 import ./alarm { Alarm }
 import ./monitor { Monitor }
 import ./options { Options }
 import ./report
+import ./state_file { StateFile }
 import ./strict_log { StrictLog }
 import ./tracker { Tracker }
 import ./watcher
@@ -23,7 +26,23 @@ claim never uses Tracker.flush except [Monitor.flush]
 // And the claims on the strict log cover all that it writes.
 claim never uses Stderr.write except [StrictLog.write]
 
+fn open_state(chosen: Options) -> StateFile? {
+  path = (try chosen.state).path()
+
+  // A signal mustn't make a good file look unusable.
+  tasks.uncanceled(forever, () => {
+    file = StateFile.open(path, "")
+    _ = file.read()
+    file
+  })
+}
+
 fn watch(chosen: Options, level: logging.Level) -> u8 {
+  _state = open_state(chosen) catch e {
+    logging.error("can't use state", [("reason", "{e}")])
+    return 4
+  }
+
   ending = watcher.run(chosen, level) catch e {
     logging.error("can't watch", [("reason", e.text())])
     return 1

@@ -946,3 +946,83 @@ test "after a stop the watcher ends by the signal, whichever line is lost" with 
     expect run.process.wait_for_exit(2s) == exit_code and not run.process.stdout().is_empty()
   })
 }
+
+// Starts a watcher that keeps its state in the file `state`.
+fn start_with_state(options: Str = "") -> Run {
+  Run { process: start_command("driver --state state {options}".trim()) }
+}
+
+// Stops the watcher by a signal, and returns the rest of its log.
+fn Run.stop(edit self) -> Text {
+  @process.signal(:term)
+  expect @process.wait_for_exit(1m) == 143
+  @log_after(0s)
+}
+
+// The whole log of a run that's stopped after two seconds.
+fn short_run(options: Str = "") -> Text {
+  var run = start_with_state(options)
+  wait(2s)
+  run.stop()
+}
+
+fn state_bytes() -> List<u8> {
+  main_host().read_file_bytes("state") else panic("no state file")
+}
+
+fn expect_refusal(state: Str, reason: Str) {
+  var run = Run { process: start_command("driver --state {state}") }
+  expect run.log_after(1s) == "error can't use state reason={reason}"
+  expect run.process.exit_code() == 4
+}
+
+test "a state file that's empty, cut short or something else is refused, and left as it was"
+    with scenarios {
+  with_machine(() => {
+    load("ttyS0", 1, 0)
+    _ = short_run()
+    good = state_bytes()
+    (bad, reason) = each<([u8], Str)>(
+      ("", "it's empty"),
+      ("hello", "it isn't a watcher's state"),
+      (good[..good.size - 1], "it's cut short"),
+    )
+
+    main_host().write_file("state", bad)
+    expect_refusal("state", reason)
+    expect state_bytes() == bad
+  })
+}
+
+test "a state file that can't be read or created is refused" with scenarios {
+  with_machine(() => {
+    load("ttyS0", 1, 0)
+    expect_refusal("missing/state", "missing/state: no such file or folder")
+    expect_refusal("driver", "it isn't a regular file")
+    _ = short_run()
+    main_host().edit_disk(disk => { disk.denied = ["state"] })
+    expect_refusal("state", "state: access is denied")
+  })
+}
+
+test "a second watcher on a state file is refused, and the first carries on" with scenarios {
+  with_machine(() => {
+    load("ttyS0", 1, 0)
+    var run = start_with_state()
+    _ = run.log_after(1s)
+    for total in 1..=3 {
+      expect_refusal("state", "another watcher is using it")
+      set("ttyS0/parity", total)
+      expect run.log_after(1s) == "info delta port=ttyS0 counter=parity delta=1 total={total}"
+    }
+  })
+}
+
+test "of watchers that start together on a new state file, one runs" with scenarios {
+  with_machine(() => {
+    load("ttyS0", 1, 0)
+    runs = List.filled_by(3, _ => start_with_state())
+    wait(1s)
+    expect runs.filter_map(run => run.process.exit_code()) == [4, 4]
+  })
+}

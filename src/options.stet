@@ -9,6 +9,7 @@ pub data Options {
   ports: PortThresholds,   // give one port a threshold of its own
   window: Window = 1m,     // the time over which errors are counted
   settle: Settle = 100ms,  // the longest that a reload takes to change a port's files
+  state: cli.File?,        // remember what was logged in FILE, and carry on from there
 }
 
 pub Options is cli.Cli {
@@ -16,6 +17,7 @@ pub Options is cli.Cli {
   ports as "--port NAME=N"
   window as "--window DURATION"
   settle as "--settle DURATION"
+  state as "--state FILE"
 }
 
 type Settle = Duration where it >= 0s
