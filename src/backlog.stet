@@ -153,6 +153,42 @@ pub spec fn Backlog.has_no_new_fall(self, earlier: Backlog) -> Bool {
 
 pub fn Backlog.new() -> Backlog { Backlog {} }
 
+// Returns none if no backlog could hold these entries.
+pub fn Backlog.of(entries: [Entry]) -> Backlog? {
+  claim if result is some(backlog) { backlog.entries == entries }
+
+  is_valid = entries.map(entry => entry.due_at).is_sorted() and entries.all(entry => {
+    entry.growth.is_rise() or (not entry.is_logged and entry.growth.errors >= entry.growth.total)
+  })
+
+  if is_valid { Backlog { entries } } else { none }
+}
+
+// A counter's errors in the entries that were logged early, or in those that weren't.
+pub fn Backlog.errors(self, counter: Counter, is_logged: Bool) -> Int {
+  @entries.sum(entry => {
+    if entry.growth.counter == counter and entry.is_logged == is_logged {
+      entry.growth.errors
+    } else {
+      0
+    }
+  })
+}
+
+// How much of a counter's latest total is in the entries.
+pub fn Backlog.part_of_total(self, counter: Counter) -> Int {
+  claim result == @whole_share(counter)
+
+  var held = 0
+  for entry in @entries {
+    if entry.growth.counter == counter {
+      held = if entry.growth.is_rise() { held + entry.growth.errors } else { entry.growth.total }
+    }
+  }
+
+  held
+}
+
 // Holds each total that has changed.
 pub fn Backlog.add(edit self, step: Step, due_at: MonotonicTime) {
   require not step.is_reload()
@@ -272,6 +308,11 @@ pub fn Backlog.last_due_at(self) -> MonotonicTime? { @entries.last()?.due_at }
 
 pub fn Backlog.next_due_after(self, time: MonotonicTime) -> MonotonicTime? {
   @entries.get(@count_due(time))?.due_at
+}
+
+// When the last of the entries that are due by this time came due.
+pub fn Backlog.last_due_by(self, time: MonotonicTime) -> MonotonicTime {
+  @entries[..@count_due(time)].last()?.due_at else MonotonicTime.distant_past()
 }
 
 pub fn Backlog.has_fall(self) -> Bool { @entries.any(entry => not entry.growth.is_rise()) }

@@ -21,6 +21,16 @@ pub fn Reading.total(self, counter: Counter) -> u32 {
   }
 }
 
+pub fn Reading.map_totals(self, new_total: fn(Counter, u32) -> u32) -> Reading {
+  Reading {
+    generation: @generation,
+    breaks: new_total(:breaks, @breaks),
+    framing: new_total(:framing, @framing),
+    parity: new_total(:parity, @parity),
+    overruns: new_total(:overruns, @overruns),
+  }
+}
+
 // Two readings of one port, one after the other.
 pub data Step { earlier: Reading, later: Reading }
 

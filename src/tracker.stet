@@ -3,11 +3,11 @@
 // A reload changes five files, one at a time. Halfway through, a new total may stand under the old
 // generation, where it looks like growth or a wrap, or an old total under the new generation. So
 // every change is held back until any reload has had time to finish.
-import ./backlog { Backlog, Growth, combined, errors_in, errors_of, falls_in }
+import ./backlog { Backlog, Entry, Growth, combined, errors_in, errors_of, falls_in }
 import ./counters { Counter, Generation, Reading, Step }
 import ./driver { Glimpse }
 
-part audit, tracker_lemmas
+part audit, tracker_lemmas, tracker_saving
 
 // A reading, and when it was taken. The process may be paused for any time while it reads.
 pub data Sample { reading: Reading, began: MonotonicTime, ended: MonotonicTime }

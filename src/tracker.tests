@@ -17,6 +17,8 @@ type Bench {
   tracker: Tracker = Tracker.new(settle),
   reported: [Int; 4] = [0; 4],
   wraps: [Int; 4] = [0; 4],
+  // A second tracker that's given the same readings, but is saved and restored before each.
+  restarted: Tracker = Tracker.new(settle),
 }
 
 fn Bench.new(total: u32) -> Bench {
@@ -31,7 +33,7 @@ fn Bench.look(edit self, takes: Duration = 0s) {
   reading = Reading { generation: @generation, breaks, framing, parity, overruns }
   sample = Sample { reading, began: @now, ended: @now + takes }
   @sights.push(Sight { sample, written_by: @written_by })
-  @count(@tracker.add(sample))
+  @feed(tracker => tracker.add(sample))
   @now += takes + 1ms
 }
 
@@ -51,11 +53,33 @@ fn Bench.miss(edit self, failure: Failure) -> Glimpse {
 
   if glimpse is :generation(shown) { @glimpses.push((@now, shown)) }
   if glimpse is :gone { @absences.push((@now, @generation)) }
-  @count(@tracker.miss(@now, glimpse))
+  now = @now
+  @feed(tracker => tracker.miss(now, glimpse))
   glimpse
 }
 
-fn Bench.count(edit self, findings: [Finding]) {
+// Every test on a bench also checks that a restart at any point makes no difference.
+fn Bench.feed(edit self, step: fn(edit Tracker) -> List<Finding>) {
+  origin = Clock.monotonic()
+  if @restarted.saved(origin) is some(saved) {
+    @restarted = Tracker.restore(saved, origin, @now, settle) else panic("a save was refused")
+  }
+
+  before = if @restarted.has_new_generation() { none } else { @restarted.counts_from() }
+  findings = step(edit @tracker)
+  expect step(edit @restarted) == findings
+
+  // Within a settled load, the totals that deltas count from move by just those deltas.
+  if before is some(earlier)
+      and @restarted.counts_from() is some(later)
+      and later.generation == earlier.generation {
+    expect later == earlier.map_totals((counter, total) => {
+      total +% u32.wrap(findings.sum(finding => {
+        if finding is :growth(growth) and growth.counter == counter { growth.errors } else { 0 }
+      }))
+    })
+  }
+
   for finding in findings {
     :growth(growth) = finding else continue
     @reported[Int(growth.counter)] += growth.errors
@@ -249,7 +273,7 @@ fn Trial.happen(edit self, incident: Incident) {
       glimpse = @bench.miss(failure)
       expect @truths.all(truth => truth.allows_miss(@bench.now, glimpse, settle))
     }
-    :flush => @bench.count(@bench.tracker.flush())
+    :flush => @bench.feed(tracker => tracker.flush())
   }
 
   for i in 0..4 { expect @bench.reported[i] <= @happened[i] }
@@ -416,7 +440,7 @@ test "growth that was read is logged within the settling time, readable or not" 
     expect bench.reported.sum() >= history.sum(((at, n)) => if at + settle <= end { n } else { 0 })
   }
 
-  bench.count(bench.tracker.flush())
+  bench.feed(tracker => tracker.flush())
   expect bench.reported.sum() == bursts.sum(burst => Int(burst.errors))
 }
 
@@ -482,4 +506,28 @@ test "a busy port's errors are logged within two settling times, across a reload
 
   bench.pass(settle)
   expect bench.reported.sum() == history.sum(((_, n)) => n)
+}
+
+test "a reading that finds nothing new leaves nothing new to save" {
+  var bench = Bench.new(10)
+  origin = bench.now
+  bench.totals[0] = each<u32>(3, 10, 15)
+  bench.look()
+  if each(true, false) { bench.pass_unread(settle * 2, :bad_generation) }
+  bench.look()
+  saved = bench.tracker.saved(origin)
+  bench.look()
+  expect saved is not none and bench.tracker.saved(origin) == saved
+}
+
+test "what's held waits no longer than the next run's settling time" {
+  var bench = Bench.new(10)
+  bench.totals[0] = 15
+  bench.look()
+  saved = bench.tracker.saved(bench.now) else panic("there's a baseline")
+  var tracker = Tracker.restore(saved, bench.now, bench.now, 0s) else panic("a save was refused")
+  reading = Reading { ..saved.latest, breaks: 16 }
+  expect tracker.counts_from()?.breaks == 10
+  expect tracker.add(Sample { reading, began: bench.now, ended: bench.now })
+    == [:growth(Growth { counter: :breaks, errors: 6, total: 16 })]
 }
