@@ -111,3 +111,51 @@ pub fn Alarm.update(edit self, now: MonotonicTime, errors: Size) -> Crossing? {
   proof forgetting_is_safe(self)
   if @is_over() == was_over { none } else if was_over { :back_within } else { :over(in_window) }
 }
+
+// An alarm as it's carried to the next run. Each time is a Duration since an `origin`.
+pub data SavedAlarm { limit: Limit, bursts: List<SavedBurst> }
+  where bursts.map(burst => burst.at).is_sorted()
+
+pub data SavedBurst { at: Duration, errors: Size } where errors > 0
+
+pub fn Alarm.saved(self, origin: MonotonicTime) -> SavedAlarm {
+  bursts = @bursts.map(burst => SavedBurst { at: burst.at - origin, errors: burst.errors })
+  SavedAlarm { limit: @limit, bursts }
+}
+
+// Whether this differs from an earlier save only by errors that have aged out, with no crossing.
+pub fn SavedAlarm.has_only_aged(self, earlier: SavedAlarm) -> Bool {
+  @limit == earlier.limit
+    and @bursts == earlier.bursts.last_items(@bursts.size)
+    and @is_over() == earlier.is_over()
+}
+
+fn SavedAlarm.is_over(self) -> Bool { @bursts.sum(burst => burst.errors) > @limit.threshold }
+
+// Returns the alarm for this run, and the all-clear if one is due at its start.
+pub fn Alarm.restore(
+  saved: SavedAlarm,
+  origin: MonotonicTime,
+  now: MonotonicTime,
+  limit: Limit,
+) -> (Alarm, Crossing?) {
+  claim result.0.limit == limit and result.1 is not some(:over(_))
+
+  // Each saved error is counted once, at its own time or else now, unless the limit has changed.
+  claim result.0.history()
+    == if limit == saved.limit {
+      saved.bursts.map(burst => Burst { at: min(origin + burst.at, now), errors: burst.errors })
+    } else {
+      []
+    }
+
+  if limit != saved.limit {
+    return (Alarm.new(limit), if saved.is_over() { :back_within } else { none })
+  }
+
+  // The crossings of this replay were the last run's.
+  var alarm = Alarm.new(limit)
+  for burst in saved.bursts { _ = alarm.update(min(origin + burst.at, now), burst.errors) }
+  crossing = alarm.update(now, 0)
+  (alarm, crossing)
+}
