@@ -3,21 +3,19 @@
 import cli
 import logging
 import sockets
-import tasks
 import unix
 import ./alarm { Alarm }
 import ./monitor { Monitor }
 import ./options { Options }
 import ./report
-import ./state_file { StateFile }
 import ./strict_log { StrictLog }
 import ./tracker { Tracker }
-import ./watcher
+import ./watcher { Watcher }
 
 // So the claims on these functions cover every delta and every warning of the rate.
 claim never uses report.growth except [Monitor.log]
-claim never uses report.crossing except [Monitor.log]
-claim never uses Alarm.update except [Monitor.log]
+claim never uses report.crossing except [Monitor.log, Monitor.log_owed]
+claim never uses Alarm.update except [Monitor.log, Alarm.restore]
 claim never uses Monitor.log except [Monitor.check, Monitor.flush]
 claim never uses Tracker.add except [Monitor.check]
 claim never uses Tracker.miss except [Monitor.check]
@@ -26,24 +24,13 @@ claim never uses Tracker.flush except [Monitor.flush]
 // And the claims on the strict log cover all that it writes.
 claim never uses Stderr.write except [StrictLog.write]
 
-fn open_state(chosen: Options) -> StateFile? {
-  path = (try chosen.state).path()
-
-  // A signal mustn't make a good file look unusable.
-  tasks.uncanceled(forever, () => {
-    file = StateFile.open(path, "")
-    _ = file.read()
-    file
-  })
-}
-
 fn watch(chosen: Options, level: logging.Level) -> u8 {
-  _state = open_state(chosen) catch e {
+  var ready = Watcher.new(chosen) catch e {
     logging.error("can't use state", [("reason", "{e}")])
     return 4
   }
 
-  ending = watcher.run(chosen, level) catch e {
+  ending = ready.run(level) catch e {
     logging.error("can't watch", [("reason", e.text())])
     return 1
   }

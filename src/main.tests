@@ -985,7 +985,7 @@ test "a state file that's empty, cut short or something else is refused, and lef
     (bad, reason) = each<([u8], Str)>(
       ("", "it's empty"),
       ("hello", "it isn't a watcher's state"),
-      (good[..good.size - 1], "it's cut short"),
+      (good[..good.size / 2], "it's cut short or damaged"),
     )
 
     main_host().write_file("state", bad)
@@ -1024,5 +1024,219 @@ test "of watchers that start together on a new state file, one runs" with scenar
     runs = List.filled_by(3, _ => start_with_state())
     wait(1s)
     expect runs.filter_map(run => run.process.exit_code()) == [4, 4]
+  })
+}
+
+// The `resumed` line of a ttyS0 whose other totals are 0.
+fn resumed(parity: Int, generation: Int = 1) -> Text {
+  "info resumed port=ttyS0 generation={generation} breaks=0 framing=0 parity={parity} overruns=0"
+}
+
+// Starts a watcher with a new state file on ttyS0 alone, and skips its baseline.
+fn first_run(options: Str = "") -> Run {
+  load("ttyS0", 1, 0)
+  var run = start_with_state(options)
+  expect run.log_after(3s)
+    == "info baseline port=ttyS0 generation=1 breaks=0 framing=0 parity=0 overruns=0"
+  run
+}
+
+// A first run in which ttyS0 gets this many parity errors, and which is stopped a second later.
+fn first_run_with(parity: Int, options: Str = "") {
+  var run = first_run(options)
+  set("ttyS0/parity", parity)
+  expect sum_of_deltas(run.log_after(1s)) == parity and run.stop() == ""
+}
+
+fn disk_changes() -> Int { main_host().edit_disk(disk => disk.changes_tried) }
+
+test "errors that came between two runs are logged once, and warn once" with scenarios {
+  with_machine(() => {
+    first_run_with(4)
+    set("ttyS0/parity", 504)
+    expect short_run() == """
+      {resumed(4)}
+      info delta port=ttyS0 counter=parity delta=500 total=504
+      warn over threshold port=ttyS0 window=60s threshold=10 errors=504
+      """
+    var third = start_with_state()
+    expect third.log_after(1s) == resumed(504)
+    changes = disk_changes()
+    expect third.log_after(30s) == "" and third.stop() == "" and disk_changes() == changes
+  })
+}
+
+test "wraps, reloads and ports that come or go between runs follow the usual rules" with scenarios {
+  with_machine(() => {
+    for name in ["a", "b", "c"] { load(name, 1, 0) }
+    set("a/parity", 4_294_967_290)
+    set("b/framing", 7)
+    set("b/parity", 7)
+    _ = short_run()
+    set("a/parity", 2)
+    set("b/generation", 2)
+    set("b/framing", 3)
+    main_host().run_function(() => io.remove_tree("driver/c"))
+    load("d", 1, 0)
+    set("d/breaks", 90)
+    expect short_run() == """
+      info resumed port=a generation=1 breaks=0 framing=0 parity=4294967290 overruns=0
+      info resumed port=b generation=1 breaks=0 framing=7 parity=7 overruns=0
+      info resumed port=c generation=1 breaks=0 framing=0 parity=0 overruns=0
+      info wrap port=a counter=parity from=4294967290 to=2
+      info delta port=a counter=parity delta=8 total=2
+      info reload port=b from=1 to=2
+      info delta port=b counter=framing delta=3 total=3
+      info delta port=b counter=parity delta=7 total=7
+      info baseline port=d generation=1 breaks=90 framing=0 parity=0 overruns=0
+      warn unreadable port=c reason=its folder is gone
+      """
+    all_resumed = """
+      info resumed port=a generation=1 breaks=0 framing=0 parity=2 overruns=0
+      info resumed port=b generation=2 breaks=0 framing=3 parity=7 overruns=0
+      info resumed port=c generation=1 breaks=0 framing=0 parity=0 overruns=0
+      info resumed port=d generation=1 breaks=90 framing=0 parity=0 overruns=0
+      """
+    if each(false, true) { expect short_run() == all_resumed }
+    load("c", 1, 0)
+    set("c/overruns", 5)
+    expect short_run() == """
+      {all_resumed}
+      info readable again port=c
+      info delta port=c counter=overruns delta=5 total=5
+      """
+  })
+}
+
+test "an earlier run's errors count toward the rate, and its warning is cleared" with scenarios {
+  with_machine(() => {
+    first_run_with(6, "--window 8s")
+    var second = start_with_state("--window 8s")
+    set("ttyS0/parity", 12)
+    expect second.log_after(1s) == """
+      {resumed(6)}
+      info delta port=ttyS0 counter=parity delta=6 total=12
+      warn over threshold port=ttyS0 window=8s threshold=10 errors=12
+      """
+    _ = second.stop()
+    wait(9s)
+    expect short_run("--window 8s")
+      == "{resumed(12)}\ninfo back within threshold port=ttyS0 window=8s threshold=10"
+    expect short_run("--window 8s") == resumed(12)
+  })
+}
+
+test "they don't count once they're a window old, or under another limit" with scenarios {
+  with_machine(() => {
+    first_run_with(6, "--window 8s")
+    options = each("--window 8s", "--window 8s --threshold 11", "--window 8s --port ttyS0=9", "")
+    if options == "--window 8s" { wait(9s) }
+    set("ttyS0/parity", 12)
+    expect short_run(options)
+      == "{resumed(6)}\ninfo delta port=ttyS0 counter=parity delta=6 total=12"
+  })
+}
+
+test "under another limit a port that stood warned is cleared, and can warn again" with scenarios {
+  with_machine(() => {
+    first_run_with(50)
+    set("ttyS0/parity", 80)
+    expect short_run("--threshold 20 --settle {each("0s", "100ms")}") == """
+      {resumed(50)}
+      info back within threshold port=ttyS0 window=60s threshold=20
+      info delta port=ttyS0 counter=parity delta=30 total=80
+      warn over threshold port=ttyS0 window=60s threshold=20 errors=30
+      """
+  })
+}
+
+test "errors that the calendar dates in the future count from the start" with scenarios {
+  with_machine(() => {
+    first_run_with(50)
+    main_host().move_clock(-24h)
+    expect short_run() == resumed(50)
+    var run = start_with_state()
+    expect run.log_after(57s) == resumed(50)
+    expect run.log_after(2s) == "info back within threshold port=ttyS0 window=60s threshold=10"
+  })
+}
+
+test "a step of the calendar during a run doesn't age its errors" with scenarios {
+  with_machine(() => {
+    var run = first_run()
+    set("ttyS0/parity", 50)
+    wait(1s)
+    main_host().move_clock(each(24h, -24h))
+    wait(30s)
+    _ = run.stop()
+    var next = start_with_state()
+    expect next.log_after(28s) == resumed(50)
+    expect next.log_after(2s) == "info back within threshold port=ttyS0 window=60s threshold=10"
+  })
+}
+
+test "a run that starts halfway through a reload doesn't see a wrap" with scenarios {
+  with_machine(() => {
+    load("ttyS0", 1, 500)
+    _ = short_run("--settle 1s")
+    set("ttyS0/parity", 0)
+    var run = start_with_state("--settle 1s")
+    wait(300ms)
+    load("ttyS0", 2, 0)
+    expect run.log_after(5s) == """
+      info resumed port=ttyS0 generation=1 breaks=500 framing=500 parity=500 overruns=500
+      info reload port=ttyS0 from=1 to=2
+      """
+  })
+}
+
+test "a total that a stop logged halfway through a reload isn't counted again" with scenarios {
+  with_machine(() => {
+    var run = first_run("--settle 1s")
+    set("ttyS0/parity", 24)
+    wait(200ms)
+    expect run.stop() == """
+      info delta port=ttyS0 counter=parity delta=24 total=24
+      warn over threshold port=ttyS0 window=60s threshold=10 errors=24
+      """
+    wait(200ms)
+    set("ttyS0/generation", 2)
+    wait(each(0s, 3s))
+    main_host().move_clock(each(0s, -24h))
+    expect short_run(each("--settle 1s", "")) == "{resumed(24)}\ninfo reload port=ttyS0 from=1 to=2"
+    expect short_run() == resumed(24, generation: 2)
+  })
+}
+
+test "a run that's stopped as it starts forgets nothing" with scenarios {
+  with_machine(() => {
+    first_run_with(4)
+    set("ttyS0/parity", 5)
+    var run = start_with_state()
+    wait(each(0ms, 1ms, 2ms, 50ms))
+    log = run.stop() + "\n" + short_run()
+    expect sum_of_deltas(log) == 1 and not log.contains("baseline")
+  })
+}
+
+test "a run that can't watch, or has a bad option, leaves the state file as it was" with scenarios {
+  with_machine(() => {
+    first_run_with(50)
+    saved = state_bytes()
+    outcome = run_command("missing --state state --threshold 5")
+    expect outcome.exit_code == 1 and not outcome.stderr.contains("resumed")
+    expect run_command("driver --state state --window 0s").exit_code == 2
+    expect state_bytes() == saved
+  })
+}
+
+test "without --state, nothing is written or remembered" with scenarios {
+  with_machine(() => {
+    var run = start_on_two_ports()
+    changes = disk_changes()
+    _ = run.stop()
+    expect disk_changes() == changes
+    var next = Run { process: start_command("driver") }
+    expect next.log_after(1s).count("baseline") == 2
   })
 }

@@ -1,10 +1,13 @@
 // Looks after one port: reads its files, and logs what has happened.
 import tasks
-import ./alarm { Alarm, Limit }
+import ./alarm { Alarm, Crossing, Limit, SavedAlarm }
 import ./backlog { Growth }
+import ./counters { Reading }
 import ./driver { Unreadable }
 import ./report
-import ./tracker { Finding, Sample, Tracker }
+import ./tracker { Finding, Sample, SavedTracker, Tracker }
+
+part monitor_saving
 
 // A file is briefly empty whenever it's rewritten, so a failure only matters if it lasts this long.
 const patience = 1s
@@ -15,11 +18,15 @@ const retry_interval = 1s
 // A run of failed readings.
 data Trouble { since: MonotonicTime, retry_at: MonotonicTime, is_reported: Bool = false }
 
+pub data OwedCrossing { crossing: Crossing, limit: Limit }
+
 pub type Monitor {
   name: Text,
   tracker: Tracker,
   alarm: Alarm,
   trouble: Trouble? = none,
+  counts_from: Reading? = none,  // the generation and totals that the next deltas count from
+  owed_crossings: List<OwedCrossing> = [],  // crossings that have yet to be logged
   // False while the name has never been a folder, as with a plain file beside the ports.
   pub readonly is_port: Bool = false,
 }
@@ -157,9 +164,26 @@ fn Monitor.log(edit self, findings: [Finding]) {
     }
   }
 
+  @counts_from = @tracker.counts_from() else moved_by(@counts_from, findings)
   if @alarm.update(Clock.monotonic(), errors) is some(crossing) {
     report.crossing(@name, crossing, @alarm.limit)
   }
+}
+
+// What deltas count from once these findings are logged, as far as their lines show.
+fn moved_by(start: Reading?, findings: [Finding]) -> Reading? {
+  var reading = start
+  for finding in findings {
+    reading = match finding {
+      :baseline(first) => first
+      :reload(_, to) => Reading { generation: to, breaks: 0, framing: 0, parity: 0, overruns: 0 }
+      :growth(growth) => (try reading).map_totals((counter, total) => {
+        if counter == growth.counter { total +% u32.wrap(growth.errors) } else { total }
+      })
+    }
+  }
+
+  reading
 }
 
 fn Monitor.note_failure(edit self, reason: Unreadable, now: MonotonicTime) {

@@ -5,10 +5,13 @@ import ./backlog { Growth }
 import ./counters { Generation, Reading }
 import ./driver { Unreadable }
 
-pub fn baseline(name: Str, reading: Reading) {
+pub fn baseline(name: Str, reading: Reading) { totals("baseline", name, reading) }
+pub fn resumed(name: Str, reading: Reading) { totals("resumed", name, reading) }
+
+fn totals(message: LogLine, name: Str, reading: Reading) {
   logging.log(
     :info,
-    "baseline",
+    message,
     [("port", "{name}")],
     [
       ("generation", reading.generation),

@@ -11,6 +11,7 @@ import ./driver
 import ./monitor { Monitor }
 import ./options { Options }
 import ./report
+import ./state { State }
 import ./strict_log { StrictLog }
 
 // How often to look for a folder that can't be watched any more.
@@ -31,29 +32,39 @@ const log_grace = 5s
 // A watch, and the folder that the path led to when it began.
 type FolderWatch { tree: TreeWatch, folder: io.Stat }
 
-type Watcher {
+pub type Watcher {
   top: Path,
   options: Options,
   monitors: Map<Text, Monitor> = Map(),
   // The ports that have to be read. Many changes to one port need only one reading.
   changed: Set<Text> = Set(),
+  state: State? = none,
+  // The ports from the state file that haven't had their `resumed` line.
+  to_resume: List<Text> = [],
 }
 
 // Why the watcher ended.
 pub type Ending = stopped | log_died
 
-// Watches the driver's folder until a signal stops it, or a line of the log can't be written.
-pub fn run(chosen: Options, level: logging.Level) -> Ending {
-  var watcher = Watcher { top: chosen.folder.path(), options: chosen }
+// Fails if the state file can't be used.
+pub fn Watcher.new(chosen: Options) -> Watcher {
+  top = chosen.folder.path()
+  file = chosen.state else return Watcher { top, options: chosen }
 
+  // A signal mustn't make a good file look unusable.
+  (opened, monitors) = tasks.uncanceled(forever, () => state.open(file.path(), chosen))
+  Watcher { top, options: chosen, to_resume: monitors.keys(), monitors, state: opened }
+}
+
+// Watches the driver's folder until a signal stops it, or a line of the log can't be written.
+pub fn Watcher.run(edit self, level: logging.Level) -> Ending {
   // A write to a stalled reader can't be canceled, so this grace period is what ends it. It's
   // shorter than main's, which has to allow for the settling times in `finish`.
-  (ending, _) =
-    sockets.until_signal(stop_signals, log_grace, () => watcher.watch_while_logged(level))
+  (ending, _) = sockets.until_signal(stop_signals, log_grace, () => @watch_while_logged(level))
 
   // From here on the signal ends the watcher, whatever becomes of its lines. So they go to the
   // ordinary log, which gives up on a stalled reader by itself.
-  if ending is :stopped { tasks.uncanceled(forever, () => watcher.finish()) }
+  if ending is :stopped { tasks.uncanceled(forever, () => @finish()) }
   ending
 }
 
@@ -74,23 +85,47 @@ fn Watcher.watch_while_logged(edit self, level: logging.Level) -> Ending {
 
 // Takes a last reading, so that the log accounts for the totals as they were at the stop.
 fn Watcher.finish(edit self) {
+  @resume()  // The signal may have come before the watch began.
   @poll()
   for _ in 0..max_waits_at_stop {
     if not @monitors.any((_, watched) => watched.is_settling()) { break }
-    for _, edit watched in @monitors {
-      if not watched.is_settling() { watched.flush() }
+    for name in @monitors.keys() {
+      if not @monitors[name].is_settling() { @flush(name) }
     }
 
     _ = @sleep(@options.settle)
     @poll()
   }
 
-  for _, edit watched in @monitors { watched.flush() }
+  for name in @monitors.keys() { @flush(name) }
+  if edit @state is some(kept) { kept.save_last(@monitors) }
+}
+
+fn Watcher.flush(edit self, name: Str) {
+  @monitors[name].flush()
+  @remember(name)
+}
+
+fn Watcher.resume(edit self) {
+  names = replace(edit @to_resume, [])
+  for name in names { @monitors[name].log_resumed() }
+  for name in names {
+    @monitors[name].log_owed()
+    @remember(name)
+  }
+}
+
+// A slow reader can make one round of the ports last any time, so a save may come after any port.
+fn Watcher.remember(edit self, name: Str) {
+  edit kept = @state else return
+  kept.notice(name, @monitors[name])
+  kept.save_if_due(@monitors)
 }
 
 fn Watcher.watch(edit self) {
   // At the start, a folder that can't be watched is probably a mistake, so that failure is final.
   var watching = @start_watch()
+  @resume()
 
   // This may be a misspelling, or a port that hasn't been plugged in yet.
   for own in @options.ports {
@@ -163,7 +198,9 @@ fn Watcher.poll(edit self) {
 }
 
 fn Watcher.time_until(self, deadline: fn(Monitor) -> MonotonicTime?) -> Duration {
-  earliest = @monitors.filter_map((_, watched) => deadline(watched)).min() else return forever
+  var times = @monitors.filter_map((_, watched) => deadline(watched))
+  if @state?.due_at() is some(save_at) { times.push(save_at) }
+  earliest = times.min() else return forever
 
   // A limit of 0s would skip the wait, and with it any changes that are ready.
   max(earliest - Clock.monotonic(), 1ms)
@@ -217,7 +254,10 @@ fn Watcher.check_ports(edit self) {
     }
 
     @monitors[name].check(@top)
+    @remember(name)
   }
+
+  if edit @state is some(kept) { kept.save_if_due(@monitors) }
 
   // A port that has gone is kept, since its generation will say what happened if it comes back.
   @monitors.retain((_, watched) => watched.is_port)

@@ -1,0 +1,65 @@
+// Carries a port's monitor from one run to the next.
+part of monitor
+
+pub data SavedPort {
+  counts_from: Reading,
+  tracker: SavedTracker,
+  alarm: SavedAlarm,
+  is_unreadable: Bool,  // whether that's what the log last said of it
+  owed_crossings: List<OwedCrossing>,
+}
+
+// Whether this differs from an earlier save in nothing that the next run would notice.
+pub fn SavedPort.has_only_aged(self, earlier: SavedPort) -> Bool {
+  @alarm.has_only_aged(earlier.alarm) and SavedPort { ..self, alarm: earlier.alarm } == earlier
+}
+
+// There's nothing to save until the baseline is logged.
+pub fn Monitor.saved(self, origin: MonotonicTime) -> SavedPort? {
+  SavedPort {
+    counts_from: try @counts_from,
+    tracker: try @tracker.saved(origin),
+    alarm: @alarm.saved(origin),
+    is_unreadable: @trouble?.is_reported == true,
+    owed_crossings: @owed_crossings,
+  }
+}
+
+// Where the saved times count from on this run's clock, for errors and for readings.
+pub data Restart { dated_origin: MonotonicTime, read_origin: MonotonicTime, now: MonotonicTime }
+
+// Returns none if no monitor could have saved this.
+pub fn Monitor.restore(
+  name: Str,
+  saved: SavedPort,
+  restart: Restart,
+  settle: Duration,
+  limit: Limit,
+) -> Monitor? {
+  now = restart.now
+  tracker = try Tracker.restore(saved.tracker, restart.read_origin, now, settle)
+  (alarm, all_clear) = Alarm.restore(saved.alarm, restart.dated_origin, now, limit)
+  var owed_crossings = saved.owed_crossings
+  if all_clear is some(crossing) { owed_crossings.push(OwedCrossing { crossing, limit }) }
+  lasting = Trouble { since: MonotonicTime.distant_past(), retry_at: now, is_reported: true }
+  Monitor {
+    name,
+    tracker,
+    alarm,
+    trouble: if saved.is_unreadable { lasting } else { none },
+    counts_from: saved.counts_from,
+    owed_crossings,
+    is_port: true,
+  }
+}
+
+pub fn Monitor.log_resumed(self) {
+  report.resumed(@name, @counts_from else panic("only a restored port is resumed"))
+}
+
+// Logs the lines that are owed at the start of a run.
+pub fn Monitor.log_owed(edit self) {
+  for owed in replace(edit @owed_crossings, []) {
+    report.crossing(@name, owed.crossing, owed.limit)
+  }
+}
