@@ -14,9 +14,9 @@ import ./watcher { Watcher }
 
 // So the claims on these functions cover every delta and every warning of the rate.
 claim never uses report.growth except [Monitor.log]
-claim never uses report.crossing except [Monitor.log, Monitor.log_owed]
+claim never uses report.crossing except [Monitor.announce]
 claim never uses Alarm.update except [Monitor.log, Alarm.restore]
-claim never uses Monitor.log except [Monitor.check, Monitor.flush]
+claim never uses Monitor.log except [Monitor.check, Monitor.flush, Monitor.log_owed]
 claim never uses Tracker.add except [Monitor.check]
 claim never uses Tracker.miss except [Monitor.check]
 claim never uses Tracker.flush except [Monitor.flush]

@@ -1240,3 +1240,138 @@ test "without --state, nothing is written or remembered" with scenarios {
     expect next.log_after(1s).count("baseline") == 2
   })
 }
+
+// Runs a scene in which the machine's log refuses this line, counted over all of its runs.
+fn with_line_lost(refused_line: Int, level: Str, scene: fn()) {
+  with LineCount = Count {} {
+    scenarios.run(
+      () => with Stderr = LosingLog { refused_line } { main() },
+      autostart: false,
+      settings: ["LOG_LEVEL={level}"],
+      scene,
+    )
+  }
+}
+
+type Count { lines: Int = 0 }
+
+fn Count.next(edit self) -> Int {
+  @lines += 1
+  @lines
+}
+
+shared port LineCount = Count { next }
+
+data LosingLog { refused_line: Int }
+
+LosingLog is unix.Stderr {
+  fn write(self, bytes: [u8]) -> Stderr.write {
+    if LineCount.next() == @refused_line { :failed(:full) } else { Stderr.write(bytes) }
+  }
+}
+
+const fifty_errors = """
+  info delta port=ttyS0 counter=parity delta=50 total=50
+  warn over threshold port=ttyS0 window=60s threshold=10 errors=50
+  """
+
+test "a delta that a dead log swallowed is logged by the next run, and warns" with scenarios {
+  with_line_lost(2, "info", () => {
+    var run = first_run("--settle 1s")
+    set("ttyS0/parity", 50)
+    if each(true, false) {
+      expect run.process.wait_for_exit(2s) == 3
+    } else {
+      wait(200ms)
+      expect run.stop() == ""
+    }
+
+    expect short_run() == "{resumed(0)}\n{fifty_errors}"
+    expect short_run() == resumed(50)
+  })
+}
+
+test "it's logged even if the driver has been reloaded since, with a higher total" with scenarios {
+  with_line_lost(2, "info", () => {
+    run = first_run()
+    set("ttyS0/parity", 50)
+    expect run.process.wait_for_exit(2s) == 3
+    write_in_turn([("parity", 60), ("generation", 2)])
+    expect short_run() == """
+      {resumed(0)}
+      {fifty_errors}
+      info reload port=ttyS0 from=1 to=2
+      info delta port=ttyS0 counter=parity delta=60 total=60
+      """
+  })
+}
+
+test "a warning that a dead log swallowed is logged by the next run, however late" with scenarios {
+  with_line_lost(3, "info", () => {
+    run = first_run()
+    set("ttyS0/parity", 50)
+    expect run.process.wait_for_exit(2s) == 3
+    is_late = each(false, true)
+    if is_late { wait(2m) }
+    expect short_run().lines().join(", ")
+      == "{resumed(50)}, warn over threshold port=ttyS0 window=60s threshold=10 errors=50"
+        + if is_late {
+          ", info back within threshold port=ttyS0 window=60s threshold=10"
+        } else {
+          ""
+        }
+  })
+}
+
+// Plays the tour with a state file, and starts the watcher again whenever it has ended.
+fn tour_with_restarts() -> List<Text> {
+  load("ttyS0", 1, 100)
+  var run = start_with_state("--window 3s"), log = ""
+  for incident in Incident.all {
+    // A run can't start without the driver's folder, so only the port goes.
+    if incident is :lose_folder {
+      remove_port()
+    } else {
+      cause(incident, () => {})
+    }
+
+    for _ in 0..20 {
+      log.add(run.log_after(100ms) + "\n")
+      if run.process.exit_code() == 3 { run = start_with_state("--window 3s") }
+    }
+  }
+
+  lines = log.lines().filter(line => line.contains("port=ttyS0") and not line.contains("resumed"))
+  lines.map(line => copy line)
+}
+
+test "whichever line is lost, a restart gives the lines that one run would have" with scenarios {
+  level = each("info", "warn")
+  lost = each(1..=tour_log.size)
+  with_line_lost(lost, level, () => {
+    var lines = tour_with_restarts()
+
+    // A wrap is logged again if its delta was lost.
+    if level == "info" and lost == 3 { expect lines.remove(1).starts_with("info wrap") }
+    expect lines == tour_log.filter(line => {
+      line.contains("port=ttyS0") and (level == "info" or line.starts_with("warn"))
+    })
+  })
+}
+
+test "whichever line a stop loses, the next run logs the rest" with scenarios {
+  lost = each(2..=6)
+  with_line_lost(lost, "info", () => {
+    load("ttyS0", 1, 0)
+    set("ttyS0/parity", 4_294_967_290)
+    var run = start_with_state("--settle 1s")
+    _ = run.log_after(3s)
+    write_in_turn([("breaks", 1)])
+    write_in_turn([("parity", 50)])
+    log = run.stop()
+    expect log.lines().size == lost - 2
+    remove_port()
+    whole_log = log + "\n" + if lost < 6 { short_run() } else { "" }
+    expect sum_of_deltas(whole_log) == 57 and whole_log.count("errors=57") == 1
+  })
+}

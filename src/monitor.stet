@@ -5,6 +5,7 @@ import ./backlog { Growth }
 import ./counters { Reading }
 import ./driver { Unreadable }
 import ./report
+import ./strict_log { Delivery }
 import ./tracker { Finding, Sample, SavedTracker, Tracker }
 
 part monitor_saving
@@ -18,7 +19,8 @@ const retry_interval = 1s
 // A run of failed readings.
 data Trouble { since: MonotonicTime, retry_at: MonotonicTime, is_reported: Bool = false }
 
-pub data OwedCrossing { crossing: Crossing, limit: Limit }
+// A line that says how a port stands.
+pub type Notice = crossing(Crossing, Limit) | unreadable(reason: Text) | readable
 
 pub type Monitor {
   name: Text,
@@ -26,7 +28,9 @@ pub type Monitor {
   alarm: Alarm,
   trouble: Trouble? = none,
   counts_from: Reading? = none,  // the generation and totals that the next deltas count from
-  owed_crossings: List<OwedCrossing> = [],  // crossings that have yet to be logged
+  // What a dead log didn't take. The next run logs the notices, and then the findings.
+  owed_notices: List<Notice> = [],
+  owed_findings: List<Finding> = [],
   // False while the name has never been a folder, as with a plain file beside the ports.
   pub readonly is_port: Bool = false,
 }
@@ -103,7 +107,7 @@ fn Monitor.take_sample(edit self, top: Path) -> List<Finding> {
 
   @is_port = true
   sample = Sample { reading, began, ended: Clock.monotonic() }
-  if @trouble.take() is some(past) and past.is_reported { report.readable(@name) }
+  if @trouble.take() is some(past) and past.is_reported { @announce(:readable) }
   @tracker.add(sample)
 }
 
@@ -111,7 +115,10 @@ spec fn growths_in(findings: [Finding]) -> [Growth] {
   findings.flat_map(finding => if finding is :growth(growth) { [growth] } else { [] })
 }
 
-// Logs the findings, and counts their errors toward the port's rate.
+spec fn were_findings_lost() -> Bool { Delivery.has_lost_line.calls.first()?.result == true }
+
+// Logs the findings, and counts their errors toward the port's rate. If a line is lost, they're all
+// owed instead.
 fn Monitor.log(edit self, findings: [Finding]) {
   // Each growth is logged once, in order, under this port's name.
   spec growths = growths_in(findings)
@@ -120,8 +127,9 @@ fn Monitor.log(edit self, findings: [Finding]) {
     name == old @name and growths.get(report.growth.calls.size) == growth
   }
 
-  // The alarm is then given the sum of those deltas, over all four counters, and nothing else.
-  claim Alarm.update.calls.size == 1
+  // Unless a line was lost, the alarm is then given the sum of those deltas, over all four
+  // counters, and nothing else.
+  claim Alarm.update.calls.size == if were_findings_lost() { 0 } else { 1 }
   claim before Alarm.update(updated, now, errors) {
     identical(updated, old @alarm)
       and errors == growths.sum(growth => growth.errors)
@@ -164,10 +172,25 @@ fn Monitor.log(edit self, findings: [Finding]) {
     }
   }
 
+  if Delivery.has_lost_line() {
+    @owed_findings.extend(findings)
+    return
+  }
+
   @counts_from = @tracker.counts_from() else moved_by(@counts_from, findings)
   if @alarm.update(Clock.monotonic(), errors) is some(crossing) {
-    report.crossing(@name, crossing, @alarm.limit)
+    @announce(:crossing(crossing, @alarm.limit))
   }
+}
+
+fn Monitor.announce(edit self, notice: Notice) {
+  match notice {
+    :crossing(crossing, limit) => report.crossing(@name, crossing, limit)
+    :unreadable(reason) => report.unreadable(@name, reason)
+    :readable => report.readable(@name)
+  }
+
+  if Delivery.has_lost_line() { @owed_notices.push(notice) }
 }
 
 // What deltas count from once these findings are logged, as far as their lines show.
@@ -189,7 +212,7 @@ fn moved_by(start: Reading?, findings: [Finding]) -> Reading? {
 fn Monitor.note_failure(edit self, reason: Unreadable, now: MonotonicTime) {
   since = @trouble?.since else now
   has_lasted = now - since >= patience
-  if has_lasted and @trouble?.is_reported != true { report.unreadable(@name, reason) }
+  if has_lasted and @trouble?.is_reported != true { @announce(:unreadable(copy reason.text())) }
   retry_at = if has_lasted { now + retry_interval } else { since + patience }
   @trouble = Trouble { since, retry_at, is_reported: has_lasted }
 }

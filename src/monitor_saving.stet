@@ -5,8 +5,9 @@ pub data SavedPort {
   counts_from: Reading,
   tracker: SavedTracker,
   alarm: SavedAlarm,
-  is_unreadable: Bool,  // whether that's what the log last said of it
-  owed_crossings: List<OwedCrossing>,
+  is_unreadable: Bool,  // whether that has been announced
+  owed_notices: List<Notice>,
+  owed_findings: List<Finding>,
 }
 
 // Whether this differs from an earlier save in nothing that the next run would notice.
@@ -21,7 +22,8 @@ pub fn Monitor.saved(self, origin: MonotonicTime) -> SavedPort? {
     tracker: try @tracker.saved(origin),
     alarm: @alarm.saved(origin),
     is_unreadable: @trouble?.is_reported == true,
-    owed_crossings: @owed_crossings,
+    owed_notices: @owed_notices,
+    owed_findings: @owed_findings,
   }
 }
 
@@ -39,8 +41,8 @@ pub fn Monitor.restore(
   now = restart.now
   tracker = try Tracker.restore(saved.tracker, restart.read_origin, now, settle)
   (alarm, all_clear) = Alarm.restore(saved.alarm, restart.dated_origin, now, limit)
-  var owed_crossings = saved.owed_crossings
-  if all_clear is some(crossing) { owed_crossings.push(OwedCrossing { crossing, limit }) }
+  var owed_notices = saved.owed_notices
+  if all_clear is some(crossing) { owed_notices.push(:crossing(crossing, limit)) }
   lasting = Trouble { since: MonotonicTime.distant_past(), retry_at: now, is_reported: true }
   Monitor {
     name,
@@ -48,7 +50,8 @@ pub fn Monitor.restore(
     alarm,
     trouble: if saved.is_unreadable { lasting } else { none },
     counts_from: saved.counts_from,
-    owed_crossings,
+    owed_notices,
+    owed_findings: saved.owed_findings,
     is_port: true,
   }
 }
@@ -59,7 +62,7 @@ pub fn Monitor.log_resumed(self) {
 
 // Logs the lines that are owed at the start of a run.
 pub fn Monitor.log_owed(edit self) {
-  for owed in replace(edit @owed_crossings, []) {
-    report.crossing(@name, owed.crossing, owed.limit)
-  }
+  for notice in replace(edit @owed_notices, []) { @announce(notice) }
+
+  @log(replace(edit @owed_findings, []))
 }

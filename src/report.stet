@@ -1,9 +1,9 @@
 // Every line that's logged about a port.
 import logging
+import system
 import ./alarm { Crossing, Limit }
 import ./backlog { Growth }
 import ./counters { Generation, Reading }
-import ./driver { Unreadable }
 
 pub fn baseline(name: Str, reading: Reading) { totals("baseline", name, reading) }
 pub fn resumed(name: Str, reading: Reading) { totals("resumed", name, reading) }
@@ -64,8 +64,8 @@ pub fn crossing(name: Str, change: Crossing, limit: Limit) {
   }
 }
 
-pub fn unreadable(name: Str, reason: Unreadable) {
-  logging.warn("unreadable", [("port", "{name}"), ("reason", reason.text())])
+pub fn unreadable(name: Str, reason: Str) {
+  logging.warn("unreadable", [("port", "{name}"), ("reason", system.unquoted_line(reason))])
 }
 
 pub fn readable(name: Str) { logging.info("readable again", [("port", "{name}")]) }

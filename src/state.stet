@@ -71,6 +71,11 @@ pub fn State.save_if_due(edit self, monitors: Map<Text, Monitor>) {
   if Clock.monotonic() >= @next_save_at and @is_stale() { @save(monitors) }
 }
 
+// Waits until a save wouldn't be too soon after the last.
+pub fn State.wait_for_turn(self) {
+  _ = tasks.sleep(min(@next_save_at - Clock.monotonic(), save_interval))
+}
+
 // Saves at once, as the watcher is ending.
 pub fn State.save_last(edit self, monitors: Map<Text, Monitor>) {
   if @is_stale() or not (@file.is_in_place() catch _ { false }) { @save(monitors) }

@@ -4,6 +4,12 @@ import system { LogLevel, LogRecord }
 import tasks
 import unix
 
+// Tells code that has just logged whether its lines were written.
+pub port Delivery {
+  // Once this is true, it stays true.
+  has_lost_line() readonly -> Bool
+}
+
 // Writes the lines that `logging.JsonLogger` would, up to the first that can't be written whole.
 pub type StrictLog {
   min_level: LogLevel,
@@ -37,6 +43,10 @@ pub StrictLog is Log {
 
     if logging.to_json(record, @min_level) is some(line) { @write(line) }
   }
+}
+
+pub StrictLog is Delivery {
+  fn has_lost_line(self) -> Bool { @is_dead }
 }
 
 fn StrictLog.write(edit self, line: LogLine) {

@@ -12,7 +12,7 @@ import ./monitor { Monitor }
 import ./options { Options }
 import ./report
 import ./state { State }
-import ./strict_log { StrictLog }
+import ./strict_log { Delivery, StrictLog }
 
 // How often to look for a folder that can't be watched any more.
 const poll_interval = 250ms
@@ -58,29 +58,41 @@ pub fn Watcher.new(chosen: Options) -> Watcher {
 
 // Watches the driver's folder until a signal stops it, or a line of the log can't be written.
 pub fn Watcher.run(edit self, level: logging.Level) -> Ending {
+  var log = StrictLog.new(level)
+
   // A write to a stalled reader can't be canceled, so this grace period is what ends it. It's
   // shorter than main's, which has to allow for the settling times in `finish`.
-  (ending, _) = sockets.until_signal(stop_signals, log_grace, () => @watch_while_logged(level))
+  _ = sockets.until_signal(stop_signals, log_grace, () => @watch_while_logged(edit log))
+  if log.is_dead { return :log_died }
 
-  // From here on the signal ends the watcher, whatever becomes of its lines. So they go to the
-  // ordinary log, which gives up on a stalled reader by itself.
-  if ending is :stopped { tasks.uncanceled(forever, () => @finish()) }
-  ending
+  // From here on the signal ends the watcher, whatever becomes of its lines.
+  tasks.uncanceled(forever, () => {
+    if @state is none {
+      // The ordinary log gives up on a stalled reader by itself.
+      with Delivery = edit log { @finish() }
+    } else {
+      with Log, Delivery = edit log { @finish() }
+    }
+  })
+
+  :stopped
 }
 
-fn Watcher.watch_while_logged(edit self, level: logging.Level) -> Ending {
-  var log = StrictLog.new(level)
+fn Watcher.watch_while_logged(edit self, edit log: StrictLog) {
   death = log.death
-  with Log = edit log {
+  with Log, Delivery = edit log {
     tasks.cancel_on_wake(death, () => {
       @watch() catch e {
         // Canceling the task also makes its file calls fail, which isn't worth reporting.
         if not tasks.is_canceled() { fail e }
       }
     })
-  }
 
-  if log.is_dead { :log_died } else { :stopped }
+    if Delivery.has_lost_line() and edit @state is some(kept) {
+      kept.wait_for_turn()
+      kept.save_last(@monitors)
+    }
+  }
 }
 
 // Takes a last reading, so that the log accounts for the totals as they were at the stop.
