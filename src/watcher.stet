@@ -13,6 +13,7 @@ import ./options { Options }
 import ./report
 import ./state { State }
 import ./strict_log { Delivery, StrictLog }
+import ./timed_stderr { TimedStderr }
 
 // How often to look for a folder that can't be watched any more.
 const poll_interval = 250ms
@@ -71,7 +72,9 @@ pub fn Watcher.run(edit self, level: logging.Level) -> Ending {
       // The ordinary log gives up on a stalled reader by itself.
       with Delivery = edit log { @finish() }
     } else {
-      with Log, Delivery = edit log { @finish() }
+      with Stderr = TimedStderr.new(log_grace) {
+        with Log, Delivery = edit log { @finish() }
+      }
     }
   })
 

@@ -1,0 +1,170 @@
+#!/usr/bin/env python3
+"""Ends the built program in each way, with real logs and disks, and starts it again."""
+import concurrent.futures, contextlib, fcntl, json, os, resource, signal, socket, subprocess
+import tempfile, threading, time
+
+COUNTERS = ["breaks", "framing", "parity", "overruns"]
+ENDS = [signal.SIGTERM, signal.SIGKILL]
+FIFTY_ERRORS = [("resumed", 0), ("delta", 50), ("over threshold", 50)]
+
+
+class Lab:
+    """A driver's folder and a state file."""
+
+    def __init__(self, ports=1):
+        self.top = tempfile.mkdtemp(dir=".")
+        self.state = f"{self.top}/state"
+        self.ports = [f"ttyS{n}" for n in range(ports)]
+        for port in self.ports:
+            os.makedirs(f"{self.top}/driver/{port}")
+            self.write("generation", 1, port)
+            for counter in COUNTERS:
+                self.write(counter, 0, port)
+
+    def write(self, name, value, port="ttyS0"):
+        with open(f"{self.top}/driver/{port}/{name}", "w") as file:
+            file.write(f"{value}\n")
+
+    @contextlib.contextmanager
+    def watching(self, log, *args):
+        command = [os.environ["PROGRAM"], f"{self.top}/driver", "--state", self.state, *args]
+        watcher = subprocess.Popen(command, stderr=log, env={**os.environ, "LOG_LEVEL": "info"})
+        try:
+            yield watcher
+        finally:
+            watcher.kill()
+            watcher.wait()
+
+    def short_run(self, *args):
+        """Returns the whole log of a run that's stopped a second after its first line."""
+        with self.watching(subprocess.PIPE, *args) as watcher:
+            first = watcher.stderr.readline()
+            threading.Timer(1, watcher.terminate).start()
+            records = [json.loads(line) for line in [first, *watcher.stderr]]
+            expect_end(watcher, -signal.SIGTERM, 20)
+        return records
+
+
+def brief(record):
+    """A line's message, and its one number that matters here."""
+    numbers = [record[key] for key in ["parity", "delta", "errors"] if key in record]
+    return (record["msg"], *numbers)
+
+
+def expect_log(records, expected):
+    assert [brief(record) for record in records] == expected, records
+
+
+def expect_next(reader, *expected):
+    expect_log([json.loads(reader.readline()) for _ in expected], list(expected))
+
+
+def expect_end(watcher, code, seconds):
+    assert watcher.wait(seconds) == code, f"expected {code}, not {watcher.returncode}"
+
+
+@contextlib.contextmanager
+def small_pipe():
+    reader, writer = os.pipe()
+    fcntl.fcntl(writer, fcntl.F_SETPIPE_SZ, 4096)
+    with open(reader, "rb") as reading, open(writer, "wb", buffering=0) as writing:
+        yield reading, writing
+
+
+@contextlib.contextmanager
+def socket_pair():
+    ours, theirs = socket.socketpair()
+    with ours, theirs, ours.makefile("rb") as reading, theirs.makefile("wb", 0) as writing:
+        yield reading, writing
+
+
+def fill(writer):
+    """Leaves no room in a log that's empty. Returns how many bytes that took."""
+    os.set_blocking(writer.fileno(), False)
+    size = 0
+    while written := writer.write(b"." * 4096):
+        size += written
+    os.set_blocking(writer.fileno(), True)
+    return size
+
+
+def dead_log(is_stopped):
+    lab = Lab()
+    with small_pipe() as (reader, log), lab.watching(log, "--settle", "1s") as watcher:
+        expect_next(reader, ("baseline", 0))
+        time.sleep(2)
+        reader.close()
+        lab.write("parity", 50)
+        if is_stopped:
+            time.sleep(0.2)
+            watcher.terminate()
+        expect_end(watcher, -signal.SIGTERM if is_stopped else 3, 5)
+    expect_log(lab.short_run(), FIFTY_ERRORS)
+
+
+def log_file_fills_at_the_warning(is_stopped):
+    lab = Lab()
+    with open(f"{lab.top}/log", "wb", buffering=0) as log:
+        log.write(b"." * 4096)  # The limit on a file's size has to leave room for the state.
+        with lab.watching(log, "--settle", "1s") as watcher:
+            while os.path.getsize(log.name) == 4096 and watcher.poll() is None:
+                time.sleep(0.05)
+            room = os.path.getsize(log.name) + 150
+            resource.prlimit(watcher.pid, resource.RLIMIT_FSIZE, (room, room))
+            lab.write("parity", 50)
+            if is_stopped:
+                watcher.terminate()
+            expect_end(watcher, -signal.SIGTERM if is_stopped else 3, 5)
+    with open(log.name) as file:
+        lines = file.read()[4096:].split("\n")[:-1]
+    expect_log(map(json.loads, lines), [("baseline", 0), ("delta", 50)])
+    expect_log(lab.short_run(), [("resumed", 50), ("over threshold", 50)])
+
+
+def stalled_log(settle, end):
+    lab = Lab()
+    with small_pipe() as (reader, log), lab.watching(log, "--settle", settle) as watcher:
+        expect_next(reader, ("baseline", 0))
+        time.sleep(2)
+        fill(log)
+        lab.write("parity", 50)
+        time.sleep(1)
+        watcher.send_signal(end)
+        expect_end(watcher, -end, 6)
+
+    # What was read is still owed, though the driver no longer shows it.
+    lab.write("parity", 0)
+    lab.write("generation", 2)
+    expect_log(lab.short_run(), FIFTY_ERRORS + [("reload",)])
+
+
+def slow_log_at_a_stop(make_log):
+    lab = Lab()
+    with make_log() as (reader, log), lab.watching(log, "--settle", "2s") as watcher:
+        expect_next(reader, ("baseline", 0))
+        filler = fill(log)
+        lab.write("parity", 50)
+        watcher.terminate()
+        time.sleep(2)
+        reader.read(filler)
+        expect_next(reader, *FIFTY_ERRORS[1:])
+        expect_end(watcher, -signal.SIGTERM, 5)
+    expect_log(lab.short_run(), [("resumed", 50)])
+
+
+CASES = [
+    *[(stalled_log, settle, end) for settle in ["100ms", "3s"] for end in ENDS],
+    *[(dead_log, is_stopped) for is_stopped in [False, True]],
+    *[(log_file_fills_at_the_warning, is_stopped) for is_stopped in [False, True]],
+    *[(slow_log_at_a_stop, make_log) for make_log in [small_pipe, socket_pair]],
+]
+
+# A signal that this script was told to ignore would be ignored by the watcher too.
+signal.signal(signal.SIGTERM, signal.SIG_DFL)
+
+# The cases mostly wait, so they run side by side.
+with concurrent.futures.ThreadPoolExecutor(8) as pool:
+    outcomes = [(case, pool.submit(*case)) for case in CASES]
+
+failures = [f"{case}: {done.exception()!r}" for case, done in outcomes if done.exception()]
+assert not failures, "\n".join(["", *failures])
