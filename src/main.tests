@@ -1375,3 +1375,155 @@ test "whichever line a stop loses, the next run logs the rest" with scenarios {
     expect sum_of_deltas(whole_log) == 57 and whole_log.count("errors=57") == 1
   })
 }
+
+// Kills the watcher, and returns the rest of its log.
+fn Run.kill(edit self) -> Text {
+  @process.signal(:kill)
+  expect @process.wait_for_exit(1s) is not none
+  @log_after(0s)
+}
+
+test "a kill a second after a line repeats nothing, even while the ports are polled"
+    with scenarios {
+  with_machine(() => {
+    var run = first_run()
+    if each(false, true) {
+      main_host().edit_disk(disk => { disk.max_watches = 2 })
+      main_host().run_function(() => io.make_folders("driver/.new"))
+      expect run.log_after(1s).starts_with("warn watch lost")
+    }
+
+    set("ttyS0/parity", 5)
+    expect sum_of_deltas(run.log_after(1s) + run.kill()) == 5
+    main_host().edit_disk(disk => { disk.max_watches = none })
+    set("ttyS0/parity", 8)
+    expect short_run() == "{resumed(5)}\ninfo delta port=ttyS0 counter=parity delta=3 total=8"
+  })
+}
+
+test "growth that a killed watcher held is logged, though its port has gone" with scenarios {
+  with_machine(() => {
+    var run = first_run("--settle 1s")
+    set("ttyS0/parity", 50)
+    expect run.log_after(500ms) + run.kill() == ""
+    remove_port()
+    expect short_run("--settle 1s").starts_with("{resumed(0)}\n{fifty_errors}")
+  })
+}
+
+test "saves that fail are warned of once, and tried until one works" with scenarios {
+  with_machine(() => {
+    var run = first_run()
+    main_host().edit_disk(disk => { disk.free_bytes = 0 })
+    set("ttyS0/parity", 9)
+    expect run.log_after(1s) == """
+      warn state not saved reason=state: the disk is full
+      info delta port=ttyS0 counter=parity delta=9 total=9
+      """
+    set("ttyS0/parity", 10)
+    expect run.log_after(10s) == "info delta port=ttyS0 counter=parity delta=1 total=10"
+    expect_refusal("state", "another watcher is using it")
+    is_mended = each(true, false)
+    if not is_mended { _ = run.stop() }
+    main_host().edit_disk(disk => { disk.free_bytes = 1_000_000 })
+    if is_mended {
+      expect run.log_after(1100ms) + run.kill() == "info state saved again"
+      expect short_run() == resumed(10)
+    } else {
+      expect short_run() == "{resumed(0)}\ninfo delta port=ttyS0 counter=parity delta=10 total=10"
+    }
+  })
+}
+
+test "a busy port is saved at most five times a second, and at least once" with scenarios {
+  with_machine(() => {
+    _ = first_run()
+    var saved = state_bytes(), saves = List<Bool>()
+    for total in 1..=300 {
+      set("ttyS0/parity", total)
+      wait(10ms)
+      saves.push(replace(edit saved, state_bytes()) != saved)
+      if saves.size >= 100 {
+        expect 1 <= saves.last_items(100).count(is_new => is_new) <= 5
+      }
+    }
+  })
+}
+
+test "readings that find nothing new cause no save" with scenarios {
+  with_machine(() => {
+    _ = first_run("--window 5s")
+    set("ttyS0/parity", 3)
+    wait(20ms)
+    is_gone = each(false, true)
+    if is_gone { remove_port() }
+    wait(2s)
+    saved = state_bytes()
+    for _ in 0..10 {
+      if not is_gone { set("ttyS0/parity", 3) }
+      wait(1s)
+    }
+
+    expect state_bytes() == saved
+  })
+}
+
+test "a state file that's removed is there again after a stop" with scenarios {
+  with_machine(() => {
+    var run = first_run()
+    main_host().run_function(() => io.remove("state"))
+    expect run.stop() == "" and short_run() == resumed(0)
+  })
+}
+
+type Tenths = Int where 0 <= it <= 12
+type Few = Int where 0 <= it <= 9
+type End = stop | kill | power_loss
+
+// Errors come, and time passes. Then the watcher may end, and be started again after a gap.
+data Spell { errors: Few, lasts: Tenths, end: End?, gap: Tenths }
+
+type Spells = List<Spell> where it.size <= 6
+
+test "however runs end, no error is lost, and only a crash's last second is repeated" (
+  spells: Spells,
+) with scenarios {
+  with_machine(() => {
+    start = 4_294_967_290
+    load("ttyS0", 1, 0)
+    set("ttyS0/parity", start)
+    var run = start_with_state(), happened = 0, may_repeat = 0, log = ""
+    var recent = List<Int>()  // this run's deltas, for each tenth of a second
+    _ = run.log_after(2s)
+    for spell in spells {
+      happened += spell.errors
+      set("ttyS0/parity", (start + happened) % (1 << 32))
+      for _ in 0..spell.lasts {
+        lines = run.log_after(100ms)
+        recent.push(sum_of_deltas(lines))
+        log.add("{lines}\n")
+      }
+
+      end = spell.end else continue
+      if end is :power_loss { main_host().power_loss() }
+      rest = if end is :stop { run.stop() } else { run.kill() }
+      log.add("{rest}\n")
+      if end is not :stop {
+        may_repeat += recent.last_items(10).sum() + sum_of_deltas(rest)
+      }
+
+      recent.clear()
+      wait(100ms * spell.gap)
+      if end is :power_loss { main_host().start() }
+      run = start_with_state()
+      wait(10ms)
+    }
+
+    log.add(run.log_after(1s))
+    expect happened <= sum_of_deltas(log) <= happened + may_repeat and not log.contains("baseline")
+
+    // A delta that's repeated still counts once toward the rate.
+    warnings = log.count("over threshold")
+    expect (warnings > 0) == (happened > 10) and (warnings <= 1 or may_repeat > 0)
+  })
+}

@@ -35,12 +35,12 @@ class Lab:
             watcher.kill()
             watcher.wait()
 
-    def short_run(self, *args):
-        """Returns the whole log of a run that's stopped a second after its first line."""
+    def short_run(self, *args, lines=1):
+        """Returns the whole log of a run that's stopped a second after this many lines."""
         with self.watching(subprocess.PIPE, *args) as watcher:
-            first = watcher.stderr.readline()
+            first = [watcher.stderr.readline() for _ in range(lines)]
             threading.Timer(1, watcher.terminate).start()
-            records = [json.loads(line) for line in [first, *watcher.stderr]]
+            records = [json.loads(line) for line in [*first, *watcher.stderr]]
             expect_end(watcher, -signal.SIGTERM, 20)
         return records
 
@@ -88,6 +88,10 @@ def fill(writer):
     return size
 
 
+def limit_file_size(watcher, size):
+    resource.prlimit(watcher.pid, resource.RLIMIT_FSIZE, (size, resource.RLIM_INFINITY))
+
+
 def dead_log(is_stopped):
     lab = Lab()
     with small_pipe() as (reader, log), lab.watching(log, "--settle", "1s") as watcher:
@@ -110,7 +114,7 @@ def log_file_fills_at_the_warning(is_stopped):
             while os.path.getsize(log.name) == 4096 and watcher.poll() is None:
                 time.sleep(0.05)
             room = os.path.getsize(log.name) + 150
-            resource.prlimit(watcher.pid, resource.RLIMIT_FSIZE, (room, room))
+            limit_file_size(watcher, room)
             lab.write("parity", 50)
             if is_stopped:
                 watcher.terminate()
@@ -152,7 +156,98 @@ def slow_log_at_a_stop(make_log):
     expect_log(lab.short_run(), [("resumed", 50)])
 
 
+def saves_fail(cause):
+    lab = Lab()
+    folder = f"{lab.top}/kept"
+    os.mkdir(folder)
+    lab.state = f"{folder}/state"
+    with lab.watching(subprocess.PIPE) as watcher:
+        expect_next(watcher.stderr, ("baseline", 0))
+        time.sleep(1)
+        if cause == "size":
+            limit_file_size(watcher, 10)
+        else:
+            os.rename(folder, f"{folder}.away")
+        for total in [9, 10]:
+            lab.write("parity", total)
+            time.sleep(1)
+        # In a development build, which scripts are given, the runtime logs a failed write too.
+        own = (line for line in watcher.stderr if b'"msg":"Disk.write_at failed' not in line)
+        lines = [brief(json.loads(next(own))) for _ in range(3)]
+        assert sorted(lines) == [("delta", 1), ("delta", 9), ("state not saved",)], lines
+        if cause == "size":
+            limit_file_size(watcher, resource.RLIM_INFINITY)
+        else:
+            os.rename(f"{folder}.away", folder)
+        expect_next(watcher.stderr, ("state saved again",))
+    expect_log(lab.short_run(), [("resumed", 10)])
+    assert os.listdir(folder) == ["state"]
+
+
+def others_are_refused_while_it_saves():
+    lab = Lab()
+    real, link = lab.state, f"{lab.top}/link"
+    os.symlink("state", link)
+    lab.state = link
+    with lab.watching(subprocess.PIPE, "--threshold", "1000") as first:
+        expect_next(first.stderr, ("baseline", 0))
+        for total in range(1, 101):
+            lab.write("parity", total)
+            lab.state = [real, link][total % 2]
+            with open("/dev/full", "wb") as log, lab.watching(log) as other:
+                expect_end(other, 4, 20)
+        first.terminate()
+        assert sum(json.loads(line)["delta"] for line in first.stderr) == 100
+    expect_log(lab.short_run(), [("resumed", 100)])
+    assert os.path.islink(link)
+
+
+def killed_at_any_time():
+    """Each run carries on from a total that an earlier one logged, and none is skipped."""
+    lab, total, logged = Lab(), 0, 0
+    lab.short_run()
+    for run in range(20):
+        with lab.watching(subprocess.PIPE, "--threshold", "100000") as watcher:
+            message, counts_from = brief(json.loads(watcher.stderr.readline()))
+            assert message == "resumed" and counts_from <= logged
+            for _ in range(200 + run * 5):
+                total += 1
+                lab.write("parity", total)
+                time.sleep(0.001)
+            watcher.kill()
+            deltas = sum(json.loads(line)["delta"] for line in watcher.stderr)
+            logged = max(logged, counts_from + deltas)
+    resumed, *rest = lab.short_run("--threshold", "100000")
+    assert resumed["parity"] + sum(record["delta"] for record in rest) == total
+
+
+def killed_with_a_slow_reader():
+    """One round of the ports takes seconds here, and only its last second may be repeated."""
+    lab = Lab(300)
+    with small_pipe() as (reader, log), lab.watching(log):
+        early = {json.loads(reader.readline())["port"] for _ in range(30)}
+        for _ in range(4):
+            time.sleep(0.6)
+            for _ in range(30):
+                reader.readline()
+    assert early <= {record["port"] for record in lab.short_run() if record["msg"] == "resumed"}
+
+
+def many_ports():
+    lab = Lab(2000)
+    assert len(lab.short_run(lines=2000)) == 2000
+    for port in lab.ports:
+        lab.write("parity", 50, port)
+    assert sorted(map(brief, lab.short_run(lines=6000))) == sorted(FIFTY_ERRORS * 2000)
+    expect_log(lab.short_run(lines=2000), [("resumed", 50)] * 2000)
+
+
 CASES = [
+    (killed_at_any_time,),
+    (killed_with_a_slow_reader,),
+    (many_ports,),
+    (others_are_refused_while_it_saves,),
+    *[(saves_fail, cause) for cause in ["size", "folder"]],
     *[(stalled_log, settle, end) for settle in ["100ms", "3s"] for end in ENDS],
     *[(dead_log, is_stopped) for is_stopped in [False, True]],
     *[(log_file_fills_at_the_warning, is_stopped) for is_stopped in [False, True]],
