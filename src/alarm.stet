@@ -8,7 +8,7 @@ pub type Window = Duration where it > 0s
 pub type Crossing = over(errors: Int) | back_within
 
 // The errors that one reading found.
-data Burst { at: MonotonicTime, errors: Size }
+data Burst { at: MonotonicTime, errors: Size } where errors > 0
 
 // `bursts` has the window's errors, oldest first. Above the threshold it has only the newest that
 // are enough to exceed it, so a line that fails badly doesn't fill the memory.
@@ -119,6 +119,9 @@ pub data SavedAlarm { limit: Limit, bursts: List<SavedBurst> }
 pub data SavedBurst { at: Duration, errors: Size } where errors > 0
 
 pub fn Alarm.saved(self, origin: MonotonicTime) -> SavedAlarm {
+  // A port that stands warned is saved so, and no other is.
+  claim result.limit == @limit and result.is_over() == (@rate() > @limit.threshold)
+
   bursts = @bursts.map(burst => SavedBurst { at: burst.at - origin, errors: burst.errors })
   SavedAlarm { limit: @limit, bursts }
 }

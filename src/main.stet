@@ -8,6 +8,7 @@ import ./alarm { Alarm }
 import ./monitor { Monitor }
 import ./options { Options }
 import ./report
+import ./state_file { StateFile }
 import ./strict_log { StrictLog }
 import ./tracker { Tracker }
 import ./watcher { Watcher }
@@ -20,6 +21,9 @@ claim never uses Monitor.log except [Monitor.check, Monitor.flush, Monitor.log_o
 claim never uses Tracker.add except [Monitor.check]
 claim never uses Tracker.miss except [Monitor.check]
 claim never uses Tracker.flush except [Monitor.flush]
+
+// Only the state file is ever written.
+claim never uses files except [files.read, StateFile.open, StateFile.save]
 
 // And the claims on the strict log cover all that it writes.
 claim never uses Stderr.write except [StrictLog.write]

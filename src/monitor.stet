@@ -137,6 +137,18 @@ fn Monitor.log(edit self, findings: [Finding]) {
       and time == now
   }
 
+  // The findings only count as logged if no line had been lost once they were all given to the log.
+  claim before Delivery.has_lost_line() {
+    report.growth.calls.size == growths.size
+      and report.reload.calls.size == findings.count(finding => finding is :reload(_, _))
+  }
+
+  claim Delivery.has_lost_line called
+  claim @owed_findings == old @owed_findings + if were_findings_lost() { findings } else { [] }
+  claim if were_findings_lost() {
+    @counts_from == old @counts_from and identical(@alarm, old @alarm)
+  }
+
   // A crossing is logged exactly when the alarm gives one.
   claim report.crossing.calls.size <= 1
   claim before report.crossing(name, crossing, limit) {
@@ -184,6 +196,15 @@ fn Monitor.log(edit self, findings: [Finding]) {
 }
 
 fn Monitor.announce(edit self, notice: Notice) {
+  // The notice is given to the log, and is owed exactly if a line had been lost after that.
+  claim before Delivery.has_lost_line() {
+    report.crossing called or report.unreadable called or report.readable called
+  }
+
+  claim Delivery.has_lost_line.calls.size == 1
+  claim @owed_notices
+    == old @owed_notices + if Delivery.has_lost_line returned true { [notice] } else { [] }
+
   match notice {
     :crossing(crossing, limit) => report.crossing(@name, crossing, limit)
     :unreadable(reason) => report.unreadable(@name, reason)

@@ -17,6 +17,10 @@ pub fn SavedPort.has_only_aged(self, earlier: SavedPort) -> Bool {
 
 // There's nothing to save until the baseline is logged.
 pub fn Monitor.saved(self, origin: MonotonicTime) -> SavedPort? {
+  claim if result is some(port) {
+    port.owed_findings == @owed_findings and port.owed_notices == @owed_notices
+  }
+
   SavedPort {
     counts_from: try @counts_from,
     tracker: try @tracker.saved(origin),
@@ -38,6 +42,15 @@ pub fn Monitor.restore(
   settle: Duration,
   limit: Limit,
 ) -> Monitor? {
+  // What the last run owed is still owed.
+  claim if result is some(restored) {
+    restored.name == name
+      and restored.alarm.limit == limit
+      and restored.counts_from == saved.counts_from
+      and restored.owed_findings == saved.owed_findings
+      and restored.owed_notices.first_items(saved.owed_notices.size) == saved.owed_notices
+  }
+
   now = restart.now
   tracker = try Tracker.restore(saved.tracker, restart.read_origin, now, settle)
   (alarm, all_clear) = Alarm.restore(saved.alarm, restart.dated_origin, now, limit)
@@ -62,6 +75,11 @@ pub fn Monitor.log_resumed(self) {
 
 // Logs the lines that are owed at the start of a run.
 pub fn Monitor.log_owed(edit self) {
+  claim Monitor.log.calls.size == 1
+  claim before Monitor.log(_, findings) {
+    findings == old @owed_findings and Monitor.announce.calls.size == (old @owed_notices).size
+  }
+
   for notice in replace(edit @owed_notices, []) { @announce(notice) }
 
   @log(replace(edit @owed_findings, []))
