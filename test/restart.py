@@ -103,6 +103,10 @@ def dead_log(is_stopped):
             time.sleep(0.2)
             watcher.terminate()
         expect_end(watcher, -signal.SIGTERM if is_stopped else 3, 5)
+
+    # The lines are still owed after a run that can't log either.
+    with open("/dev/full", "wb") as log, lab.watching(log) as watcher:
+        expect_end(watcher, 3, 20)
     expect_log(lab.short_run(), FIFTY_ERRORS)
 
 
