@@ -1527,3 +1527,17 @@ test "however runs end, no error is lost, and only a crash's last second is repe
     expect (warnings > 0) == (happened > 10) and (warnings <= 1 or may_repeat > 0)
   })
 }
+
+test "a reload that was logged without its totals resumes from what was counted" with scenarios {
+  with_machine(() => {
+    var run = first_run("--settle 1s")
+    write_in_turn([("parity", 5), ("generation", 2), ("breaks", -1)])
+    expect sum_of_deltas(run.log_after(3s) + run.stop()) == 5
+    total = each(0, 3, 8)
+    write_in_turn([("parity", total), ("breaks", 0)])
+    log = short_run()
+    expect log.starts_with(resumed(5, generation: 2)) and not log.contains("reload")
+    expect sum_of_deltas(log) == if total < 5 { total } else { total - 5 }
+    expect short_run() == resumed(total, generation: 2)
+  })
+}

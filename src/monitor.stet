@@ -28,6 +28,7 @@ pub type Monitor {
   alarm: Alarm,
   trouble: Trouble? = none,
   counts_from: Reading? = none,  // the generation and totals that the next deltas count from
+  was_reloading: Bool = false,   // whether a new load may have been awaited when those last moved
   // What a dead log didn't take. The next run logs the notices, and then the findings.
   owed_notices: List<Notice> = [],
   owed_findings: List<Finding> = [],
@@ -189,7 +190,7 @@ fn Monitor.log(edit self, findings: [Finding]) {
     return
   }
 
-  @counts_from = @tracker.counts_from() else moved_by(@counts_from, findings)
+  @advance_totals(findings)
   if @alarm.update(Clock.monotonic(), errors) is some(crossing) {
     @announce(:crossing(crossing, @alarm.limit))
   }
@@ -212,6 +213,17 @@ fn Monitor.announce(edit self, notice: Notice) {
   }
 
   if Delivery.has_lost_line() { @owed_notices.push(notice) }
+}
+
+// Around a reload the lines don't show all that has been counted, so the tracker is asked. That
+// adds up its whole backlog, which is too slow to do at every reading of a busy port.
+fn Monitor.advance_totals(edit self, findings: [Finding]) {
+  @counts_from = moved_by(@counts_from, findings)
+  if @was_reloading or findings.any(finding => finding is :reload(_, _)) {
+    @counts_from = @tracker.counts_from() else @counts_from
+  }
+
+  @was_reloading = @tracker.has_new_generation()
 }
 
 // What deltas count from once these findings are logged, as far as their lines show.

@@ -63,6 +63,7 @@ pub fn Monitor.restore(
     alarm,
     trouble: if saved.is_unreadable { lasting } else { none },
     counts_from: saved.counts_from,
+    was_reloading: true,
     owed_notices,
     owed_findings: saved.owed_findings,
     is_port: true,

@@ -101,7 +101,7 @@ pub fn Tracker.settles_at(self) -> MonotonicTime? {
 // Whether a wrap or a new generation is held, which only a later reading can confirm.
 pub fn Tracker.is_settling(self) -> Bool { @has_new_generation() or @backlog.has_fall() }
 
-fn Tracker.has_new_generation(self) -> Bool { @latest?.generation != @accepted?.generation }
+pub fn Tracker.has_new_generation(self) -> Bool { @latest?.generation != @accepted?.generation }
 
 // Takes a port's newest sample, and returns what can now be logged.
 pub fn Tracker.add(edit self, sample: Sample) -> List<Finding> {
