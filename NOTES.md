@@ -1,7 +1,10 @@
 # Notes
 
 ## Open questions
-None.
+1. Does rule 12 mean a watcher that was paused at its last save? It's built so for SIGKILL and a
+   stalled log, since nothing can be saved then. A delta that the stall held up is then missed if
+   the driver is reloaded between the runs, and it was a wrap or the new total is as high. Saving
+   before each line would close that, but would hold lines up to a fifth of a second, against rule 7.
 
 ## Rules that must always hold
 1. A reported delta is never negative.
@@ -97,5 +100,6 @@ With `--state FILE`:
   another watcher has taken the name.
 - FILE is checked before the driver's folder, so if both are bad the exit code is 4. A run that
   exits with 1, 2 or 4 leaves an existing FILE as it was.
+- A port in FILE never gets `no such port yet`. If it's gone, it's `unreadable`.
 - A save that fails is warned of once, and tried again each second.
 - At a stop, no line is tried after one that's lost, since the next run logs them.

@@ -2,7 +2,8 @@
 
 Watches a serial driver's totals of breaks, framing errors, parity errors and overruns. It logs how
 much each one grows, tells a driver reload from a 32-bit wrap, and warns when a port's rate of
-errors goes over its threshold. It runs on Linux, and can only read the folder that it's given.
+errors goes over its threshold. It runs on Linux. It can only read the folder that it's given, and
+write the file that `--state` names.
 
 The driver's folder has a folder for each port, with the files `breaks`, `framing`, `parity`,
 `overruns` and `generation`. Each holds a decimal number and a newline. A port is read when inotify
@@ -32,6 +33,7 @@ The log goes to standard error, as JSON lines. Each also has a `time`, which is 
 | `--port NAME=N` | | Give one port a threshold of its own. It can be repeated |
 | `--window DURATION` | 60s | The time over which errors are counted |
 | `--settle DURATION` | 100ms | The longest that a reload takes to change a port's five files. Growth is held this long. A reload that takes longer may be logged as a wrap, or counted twice |
+| `--state FILE` | | Remember in FILE what has been logged, and carry on from there at the next start |
 
 Set `LOG_LEVEL=warn` for the warnings alone. The watcher runs until it gets a signal, and then ends
 by that signal, even if its log has failed or its reader has stalled. Otherwise it exits with:
@@ -41,6 +43,7 @@ by that signal, even if its log has failed or its reader has stalled. Otherwise 
 | 1 | It can't watch the folder at the start, whether or not it can log that |
 | 2 | An option is bad, whether or not it can log that |
 | 3 | A line of the log couldn't be written whole, as when its reader has ended or its file can't grow. The watcher ends within a second, and the log may end with part of that line |
+| 4 | It can't use the state file at the start, whether or not it can log that |
 
 A reader that's only slow is waited for, and loses no line unless the watcher is stopped. A dead log
 isn't noticed until there's a line to write, and a line that `LOG_LEVEL` leaves out doesn't count.
@@ -48,13 +51,38 @@ isn't noticed until there's a line to write, and a line that `LOG_LEVEL` leaves 
 | `msg` | When |
 |-|-|
 | `baseline` | A port's totals, a settling time after it's first read. Deltas count from here |
+| `resumed` | At the start, for each port in the state file. It has the generation and totals that deltas count from |
 | `delta` | A counter grew. A delta of 0 isn't logged |
 | `wrap`, `reload` | A total fell in the same generation, or the generation changed. The deltas follow |
 | `over threshold`, `back within threshold` | A port's rate crossed its threshold. There's one line for each crossing |
 | `unreadable`, `readable again` | A port's files have been missing or garbled for a second, or are mended |
 | `events lost` | The system dropped events, so every port is read again |
 | `watch lost`, `watching again` | The folder was replaced or can't be watched any more, or is watched again |
-| `no such port yet` | `--port` names a port that isn't there at the start |
+| `no such port yet` | `--port` names a port that isn't there at the start, and isn't in the state file |
+| `can't use state` | The state file can't be read, written or created, is empty, damaged or something else, or another watcher is using it |
+| `state not saved`, `state saved again` | Saves have begun to fail, and are tried each second, or one has worked |
+
+## Carrying on after a restart
+Without `--state`, every start takes new baselines. With it, the time between two runs counts as a
+pause of one watcher. Errors that came meanwhile are logged and can warn, and so is any line that a
+dead log didn't take. Earlier runs' errors count toward the rate until they're a window old by the
+calendar clock, and a port that stands warned isn't warned of again. If a port's threshold or the
+window has changed, its rate starts from 0.
+
+FILE is created if it doesn't exist, and its folder has to. It's locked while the watcher runs, and
+replaced whole at most four times a second, when something has changed. A port that's gone stays in
+it. To start afresh, stop the watcher and remove FILE.
+
+After a stop by signal, with the log and FILE working, nothing is repeated. These are the limits:
+- **After any other end, such as SIGKILL or a dead or stalled log, the next run may repeat the last
+  second of lines that were written.** That includes a `baseline`, which starts afresh.
+- **If saves were failing at the end, it may repeat everything since the last save.**
+- **If the driver's generation starts again at each boot, its reset can look like a wrap.** Keep
+  FILE where a boot clears it, such as under /run.
+- **A watcher that's killed, or that a stalled log keeps from ending, counts as paused since its last
+  save,** at most about a quarter of a second before it was killed or stalled. So a reload between
+  the runs can hide its last errors, as the next section says of any pause.
+- **The watcher waits for each save to reach the disk,** so a slow disk makes its lines late.
 
 ## Around a reload
 A reload writes a port's five files in any order, so a total that changes may already be the new
@@ -122,8 +150,9 @@ The files can't tell a wrap from a reset here either, which leaves two more limi
   next begins, and that neither of the two cases above occurs.
 
 **Warnings** (src/monitor.stet, src/alarm.stet)
-- Each delta that's passed on is logged once. The port's alarm is given the sum of those deltas,
-  over all four counters, and nothing else. It has the port's own threshold, or else the common one.
+- Each delta that's passed on is logged once. Unless the log has died, the port's alarm is given the
+  sum of those deltas, over all four counters, and nothing else. It has the port's own threshold, or
+  else the common one.
 - Each time that the watcher looks at a port, it counts the errors that were logged in the window.
   It warns exactly when that count has gone over the threshold since the last look, and gives an
   all-clear exactly when it has come back. Errors count from when they're logged, so those that
@@ -137,6 +166,17 @@ The files can't tell a wrap from a reset here either, which leaves two more limi
 - Each record that this log is given, and that its level keeps, is passed to standard error once,
   with its newline, until a write fails. The log is marked dead exactly then, and writes no more.
   That the watcher uses it for every line until a stop, and ends when it's dead, is only tested.
+
+**Carrying on** (src/monitor.stet, src/monitor_saving.stet, src/alarm.stet, src/state_file.stet)
+- If the log has lost a line by the time a reading's lines have been given to it, they're all kept as
+  owed, and neither the rate nor the totals that deltas count from have moved. A crossing,
+  `unreadable` or `readable again` is kept as owed in the same way.
+- What's owed is in what a port saves, and is still owed when the port is restored. The growth that
+  was held is restored as it was saved, apart from its times.
+- A port is saved as warned exactly when its rate is over its threshold. Each saved error is counted
+  once in the restored rate, at its own time or else the start's, or none if the limit has changed.
+  Restoring never gives a warning.
+- A new state file only gets its name after it has been locked, written and synced.
 
 ## What's only tested
 That a reload misses only the errors that are listed above, and how soon growth is logged.
@@ -155,5 +195,12 @@ with 96 busy ports, torn reloads, wraps after a reload and a real overflow of th
 That a dead log ends the watcher with 3, that a slow one loses nothing, and that neither keeps a
 signal from ending it. src/main.tests loses each kind of line in turn, and test/broken_log.py uses
 real pipes, a full device and a file that can't grow.
+
+That a restart as a whole loses nothing and repeats no more than is listed above, since the proofs
+cover one run, and the pieces of saving and restoring. So are the totals in `resumed`, the time
+between runs, when saves are made, and the refusal of a file that's bad or in use. Every reading in
+src/tracker.tests is also given to a tracker that has just been saved and restored, and has to find
+the same. src/main.tests stops, kills and cuts the power at drawn times, and loses each kind of line
+in turn. test/restart.py uses real logs, failing saves, rival watchers and 2,000 ports.
 
 That the clock never runs backward is checked at run time.
