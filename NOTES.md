@@ -4,7 +4,7 @@
 1. Does rule 12 mean a watcher that was paused at its last save? It's built so for SIGKILL and a
    stalled log, since nothing can be saved then. A delta that the stall held up is then missed if
    the driver is reloaded between the runs, and it was a wrap or the new total is as high. Saving
-   before each line would close that, but would hold lines up to a fifth of a second, against rule 7.
+   before each line would close that, but could make a line 200ms late, against rule 7.
 
 ## Rules that must always hold
 1. A reported delta is never negative.

@@ -79,9 +79,9 @@ After a stop by signal, with the log and FILE working, nothing is repeated. Thes
 - **If saves were failing at the end, it may repeat everything since the last save.**
 - **If the driver's generation starts again at each boot, its reset can look like a wrap.** Keep
   FILE where a boot clears it, such as under /run.
-- **A watcher that's killed, or that a stalled log keeps from ending, counts as paused since its last
-  save,** at most about a quarter of a second before it was killed or stalled. So a reload between
-  the runs can hide its last errors, as the next section says of any pause.
+- **A watcher that's killed, or ends while blocked on its log, counts as paused since its last
+  save.** That leaves out about a quarter of a second before the kill or the stall. So a reload
+  between the runs can hide its last errors, as the next section says of any pause.
 - **The watcher waits for each save to reach the disk,** so a slow disk makes its lines late.
 
 ## Around a reload
@@ -153,7 +153,7 @@ The files can't tell a wrap from a reset here either, which leaves two more limi
 - Each delta that's passed on is logged once. Unless the log has died, the port's alarm is given the
   sum of those deltas, over all four counters, and nothing else. It has the port's own threshold, or
   else the common one.
-- Each time that the watcher looks at a port, it counts the errors that were logged in the window.
+- Each time that the watcher looks at a port with a working log, it counts the window's errors.
   It warns exactly when that count has gone over the threshold since the last look, and gives an
   all-clear exactly when it has come back. Errors count from when they're logged, so those that
   built up during an outage can warn, however slowly they came.
@@ -168,8 +168,8 @@ The files can't tell a wrap from a reset here either, which leaves two more limi
   That the watcher uses it for every line until a stop, and ends when it's dead, is only tested.
 
 **Carrying on** (src/monitor.stet, src/monitor_saving.stet, src/alarm.stet, src/state_file.stet)
-- If the log has lost a line by the time a reading's lines have been given to it, they're all kept as
-  owed, and neither the rate nor the totals that deltas count from have moved. A crossing,
+- If the log has lost a line by the time a reading's lines have been given to it, they're all kept
+  as owed, and neither the rate nor the totals that deltas count from have moved. A crossing,
   `unreadable` or `readable again` is kept as owed in the same way.
 - What's owed is in what a port saves, and is still owed when the port is restored. The growth that
   was held is restored as it was saved, apart from its times.
@@ -198,7 +198,7 @@ real pipes, a full device and a file that can't grow.
 
 That a restart as a whole loses nothing and repeats no more than is listed above, since the proofs
 cover one run, and the pieces of saving and restoring. So are the totals in `resumed`, the time
-between runs, when saves are made, and the refusal of a file that's bad or in use. Every reading in
+between runs, when saves are made, and which state files are accepted or refused. Every reading in
 src/tracker.tests is also given to a tracker that has just been saved and restored, and has to find
 the same. src/main.tests stops, kills and cuts the power at drawn times, and loses each kind of line
 in turn. test/restart.py uses real logs, failing saves, rival watchers and 2,000 ports.
