@@ -1,10 +1,7 @@
 # Notes
 
 ## Open questions
-1. Does rule 12 mean a watcher that was paused at its last save? It's built so for SIGKILL and a
-   stalled log, since nothing can be saved then. A delta that the stall held up is then missed if
-   the driver is reloaded between the runs, and it was a wrap or the new total is as high. Saving
-   before each line would close that, but could make a line 200ms late, against rule 7.
+None.
 
 ## Rules that must always hold
 1. A reported delta is never negative.
@@ -29,10 +26,15 @@
     first that can't be written whole ends it within a second, with 3, which means nothing else.
 11. A log that's slow or dead never keeps a signal from ending it.
 12. The state file never counts as logged a line that wasn't written whole, so no way of ending
-    loses a delta or a warning that a paused watcher would have given.
+    loses a delta or a warning that a paused watcher would have given. A watcher that's killed, or
+    ends while blocked on its log, counts as paused since its last save.
 13. Across stops by signal, with the log and the state file working, no error is counted twice, in
     the deltas or the rate, beyond answers 3 and 4.
 14. However the watcher ends, the state file is whole, and the next run accepts it.
+15. A port is never forgotten while its folder is there, or before it has been gone for the time
+    that `--forget` gives.
+16. Once a port is forgotten, no delta counts from its old totals, unless the run ends in a way that
+    lets the next one repeat the `forgotten` line.
 
 ## Other rules
 The owner gave these seven answers for cases that the files can't tell apart.
@@ -48,7 +50,8 @@ The owner gave these seven answers for cases that the files can't tell apart.
    came when they're logged. So they can warn, however slowly they came.
 6. A fall isn't a wrap until the same generation is read again, so it's never logged if the port
    goes for good.
-7. A port that comes back with the same generation and a lower total has wrapped, as SPEC.md says.
+7. A port that comes back with the same generation and a lower total has wrapped, as SPEC.md says,
+   unless it has been forgotten.
 
 The rest:
 - A port's rate is the sum of all four counters, breaks included, in a sliding window of time.
@@ -65,7 +68,8 @@ The rest:
   while a port is unreadable is logged only once it's mended.
 - A port is read as a whole, so one bad file holds up its other counters until it's mended. It's
   tried again every second, and `unreadable` is logged once, if the failure lasts a second.
-- A port that goes away keeps its last reading, and is compared with that if it comes back.
+- A port that goes away keeps its last reading until it's forgotten, and is compared with that if it
+  comes back.
 - Hidden names and plain files in the driver's folder are ignored. No link below it is followed.
 - A folder that can't be watched at the start is an error. If the watch is lost later, as when the
   folder is removed, the ports are polled four times a second until it can be watched again.
@@ -103,3 +107,19 @@ With `--state FILE`:
 - A port in FILE never gets `no such port yet`. If it's gone, it's `unreadable`.
 - A save that fails is warned of once, and tried again each second.
 - At a stop, no line is tried after one that's lost, since the next run logs them.
+
+With `--forget DURATION`:
+- A port whose folder has been gone for DURATION gets `forgotten` once, and leaves FILE. If its name
+  comes back it's a new port, with a `baseline`, a rate of 0 and the same `--port` threshold.
+- The time counts from when this run first finds the folder gone. It starts again if the folder is
+  seen, if the watch reports that it arrived, however briefly, or if the watcher can't tell whether
+  it's there, as when access is denied or a link has its name.
+- A port is gone if the driver's folder is missing, or a plain file has its name. It isn't gone if
+  only its files are missing or garbled.
+- Rises and a `reload` that are still held are logged before `forgotten`, as at a stop, and can
+  warn. A fall that's held is dropped, by answer 6.
+- A port that stands warned gets no `back within threshold` once it's forgotten. With a DURATION
+  under a second, it may be forgotten before it's `unreadable`.
+- A port that never had a `baseline` gets `forgotten` too.
+- If the log dies before `forgotten` is written, the port isn't forgotten, and the line isn't owed.
+  The next run resumes the port, and counts the time afresh.
