@@ -1,5 +1,5 @@
 // serial-watch FOLDER [--threshold N] [--port NAME=N]... [--window DURATION] [--settle DURATION]
-//   [--state FILE]
+//   [--state FILE] [--forget DURATION]
 import cli
 import logging
 import sockets

@@ -1541,3 +1541,145 @@ test "a reload that was logged without its totals resumes from what was counted"
     expect short_run() == resumed(total, generation: 2)
   })
 }
+
+// Puts a port's folder in place in one step. Its other totals are 0.
+fn plug_in(name: Str, parity: Int, generation: Int = 1) {
+  load(".new", generation, 0)
+  set(".new/parity", parity)
+  main_host().run_function(() => io.rename("driver/.new", "driver/{name}", durable: false))
+}
+
+// Takes a port's folder away in one step.
+fn unplug(name: Str) {
+  main_host().run_function(() => {
+    io.rename("driver/{name}", "unplugged", durable: false)
+    io.remove_tree("unplugged", durable: false)
+  })
+}
+
+// The `baseline` or `resumed` line of a port whose other totals are 0.
+fn totals_line(message: Str, name: Str, parity: Int, generation: Int = 1) -> Text {
+  totals = "breaks=0 framing=0 parity={parity} overruns=0"
+  "info {message} port={name} generation={generation} {totals}"
+}
+
+// Starts a watcher on a and b, which have 40 parity errors, and skips their baselines.
+fn start_on_a_and_b(options: Str = "--forget 2s") -> Run {
+  for name in ["a", "b"] { plug_in(name, 40) }
+  var run = start_with_state(options)
+  expect run.log_after(10s).count("baseline") == 2
+  run
+}
+
+const a_is_gone = "warn unreadable port=a reason=its folder is gone"
+const a_is_forgotten = "info forgotten port=a"
+
+test "a port is forgotten once, when its folder has been gone for long enough" with scenarios {
+  with_machine(() => {
+    var run = start_on_a_and_b()
+    unplug("a")
+    expect run.log_after(990ms) == "" and run.log_after(1s) == a_is_gone
+    expect run.log_after(20ms) == a_is_forgotten and run.log_after(10s) == ""
+    set("b/parity", 43)
+    expect run.log_after(2s) == "info delta port=b counter=parity delta=3 total=43"
+  })
+}
+
+test "a forgotten port's name gets a new baseline, and keeps its own threshold" with scenarios {
+  with_machine(() => {
+    for name in ["a", "b"] { plug_in(name, 40) }
+    process = start_command("driver --forget 2s --port a=2{each("", " --state state")}")
+    var run = Run { process }
+    _ = run.log_after(1s)
+    unplug("a")
+    expect run.log_after(4s) == "{a_is_gone}\n{a_is_forgotten}"
+    plug_in("a", 0)
+    expect run.log_after(1s) == totals_line("baseline", "a", 0)
+    set("a/parity", 3)
+    expect run.log_after(1s) == """
+      info delta port=a counter=parity delta=3 total=3
+      warn over threshold port=a window=60s threshold=2 errors=3
+      """
+  })
+}
+
+test "the time starts again when the folder is back for a while" with scenarios {
+  with_machine(() => {
+    var run = start_on_a_and_b("--forget 4s")
+    unplug("a")
+    expect run.log_after(3s) == a_is_gone
+    plug_in("a", 40)
+    expect run.log_after(1s) == "info readable again port=a"
+    unplug("a")
+    expect run.log_after(3s) == a_is_gone
+    plug_in("a", 45)
+    expect run.log_after(10s) == """
+      info readable again port=a
+      info delta port=a counter=parity delta=5 total=45
+      """
+  })
+}
+
+test "a port whose file is garbled or missing isn't gone" with scenarios {
+  with_machine(() => {
+    var run = start_on_a_and_b()
+    if each(true, false) {
+      main_host().write_file("driver/a/parity", "x\n")
+    } else {
+      main_host().run_function(() => io.remove("driver/a/parity"))
+    }
+
+    log = run.log_after(5s)
+    expect log.starts_with("warn unreadable port=a") and log.lines().size == 1
+    set("a/parity", 41)
+    expect run.log_after(5s) == """
+      info readable again port=a
+      info delta port=a counter=parity delta=1 total=41
+      """
+  })
+}
+
+test "while the driver's whole folder is missing, its ports are gone too" with scenarios {
+  with_machine(() => {
+    var run = start_on_a_and_b()
+    main_host().run_function(() => io.rename("driver", "unloaded", durable: false))
+    expect run.log_after(1990ms) == """
+      warn watch lost reason=driver: no such file or folder
+      warn unreadable port=a reason=its folder is gone
+      warn unreadable port=b reason=its folder is gone
+      """
+    expect run.log_after(2010ms) == "{a_is_forgotten}\ninfo forgotten port=b"
+    plug_in("a", 7, generation: 2)
+    expect run.log_after(5s) == "info watching again\n{totals_line("baseline", "a", 7, 2)}"
+  })
+}
+
+test "a time to forget that's 0s or has no unit is refused, and the state file is left alone"
+    with scenarios {
+  with_machine(() => {
+    first_run_with(4)
+    saved = state_bytes()
+    expect run_command("driver --state state --forget {each("0s", "5", "-1s")}").exit_code == 2
+    expect state_bytes() == saved
+  })
+}
+
+test "what a port still holds is logged before it's forgotten, apart from a fall" with scenarios {
+  with_machine(() => {
+    var run = start_on_a_and_b("--forget 500ms --settle 5s")
+    is_reloaded = each(false, true)
+    set("a/parity", 0)
+    set("a/breaks", 15)
+    if is_reloaded { set("a/generation", 2) }
+    wait(100ms)
+    unplug("a")
+    expect run.log_after(490ms) == ""
+    expect run.log_after(20ms)
+      == (if is_reloaded { "info reload port=a from=1 to=2\n" } else { "" }) + """
+        info delta port=a counter=breaks delta=15 total=15
+        warn over threshold port=a window=60s threshold=10 errors=15
+        {a_is_forgotten}
+        """
+    expect run.log_after(2m) + run.stop() == ""
+  })
+}

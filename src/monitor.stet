@@ -27,6 +27,8 @@ pub type Monitor {
   tracker: Tracker,
   alarm: Alarm,
   trouble: Trouble? = none,
+  // When this run found the folder gone, if there has been no sign of it since.
+  gone_since: MonotonicTime? = none,
   counts_from: Reading? = none,  // the generation and totals that the next deltas count from
   was_reloading: Bool = false,   // whether a new load may have been awaited when those last moved
   // What a dead log didn't take. The next run logs the notices, and then the findings.
@@ -97,13 +99,33 @@ pub fn Monitor.flush(edit self) {
   @log(@tracker.flush())
 }
 
+// When the folder will have been gone for this long.
+pub fn Monitor.forgets_at(self, absence: Duration) -> MonotonicTime? {
+  if @is_port { (try @gone_since) + absence } else { none }
+}
+
+// Ends the log of a port that's due to be forgotten. Returns false if it has to be kept after all.
+pub fn Monitor.sign_off(edit self, top: Path) -> Bool {
+  // With a short --forget, growth may still be held.
+  @flush()
+
+  // The port's last lines may have waited any time for a slow reader, so this looks again.
+  @gone_since = none
+  if driver.glimpse_port(top, @name) is not :gone { return false }
+  report.forgotten(@name)
+  not Delivery.has_lost_line()
+}
+
 fn Monitor.take_sample(edit self, top: Path) -> List<Finding> {
+  gone_since = @gone_since.take()  // Only finding the folder gone again keeps that time running.
   began = Clock.monotonic()
   reading = driver.read_port(top, @name) catch reason {
     if reason is not :absent { @is_port = true }
     if tasks.is_canceled() { return [] }
     @note_failure(reason, Clock.monotonic())
-    return @tracker.miss(began, driver.glimpse_port(top, @name))
+    glimpse = driver.glimpse_port(top, @name)
+    if reason is :absent and glimpse is :gone { @gone_since = gone_since else Clock.monotonic() }
+    return @tracker.miss(began, glimpse)
   }
 
   @is_port = true

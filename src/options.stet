@@ -10,6 +10,7 @@ pub data Options {
   window: Window = 1m,     // the time over which errors are counted
   settle: Settle = 100ms,  // the longest that a reload takes to change a port's files
   state: cli.File?,        // remember what was logged in FILE, and carry on from there
+  forget: Absence?,        // forget a port once its folder has been gone for this long
 }
 
 pub Options is cli.Cli {
@@ -18,9 +19,11 @@ pub Options is cli.Cli {
   window as "--window DURATION"
   settle as "--settle DURATION"
   state as "--state FILE"
+  forget as "--forget DURATION"
 }
 
 type Settle = Duration where it >= 0s
+type Absence = Duration where it > 0s
 
 type PortThresholds = List<PortThreshold>
   where Set.of(it.map(own => own.name)).size == it.size, "names a port twice"

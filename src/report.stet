@@ -70,4 +70,6 @@ pub fn unreadable(name: Str, reason: Str) {
 
 pub fn readable(name: Str) { logging.info("readable again", [("port", "{name}")]) }
 
+pub fn forgotten(name: Str) { logging.info("forgotten", [("port", "{name}")]) }
+
 pub fn unknown(name: Str) { logging.warn("no such port yet", [("port", "{name}")]) }

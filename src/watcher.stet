@@ -214,6 +214,10 @@ fn Watcher.poll(edit self) {
 
 fn Watcher.time_until(self, deadline: fn(Monitor) -> MonotonicTime?) -> Duration {
   var times = @monitors.filter_map((_, watched) => deadline(watched))
+  if @options.forget is some(absence) {
+    times += @monitors.filter_map((_, watched) => watched.forgets_at(absence))
+  }
+
   if @state?.due_at() is some(save_at) { times.push(save_at) }
   earliest = times.min() else return forever
 
@@ -260,20 +264,33 @@ fn Watcher.check_ports(edit self) {
 
   now = Clock.monotonic()
   for name, watched in @monitors {
-    if watched.due_at() is some(time) and time <= now { @changed.add(name) }
+    is_due = watched.due_at() is some(time) and time <= now
+    if is_due or @is_long_gone(watched, now) { @changed.add(name) }
   }
 
   for name in replace(edit @changed, Set()) {
-    if not @monitors.has(name) {
-      @monitors[name] = Monitor.new(name, @options.settle, @options.limit_for(name))
-    }
-
+    if not @monitors.has(name) { @start_afresh(name) }
     @monitors[name].check(@top)
+    @forget_if_due(name, now)
     @remember(name)
   }
 
   if edit @state is some(kept) { kept.save_if_due(@monitors) }
 
-  // A port that has gone is kept, since its generation will say what happened if it comes back.
+  // A port that has gone is kept until it's forgotten, since its generation will say what happened
+  // if it comes back.
   @monitors.retain((_, watched) => watched.is_port)
+}
+
+// The new monitor has nothing to save, and is dropped unless it finds a folder in this round.
+fn Watcher.start_afresh(edit self, name: Str) {
+  @monitors[name] = Monitor.new(name, @options.settle, @options.limit_for(name))
+}
+
+fn Watcher.is_long_gone(self, watched: Monitor, now: MonotonicTime) -> Bool {
+  @options.forget is some(absence) and watched.forgets_at(absence) is some(time) and time <= now
+}
+
+fn Watcher.forget_if_due(edit self, name: Str, now: MonotonicTime) {
+  if @is_long_gone(@monitors[name], now) and @monitors[name].sign_off(@top) { @start_afresh(name) }
 }
