@@ -1683,3 +1683,97 @@ test "what a port still holds is logged before it's forgotten, apart from a fall
     expect run.log_after(2m) + run.stop() == ""
   })
 }
+
+const both_resumed = "{totals_line("resumed", "a", 40)}\n{totals_line("resumed", "b", 40)}"
+
+test "a forgotten port leaves the state file" with scenarios {
+  with_machine(() => {
+    var run = start_on_a_and_b()
+    unplug("a")
+    expect run.log_after(2010ms) == "{a_is_gone}\n{a_is_forgotten}"
+
+    // Forgetting has to cause a save by itself, so b may stay as it is.
+    parity = each(40, 43)
+    set("b/parity", parity)
+    is_killed = each(false, true)
+    if is_killed { wait(1s) }
+    expect sum_of_deltas(if is_killed { run.kill() } else { run.stop() }) == parity - 40
+    expect short_run("--forget 2s") == totals_line("resumed", "b", parity)
+    plug_in("a", 0)
+    expect short_run("--forget 2s")
+      == "{totals_line("resumed", "b", parity)}\n{totals_line("baseline", "a", 0)}"
+  })
+}
+
+test "time before the run doesn't count, and without --forget a port stays" with scenarios {
+  with_machine(() => {
+    var first = start_on_a_and_b()
+    _ = first.stop()
+    unplug("a")
+    wait(5s)
+    is_forgetting = each(true, false)
+    var run = start_with_state(if is_forgetting { "--forget 2s" } else { "" })
+    expect run.log_after(1990ms) == "{both_resumed}\n{a_is_gone}"
+    expect run.log_after(100ms) == if is_forgetting { a_is_forgotten } else { "" }
+    expect run.log_after(1m) + run.stop() == ""
+    expect short_run() == if is_forgetting { totals_line("resumed", "b", 40) } else { both_resumed }
+  })
+}
+
+test "nor does the time for which an earlier run found the folder gone" with scenarios {
+  with_machine(() => {
+    var first = start_on_a_and_b()
+    unplug("a")
+    expect first.log_after(1900ms) + first.stop() == a_is_gone
+    var run = start_with_state("--forget 2s")
+    expect run.log_after(1990ms) == both_resumed and run.log_after(100ms) == a_is_forgotten
+  })
+}
+
+test "a port that comes due while a stop waits is forgotten, and that's saved" with scenarios {
+  with_machine(() => {
+    var run = start_on_a_and_b("--forget 2s --settle 5s")
+    set("a/parity", 0)
+    wait(100ms)
+    unplug("a")
+    expect run.log_after(1500ms) == a_is_gone and run.stop() == a_is_forgotten
+    expect short_run() == totals_line("resumed", "b", 40)
+  })
+}
+
+test "whichever of a port's last lines is lost, the next run logs it and then forgets the port"
+    with scenarios {
+  options = "--forget 500ms --settle 5s"
+  lost = each(0..3)
+  with_line_lost(3 + lost, "info", () => {
+    var run = start_on_a_and_b(options)
+    set("a/parity", 90)
+    wait(100ms)
+    unplug("a")
+    lines: List<Text> = [
+      "info delta port=a counter=parity delta=50 total=90",
+      "warn over threshold port=a window=60s threshold=10 errors=50",
+      a_is_forgotten,
+    ]
+
+    expect run.process.wait_for_exit(1s) == 3 and run.log_after(0s) == lines[..lost].join("\n")
+    expect short_run(options) == """
+      {totals_line("resumed", "a", if lost == 0 { 40 } else { 90 })}
+      {totals_line("resumed", "b", 40)}
+      {lines[lost..].join("\n")}
+      """
+    expect short_run(options) == totals_line("resumed", "b", 40)
+  })
+}
+
+test "a port is forgotten though LOG_LEVEL leaves the line out" with scenarios {
+  scenarios.run(main, autostart: false, settings: ["LOG_LEVEL=warn"], () => {
+    plug_in("a", 40)
+    var run = start_with_state("--forget 2s")
+    wait(1s)
+    unplug("a")
+    expect run.log_after(4s) + run.kill() == a_is_gone
+    plug_in("a", 0)
+    expect short_run() == ""
+  })
+}

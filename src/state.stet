@@ -59,7 +59,11 @@ pub fn open(path: Path, options: Options) -> (State, Map<Text, Monitor>) {
 // Call this after anything that may have changed a monitor.
 pub fn State.notice(edit self, name: Str, watched: Monitor) {
   if @is_changed { return }
-  current = watched.saved(@origin) else return
+  current = watched.saved(@origin) else {
+    @is_changed = @saved.ports.has(name)  // If so, the port has been forgotten.
+    return
+  }
+
   @is_changed = not (@saved.ports.get(name) is some(earlier) and current.has_only_aged(earlier))
 }
 
