@@ -1777,3 +1777,80 @@ test "a port is forgotten though LOG_LEVEL leaves the line out" with scenarios {
     expect short_run() == ""
   })
 }
+
+test "the time starts again however briefly the folder is back, and even if it's empty"
+    with scenarios {
+  with_machine(() => {
+    var run = start_on_a_and_b()
+    unplug("a")
+    expect run.log_after(1500ms) == a_is_gone
+    stay = each(0ms, 100ms, 5s)
+    main_host().run_function(() => {
+      io.make_folders("driver/a", durable: false)
+      if stay == 0ms { io.remove("driver/a", durable: false) }
+    })
+
+    wait(stay)
+    if stay > 0ms { unplug("a") }
+    expect run.log_after(1990ms) == "" and run.log_after(20ms) == a_is_forgotten
+  })
+}
+
+test "a folder that came back unannounced isn't forgotten" with scenarios {
+  with_machine(() => {
+    var run = start_on_a_and_b("--forget 2500ms")
+    unplug("a")
+    expect run.log_after(2490ms) == a_is_gone
+    main_host().edit_disk(disk => disk.write_file("driver/a/notes", ""))
+    expect run.log_after(10s) == ""
+  })
+}
+
+test "a port isn't gone while the watcher can't look for its folder" with scenarios {
+  with_machine(() => {
+    var run = start_on_a_and_b()
+    unplug("a")
+    expect run.log_after(1500ms) == a_is_gone
+    main_host().edit_disk(disk => { disk.denied = ["driver"] })
+    expect not run.log_after(10s).contains("forgotten")
+    main_host().edit_disk(disk => disk.denied.clear())
+    expect not run.log_after(1990ms).contains("forgotten")
+      and run.log_after(1100ms) == a_is_forgotten
+  })
+}
+
+test "a plain file with a port's name doesn't keep it, and one that's no port isn't forgotten"
+    with scenarios {
+  with_machine(() => {
+    set("version", 1)
+    var run = start_on_a_and_b()
+    main_host().run_function(() => io.remove("driver/version", durable: false))
+    unplug("a")
+    for contents in 0..4 {
+      set("a", contents)
+      wait(510ms)
+    }
+
+    expect run.log_after(0s) == "{a_is_gone}\n{a_is_forgotten}" and run.log_after(10s) == ""
+  })
+}
+
+test "a port that never had a baseline is forgotten too" with scenarios {
+  with_machine(() => {
+    plug_in("a", -1)
+    var run = start_with_state("--forget 2s")
+    _ = run.log_after(5s)
+    unplug("a")
+    expect run.log_after(5s) == a_is_forgotten
+    plug_in("a", 0)
+    expect run.log_after(5s) == totals_line("baseline", "a", 0)
+  })
+}
+
+test "a time to forget that's longer than any run never comes" with scenarios {
+  with_machine(() => {
+    var run = start_on_a_and_b("--forget 319999999h")
+    unplug("a")
+    expect run.log_after(1m) + run.stop() == a_is_gone
+  })
+}

@@ -104,6 +104,8 @@ pub fn Monitor.forgets_at(self, absence: Duration) -> MonotonicTime? {
   if @is_port { (try @gone_since) + absence } else { none }
 }
 
+pub fn Monitor.note_arrival(edit self) { @gone_since = none }
+
 // Ends the log of a port that's due to be forgotten. Returns false if it has to be kept after all.
 pub fn Monitor.sign_off(edit self, top: Path) -> Bool {
   // With a short --forget, growth may still be held.

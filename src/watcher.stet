@@ -253,6 +253,10 @@ fn Watcher.notice(edit self, change: unix.Change) {
     else => {
       name = system.decode_file_name(change.name.cut('/').0)
       if driver.may_be_port(name) { @changed.add(name) }
+
+      // The folder may be gone again by the time that it's read.
+      has_arrived = change.is_folder and change.kind is :created | :moved_here
+      if has_arrived and edit @monitors.get(name) is some(watched) { watched.note_arrival() }
     }
   }
 }
@@ -271,6 +275,8 @@ fn Watcher.check_ports(edit self) {
   for name in replace(edit @changed, Set()) {
     if not @monitors.has(name) { @start_afresh(name) }
     @monitors[name].check(@top)
+
+    // A slow reader may have held up this round, and the changes since `now` haven't been heard.
     @forget_if_due(name, now)
     @remember(name)
   }

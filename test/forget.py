@@ -1,0 +1,158 @@
+#!/usr/bin/env python3
+"""Has the built program forget ports, with real folders, and while it's paused or blocked."""
+import concurrent.futures, contextlib, fcntl, json, os, shutil, signal, subprocess, tempfile, time
+
+
+class Lab:
+    """A driver's folder, whose ports have 40 parity errors, and a state file."""
+
+    def __init__(self, ports="ab"):
+        self.top = tempfile.mkdtemp(dir=".")
+        self.driver = f"{self.top}/driver"
+        os.mkdir(self.driver)
+        for port in ports:
+            self.fill(port, 40)
+            self.plug_in(port)
+
+    def fill(self, port, parity):
+        """Makes a port's folder, outside the driver's."""
+        os.makedirs(f"{self.top}/{port}", exist_ok=True)
+        files = {"generation": 1, "breaks": 0, "framing": 0, "parity": parity, "overruns": 0}
+        for name, value in files.items():
+            with open(f"{self.top}/{port}/{name}", "w") as file:
+                file.write(f"{value}\n")
+
+    def plug_in(self, port):
+        os.rename(f"{self.top}/{port}", f"{self.driver}/{port}")
+
+    def unplug(self, port):
+        """Returns a time just before the folder went."""
+        now = time.monotonic()
+        os.rename(f"{self.driver}/{port}", f"{self.top}/{port}")
+        return now
+
+    def set_parity(self, port, parity):
+        with open(f"{self.driver}/{port}/parity", "w") as file:
+            file.write(f"{parity}\n")
+
+    @contextlib.contextmanager
+    def watching(self, forget, *args):
+        """Gives the watcher, and both ends of its log."""
+        reader, writer = os.pipe()
+        fcntl.fcntl(writer, fcntl.F_SETPIPE_SZ, 4096)
+        options = ["--state", f"{self.top}/state", "--forget", forget, *args]
+        watcher = subprocess.Popen(
+            [os.environ["PROGRAM"], self.driver, *options],
+            stderr=writer,
+            env={**os.environ, "LOG_LEVEL": "info"},
+        )
+        try:
+            with open(reader, "rb") as log:
+                yield watcher, log, writer
+        finally:
+            watcher.kill()
+            watcher.wait()
+            os.close(writer)
+
+
+def read_lines(log, count):
+    records = [json.loads(log.readline()) for _ in range(count)]
+    return [(record["msg"], record.get("port")) for record in records]
+
+
+def expect_next(log, *expected):
+    lines = read_lines(log, len(expected))
+    assert lines == list(expected), lines
+
+
+def stop(watcher):
+    watcher.terminate()
+    assert watcher.wait(20) == -signal.SIGTERM
+
+
+def name_is_reused():
+    lab = Lab()
+    with lab.watching("2s") as (watcher, log, _):
+        expect_next(log, ("baseline", "a"), ("baseline", "b"))
+        removed_at = time.monotonic()
+        shutil.rmtree(f"{lab.driver}/a")
+        expect_next(log, ("unreadable", "a"), ("forgotten", "a"))
+        assert time.monotonic() - removed_at >= 2
+        lab.fill("a", 0)
+        lab.plug_in("a")
+        expect_next(log, ("baseline", "a"))
+
+
+def visit_while_held_up(how):
+    """a's folder comes and goes when the watcher can't look, and its first time runs out."""
+    lab = Lab()
+    with lab.watching("4s") as (watcher, log, writer):
+        expect_next(log, ("baseline", "a"), ("baseline", "b"))
+        lab.unplug("a")
+        expect_next(log, ("unreadable", "a"))
+        time.sleep(0.5)
+        if how == "paused":
+            watcher.send_signal(signal.SIGSTOP)
+        else:
+            os.write(writer, b"." * 4096)
+            lab.set_parity("b", 41)
+        time.sleep(1)
+        lab.plug_in("a")
+        removed_at = lab.unplug("a")
+        time.sleep(2.5)
+        if how == "paused":
+            watcher.send_signal(signal.SIGCONT)
+        else:
+            log.read(4096)
+            expect_next(log, ("delta", "b"))
+        expect_next(log, ("forgotten", "a"))
+        assert time.monotonic() - removed_at >= 4
+
+
+def back_while_its_last_delta_waits():
+    lab = Lab("a")
+    with lab.watching("200ms", "--settle", "3s") as (watcher, log, writer):
+        expect_next(log, ("baseline", "a"))
+        os.write(writer, b"." * 4096)
+        lab.set_parity("a", 41)
+        time.sleep(1)
+        lab.unplug("a")
+        time.sleep(1)
+        lab.plug_in("a")
+        lab.set_parity("a", 43)
+        log.read(4096)
+        records = [json.loads(log.readline()) for _ in range(2)]
+        assert [record.get("delta") for record in records] == [1, 2], records
+
+
+def many_ports():
+    ports = [f"ttyS{n}" for n in range(2000)]
+    lab = Lab(ports)
+    with lab.watching("2s") as (watcher, log, _):
+        read_lines(log, len(ports))
+        for port in ports[1:]:
+            lab.unplug(port)
+        expected = [(line, port) for line in ["unreadable", "forgotten"] for port in ports[1:]]
+        assert sorted(read_lines(log, len(expected))) == sorted(expected)
+        stop(watcher)
+    with lab.watching("2s") as (watcher, log, _):
+        lab.set_parity("ttyS0", 41)
+        expect_next(log, ("resumed", "ttyS0"), ("delta", "ttyS0"))
+
+
+CASES = [
+    (name_is_reused,),
+    *[(visit_while_held_up, how) for how in ["paused", "blocked"]],
+    (back_while_its_last_delta_waits,),
+    (many_ports,),
+]
+
+# A signal that this script was told to ignore would be ignored by the watcher too.
+signal.signal(signal.SIGTERM, signal.SIG_DFL)
+
+# The cases mostly wait, so they run side by side.
+with concurrent.futures.ThreadPoolExecutor(8) as pool:
+    outcomes = [(case, pool.submit(*case)) for case in CASES]
+
+failures = [f"{case}: {done.exception()!r}" for case, done in outcomes if done.exception()]
+assert not failures, "\n".join(["", *failures])
