@@ -22,6 +22,10 @@ claim never uses Tracker.add except [Monitor.check]
 claim never uses Tracker.miss except [Monitor.check]
 claim never uses Tracker.flush except [Monitor.flush]
 
+// And these cover every port that's forgotten.
+claim never uses report.forgotten except [Monitor.sign_off]
+claim never uses Monitor.sign_off except [Watcher.forget_if_due]
+
 // Only the state file is ever written.
 claim never uses files except [files.read, StateFile.open, StateFile.save]
 

@@ -28,7 +28,7 @@ pub type Monitor {
   alarm: Alarm,
   trouble: Trouble? = none,
   // When this run found the folder gone, if there has been no sign of it since.
-  gone_since: MonotonicTime? = none,
+  pub readonly gone_since: MonotonicTime? = none,
   counts_from: Reading? = none,  // the generation and totals that the next deltas count from
   was_reloading: Bool = false,   // whether a new load may have been awaited when those last moved
   // What a dead log didn't take. The next run logs the notices, and then the findings.
@@ -88,6 +88,17 @@ pub fn Monitor.check(edit self, top: Path) {
       and seen == glimpse
   }
 
+  // A port counts as gone exactly while its checks find no folder, from the first that did.
+  claim (@gone_since is not none)
+    == (driver.read_port failed Unreadable(:absent) and driver.glimpse_port returned :gone)
+  claim if @gone_since is some(since) {
+    if old @gone_since is some(first) {
+      since == first
+    } else {
+      Clock.monotonic.calls.get(2)?.result == since
+    }
+  }
+
   @log(@take_sample(top))
 }
 
@@ -108,6 +119,19 @@ pub fn Monitor.note_arrival(edit self) { @gone_since = none }
 
 // Ends the log of a port that's due to be forgotten. Returns false if it has to be kept after all.
 pub fn Monitor.sign_off(edit self, top: Path) -> Bool {
+  // What's held is logged first, and the port is forgotten exactly if its folder is then gone.
+  claim before driver.glimpse_port(_, name) { name == old @name and Monitor.flush called }
+  claim before report.forgotten(name) {
+    name == old @name and last driver.glimpse_port returned :gone
+  }
+
+  claim driver.glimpse_port.calls.size == 1
+  claim report.forgotten.calls.size == if driver.glimpse_port returned :gone { 1 } else { 0 }
+
+  // It's kept if a line has been lost, so that the next run can log what it owes.
+  claim result == (report.forgotten called and last Delivery.has_lost_line returned false)
+  claim after report.forgotten returned _ { Delivery.has_lost_line called }
+
   // With a short --forget, growth may still be held.
   @flush()
 

@@ -298,5 +298,20 @@ fn Watcher.is_long_gone(self, watched: Monitor, now: MonotonicTime) -> Bool {
 }
 
 fn Watcher.forget_if_due(edit self, name: Str, now: MonotonicTime) {
+  require @monitors.has(name)
+
+  // A port is signed off exactly when there's a --forget, and it has been gone for that long.
+  spec watched = old @monitors[name]
+  claim (Monitor.sign_off called)
+    == (watched.is_port
+      and (old @options).forget is some(absence)
+      and watched.gone_since is some(since)
+      and since + absence <= now)
+
+  // Nothing is left of a forgotten port for a delta to count from, or for the state file.
+  claim if Monitor.sign_off returned true {
+    identical(@monitors[name], Monitor.new(name, @options.settle, @options.limit_for(name)))
+  }
+
   if @is_long_gone(@monitors[name], now) and @monitors[name].sign_off(@top) { @start_afresh(name) }
 }
