@@ -1854,3 +1854,38 @@ test "a time to forget that's longer than any run never comes" with scenarios {
     expect run.log_after(1m) + run.stop() == a_is_gone
   })
 }
+
+// A port gets errors, and its folder is then away. The watcher may be restarted meanwhile.
+data Outing { errors: Few, away: Tenths, away_in_next_run: Tenths? }
+
+type Outings = List<Outing> where it.size <= 4
+
+test "however a port comes and goes, its deltas are the errors that happened" (outings: Outings)
+    with scenarios {
+  with_machine(() => {
+    options = "--forget 550ms --settle 1s"
+    var run = start_on_a_and_b(options), parity = 40
+    for outing in outings {
+      parity += outing.errors
+      set("a/parity", parity)
+      wait(20ms)
+      unplug("a")
+      var log = run.log_after(100ms * outing.away), longest_away = outing.away
+      if outing.away_in_next_run is some(away) {
+        log.add("\n{run.stop()}\n")
+        run = start_with_state(options)
+        log.add(run.log_after(100ms * away + 10ms))
+        longest_away = max(longest_away, away)
+      }
+
+      // After that long it's another adapter, which starts from 0.
+      times_forgotten = if longest_away >= 6 { 1 } else { 0 }
+      if times_forgotten == 1 { parity = 0 }
+      plug_in("a", parity)
+      later = run.log_after(2s)
+      expect log.count("forgotten") == times_forgotten and not later.contains("forgotten")
+      expect later.count("baseline") == times_forgotten
+      expect sum_of_deltas("{log}\n{later}") == outing.errors
+    }
+  })
+}
