@@ -34,6 +34,7 @@ The log goes to standard error, as JSON lines. Each also has a `time`, which is 
 | `--window DURATION` | 60s | The time over which errors are counted |
 | `--settle DURATION` | 100ms | The longest that a reload takes to change a port's five files. Growth is held this long. A reload that takes longer may be logged as a wrap, or counted twice |
 | `--state FILE` | | Remember in FILE what has been logged, and carry on from there at the next start |
+| `--forget DURATION` | | Forget a port once its folder has been gone for this long, which has to be more than 0s |
 
 Set `LOG_LEVEL=warn` for the warnings alone. The watcher runs until it gets a signal, and then ends
 by that signal, even if its log has failed or its reader has stalled. Otherwise it exits with:
@@ -56,6 +57,7 @@ isn't noticed until there's a line to write, and a line that `LOG_LEVEL` leaves 
 | `wrap`, `reload` | A total fell in the same generation, or the generation changed. The deltas follow |
 | `over threshold`, `back within threshold` | A port's rate crossed its threshold. There's one line for each crossing |
 | `unreadable`, `readable again` | A port's files have been missing or garbled for a second, or are mended |
+| `forgotten` | A port's folder has been gone for as long as `--forget` says |
 | `events lost` | The system dropped events, so every port is read again |
 | `watch lost`, `watching again` | The folder was replaced or can't be watched any more, or is watched again |
 | `no such port yet` | `--port` names a port that isn't there at the start, and isn't in the state file |
@@ -71,11 +73,12 @@ window has changed, its rate starts from 0.
 
 FILE is created if it doesn't exist, and its folder has to. It's locked while the watcher runs, and
 replaced whole at most four times a second, when something has changed. A port that's gone stays in
-it. To start afresh, stop the watcher and remove FILE.
+it until it's forgotten. To start afresh, stop the watcher and remove FILE.
 
 After a stop by signal, with the log and FILE working, nothing is repeated. These are the limits:
 - **After any other end, such as SIGKILL or a dead or stalled log, the next run may repeat the last
-  second of lines that were written.** That includes a `baseline`, which starts afresh.
+  second of lines that were written.** That includes a `baseline`, which starts afresh, and a
+  `forgotten`, whose port is resumed with its old totals.
 - **If saves were failing at the end, it may repeat everything since the last save.**
 - **If the driver's generation starts again at each boot, its reset can look like a wrap.** Keep
   FILE where a boot clears it, such as under /run.
@@ -115,7 +118,21 @@ The files can't tell a wrap from a reset here either, which leaves two more limi
 - **A wrap just before a port goes for good is never logged,** since a fall isn't a wrap until the
   same generation is read again.
 - **A port that comes back with the same generation and a lower total has wrapped.** So if it's
-  plugged in again and starts from 0 with no reload, up to 2^32 errors are logged.
+  plugged in again and starts from 0 with no reload, up to 2^32 errors are logged, unless it has
+  been forgotten.
+
+With `--forget DURATION`, a port whose folder has been gone for that long is `forgotten`, and leaves
+the state file. Any rise that's still held is logged first. If the name comes back it's a new port,
+with a new `baseline` and the same `--port` threshold. While the driver's whole folder is missing,
+its ports are gone too, but a port whose files are only missing or garbled isn't. The time starts
+again whenever the folder is seen, or the watcher can't look for it. These are the limits:
+- **Time before the run doesn't count.** It counts from when this run first finds the folder gone,
+  so a run that's shorter than DURATION forgets nothing. A name that's reused between two runs is
+  compared with its old totals, and so is one that's reused while the watcher is stalled.
+- **A folder that comes and goes unseen doesn't start the time again.** That can happen between two
+  polls while the watch is lost, among lost events, or once the watcher has been told to stop.
+- **If the log dies before `forgotten` is written, the port stays in the state file,** and the next
+  run counts the time afresh.
 
 ## What's proved
 **The formula** (src/counters.stet)
@@ -178,6 +195,14 @@ The files can't tell a wrap from a reset here either, which leaves two more limi
   Restoring never gives a warning.
 - A new state file only gets its name after it has been locked, written and synced.
 
+**Forgetting** (src/monitor.stet, src/watcher.stet)
+- A port's time away counts from the first reading that finds no folder, and ends at any reading
+  that finds otherwise.
+- A port is only `forgotten` if there's a `--forget`, its time away has reached that by the time
+  that the event loop gives, and one more look finds no folder. The rises that it holds are passed
+  on to the log before that look.
+- Unless the log has died by then, the port is left just as one that has never been read.
+
 ## What's only tested
 That a reload misses only the errors that are listed above, and how soon growth is logged.
 src/tracker.tests draws reloads in any order, with totals near 0 and near a wrap, mixes in failed
@@ -202,5 +227,10 @@ between runs, when saves are made, and which state files are accepted or refused
 src/tracker.tests is also given to a tracker that has just been saved and restored, and has to find
 the same. src/main.tests stops, kills and cuts the power at drawn times, and loses each kind of line
 in turn. test/restart.py uses real logs, failing saves, rival watchers and 2,000 ports.
+
+That the event loop forgets a port neither early nor late, and that it leaves the state file. So are
+what counts as a missing folder, and that the time starts again when a folder comes and goes between
+two readings. src/main.tests draws absences and restarts, and loses each of a port's last lines in
+turn. test/forget.py uses real folders, a paused watcher, a blocked log and 2,000 ports.
 
 That the clock never runs backward is checked at run time.
