@@ -135,43 +135,50 @@ again whenever the folder is seen, or the watcher can't look for it. These are t
   run counts the time afresh.
 
 ## What's proved
+The proofs are about one port's readings within one run, and about the pieces of saving and
+restoring. The event loop that joins them up, and a restart as a whole, are only tested. Growth is
+*held* while a reload could still explain it, and then *passed on* to the log.
+
 **The formula** (src/counters.stet)
 - The delta between two readings is never negative. It's the new total if the generation changed,
   the new total plus 2^32 minus the old one if the total fell, and otherwise the difference.
-- By that formula, a counter's deltas add up to its true growth over any run of readings, with any
-  wraps and reloads, if it grows by less than 2^32 between readings and no reading catches a reload
-  halfway.
+- By that formula, a counter's deltas add up to its true growth, with any wraps and reloads, apart
+  from errors between a load's last reading and the reload. This assumes that it grows by less than
+  2^32 between readings, that only a reload resets it, and that no reading catches a reload halfway.
 
 **What a port's readings are taken to mean** (src/tracker.stet)
-- Away from a reload, all the growth and every wrap since the last reading is either passed on to
-  the log or held, and none of it twice. Once a new load's wait is over, a reading passes on all
-  that has been held for a settling time.
+- Away from a reload, all growth and every wrap is either passed on or held, and none of it twice.
+  A reading passes on all that has been held for a settling time, unless a reload is settling.
 - A total that fell is called a wrap only once the same generation is read, a whole settling time
   later. A load's first totals are those that were read after it had settled.
 - Once a whole reading has a new generation, there's one `reload` when that has settled, or at a
   stop, whether or not the port can still be read. Nothing else gives one.
-- When a new load is read and has settled, its deltas since the `reload`, logged or held, add up to
-  its total, less any of it that a failed reading or a stop had logged early. In two cases it's
-  only proved that none of the total is lost, and none counted twice: with `--settle 0s`, and if the
-  total falls at that reading, after a failed one gave the `reload`.
-- No rise that's read after the baseline is discarded, even around a reload.
-- A failed reading discards no growth. Unless a new load is awaited, it passes on every rise that's
+- Once a new load has settled and is read, its deltas add up to its total. That counts those that
+  are still held, and any that a failed reading or a stop had logged early. With `--settle 0s`, or
+  if the total falls after a failed reading gave the `reload`, it's only proved that none of the
+  total is lost or counted twice.
+- Every rise that's read after the baseline is passed on or held. But one just before a reload may
+  be taken as part of the new load's total, so errors can be missed, as "Around a reload" says.
+- A failed reading discards no growth. Unless a reload is settling, it passes on every rise that's
   due, and every wrap too if the generation can still be read and is the same.
 - A stop passes on every rise that's held, and calls nothing a wrap.
 
-**No error is counted twice** (src/audit.stet)
-- Over any run of readings, failed readings and stops, a counter's deltas never add up to more
-  errors than have happened since the baseline. That covers any totals, wraps and order of writing.
-  If the baseline catches a reload halfway, the new load's errors count from 0.
-- This assumes that generations go up, that each reload ends within the settling time and before the
-  next begins, and that neither of the two cases above occurs.
+**No more errors are counted than happened** (src/audit.stet)
+- Within a run, a counter's deltas never add up to more errors than have happened since the
+  baseline. That covers failed readings, a stop, and any totals, wraps and order of writing. If the
+  baseline catches a reload halfway, the new load's errors count from 0.
+- This assumes that only a reload resets a total, so **it doesn't cover a port that's plugged in
+  again and starts from 0 with the same generation.** It also assumes that generations go up, and
+  that each reload ends within the settling time and before the next begins. And it leaves out the
+  two cases at the end of "Around a reload", in which a total is counted twice.
 
 **Warnings** (src/monitor.stet, src/alarm.stet)
-- Each delta that's passed on is logged once. Unless the log has died, the port's alarm is given the
-  sum of those deltas, over all four counters, and nothing else. It has the port's own threshold, or
-  else the common one.
+- Each delta that's passed on is logged once. Unless the log has died, those deltas count toward the
+  port's rate, over all four counters, and nothing else does.
+- A port is held to its own threshold, or else the common one. For a port from the state file,
+  that's only tested.
 - Each time that the watcher looks at a port with a working log, it counts the window's errors.
-  It warns exactly when that count has gone over the threshold since the last look, and gives an
+  It warns exactly when that count is over the threshold and wasn't at the last look, and gives an
   all-clear exactly when it has come back. Errors count from when they're logged, so those that
   built up during an outage can warn, however slowly they came.
 
@@ -180,27 +187,28 @@ again whenever the folder is seen, or the watcher can't look for it. These are t
   newline. The generation was the same before and after the four totals.
 
 **Writing the log** (src/strict_log.stet)
-- Each record that this log is given, and that its level keeps, is passed to standard error once,
-  with its newline, until a write fails. The log is marked dead exactly then, and writes no more.
-  That the watcher uses it for every line until a stop, and ends when it's dead, is only tested.
+- Each line that `LOG_LEVEL` keeps is written to standard error once, with its newline, until a
+  write fails. The log counts as dead exactly then, and nothing more is written. That every line
+  until a stop goes this way, and that a dead log ends the watcher, is only tested.
 
 **Carrying on** (src/monitor.stet, src/monitor_saving.stet, src/alarm.stet, src/state_file.stet)
-- If the log has lost a line by the time a reading's lines have been given to it, they're all kept
-  as owed, and neither the rate nor the totals that deltas count from have moved. A crossing,
-  `unreadable` or `readable again` is kept as owed in the same way.
-- What's owed is in what a port saves, and is still owed when the port is restored. The growth that
-  was held is restored as it was saved, apart from its times.
-- A port is saved as warned exactly when its rate is over its threshold. Each saved error is counted
-  once in the restored rate, at its own time or else the start's, or none if the limit has changed.
-  Restoring never gives a warning.
+- If the log dies before all of a reading's lines are written, they're all *owed* to the next run,
+  and neither the rate nor the totals that deltas count from have moved. So is a warning, an
+  all-clear, an `unreadable` or a `readable again` that isn't written.
+- If a port is saved and restored, it still owes the same lines.
+- Held growth that was saved is restored, apart from its times. Each saved error counts once in the
+  restored rate, unless the threshold or the window has changed. That the save has all of the held
+  growth, and the right errors and times, is only tested.
+- A port is saved as warned exactly when its rate is over its threshold. Restoring its rate never
+  gives a new warning.
 - A new state file only gets its name after it has been locked, written and synced.
 
 **Forgetting** (src/monitor.stet, src/watcher.stet)
 - A port's time away counts from the first reading that finds no folder, and ends at any reading
   that finds otherwise.
-- A port is only `forgotten` if there's a `--forget`, its time away has reached that by the time
-  that the event loop gives, and one more look finds no folder. The rises that it holds are passed
-  on to the log before that look.
+- A port is only `forgotten` once its time away has reached `--forget`, and one more look finds no
+  folder. The rises that it holds are passed on first. That the event loop reads the right time for
+  this is only tested.
 - Unless the log has died by then, the port is left just as one that has never been read.
 
 ## What's only tested
