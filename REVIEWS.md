@@ -93,3 +93,81 @@ In all of them, the port starts with `parity` 40 unless another total is given.
 12. **A second Ctrl-C, 200ms or more after the first, ends the watcher at once,** which neither page
     mentions. With `--settle 1s` and a wrap held, a rise of 20 and its warning were never logged.
     That's the signal library's way, but rule 7 in NOTES.md has no exception for it.
+
+## 2027-01-07, a second review, of 1bf1dc9
+I found one more bug, in `--forget`. The code hasn't changed since the review above, so its two bugs
+are still open. The numbers here go on from its own.
+
+I ran the built program on real files, and tried what that review didn't:
+- Denied access to the driver's folder, a port, the state file and its folder, at the start and
+  later. For this I ran without root's right to override permissions.
+- About 130 runs in which a real system call was made to fail, in watching, listing, opening,
+  locking, saving or logging. No error after a port's baseline was lost or repeated.
+- Drivers that write in place, truncate or rename as fast as they can, on ext4 and tmpfs, with up to
+  five million writes. A state file of 8 MB, and a stop while `--settle 20s` held a busy port's
+  growth. The deltas added up exactly.
+- `--forget` while the watcher is behind with its events. 100 replacements of the driver's folder,
+  with 3,000 port names, which leaked no memory or descriptors.
+- 4,000 stops on a loaded machine, which all ended by the signal. Ctrl-C on a whole pipeline,
+  `nohup`, a rival watcher during a stop, and odd ways to write the options, paths and `LOG_LEVEL`.
+
+### Bug 3: a watcher that's behind forgets a port too early, and its next errors are lost
+Port a goes away, and comes back briefly while the watcher is paused or held up by its log. The
+other 48 ports' files are rewritten once a second. In bash, in an empty folder, with W as the built
+program:
+
+    for p in a p{1..48}; do
+      mkdir -p d/$p
+      for f in breaks framing parity overruns generation; do echo 0 > d/$p/$f; done
+    done
+    $W d --forget 10s 2>log & w=$!
+    sleep 1; mv d/a .; sleep 2; kill -STOP $w
+    for s in {1..10}; do for f in d/p*/[bfpo]*; do echo 0 > $f; done; sleep 1; done
+    mv a d; sleep 0.5; mv d/a .; kill -CONT $w
+    sleep 1; echo 500 > a/parity; mv a d; sleep 1; kill $w; wait
+    grep -v '"port":"p' log
+
+**Right:** a has `readable again`, a delta of 500 and `over threshold`, since its second absence
+lasted one second. The ticket and rule 15 say that a port is never forgotten before it has been gone
+for DURATION. README.md lets off a visit only while the watch is lost, among lost events or at a
+stop, and the log has no `watch lost` or `events lost`. If the other ports are left alone, the
+program does give this answer.
+
+**Seen:** a is `forgotten` as soon as the watcher goes on, when its folder has been gone for under a
+second, in three runs of three. It then gets a `baseline` with `parity` 500, so the 500 errors have
+no delta and no warning. It happened with 1,920 writes to other ports during the pause, and not with
+1,000. It also happened with no pause, when those 48 ports' totals rose each second:
+- With a log that's read at 20 lines a second, and `--forget 30s`. a was back for two seconds, 25
+  seconds after it first went. It was forgotten 16 and 14 seconds after it went again, in two runs
+  of two.
+- With a log that wasn't read for 22 seconds, and `--forget 20s`. a was forgotten at once when the
+  reader went on, just after a visit of half a second.
+
+### For the owner to decide
+I saw each of these. None plainly breaks a rule, but each could hurt.
+
+13. **Ctrl-C on `$W d --state s 2>&1 | reader` can lose errors for good.** A line counts as logged
+    once it's in the pipe, even if the reader ends without reading it. With a small Python reader,
+    and a rise of 50 just before the Ctrl-C, neither run's log had the delta in about half of the
+    tries. It never happened with `cat` or `tee`. A reader that dies with lines unread loses them
+    too, warnings included. Should README.md give this as a limit?
+14. **After exit code 3, the next run's first line can be spoiled.** The log may end with part of a
+    line, as README.md says, and a run that appends to that file starts on the same line. With
+    `LOG_LEVEL=warn`, that was the owed `over threshold`, in a line that isn't JSON.
+15. **A state file in a folder that can't be written is accepted,** if the file itself exists and
+    can be. No save can work, so each run warns `state not saved`, and logs the same deltas and
+    warning again. README.md gives exit code 4 for a file that "can't be read, written or created".
+    Should this be refused at the start?
+16. **A port whose four files are rewritten without a rest can hardly be read,** since one of them
+    is nearly always empty. With a writer for each file, there were `unreadable` warnings, and up to
+    7.5 seconds between deltas. Rule 7 says "however busy the port is", but counts from the reading.
+    It didn't happen with a rest of 1ms, or with one writer for all four.
+17. **Errors before a port's `baseline` are never logged,** and that can be a long time. `parity`
+    rose to 500 half a second after a start with `--settle 3s`, and there was no delta or warning.
+    It was the same for a port that lacked `overruns` from the start until after the rise.
+18. **A high threshold with a long window makes the saves large.** With `--threshold 1000000
+    --window 24h` and 48 very busy ports, FILE grew by about 6 bytes for each delta, to 8.5 MB, and
+    the watcher wrote 1.8 GB in 100 seconds. Neither page mentions this.
+19. **A change to FILE during a run isn't noticed.** An unrelated file that was moved to its name
+    was overwritten with no warning. When FILE was emptied in place and the ports were quiet, a stop
+    left it empty, and the next run exited with 4.
