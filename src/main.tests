@@ -1376,6 +1376,48 @@ test "whichever line a stop loses, the next run logs the rest" with scenarios {
   })
 }
 
+// What a counter does just before a stop. It starts three errors short of a wrap.
+type Move = stay | rise | wrap
+
+data Upset { moves: [Move; 4], is_reloaded: Bool }
+
+// Returns the lines about errors that a stop and the next two runs log, if this line is lost.
+fn lines_from_stop(upset: Upset, lost: Int, gap: Duration) -> List<Text> {
+  var log = ""
+  with_line_lost(lost, "info", () => {
+    load("ttyS0", 1, 4_294_967_293)
+    var run = start_with_state()
+    _ = run.log_after(1s)
+    for i, counter in ["breaks", "framing", "parity", "overruns"] {
+      if upset.moves[i] is :rise { set("ttyS0/{counter}", 4_294_967_295) }
+      if upset.moves[i] is :wrap { set("ttyS0/{counter}", 2) }
+    }
+
+    if upset.is_reloaded { set("ttyS0/generation", 2) }
+    log.add(run.stop())
+    wait(gap)
+    log.add("\n{short_run()}\n{short_run()}")
+  })
+
+  log.lines().filter_map(line => {
+    if line.is_empty() or line.contains("resumed") or line.contains("back within") { return none }
+    copy line
+  })
+}
+
+test "wherever a stop's log is cut off, the next run logs just the rest, however much later" (
+  upset: Upset,
+  cut: Size,
+  is_late: Bool,
+) with scenarios {
+  gap = if is_late { 2m } else { 0s }
+  whole = lines_from_stop(upset, lost: 0, gap)
+  if whole.is_empty() { return }
+
+  // The first line is the baseline.
+  expect lines_from_stop(upset, lost: 2 + cut % whole.size, gap) == whole
+}
+
 // Kills the watcher, and returns the rest of its log.
 fn Run.kill(edit self) -> Text {
   @process.signal(:kill)

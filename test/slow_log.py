@@ -1,7 +1,7 @@
 #!/usr/bin/env python3
 """Stops the built program while its log is read slowly, and adds up that log and the next run's."""
-import collections, concurrent.futures, contextlib, json, os, pty, signal, subprocess, tempfile
-import threading, time
+import collections, concurrent.futures, contextlib, fcntl, json, os, pty, random, signal, socket
+import subprocess, tempfile, threading, time
 
 COUNTERS = ["breaks", "framing", "parity", "overruns"]
 WRAP = 2**32
@@ -9,6 +9,16 @@ WRAP = 2**32
 
 def pipe():
     return os.pipe()
+
+
+def small_pipe():
+    reading, writing = os.pipe()
+    fcntl.fcntl(writing, fcntl.F_SETPIPE_SZ, 4096)
+    return reading, writing
+
+
+def socket_pair():
+    return [end.detach() for end in socket.socketpair()]
 
 
 def terminal():
@@ -151,18 +161,33 @@ def wraps_that_settle_late():
     lab.expect_all_logged_once()
 
 
+def drawn_stops(make_log, seed):
+    """Two runs in a row are stopped, at any point and with any backlog."""
+    rng = random.Random(f"{make_log.__name__} {seed}")
+    lab = Lab(rng.choice([12, 48, 120]), parity=rng.choice([0, WRAP - 6]))
+    for total in [5, 9]:
+        # Only a terminal can be left with part of a line, and README.md gives the rate for that.
+        rate = rng.choice([10, 40, 400] if make_log is terminal else [0.1, 3, 20, 400])
+        with lab.slow_run(make_log, rate, settle=rng.choice([0, 0.1, 2])):
+            time.sleep(rng.random())
+            lab.set_totals(total)
+            time.sleep(rng.random())
+    lab.expect_all_logged_once()
+
+
 CASES = [
     (steady_errors,),
     (wraps_that_settle_late,),
     (one_burst, 200, pipe, 20),
     (one_burst, 48, terminal, 10),
+    *[(drawn_stops, log, seed) for log in [small_pipe, socket_pair, terminal] for seed in range(4)],
 ]
 
 # A signal that this script was told to ignore would be ignored by the watcher too.
 signal.signal(signal.SIGTERM, signal.SIG_DFL)
 
 # The cases mostly wait, so they run side by side.
-with concurrent.futures.ThreadPoolExecutor(8) as pool:
+with concurrent.futures.ThreadPoolExecutor(len(CASES)) as pool:
     outcomes = [(case, pool.submit(*case)) for case in CASES]
 
 failures = [f"{case}: {done.exception()!r}" for case, done in outcomes if done.exception()]
