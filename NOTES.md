@@ -89,7 +89,8 @@ With `--state FILE`:
   logged so again while it stays that way, and gets `readable again` once it's mended.
 - A port is in FILE once its `baseline` is written. A line that `LOG_LEVEL` leaves out is written.
 - All the `resumed` lines come first, and then any lines that the last run still owed. If only some
-  of one reading's `wrap`, `reload` and `delta` lines were written, they're all owed.
+  of one reading's `wrap`, `reload` and `delta` lines were written, just the rest are owed. All of
+  that reading's errors then count toward the rate from when its last line is logged.
 - An owed warning is logged as it was, with its own window, threshold and errors, however late.
 - Errors from earlier runs count toward the rate until they're a window old, by the calendar clock.
   Those dated in the future count as if logged at the start.

@@ -173,8 +173,8 @@ restoring. The event loop that joins them up, and a restart as a whole, are only
   two cases at the end of "Around a reload", in which a total is counted twice.
 
 **Warnings** (src/monitor.stet, src/alarm.stet)
-- Each delta that's passed on is logged once. Unless the log has died, those deltas count toward the
-  port's rate, over all four counters, and nothing else does.
+- Each delta that's passed on is given to the log once. As soon as none is owed, those deltas count
+  toward the port's rate, over all four counters, and nothing else does.
 - A port is held to its own threshold, or else the common one. For a port from the state file,
   that's only tested.
 - Each time that the watcher looks at a port with a working log, it counts the window's errors.
@@ -192,10 +192,11 @@ restoring. The event loop that joins them up, and a restart as a whole, are only
   until a stop goes this way, and that a dead log ends the watcher, is only tested.
 
 **Carrying on** (src/monitor.stet, src/monitor_saving.stet, src/alarm.stet, src/state_file.stet)
-- If the log dies before all of a reading's lines are written, they're all *owed* to the next run,
-  and neither the rate nor the totals that deltas count from have moved. So is a warning, an
-  all-clear, an `unreadable` or a `readable again` that isn't written.
-- If a port is saved and restored, it still owes the same lines.
+- A `wrap`, `reload` or `delta` is *owed* to the next run exactly if the log had lost a line once
+  it was given that one. So is a warning, an all-clear, an `unreadable` or a `readable again`. While
+  a port owes any of the first three, its rate doesn't move, and each of its errors is still to be
+  counted once.
+- If a port is saved and restored, it still owes the same lines, and has the same errors to count.
 - Held growth that was saved is restored, apart from its times. Each saved error counts once in the
   restored rate, unless the threshold or the window has changed. That the save has all of the held
   growth, and the right errors and times, is only tested.

@@ -14,7 +14,8 @@ import ./tracker { Tracker }
 import ./watcher { Watcher }
 
 // So the claims on these functions cover every delta and every warning of the rate.
-claim never uses report.growth except [Monitor.log]
+claim never uses report.growth except [Monitor.write]
+claim never uses Monitor.write except [Monitor.log]
 claim never uses report.crossing except [Monitor.announce]
 claim never uses Alarm.update except [Monitor.log, Alarm.restore]
 claim never uses Monitor.log except [Monitor.check, Monitor.flush, Monitor.log_owed]

@@ -1349,11 +1349,7 @@ test "whichever line is lost, a restart gives the lines that one run would have"
   level = each("info", "warn")
   lost = each(1..=tour_log.size)
   with_line_lost(lost, level, () => {
-    var lines = tour_with_restarts()
-
-    // A wrap is logged again if its delta was lost.
-    if level == "info" and lost == 3 { expect lines.remove(1).starts_with("info wrap") }
-    expect lines == tour_log.filter(line => {
+    expect tour_with_restarts() == tour_log.filter(line => {
       line.contains("port=ttyS0") and (level == "info" or line.starts_with("warn"))
     })
   })

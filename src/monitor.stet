@@ -1,7 +1,7 @@
 // Looks after one port: reads its files, and logs what has happened.
+import logging
 import tasks
 import ./alarm { Alarm, Crossing, Limit, SavedAlarm }
-import ./backlog { Growth }
 import ./counters { Reading }
 import ./driver { Unreadable }
 import ./report
@@ -34,6 +34,8 @@ pub type Monitor {
   // What a dead log didn't take. The next run logs the notices, and then the findings.
   owed_notices: List<Notice> = [],
   owed_findings: List<Finding> = [],
+  // The errors of a reading's first deltas. They count toward the rate along with its owed ones.
+  uncounted_errors: Size = 0,
   // False while the name has never been a folder, as with a plain file beside the ports.
   pub readonly is_port: Bool = false,
 }
@@ -160,42 +162,39 @@ fn Monitor.take_sample(edit self, top: Path) -> List<Finding> {
   @tracker.add(sample)
 }
 
-spec fn growths_in(findings: [Finding]) -> [Growth] {
-  findings.flat_map(finding => if finding is :growth(growth) { [growth] } else { [] })
+spec fn errors_in(findings: [Finding]) -> Int {
+  findings.sum(finding => if finding is :growth(growth) { growth.errors } else { 0 })
 }
 
-spec fn were_findings_lost() -> Bool { Delivery.has_lost_line.calls.first()?.result == true }
-
-// Logs the findings, and counts their errors toward the port's rate. If a line is lost, they're all
-// owed instead.
+// Logs the findings, and counts their errors toward the port's rate. If a line is lost, the rest
+// are owed. The counting then waits for them, so that it gives the warning that it would have.
 fn Monitor.log(edit self, findings: [Finding]) {
-  // Each growth is logged once, in order, under this port's name.
-  spec growths = growths_in(findings)
-  claim report.growth.calls.size == growths.size
-  claim before report.growth(name, growth) {
-    name == old @name and growths.get(report.growth.calls.size) == growth
+  // Each finding is given to the log once, in order, and just what the log didn't take is owed.
+  claim Monitor.write.calls.size == findings.size
+  claim before Monitor.write(writer, finding) {
+    writer.name == old @name and findings.get(Monitor.write.calls.size) == finding
   }
 
-  // Unless a line was lost, the alarm is then given the sum of those deltas, over all four
-  // counters, and nothing else.
-  claim Alarm.update.calls.size == if were_findings_lost() { 0 } else { 1 }
+  claim @owed_findings
+    == old @owed_findings + Monitor.write.calls.filter_map(call => try call.result)
+
+  // Unless something is owed, the alarm is then given the sum of the deltas that it hasn't had,
+  // over all four counters, and nothing else.
+  spec to_count = old @uncounted_errors + errors_in(findings)
+  claim Alarm.update.calls.size == if @owed_findings.is_empty() { 1 } else { 0 }
   claim before Alarm.update(updated, now, errors) {
     identical(updated, old @alarm)
-      and errors == growths.sum(growth => growth.errors)
+      and errors == to_count
       and last Clock.monotonic() returned time
       and time == now
   }
 
-  // The findings only count as logged if no line had been lost once they were all given to the log.
-  claim before Delivery.has_lost_line() {
-    report.growth.calls.size == growths.size
-      and report.reload.calls.size == findings.count(finding => finding is :reload(_, _))
-  }
-
-  claim Delivery.has_lost_line called
-  claim @owed_findings == old @owed_findings + if were_findings_lost() { findings } else { [] }
-  claim if were_findings_lost() {
-    @counts_from == old @counts_from and identical(@alarm, old @alarm)
+  // Otherwise each of those errors is still to be counted, once.
+  claim if @owed_findings.is_empty() {
+    @uncounted_errors == 0
+  } else {
+    identical(@alarm, old @alarm)
+      and @uncounted_errors + errors_in(@owed_findings) == to_count + errors_in(old @owed_findings)
   }
 
   // A crossing is logged exactly when the alarm gives one.
@@ -209,39 +208,53 @@ fn Monitor.log(edit self, findings: [Finding]) {
 
   claim after Alarm.update returned some(_) { report.crossing called }
 
-  // Each `reload` is logged too.
-  claim report.reload.calls.size == findings.count(finding => finding is :reload(_, _))
-  claim before report.reload(name, from, to) {
-    name == old @name and findings.has(:reload(from, to))
-  }
-
-  var errors = 0
+  var logged = List<Finding>()
   for at, finding in findings {
-    invariant report.growth.calls.size == growths_in(findings[..at]).size
-    invariant errors == growths_in(findings[..at]).sum(growth => growth.errors)
-    invariant report.reload.calls.size == findings[..at].count(done => done is :reload(_, _))
+    invariant Monitor.write.calls.size == at
+    invariant @owed_findings
+      == old @owed_findings + Monitor.write.calls.filter_map(call => try call.result)
+    invariant @uncounted_errors + errors_in(@owed_findings)
+      == old @uncounted_errors + errors_in(old @owed_findings) + errors_in(findings[..at])
 
-    prove growths
-      == growths_in(findings[..at]) + growths_in([finding]) + growths_in(findings[at + 1..])
-    match finding {
-      :baseline(first) => report.baseline(@name, first)
-      :reload(from, to) => report.reload(@name, from, to)
-      :growth(growth) => {
-        report.growth(@name, growth)
-        errors += growth.errors
-      }
+    if @write(finding) is some(rest) {
+      @owed_findings.push(rest)
+    } else {
+      logged.push(finding)
+      if finding is :growth(growth) { @uncounted_errors += growth.errors }
     }
   }
 
-  if Delivery.has_lost_line() {
-    @owed_findings.extend(findings)
-    return
-  }
-
-  @advance_totals(findings)
-  if @alarm.update(Clock.monotonic(), errors) is some(crossing) {
+  @advance_totals(logged)
+  if not @owed_findings.is_empty() { return }
+  if @alarm.update(Clock.monotonic(), replace(edit @uncounted_errors, 0)) is some(crossing) {
     @announce(:crossing(crossing, @alarm.limit))
   }
+}
+
+// Returns what's left of the finding, if one of its lines is lost.
+fn Monitor.write(self, finding: Finding) -> Finding? {
+  // A growth or a `reload` is given to the log once, under this port's name.
+  claim report.growth.calls.size == if finding is :growth(_) { 1 } else { 0 }
+  claim report.reload.calls.size == if finding is :reload(_, _) { 1 } else { 0 }
+  claim before report.growth(name, growth) { name == @name and finding == :growth(growth) }
+  claim before report.reload(name, from, to) { name == @name and finding == :reload(from, to) }
+
+  // It only counts as logged if no line had been lost after that. What's left has all its errors.
+  claim before Delivery.has_lost_line() { logging.log called }
+  claim (result is none) == (last Delivery.has_lost_line returned false)
+  claim if result is some(rest) {
+    errors_in([rest]) == errors_in([finding]) and (finding is :growth(_) or rest == finding)
+  }
+
+  claim every report.growth returned left { result == left.map(rest => Finding.growth(rest)) }
+
+  match finding {
+    :baseline(first) => report.baseline(@name, first)
+    :reload(from, to) => report.reload(@name, from, to)
+    :growth(growth) => return :growth(try report.growth(@name, growth))
+  }
+
+  if Delivery.has_lost_line() { finding } else { none }
 }
 
 fn Monitor.announce(edit self, notice: Notice) {
@@ -265,13 +278,27 @@ fn Monitor.announce(edit self, notice: Notice) {
 
 // Around a reload the lines don't show all that has been counted, so the tracker is asked. That
 // adds up its whole backlog, which is too slow to do at every reading of a busy port.
-fn Monitor.advance_totals(edit self, findings: [Finding]) {
-  @counts_from = moved_by(@counts_from, findings)
-  if @was_reloading or findings.any(finding => finding is :reload(_, _)) {
-    @counts_from = @tracker.counts_from() else @counts_from
+fn Monitor.advance_totals(edit self, logged: [Finding]) {
+  @counts_from = moved_by(@counts_from, logged)
+  if @was_reloading or logged.any(finding => finding is :reload(_, _)) {
+    @counts_from = @counts_from_by_tracker() else @counts_from
   }
 
   @was_reloading = @tracker.has_new_generation()
+}
+
+// The tracker takes the owed findings as logged, so this leaves them out again. It's none while a
+// `baseline` or a `reload` is still to come.
+fn Monitor.counts_from_by_tracker(self) -> Reading? {
+  if @owed_findings.any(finding => finding is :reload(_, _)) { return none }
+  shown = try @counts_from
+  with_owed = try moved_by(shown, @owed_findings)
+  (try @tracker.counts_from()).map_totals((counter, total) => {
+    if total == with_owed.total(counter) { return shown.total(counter) }
+
+    // More is owed than the new load has only if some was the old load's, and that comes first.
+    total.saturating_sub(with_owed.total(counter) -% shown.total(counter))
+  })
 }
 
 // What deltas count from once these findings are logged, as far as their lines show.

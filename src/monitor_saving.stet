@@ -8,6 +8,7 @@ pub data SavedPort {
   is_unreadable: Bool,  // whether that has been announced
   owed_notices: List<Notice>,
   owed_findings: List<Finding>,
+  uncounted_errors: Size = 0,
 }
 
 // Whether this differs from an earlier save in nothing that the next run would notice.
@@ -18,7 +19,9 @@ pub fn SavedPort.has_only_aged(self, earlier: SavedPort) -> Bool {
 // There's nothing to save until the baseline is logged.
 pub fn Monitor.saved(self, origin: MonotonicTime) -> SavedPort? {
   claim if result is some(port) {
-    port.owed_findings == @owed_findings and port.owed_notices == @owed_notices
+    port.owed_findings == @owed_findings
+      and port.owed_notices == @owed_notices
+      and port.uncounted_errors == @uncounted_errors
   }
 
   SavedPort {
@@ -28,6 +31,7 @@ pub fn Monitor.saved(self, origin: MonotonicTime) -> SavedPort? {
     is_unreadable: @trouble?.is_reported == true,
     owed_notices: @owed_notices,
     owed_findings: @owed_findings,
+    uncounted_errors: @uncounted_errors,
   }
 }
 
@@ -48,6 +52,7 @@ pub fn Monitor.restore(
       and restored.alarm.limit == limit
       and restored.counts_from == saved.counts_from
       and restored.owed_findings == saved.owed_findings
+      and restored.uncounted_errors == saved.uncounted_errors
       and restored.owed_notices.first_items(saved.owed_notices.size) == saved.owed_notices
   }
 
@@ -66,6 +71,7 @@ pub fn Monitor.restore(
     was_reloading: true,
     owed_notices,
     owed_findings: saved.owed_findings,
+    uncounted_errors: saved.uncounted_errors,
     is_port: true,
   }
 }

@@ -4,6 +4,7 @@ import system
 import ./alarm { Crossing, Limit }
 import ./backlog { Growth }
 import ./counters { Generation, Reading }
+import ./strict_log { Delivery }
 
 pub fn baseline(name: Str, reading: Reading) { totals("baseline", name, reading) }
 pub fn resumed(name: Str, reading: Reading) { totals("resumed", name, reading) }
@@ -27,7 +28,8 @@ pub fn reload(name: Str, from: Generation, to: Generation) {
   logging.log(:info, "reload", [("port", "{name}")], [("from", from), ("to", to)])
 }
 
-pub fn growth(name: Str, change: Growth) {
+// Returns what's left to log, if a line is lost.
+pub fn growth(name: Str, change: Growth) -> Growth? {
   // There's one `delta`, with these errors. A total that fell has a `wrap` before it.
   claim logging.log.calls.size == if change.is_rise() { 1 } else { 2 }
   claim before logging.log(_, message, _, numbers) {
@@ -38,12 +40,30 @@ pub fn growth(name: Str, change: Growth) {
     }
   }
 
+  // The log is asked after each line. What's left starts with the first that it had lost.
+  claim Delivery.has_lost_line.calls.size == logging.log.calls.size
+  claim before Delivery.has_lost_line() {
+    logging.log.calls.size == Delivery.has_lost_line.calls.size + 1
+  }
+
+  claim result
+    == if Delivery.has_lost_line.calls.last()?.result == false {
+      none
+    } else if Delivery.has_lost_line.calls.first()?.result == true {
+      change
+    } else {
+      Growth { ..change, fell_from: none }
+    }
+
+  var rest = change
   fields: List<(LogLine, LogLine)> = [("port", "{name}"), ("counter", "{change.counter.name}")]
   if change.fell_from is some(from) {
     logging.log(:info, "wrap", fields, [("from", from), ("to", change.total)])
+    if not Delivery.has_lost_line() { rest.fell_from = none }
   }
 
   logging.log(:info, "delta", fields, [("delta", change.errors), ("total", change.total)])
+  if Delivery.has_lost_line() { rest } else { none }
 }
 
 pub fn crossing(name: Str, change: Crossing, limit: Limit) {
