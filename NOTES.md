@@ -11,8 +11,8 @@ None.
 4. No error is counted twice, wherever in a reload the watcher looks, in whatever order the reload
    writes its five files, and whether a new total is below, equal to or above the old one.
    The exceptions are answers 3 and 4, below, and two repeats with `--state`. After any end but a
-   stop by signal with a working log, the next run may repeat the last second of lines that were
-   written. If saves were failing at the end, it may repeat everything since the last save.
+   stop by signal, the next run may repeat the last second of lines that were written. If saves
+   were failing at the end, it may repeat everything since the last save.
 5. Away from a reload, and over a run without lost events, a counter's deltas add up to its growth.
 6. I'm warned when a port's rate of errors goes over its threshold, and never when it hasn't. So a
    reload never causes a warning for errors that didn't happen. The exception is answer 5.
@@ -28,8 +28,8 @@ None.
 12. The state file never counts as logged a line that wasn't written whole, so no way of ending
     loses a delta or a warning that a paused watcher would have given. A watcher that's killed, or
     ends while blocked on its log, counts as paused since its last save.
-13. Across stops by signal, with the log and the state file working, no error is counted twice, in
-    the deltas or the rate, beyond answers 3 and 4.
+13. Across stops by signal, with the state file working, each error is logged once, and counts once
+    in the rate, even if the log's reader is slow. The exceptions are README.md's limits.
 14. However the watcher ends, the state file is whole, and the next run accepts it.
 15. A port is never forgotten while its folder is there, or before it has been gone for the time
     that `--forget` gives.
@@ -81,7 +81,8 @@ The rest:
   signal. It first waits a settling time, at most twice, while a wrap or a new generation is held.
   A reload that first shows after the signal may be logged with only what its totals rose by.
   Without `--state` nothing is saved, so the next run starts from new baselines.
-- After a signal, a stalled reader is waited for about 5 seconds, and lines may then be lost.
+- After a signal, without `--state`, a slow or stalled reader is waited for about 5 seconds, and
+  lines may then be lost.
 - When the log dies, the ports aren't read a last time, and no later line is tried.
 
 With `--state FILE`:
@@ -107,7 +108,8 @@ With `--state FILE`:
   exits with 1, 2 or 4 leaves an existing FILE as it was.
 - A port in FILE never gets `no such port yet`. If it's gone, it's `unreadable`.
 - A save that fails is warned of once, and tried again each second.
-- At a stop, no line is tried after one that's lost, since the next run logs them.
+- At a stop, no line is tried after one that's lost, since the next run logs them. If it's a line
+  that was already waiting at the signal, the ports aren't read a last time.
 
 With `--forget DURATION`:
 - A port whose folder has been gone for DURATION gets `forgotten` once, and leaves FILE. If its name

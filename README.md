@@ -75,10 +75,17 @@ FILE is created if it doesn't exist, and its folder has to. It's locked while th
 replaced whole at most four times a second, when something has changed. A port that's gone stays in
 it until it's forgotten. To start afresh, stop the watcher and remove FILE.
 
-After a stop by signal, with the log and FILE working, nothing is repeated. These are the limits:
-- **After any other end, such as SIGKILL or a dead or stalled log, the next run may repeat the last
-  second of lines that were written.** That includes a `baseline`, which starts afresh, and a
-  `forgotten`, whose port is resumed with its old totals.
+After a stop by signal, with FILE working, nothing is repeated, even if the log's reader is slow or
+has stalled. It's waited for until 3.5 seconds after the signal. From then on, the first line that
+finds no room is left to the next run, with all that follow it. These are the limits:
+- **A terminal or a TCP connection can take part of a line, and then has one more second for the
+  rest.** If it's too slow for that, as a terminal is below about five lines a second, the log ends
+  with that part, and the next run logs the line again.
+- **After any other end, such as SIGKILL, the next run may repeat the last second of lines that
+  were written.** That includes a `baseline`, which starts afresh, and a `forgotten`, whose port is
+  resumed with its old totals.
+- **A second signal may end the watcher at once, and then counts as a kill,** as a second Ctrl-C
+  does. So does a stop that a slow disk holds up for 5 seconds.
 - **If saves were failing at the end, it may repeat everything since the last save.**
 - **If the driver's generation starts again at each boot, its reset can look like a wrap.** Keep
   FILE where a boot clears it, such as under /run.
@@ -186,10 +193,11 @@ restoring. The event loop that joins them up, and a restart as a whole, are only
 - Each number of a reading comes from its own file, which held a decimal number and ended with a
   newline. The generation was the same before and after the four totals.
 
-**Writing the log** (src/strict_log.stet)
+**Writing the log** (src/strict_log.stet, src/timed_stderr.stet), except in a stop without `--state`
 - Each line that `LOG_LEVEL` keeps is written to standard error once, with its newline, until a
-  write fails. The log counts as dead exactly then, and nothing more is written. That every line
-  until a stop goes this way, and that a dead log ends the watcher, is only tested.
+  write fails or a stop gives up on the reader. The log counts as dead exactly then, and nothing more
+  is written. The watcher doesn't go on until a line is written whole or the log is dead. That a dead
+  log ends the watcher, and how long a stop waits, are only tested.
 
 **Carrying on** (src/monitor.stet, src/monitor_saving.stet, src/alarm.stet, src/state_file.stet)
 - A `wrap`, `reload` or `delta` is *owed* to the next run exactly if the log had lost a line once
@@ -235,7 +243,8 @@ cover one run, and the pieces of saving and restoring. So are the totals in `res
 between runs, when saves are made, and which state files are accepted or refused. Every reading in
 src/tracker.tests is also given to a tracker that has just been saved and restored, and has to find
 the same. src/main.tests stops, kills and cuts the power at drawn times, and loses each kind of line
-in turn. test/restart.py uses real logs, failing saves, rival watchers and 2,000 ports.
+in turn. test/restart.py uses real logs, failing saves, rival watchers and 2,000 ports, and
+test/slow_log.py stops the watcher while a pipe, a socket or a terminal is read slowly.
 
 That the event loop forgets a port neither early nor late, and that it leaves the state file. So are
 what counts as a missing folder, and that the time starts again when a folder comes and goes between

@@ -2,6 +2,7 @@
 //   [--state FILE] [--forget DURATION]
 import cli
 import logging
+import net
 import sockets
 import unix
 import ./alarm { Alarm }
@@ -31,7 +32,8 @@ claim never uses Monitor.sign_off except [Watcher.forget_if_due]
 claim never uses files except [files.read, StateFile.open, StateFile.save]
 
 // And the claims on the strict log cover all that it writes.
-claim never uses Stderr.write except [StrictLog.write]
+claim never uses Stderr.write except [StrictLog.send]
+claim never uses Net.write_some except [StrictLog.send]
 
 fn watch(chosen: Options, level: logging.Level) -> u8 {
   var ready = Watcher.new(chosen) catch e {

@@ -4,13 +4,13 @@ import system
 import ./alarm { Crossing, Limit }
 import ./backlog { Growth }
 import ./counters { Generation, Reading }
-import ./strict_log { Delivery }
+import ./strict_log { Delivery, log }
 
 pub fn baseline(name: Str, reading: Reading) { totals("baseline", name, reading) }
 pub fn resumed(name: Str, reading: Reading) { totals("resumed", name, reading) }
 
 fn totals(message: LogLine, name: Str, reading: Reading) {
-  logging.log(
+  log(
     :info,
     message,
     [("port", "{name}")],
@@ -25,7 +25,7 @@ fn totals(message: LogLine, name: Str, reading: Reading) {
 }
 
 pub fn reload(name: Str, from: Generation, to: Generation) {
-  logging.log(:info, "reload", [("port", "{name}")], [("from", from), ("to", to)])
+  log(:info, "reload", [("port", "{name}")], [("from", from), ("to", to)])
 }
 
 // Returns what's left to log, if a line is lost.
@@ -58,11 +58,11 @@ pub fn growth(name: Str, change: Growth) -> Growth? {
   var rest = change
   fields: List<(LogLine, LogLine)> = [("port", "{name}"), ("counter", "{change.counter.name}")]
   if change.fell_from is some(from) {
-    logging.log(:info, "wrap", fields, [("from", from), ("to", change.total)])
+    log(:info, "wrap", fields, [("from", from), ("to", change.total)])
     if not Delivery.has_lost_line() { rest.fell_from = none }
   }
 
-  logging.log(:info, "delta", fields, [("delta", change.errors), ("total", change.total)])
+  log(:info, "delta", fields, [("delta", change.errors), ("total", change.total)])
   if Delivery.has_lost_line() { rest } else { none }
 }
 
@@ -79,17 +79,17 @@ pub fn crossing(name: Str, change: Crossing, limit: Limit) {
   fields: List<(LogLine, LogLine)> = [("port", "{name}"), ("window", "{limit.window}")]
   threshold: (LogLine, Int) = ("threshold", limit.threshold)
   match change {
-    :over(errors) => logging.log(:warn, "over threshold", fields, [threshold, ("errors", errors)])
-    :back_within => logging.log(:info, "back within threshold", fields, [threshold])
+    :over(errors) => log(:warn, "over threshold", fields, [threshold, ("errors", errors)])
+    :back_within => log(:info, "back within threshold", fields, [threshold])
   }
 }
 
 pub fn unreadable(name: Str, reason: Str) {
-  logging.warn("unreadable", [("port", "{name}"), ("reason", system.unquoted_line(reason))])
+  log(:warn, "unreadable", [("port", "{name}"), ("reason", system.unquoted_line(reason))])
 }
 
-pub fn readable(name: Str) { logging.info("readable again", [("port", "{name}")]) }
+pub fn readable(name: Str) { log(:info, "readable again", [("port", "{name}")]) }
 
-pub fn forgotten(name: Str) { logging.info("forgotten", [("port", "{name}")]) }
+pub fn forgotten(name: Str) { log(:info, "forgotten", [("port", "{name}")]) }
 
-pub fn unknown(name: Str) { logging.warn("no such port yet", [("port", "{name}")]) }
+pub fn unknown(name: Str) { log(:warn, "no such port yet", [("port", "{name}")]) }

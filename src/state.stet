@@ -1,11 +1,11 @@
 // What the watcher remembers between runs, and when that's saved.
 import bytes { Bytes }
 import error
-import logging
 import tasks
 import ./monitor { Monitor, SavedPort }
 import ./options { Options }
 import ./state_file { StateFile }
+import ./strict_log
 
 // This keeps well within five saves a second, and within a second of what was logged.
 const save_interval = 250ms
@@ -102,14 +102,17 @@ fn State.save(edit self, monitors: Map<Text, Monitor>) {
 
   // A signal or a dead log cancels the task, and what was logged has to be saved all the same.
   tasks.uncanceled(forever, () => @file.save(bytes.encode(next))) catch e {
-    if not @is_failing { logging.warn("state not saved", [("reason", "{e}")]) }
+    if not @is_failing {
+      strict_log.log(:warn, "state not saved", [("reason", "{e}")])
+    }
+
     @is_failing = true
     @is_changed = true
     @next_save_at = Clock.monotonic() + retry_interval
     return
   }
 
-  if @is_failing { logging.info("state saved again") }
+  if @is_failing { strict_log.log(:info, "state saved again") }
   @saved = next
   @is_failing = false
   @is_changed = false

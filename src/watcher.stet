@@ -59,22 +59,26 @@ pub fn Watcher.new(chosen: Options) -> Watcher {
 
 // Watches the driver's folder until a signal stops it, or a line of the log can't be written.
 pub fn Watcher.run(edit self, level: logging.Level) -> Ending {
-  var log = StrictLog.new(level)
+  // So no line is still waiting when it's taken as written. A lock only logs if it's waited for.
+  claim never uses Log except [strict_log.log, StrictLog.send, io.File.lock]
 
-  // A write to a stalled reader can't be canceled, so this grace period is what ends it. It's
-  // shorter than main's, which has to allow for the settling times in `finish`.
+  // With a state file, a stop gives up on a slow reader in time to save what's left.
+  output = if @state is none { TimedStderr.blocking() } else { TimedStderr.open() }
+  var log = StrictLog.new(level, output)
+
+  // A write that blocks can't be canceled, so this grace period is what ends it. It's shorter than
+  // main's, which has to allow for the settling times in `finish`.
   _ = sockets.until_signal(stop_signals, log_grace, () => @watch_while_logged(edit log))
   if log.is_dead { return :log_died }
 
   // From here on the signal ends the watcher, whatever becomes of its lines.
+  log.note_stop()
   tasks.uncanceled(forever, () => {
     if @state is none {
       // The ordinary log gives up on a stalled reader by itself.
       with Delivery = edit log { @finish() }
     } else {
-      with Stderr = TimedStderr.new(log_grace) {
-        with Log, Delivery = edit log { @finish() }
-      }
+      with Log, Delivery = edit log { @finish() }
     }
   })
 
@@ -149,11 +153,11 @@ fn Watcher.watch(edit self) {
 
   loop {
     @follow(watching) catch e {
-      if not tasks.is_canceled() { logging.warn("watch lost", [("reason", "{e}")]) }
+      if not tasks.is_canceled() { strict_log.log(:warn, "watch lost", [("reason", "{e}")]) }
     }
 
     watching = @poll_until_watched() else return
-    logging.info("watching again")
+    strict_log.log(:info, "watching again")
   }
 }
 
@@ -245,7 +249,7 @@ fn Watcher.notice(edit self, change: unix.Change) {
 
   match change.kind {
     :events_lost => {
-      logging.warn("events lost")
+      strict_log.log(:warn, "events lost")
       @rescan()
     }
     :watch_ended => fail io.error(@top, :missing)

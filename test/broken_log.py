@@ -1,10 +1,13 @@
 #!/usr/bin/env python3
 """Runs the built program with real logs that are dead, full, slow or stalled."""
 import concurrent.futures, contextlib, fcntl, json, os, resource, select, signal, subprocess
-import tempfile, time
+import tempfile, threading, time
 
 BOTH = [True, False]
 SIGNALS = [signal.SIGINT, signal.SIGTERM, signal.SIGHUP]
+
+# The log is written in another way with --state, so each case runs with and without that.
+this_case = threading.local()
 
 
 def write(driver, name, value, port="ttyS0"):
@@ -25,7 +28,8 @@ def make_driver(ports=1):
 @contextlib.contextmanager
 def watching(log, *args, level="info"):
     """Starts a watcher, and gives it the descriptor `log` to keep."""
-    command = [os.environ["PROGRAM"], *args]
+    state = ["--state", f"{tempfile.mkdtemp(dir='.')}/state"] if this_case.has_state else []
+    command = [os.environ["PROGRAM"], *args, *state]
     watcher = subprocess.Popen(command, stderr=log, env={**os.environ, "LOG_LEVEL": level})
     os.close(log)
     try:
@@ -189,6 +193,11 @@ def bad_start_keeps_its_code(dead_log):
         expect_end(watcher, 2, 20)
 
 
+def run(has_state, case, *args):
+    this_case.has_state = has_state
+    case(*args)
+
+
 CASES = [
     (stop_outlasts_the_logs_grace,),
     *[(stop_with_stalled_reader, blocks, settle) for blocks in BOTH for settle in ["100ms", "3s"]],
@@ -209,8 +218,9 @@ for stop in SIGNALS:
     signal.signal(stop, signal.SIG_DFL)
 
 # The cases mostly wait, so they run side by side.
-with concurrent.futures.ThreadPoolExecutor(8) as pool:
-    outcomes = [(case, pool.submit(*case)) for case in CASES]
+with concurrent.futures.ThreadPoolExecutor(12) as pool:
+    runs = [(has_state, *case) for case in CASES for has_state in BOTH]
+    outcomes = [(case, pool.submit(run, *case)) for case in runs]
 
 failures = [f"{case}: {done.exception()!r}" for case, done in outcomes if done.exception()]
 assert not failures, "\n".join(["", *failures])
