@@ -1,6 +1,9 @@
 #!/usr/bin/env python3
 """Has the built program forget ports, with real folders, and while it's paused or blocked."""
-import concurrent.futures, contextlib, fcntl, json, os, shutil, signal, subprocess, tempfile, time
+import concurrent.futures, contextlib, datetime, fcntl, json, os, shutil, signal, subprocess
+import tempfile, time
+
+OTHERS = [f"p{n}" for n in range(48)]
 
 
 class Lab:
@@ -35,20 +38,26 @@ class Lab:
         with open(f"{self.driver}/{port}/parity", "w") as file:
             file.write(f"{parity}\n")
 
+    def rewrite_others(self, total):
+        for port in OTHERS:
+            for counter in ["breaks", "framing", "parity", "overruns"]:
+                with open(f"{self.driver}/{port}/{counter}", "w") as file:
+                    file.write(f"{total + (40 if counter == 'parity' else 0)}\n")
+
     @contextlib.contextmanager
-    def watching(self, forget, *args):
-        """Gives the watcher, and both ends of its log."""
+    def watching(self, forget, *args, log=None):
+        """Gives the watcher, and both ends of a pipe, which is its log unless another is given."""
         reader, writer = os.pipe()
         fcntl.fcntl(writer, fcntl.F_SETPIPE_SZ, 4096)
         options = ["--state", f"{self.top}/state", "--forget", forget, *args]
         watcher = subprocess.Popen(
             [os.environ["PROGRAM"], self.driver, *options],
-            stderr=writer,
+            stderr=log or writer,
             env={**os.environ, "LOG_LEVEL": "info"},
         )
         try:
-            with open(reader, "rb") as log:
-                yield watcher, log, writer
+            with open(reader, "rb") as reading:
+                yield watcher, reading, writer
         finally:
             watcher.kill()
             watcher.wait()
@@ -63,6 +72,11 @@ def read_lines(log, count):
 def expect_next(log, *expected):
     lines = read_lines(log, len(expected))
     assert lines == list(expected), lines
+
+
+def logged_at(record):
+    """The end of the millisecond in which a line was made."""
+    return datetime.datetime.strptime(record["time"], "%Y-%m-%dT%H:%M:%S.%f%z").timestamp() + 0.001
 
 
 def stop(watcher):
@@ -125,6 +139,45 @@ def back_while_its_last_delta_waits():
         assert [record.get("delta") for record in records] == [1, 2], records
 
 
+def visit_behind_other_events():
+    lab = Lab(["a", *OTHERS])
+    with lab.watching("3s") as (watcher, log, _):
+        read_lines(log, 49)
+        lab.unplug("a")
+        expect_next(log, ("unreadable", "a"))
+        time.sleep(0.5)
+        watcher.send_signal(signal.SIGSTOP)
+        for _ in range(10):
+            lab.rewrite_others(0)
+            time.sleep(0.3)
+        lab.plug_in("a")
+        time.sleep(0.5)
+        lab.unplug("a")
+        watcher.send_signal(signal.SIGCONT)
+        lab.fill("a", 540)
+        time.sleep(1)
+        lab.plug_in("a")
+        expect_next(log, ("readable again", "a"))
+        assert json.loads(log.readline())["delta"] == 500
+        expect_next(log, ("over threshold", "a"))
+
+
+def busy_ports_dont_delay_it():
+    lab = Lab(["a", *OTHERS])
+    with open(f"{lab.top}/log", "w+b") as log, lab.watching("3s", log=log) as (watcher, _, _):
+        while os.path.getsize(log.name) == 0 and watcher.poll() is None:
+            time.sleep(0.05)
+        removed_at = time.time()
+        lab.unplug("a")
+        for total in range(1, 46):
+            lab.rewrite_others(total)
+            time.sleep(max(removed_at + total / 10 - time.time(), 0))
+        stop(watcher)
+        log.seek(0)
+        [forgotten] = [record for record in map(json.loads, log) if record["msg"] == "forgotten"]
+        assert 3 <= logged_at(forgotten) - removed_at <= 4, (forgotten, removed_at)
+
+
 def many_ports():
     ports = [f"ttyS{n}" for n in range(2000)]
     lab = Lab(ports)
@@ -144,6 +197,8 @@ CASES = [
     (name_is_reused,),
     *[(visit_while_held_up, how) for how in ["paused", "blocked"]],
     (back_while_its_last_delta_waits,),
+    (visit_behind_other_events,),
+    (busy_ports_dont_delay_it,),
     (many_ports,),
 ]
 
