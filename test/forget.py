@@ -162,6 +162,63 @@ def visit_behind_other_events():
         expect_next(log, ("over threshold", "a"))
 
 
+def never_early(held_up, rewrites, then):
+    """b's folder visits after its time has run out, while the watcher can't act on that."""
+    lab = Lab(["a", "b", *OTHERS])
+    with lab.watching("2s") as (watcher, log, writer):
+        read_lines(log, 50)
+        for port in "ab":
+            lab.unplug(port)
+        read_lines(log, 2)
+        if held_up != "paused":
+            os.write(writer, b"." * 4096)
+        if held_up == "by a delta":
+            lab.set_parity("p0", 41)
+        else:
+            watcher.send_signal(signal.SIGSTOP)
+        time.sleep(1.5)
+        if held_up == "by a's last line":
+            watcher.send_signal(signal.SIGCONT)
+            time.sleep(0.5)
+
+        for _ in range(rewrites):
+            lab.rewrite_others(0)
+        lab.plug_in("b")
+        last_there = time.time()
+        lab.unplug("b")
+
+        if then == "is stopped":
+            watcher.terminate()
+        if then == "loses its watch":
+            os.rename(lab.driver, f"{lab.driver}.old")
+        watcher.send_signal(signal.SIGCONT)
+        if held_up != "paused":
+            log.read(4096)
+        if then == "is stopped":
+            assert watcher.wait(20) == -signal.SIGTERM
+            os.write(writer, b"null\n")
+
+        for record in iter(lambda: json.loads(log.readline()), None):
+            assert record["msg"] != "events lost"
+            if (record["msg"], record.get("port")) == ("forgotten", "b"):
+                assert logged_at(record) - last_there >= 2, f"{logged_at(record) - last_there}s"
+                break
+
+
+def late_but_not_never():
+    """The other ports give more lines than the reader takes, so the watcher is always behind."""
+    lab = Lab(["a", *OTHERS])
+    with lab.watching("2s") as (_, log, _):
+        read_lines(log, 49)
+        lab.unplug("a")
+        for total in range(1, 200):
+            lab.rewrite_others(total)
+            if ("forgotten", "a") in read_lines(log, 40):
+                return
+            time.sleep(0.1)
+        assert False, "never forgotten"
+
+
 def busy_ports_dont_delay_it():
     lab = Lab(["a", *OTHERS])
     with open(f"{lab.top}/log", "w+b") as log, lab.watching("3s", log=log) as (watcher, _, _):
@@ -198,6 +255,13 @@ CASES = [
     *[(visit_while_held_up, how) for how in ["paused", "blocked"]],
     (back_while_its_last_delta_waits,),
     (visit_behind_other_events,),
+    *[
+        (never_early, held_up, rewrites, then)
+        for held_up in ["paused", "by a delta", "by a's last line"]
+        for rewrites in [0, 20]
+        for then in ["goes on", "is stopped", "loses its watch"]
+    ],
+    (late_but_not_never,),
     (busy_ports_dont_delay_it,),
     (many_ports,),
 ]
@@ -206,7 +270,7 @@ CASES = [
 signal.signal(signal.SIGTERM, signal.SIG_DFL)
 
 # The cases mostly wait, so they run side by side.
-with concurrent.futures.ThreadPoolExecutor(8) as pool:
+with concurrent.futures.ThreadPoolExecutor(12) as pool:
     outcomes = [(case, pool.submit(*case)) for case in CASES]
 
 failures = [f"{case}: {done.exception()!r}" for case, done in outcomes if done.exception()]
