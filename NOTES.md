@@ -31,8 +31,8 @@ None.
 13. Across stops by signal, with the state file working, each error is logged once, and counts once
     in the rate, even if the log's reader is slow. The exceptions are README.md's limits.
 14. However the watcher ends, the state file is whole, and the next run accepts it.
-15. A port is never forgotten while its folder is there, or before it has been gone for the time
-    that `--forget` gives.
+15. However far behind the watcher is, a port is never forgotten while its folder is there, or before
+    it has been gone for the time that `--forget` gives, apart from README.md's unseen visits.
 16. Once a port is forgotten, no delta counts from its old totals, unless the run ends in a way that
     lets the next one repeat the `forgotten` line.
 
@@ -117,6 +117,8 @@ With `--forget DURATION`:
 - The time counts from when this run first finds the folder gone. It starts again if the folder is
   seen, if the watch reports that it arrived, however briefly, or if the watcher can't tell whether
   it's there, as when access is denied or a link has its name.
+- A watcher that's behind counts from when it reads of an arrival. If a watch ends, as at a stop,
+  with events that may never be read, every port's time starts again.
 - A port is gone if the driver's folder is missing, or a plain file has its name. It isn't gone if
   only its files are missing or garbled.
 - Rises and a `reload` that are still held are logged before `forgotten`, as at a stop, and can

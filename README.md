@@ -132,12 +132,15 @@ With `--forget DURATION`, a port whose folder has been gone for that long is `fo
 the state file. Any rise that's still held is logged first. If the name comes back it's a new port,
 with a new `baseline` and the same `--port` threshold. While the driver's whole folder is missing,
 its ports are gone too, but a port whose files are only missing or garbled isn't. The time starts
-again whenever the folder is seen, or the watcher can't look for it. These are the limits:
+again whenever the folder is seen, or the watcher can't look for it. A watcher that's behind reads
+all its waiting events before it forgets a port, so it may be late. These are the limits:
 - **Time before the run doesn't count.** It counts from when this run first finds the folder gone,
   so a run that's shorter than DURATION forgets nothing. A name that's reused between two runs is
   compared with its old totals, and so is one that's reused while the watcher is stalled.
 - **A folder that comes and goes unseen doesn't start the time again.** That can happen between two
   polls while the watch is lost, among lost events, or once the watcher has been told to stop.
+- **A `forgotten` line may wait for a slow reader.** The port was forgotten at the line's `time`, and
+  is a new one if it has come back since.
 - **If the log dies before `forgotten` is written, the port stays in the state file,** and the next
   run counts the time afresh.
 
@@ -217,7 +220,7 @@ restoring. The event loop that joins them up, and a restart as a whole, are only
   that finds otherwise.
 - A port is only `forgotten` once its time away has reached `--forget`, and one more look finds no
   folder. The rises that it holds are passed on first. That the event loop reads the right time for
-  this is only tested.
+  this, and has read of every visit by then, is only tested.
 - Unless the log has died by then, the port is left just as one that has never been read.
 
 ## What's only tested
@@ -249,6 +252,7 @@ test/slow_log.py stops the watcher while a pipe, a socket or a terminal is read 
 That the event loop forgets a port neither early nor late, and that it leaves the state file. So are
 what counts as a missing folder, and that the time starts again when a folder comes and goes between
 two readings. src/main.tests draws absences and restarts, and loses each of a port's last lines in
-turn. test/forget.py uses real folders, a paused watcher, a blocked log and 2,000 ports.
+turn. test/forget.py uses real folders, a paused watcher, a blocked log, a backlog of events and
+2,000 ports.
 
 That the clock never runs backward is checked at run time.

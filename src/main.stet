@@ -27,6 +27,7 @@ claim never uses Tracker.flush except [Monitor.flush]
 // And these cover every port that's forgotten.
 claim never uses report.forgotten except [Monitor.sign_off]
 claim never uses Monitor.sign_off except [Watcher.forget_if_due]
+claim never uses Watcher.forget_if_due except [Watcher.forget_watched, Watcher.check_unwatched]
 
 // Only the state file is ever written.
 claim never uses files except [files.read, StateFile.open, StateFile.save]

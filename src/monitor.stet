@@ -121,8 +121,8 @@ pub fn Monitor.note_arrival(edit self) { @gone_since = none }
 
 // Ends the log of a port that's due to be forgotten. Returns false if it has to be kept after all.
 pub fn Monitor.sign_off(edit self, top: Path) -> Bool {
-  // What's held is logged first, and the port is forgotten exactly if its folder is then gone.
-  claim before driver.glimpse_port(_, name) { name == old @name and Monitor.flush called }
+  // The port is forgotten exactly if its folder is still gone.
+  claim before driver.glimpse_port(_, name) { name == old @name }
   claim before report.forgotten(name) {
     name == old @name and last driver.glimpse_port returned :gone
   }
@@ -133,9 +133,6 @@ pub fn Monitor.sign_off(edit self, top: Path) -> Bool {
   // It's kept if a line has been lost, so that the next run can log what it owes.
   claim result == (report.forgotten called and last Delivery.has_lost_line returned false)
   claim after report.forgotten returned _ { Delivery.has_lost_line called }
-
-  // With a short --forget, growth may still be held.
-  @flush()
 
   // The port's last lines may have waited any time for a slow reader, so this looks again.
   @gone_since = none

@@ -22,6 +22,9 @@ const poll_interval = 250ms
 // that a link was repointed, a folder above was moved, or a folder that's open was removed.
 const path_check_interval = 1s
 
+// How long to read waiting events at a stretch, before going back to the ports.
+const catch_up_limit = 100ms
+
 // A total that fell takes one settling time to show itself as a reload, and the new load another.
 pub const max_waits_at_stop = 2
 
@@ -42,6 +45,8 @@ pub type Watcher {
   state: State? = none,
   // The ports from the state file that haven't had their `resumed` line.
   to_resume: List<Text> = [],
+  // Whether the last event was about a folder that the watch then had to open.
+  was_opening: Bool = false,
 }
 
 // Why the watcher ended.
@@ -152,10 +157,11 @@ fn Watcher.watch(edit self) {
   }
 
   loop {
-    @follow(watching) catch e {
+    @follow(edit watching) catch e {
       if not tasks.is_canceled() { strict_log.log(:warn, "watch lost", [("reason", "{e}")]) }
     }
 
+    @end_watch(watching.tree)
     watching = @poll_until_watched() else return
     strict_log.log(:info, "watching again")
   }
@@ -172,17 +178,71 @@ fn Watcher.start_watch(edit self) -> FolderWatch {
 fn Watcher.find_folder(self) -> io.Stat { io.stat(@top) else fail io.error(@top, :missing) }
 
 // Reads ports as they change, until the task is canceled or the watch fails.
-fn Watcher.follow(edit self, take watching: FolderWatch) {
+fn Watcher.follow(edit self, edit watching: FolderWatch) {
   while not tasks.is_canceled() {
-    @check_ports()
+    long_gone = @check_ports()
     if not @find_folder().is_same_file(watching.folder) {
       fail error.other("its path leads to another folder now")
     }
+
+    @forget_watched(long_gone, edit watching.tree)
+    if not @changed.is_empty() { continue }
 
     time_limit = min(@time_until(Monitor.due_at), path_check_interval)
     changes = tasks.limit_waits(time_limit, () => watching.tree.next())
     for change in changes else [] { @notice(change) }
   }
+}
+
+// A folder's visit may be among the events that are waiting, and any line may have waited any time
+// for a slow reader. So the events are read again just before each port is forgotten.
+fn Watcher.forget_watched(edit self, names: [Text], edit tree: TreeWatch) {
+  claim before Watcher.forget_if_due(_, name, _) {
+    last Watcher.catch_up returned true
+      and last Watcher.flush(_, flushed) returned _
+      and flushed == name
+      and Watcher.catch_up.calls.size == Watcher.flush.calls.size
+      and Watcher.catch_up.calls.size == Watcher.forget_if_due.calls.size + 1
+  }
+
+  for name in names {
+    @flush(name)
+    if tasks.is_canceled() or not @catch_up(edit tree) { return }
+    @forget_if_due(name, Clock.monotonic())
+  }
+}
+
+// Notices the events that are waiting. Returns false if there may be more.
+fn Watcher.catch_up(edit self, edit tree: TreeWatch) -> Bool {
+  claim if succeeds and result { last waiting_changes returned none }
+
+  end = Clock.monotonic() + catch_up_limit
+  while waiting_changes(edit tree) is some(changes) {
+    for change in changes { @notice(change) }
+    if Clock.monotonic() >= end { return false }
+  }
+
+  true
+}
+
+// Returns none only if there are no events. A time limit won't do for that, since it can run out
+// before the queue is looked at, and even the shortest waits for a millisecond without any.
+fn waiting_changes(edit tree: TreeWatch) -> List<unix.Change>? {
+  tasks.uncanceled(forever, () => {
+    tasks.cancel_when(() => tree.next(), () => { _ = tasks.sleep(0s) })
+  })
+}
+
+// The events that are left may have a visit in them. A watch that has ended has no more to give.
+fn Watcher.end_watch(edit self, take tree: TreeWatch) {
+  if @options.forget is none { return }
+  is_caught_up = @catch_up(edit tree) catch e { e.reason is :missing | :closed }
+  if not is_caught_up { @assume_visits() }
+}
+
+// Some events will never be read, so each port's time away starts again.
+fn Watcher.assume_visits(edit self) {
+  for _, edit watched in @monitors { watched.note_arrival() }
 }
 
 // Unloading the driver may remove its whole folder, and the system may run out of watches. Until
@@ -204,7 +264,7 @@ fn Watcher.sleep(edit self, time: Duration) -> Bool {
   end = Clock.monotonic() + time
   while tasks.sleep(min(@time_until(Monitor.settles_at), end - Clock.monotonic())) is :woke {
     if Clock.monotonic() >= end { return true }
-    @check_ports()
+    @check_unwatched()
   }
 
   false
@@ -213,7 +273,18 @@ fn Watcher.sleep(edit self, time: Duration) -> Bool {
 fn Watcher.poll(edit self) {
   // If the folder can't be listed, each known port is still read, and reports its own failure.
   @rescan() catch _ {}
-  @check_ports()
+  @check_unwatched()
+}
+
+fn Watcher.check_unwatched(edit self) {
+  claim before Watcher.forget_if_due(_, name, _) {
+    last Watcher.flush(_, flushed) returned _ and flushed == name
+  }
+
+  for name in @check_ports() {
+    @flush(name)
+    @forget_if_due(name, Clock.monotonic())
+  }
 }
 
 fn Watcher.time_until(self, deadline: fn(Monitor) -> MonotonicTime?) -> Duration {
@@ -252,7 +323,11 @@ fn Watcher.notice(edit self, change: unix.Change) {
       strict_log.log(:warn, "events lost")
       @rescan()
     }
-    :watch_ended => fail io.error(@top, :missing)
+    :watch_ended => {
+      // A watch that finds the top gone as it opens a folder ends there, without its later events.
+      if @was_opening { @assume_visits() }
+      fail io.error(@top, :missing)
+    }
     // Every other kind counts, since a driver may rewrite a file, replace it or keep it open.
     else => {
       name = system.decode_file_name(change.name.cut('/').0)
@@ -261,11 +336,13 @@ fn Watcher.notice(edit self, change: unix.Change) {
       // The folder may be gone again by the time that it's read.
       has_arrived = change.is_folder and change.kind is :created | :moved_here
       if has_arrived and edit @monitors.get(name) is some(watched) { watched.note_arrival() }
+      @was_opening = change.is_folder and change.kind is not :removed | :moved_away
     }
   }
 }
 
-fn Watcher.check_ports(edit self) {
+// Returns the ports that seem to have been gone for long enough to be forgotten.
+fn Watcher.check_ports(edit self) -> List<Text> {
   claim before Monitor.new(name, settle, limit) {
     settle == (old @options).settle and limit == (old @options).limit_for(name)
   }
@@ -276,13 +353,12 @@ fn Watcher.check_ports(edit self) {
     if is_due or @is_long_gone(watched, now) { @changed.add(name) }
   }
 
+  var long_gone = List<Text>()
   for name in replace(edit @changed, Set()) {
     if not @monitors.has(name) { @start_afresh(name) }
     @monitors[name].check(@top)
-
-    // A slow reader may have held up this round, and the changes since `now` haven't been heard.
-    @forget_if_due(name, now)
     @remember(name)
+    if @is_long_gone(@monitors[name], now) { long_gone.push(name) }
   }
 
   if edit @state is some(kept) { kept.save_if_due(@monitors) }
@@ -290,9 +366,10 @@ fn Watcher.check_ports(edit self) {
   // A port that has gone is kept until it's forgotten, since its generation will say what happened
   // if it comes back.
   @monitors.retain((_, watched) => watched.is_port)
+  long_gone
 }
 
-// The new monitor has nothing to save, and is dropped unless it finds a folder in this round.
+// The new monitor has nothing to save, and is dropped unless it finds a folder in the next round.
 fn Watcher.start_afresh(edit self, name: Str) {
   @monitors[name] = Monitor.new(name, @options.settle, @options.limit_for(name))
 }
@@ -301,6 +378,7 @@ fn Watcher.is_long_gone(self, watched: Monitor, now: MonotonicTime) -> Bool {
   @options.forget is some(absence) and watched.forgets_at(absence) is some(time) and time <= now
 }
 
+// The port has to have been flushed, since with a short --forget it may still hold growth.
 fn Watcher.forget_if_due(edit self, name: Str, now: MonotonicTime) {
   require @monitors.has(name)
 
@@ -317,5 +395,8 @@ fn Watcher.forget_if_due(edit self, name: Str, now: MonotonicTime) {
     identical(@monitors[name], Monitor.new(name, @options.settle, @options.limit_for(name)))
   }
 
-  if @is_long_gone(@monitors[name], now) and @monitors[name].sign_off(@top) { @start_afresh(name) }
+  if @is_long_gone(@monitors[name], now) and @monitors[name].sign_off(@top) {
+    @start_afresh(name)
+    @remember(name)
+  }
 }

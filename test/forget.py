@@ -162,7 +162,7 @@ def visit_behind_other_events():
         expect_next(log, ("over threshold", "a"))
 
 
-def never_early(held_up, rewrites, then):
+def never_early(held_up, backlog, then):
     """b's folder visits after its time has run out, while the watcher can't act on that."""
     lab = Lab(["a", "b", *OTHERS])
     with lab.watching("2s") as (watcher, log, writer):
@@ -181,8 +181,11 @@ def never_early(held_up, rewrites, then):
             watcher.send_signal(signal.SIGCONT)
             time.sleep(0.5)
 
-        for _ in range(rewrites):
+        for _ in range(20 if backlog == "writes" else 0):
             lab.rewrite_others(0)
+        if backlog == "a new port":
+            lab.fill("c", 0)
+            lab.plug_in("c")
         lab.plug_in("b")
         last_there = time.time()
         lab.unplug("b")
@@ -256,9 +259,9 @@ CASES = [
     (back_while_its_last_delta_waits,),
     (visit_behind_other_events,),
     *[
-        (never_early, held_up, rewrites, then)
+        (never_early, held_up, backlog, then)
         for held_up in ["paused", "by a delta", "by a's last line"]
-        for rewrites in [0, 20]
+        for backlog in ["none", "writes", "a new port"]
         for then in ["goes on", "is stopped", "loses its watch"]
     ],
     (late_but_not_never,),
