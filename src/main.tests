@@ -1005,6 +1005,41 @@ test "a state file that can't be read or created is refused" with scenarios {
   })
 }
 
+test "a state file whose name ends with a slash is refused, and nothing is created" with scenarios {
+  with_machine(() => {
+    load("ttyS0", 1, 0)
+    changes = disk_changes()
+    expect_refusal("sd/", "its name ends with a slash")
+    expect disk_changes() == changes
+  })
+}
+
+fn set_mode(path: Path, mode: Int) {
+  main_host().run_function(() => file_details.chmod(path, mode))
+}
+
+test "a state file in a folder that can't be written is refused, and left as it was"
+    with scenarios {
+  with_machine(() => {
+    load("ttyS0", 1, 0)
+    main_host().run_function(() => io.make_folders("kept"))
+    var first = Run { process: start_command("driver --state kept/s") }
+    expect first.log_after(1s).contains("baseline") and first.stop() == ""
+    set_mode("kept", 0o555)
+    changes = disk_changes()
+    expect_refusal("kept/s", "kept/s: access is denied")
+    expect disk_changes() == changes
+  })
+}
+
+test "a state file that only lacks the room for a save is accepted" with scenarios {
+  with_machine(() => {
+    first_run_with(4)
+    main_host().edit_disk(disk => { disk.free_bytes = 0 })
+    expect short_run() == "{resumed(4)}\nwarn state not saved reason=state: the disk is full"
+  })
+}
+
 test "a second watcher on a state file is refused, and the first carries on" with scenarios {
   with_machine(() => {
     load("ttyS0", 1, 0)

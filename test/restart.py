@@ -14,6 +14,7 @@ class Lab:
     def __init__(self, ports=1):
         self.top = tempfile.mkdtemp(dir=".")
         self.state = f"{self.top}/state"
+        self.launcher = []
         self.ports = [f"ttyS{n}" for n in range(ports)]
         for port in self.ports:
             os.makedirs(f"{self.top}/driver/{port}")
@@ -28,7 +29,8 @@ class Lab:
     @contextlib.contextmanager
     def watching(self, log, *args):
         command = [os.environ["PROGRAM"], f"{self.top}/driver", "--state", self.state, *args]
-        watcher = subprocess.Popen(command, stderr=log, env={**os.environ, "LOG_LEVEL": "info"})
+        settings = {**os.environ, "LOG_LEVEL": "info"}
+        watcher = subprocess.Popen([*self.launcher, *command], stderr=log, env=settings)
         try:
             yield watcher
         finally:
@@ -188,6 +190,35 @@ def saves_fail(cause):
     assert os.listdir(folder) == ["state"]
 
 
+def could_never_be_saved(cause):
+    lab = Lab()
+    folder = f"{lab.top}/kept"
+    os.mkdir(folder)
+    lab.state = f"{folder}/state"
+    if cause == "slash":
+        lab.state += "/"
+    elif cause == "link with a slash":
+        os.symlink("target/", lab.state)
+    else:
+        lab.short_run()
+        os.chmod(folder, 0o555)
+        if os.geteuid() == 0:
+            lab.launcher = ["setpriv", "--bounding-set=-dac_override", "--inh-caps=-dac_override"]
+
+    def contents():
+        stats = {entry.name: entry.stat(follow_symlinks=False) for entry in os.scandir(folder)}
+        return os.stat(folder).st_mtime_ns, {name: stat.st_ctime_ns for name, stat in stats.items()}
+
+    before = contents()
+    try:
+        with lab.watching(subprocess.PIPE) as watcher:
+            expect_end(watcher, 4, 5)
+            expect_log([json.loads(line) for line in watcher.stderr], [("can't use state",)])
+        assert contents() == before
+    finally:
+        os.chmod(folder, 0o755)
+
+
 def others_are_refused_while_it_saves():
     lab = Lab()
     real, link = lab.state, f"{lab.top}/link"
@@ -251,6 +282,7 @@ CASES = [
     (killed_with_a_slow_reader,),
     (many_ports,),
     (others_are_refused_while_it_saves,),
+    *[(could_never_be_saved, cause) for cause in ["slash", "link with a slash", "folder"]],
     *[(saves_fail, cause) for cause in ["size", "folder"]],
     *[(stalled_log, settle, end) for settle in ["100ms", "3s"] for end in ENDS],
     *[(dead_log, is_stopped) for is_stopped in [False, True]],
