@@ -1032,6 +1032,40 @@ test "a state file in a folder that can't be written is refused, and left as it 
   })
 }
 
+test "whatever --state names, either its saves work, or it's refused with nothing changed"
+    with scenarios {
+  with_machine(() => {
+    load("ttyS0", 1, 0)
+    main_host().run_function(() => {
+      for folder in ["kept", "links"] { io.make_folders("./{folder}") }
+      file_details.make_symlink("../kept/s", "links/s")
+    })
+
+    if each(true, false) {
+      var first = Run { process: start_command("driver --state kept/s") }
+      expect first.log_after(1s).contains("baseline") and first.stop() == ""
+      set_mode("kept/s", each(0o644, 0o444))
+    }
+
+    set_mode(each<Path>("kept", "links"), each(0o755, 0o555))
+    command =
+      "driver --state {each("kept/s", "links/s", "kept/../kept/s")}{each("", "/", "//", "/.")}"
+    changes = disk_changes()
+    var run = Run { process: start_command(command) }
+    log = run.log_after(1s)
+    if run.process.exit_code() is some(code) {
+      expect code == 4 and log.starts_with("error can't use state") and log.lines().size == 1
+      expect disk_changes() == changes
+      return
+    }
+
+    set("ttyS0/parity", 5)
+    expect sum_of_deltas(run.log_after(1s) + run.stop()) == 5
+    var next = Run { process: start_command(command) }
+    expect next.log_after(1s) == resumed(5)
+  })
+}
+
 test "a state file that only lacks the room for a save is accepted" with scenarios {
   with_machine(() => {
     first_run_with(4)
