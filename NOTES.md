@@ -35,6 +35,7 @@ None.
     it has been gone for the time that `--forget` gives, apart from README.md's unseen visits.
 16. Once a port is forgotten, no delta counts from its old totals, unless the run ends in a way that
     lets the next one repeat the `forgotten` line.
+17. A watcher that has nothing to watch, or nowhere to save, says so at the start.
 
 ## Other rules
 The owner gave these seven answers for cases that the files can't tell apart.
@@ -100,6 +101,8 @@ With `--state FILE`:
 - What the last run held is due when it was, but no later than this run's settling time.
 - FILE is saved at most four times a second, apart from a stop, and only after a change. The start
   counts as one, and so does a step of the calendar clock.
+- FILE is refused if its name, or its link's target, ends with a slash. A new FILE is refused if
+  there's no room to create it.
 - FILE itself is locked, so it's refused if it can't be written, and under any other name for it
   while it's in use. If it's a link, the file that it leads to is saved.
 - If FILE is removed while the watcher runs, the next save creates it again. That save fails if

@@ -61,7 +61,7 @@ isn't noticed until there's a line to write, and a line that `LOG_LEVEL` leaves 
 | `events lost` | The system dropped events, so every port is read again |
 | `watch lost`, `watching again` | The folder was replaced or can't be watched any more, or is watched again |
 | `no such port yet` | `--port` names a port that isn't there at the start, and isn't in the state file |
-| `can't use state` | The state file can't be read, written or created, is empty, damaged or something else, or another watcher is using it |
+| `can't use state` | The state file can't be read, written or created, is in a folder that can't be written, is empty, damaged or something else, or another watcher is using it |
 | `state not saved`, `state saved again` | Saves have begun to fail, and are tried each second, or one has worked |
 
 ## Carrying on after a restart
@@ -71,9 +71,10 @@ dead log didn't take. Earlier runs' errors count toward the rate until they're a
 calendar clock, and a port that stands warned isn't warned of again. If a port's threshold or the
 window has changed, its rate starts from 0.
 
-FILE is created if it doesn't exist, and its folder has to. It's locked while the watcher runs, and
-replaced whole at most four times a second, when something has changed. A port that's gone stays in
-it until it's forgotten. To start afresh, stop the watcher and remove FILE.
+FILE is created if it doesn't exist. Its folder has to exist, and be one that the watcher may write.
+It's locked while the watcher runs, and replaced whole at most four times a second, when something
+has changed. A port that's gone stays in it until it's forgotten. To start afresh, stop the watcher
+and remove FILE.
 
 After a stop by signal, with FILE working, nothing is repeated, even if the log's reader is slow or
 has stalled. It's waited for until 3.5 seconds after the signal. From then on, the first line that
@@ -87,6 +88,8 @@ finds no room is left to the next run, with all that follow it. These are the li
 - **A second signal may end the watcher at once, and then counts as a kill,** as a second Ctrl-C
   does. So does a stop that a slow disk holds up for 5 seconds.
 - **If saves were failing at the end, it may repeat everything since the last save.**
+- **The start only checks the right to write FILE and its folder.** If FILE still can't be replaced,
+  as when it's a mount point, or another user's file in /tmp, the first save gives `state not saved`.
 - **If the driver's generation starts again at each boot, its reset can look like a wrap.** Keep
   FILE where a boot clears it, such as under /run.
 - **A watcher that's killed, or ends while blocked on its log, counts as paused since its last

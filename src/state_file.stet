@@ -7,6 +7,7 @@ import crc
 import error
 import io
 import system
+import unix
 
 // The file has this, the CRC-32 of its contents, and then the contents.
 const heading = "serial-watch state\n"
@@ -15,7 +16,11 @@ pub type StateFile { path: Path, locked: io.File }
 
 // Takes the file for this watcher alone. If there's none, it's created with these contents.
 pub fn StateFile.open(path: Path, contents_if_new: [u8]) -> StateFile {
-  if lock_existing(path) is some(locked) { return StateFile { path, locked } }
+  if lock_existing(path) is some(locked) {
+    check_replaceable(path)
+    return StateFile { path, locked }
+  }
+
   (locked, folder) = publish(path, contents_if_new, :nothing)
   folder.sync()
   StateFile { path, locked }
@@ -69,20 +74,37 @@ fn try_lock(file: io.File) -> Bool {
   true
 }
 
-// Puts a new, locked file at the path. Returns it and its folder, which has yet to be synced.
-fn publish(path: Path, contents: [u8], overwrite: system.Overwrite) -> (io.File, io.File) {
-  // The name only ever goes to a file that's locked, and whose bytes are all on the disk.
-  claim before Disk.publish(_, _, _) { fill returned _ }
-
+// Opens the folder in which a save to this path is made, and returns it with the file's name there.
+fn locate(path: Path) -> (io.File, List<u8>) {
   // The runtime still holds a link's target to the program's limits.
   target = if Disk.save_target(path) is :other(linked) { system.any_path(linked) } else { path }
+
+  // A save would drop the slash, and make a file that the path doesn't lead to.
+  error.check(not target.display().ends_with("/"), "its name ends with a slash")
   folder = match take Disk.open_to_change(:path(target)) {
     :ok(handle) => io.File.of(handle, "{path}")
     :failed(reason) => fail io.error(path, reason)
   }
 
   name = target.name() else fail io.error(path, :invalid)
-  draft = match take Disk.draft(folder.handle, name.bytes, overwrite, none) {
+  (folder, copy name.bytes)
+}
+
+// A save needs the right to write the folder too. Asking changes nothing, and needs no room.
+fn check_replaceable(path: Path) {
+  (folder, name) = locate(path)
+  if FileControl.check_write_access_in(folder.handle, name, true) is :failed(reason) {
+    fail io.error(path, reason)
+  }
+}
+
+// Puts a new, locked file at the path. Returns it and its folder, which has yet to be synced.
+fn publish(path: Path, contents: [u8], overwrite: system.Overwrite) -> (io.File, io.File) {
+  // The name only ever goes to a file that's locked, and whose bytes are all on the disk.
+  claim before Disk.publish(_, _, _) { fill returned _ }
+
+  (folder, name) = locate(path)
+  draft = match take Disk.draft(folder.handle, name, overwrite, none) {
     :ok(handle) => io.File.of(handle, "{path}")
     :failed(reason) => fail io.error(path, reason)
   }
