@@ -1996,3 +1996,48 @@ test "however a port comes and goes, its deltas are the errors that happened" (o
     }
   })
 }
+
+const no_ports = "warn no ports yet"
+
+test "a port's own folder, or an empty one, is warned of once, and still watched" with scenarios {
+  level = each("info", "warn")
+  scenarios.run(main, autostart: false, settings: ["LOG_LEVEL={level}"], () => {
+    main_host().run_function(() => io.make_folders("driver"))
+    if each(true, false) {
+      for file in ["breaks", "framing", "parity", "overruns", "generation"] { set(file, 0) }
+    }
+
+    var run = Run { process: start_command("driver") }
+    expect run.log_after(10ms) == no_ports
+    set("parity", 500)
+    expect run.log_after(10s) == ""
+    plug_in("a", 7)
+    expect run.log_after(1s) == if level == "info" { totals_line("baseline", "a", 7) } else { "" }
+
+    // It's only about the start.
+    unplug("a")
+    expect run.log_after(5s) == a_is_gone
+    main_host().run_function(() => {
+      io.remove_tree("driver", durable: false)
+      io.make_folders("driver", durable: false)
+    })
+
+    expect not run.log_after(5s).contains(no_ports)
+  })
+}
+
+test "`no ports yet` follows the lines from the state file" with scenarios {
+  with_line_lost(2, "info", () => {
+    first = first_run()
+    set("ttyS0/parity", 50)
+    expect first.process.wait_for_exit(2s) == 3
+    remove_port()
+    expect short_run("--port ttyS0=10 --port b=1") == """
+      {resumed(0)}
+      {fifty_errors}
+      {no_ports}
+      warn no such port yet port=b
+      warn unreadable port=ttyS0 reason=its folder is gone
+      """
+  })
+}
