@@ -2041,3 +2041,38 @@ test "`no ports yet` follows the lines from the state file" with scenarios {
       """
   })
 }
+
+// What the driver's folder can hold. Only the first three are a port's folder.
+type Item = port | empty_folder | denied_folder | plain_file | hidden_folder | link_to_port
+
+type Items = List<Item> where it.size <= 4
+
+test "the start says `no ports yet` exactly when there's no port's folder" (
+  items: Items,
+  has_saved_port: Bool,
+) with scenarios {
+  with_machine(() => {
+    make_driver("elsewhere", 1)
+    load("ttyS0", 1, 0)
+    if has_saved_port { _ = short_run() }
+    remove_port()
+    for i, item in items {
+      match item {
+        :port => load("{i}", 1, 0)
+        :empty_folder | :denied_folder => {
+          mode = if item is :denied_folder { 0 } else { 0o755 }
+          main_host().run_function(() => file_details.make_folder("driver/{i}", mode))
+        }
+        :plain_file => set("{i}", 0)
+        :hidden_folder => load(".{i}", 1, 0)
+        :link_to_port => {
+          main_host()
+            .run_function(() => file_details.make_symlink("../elsewhere/ttyS0", "driver/{i}"))
+        }
+      }
+    }
+
+    has_port = items.any(item => item is :port | :empty_folder | :denied_folder)
+    expect short_run().count(no_ports) == if has_port { 0 } else { 1 }
+  })
+}
