@@ -72,6 +72,8 @@ The rest:
 - A port that goes away keeps its last reading until it's forgotten, and is compared with that if it
   comes back.
 - Hidden names and plain files in the driver's folder are ignored. No link below it is followed.
+- `no ports yet` is a warning. It follows any `resumed` and owed lines, whatever the state file holds,
+  and comes before `no such port yet`. A folder with no files counts as a port's, and a link doesn't.
 - A folder that can't be watched at the start is an error. If the watch is lost later, as when the
   folder is removed, the ports are polled four times a second until it can be watched again.
 - The watcher follows the path that it's given. If that comes to lead to another folder, as when a

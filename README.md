@@ -60,6 +60,7 @@ isn't noticed until there's a line to write, and a line that `LOG_LEVEL` leaves 
 | `forgotten` | A port's folder has been gone for as long as `--forget` says |
 | `events lost` | The system dropped events, so every port is read again |
 | `watch lost`, `watching again` | The folder was replaced or can't be watched any more, or is watched again |
+| `no ports yet` | The folder holds no port's folder at the start, as when it's a port's own. It's still watched |
 | `no such port yet` | `--port` names a port that isn't there at the start, and isn't in the state file |
 | `can't use state` | The state file can't be read, written or created, is in a folder that can't be written, is empty, damaged or something else, or another watcher is using it |
 | `state not saved`, `state saved again` | Saves have begun to fail, and are tried each second, or one has worked |

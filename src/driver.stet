@@ -30,6 +30,12 @@ pub fn may_be_port(name: Str) -> Bool { not name.is_empty() and not name.starts_
 
 pub fn port_names(top: Path) -> List<Text> { io.list_names(top).filter(may_be_port) }
 
+// Whether the name is a folder's, and not a link's. It may be if it can't be looked up.
+pub fn may_be_folder(top: Path, name: Str) -> Bool {
+  found = io.Folder.open_to_read(top).stat(name) catch _ { return true }
+  found?.kind is some(:folder)
+}
+
 pub fn read_port(top: Path, name: Str) -> Reading {
   read_files(open_port(top, name)) catch io.Error(e) { fail Unreadable.file_error(e) }
 }

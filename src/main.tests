@@ -1514,7 +1514,7 @@ test "growth that a killed watcher held is logged, though its port has gone" wit
     set("ttyS0/parity", 50)
     expect run.log_after(500ms) + run.kill() == ""
     remove_port()
-    expect short_run("--settle 1s").starts_with("{resumed(0)}\n{fifty_errors}")
+    expect short_run("--settle 1s").starts_with("{resumed(0)}\n{no_ports}\n{fifty_errors}")
   })
 }
 

@@ -93,3 +93,5 @@ pub fn readable(name: Str) { log(:info, "readable again", [("port", "{name}")]) 
 pub fn forgotten(name: Str) { log(:info, "forgotten", [("port", "{name}")]) }
 
 pub fn unknown(name: Str) { log(:warn, "no such port yet", [("port", "{name}")]) }
+
+pub fn no_ports() { log(:warn, "no ports yet") }

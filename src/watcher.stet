@@ -149,9 +149,11 @@ fn Watcher.remember(edit self, name: Str) {
 fn Watcher.watch(edit self) {
   // At the start, a folder that can't be watched is probably a mistake, so that failure is final.
   var watching = @start_watch()
+  has_port = @changed.any(name => driver.may_be_folder(@top, name))
   @resume()
 
-  // This may be a misspelling, or a port that hasn't been plugged in yet.
+  // Each of these may be a mistake, or a port that hasn't been plugged in yet.
+  if not has_port { report.no_ports() }
   for own in @options.ports {
     if not @changed.has(own.name) { report.unknown(own.name) }
   }
