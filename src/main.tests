@@ -1649,6 +1649,38 @@ test "a reload that was logged without its totals resumes from what was counted"
   })
 }
 
+test "a total that's reset after a stop logged its reload resumes from 0" with scenarios {
+  with_machine(() => {
+    for name in ["a", "b"] { load(name, 1, 100) }
+    var first = start_with_state("--settle 1s")
+    _ = first.log_after(3s)
+    set("b/parity", 0)
+    wait(100ms)
+    first.process.signal(:term)
+    wait(600ms)
+    load("b", 2, 0)
+    wait(800ms)
+    set("a/parity", 104)
+    wait(200ms)
+    set("a/generation", 2)
+    expect first.process.wait_for_exit(1s) == 143
+    expect first.log_after(0s) == """
+      info reload port=b from=1 to=2
+      info reload port=a from=1 to=2
+      info delta port=a counter=parity delta=4 total=104
+      """
+    load("a", 2, 0)
+    var second = start_with_state("--settle 1s")
+    wait(300ms)
+    set("a/parity", 3)
+    expect second.log_after(5s) == """
+      {totals_line("resumed", "a", 0, generation: 2)}
+      {totals_line("resumed", "b", 0, generation: 2)}
+      info delta port=a counter=parity delta=3 total=3
+      """
+  })
+}
+
 // Puts a port's folder in place in one step. Its other totals are 0.
 fn plug_in(name: Str, parity: Int, generation: Int = 1) {
   load(".new", generation, 0)
