@@ -1681,6 +1681,48 @@ test "a total that's reset after a stop logged its reload resumes from 0" with s
   })
 }
 
+type Rise = Int where 1 <= it <= 4
+
+test "wherever in a reload a run ends, the next one's deltas count from its `resumed` line" (
+  before_reload: Rise,
+  with_reload: Rise,
+  next_total: Tenths,
+  later: Few,
+) with scenarios {
+  // The first run loses its `reload`, the delta after that, its last line or none.
+  with_line_lost(each(5, 6, 7, 0), "info", () => {
+    options = "--settle 1s --threshold 99"
+    load("ttyS0", 1, 0)
+    set("ttyS0/parity", 2)
+    var first = start_with_state(options)
+    _ = first.log_after(3s)
+
+    // Both rises have to be logged before it's known whose they are.
+    last_total = 2 + before_reload + with_reload
+    write_in_turn([("parity", 2 + before_reload), ("generation", -1)])
+    wait(2s)
+    write_in_turn([("parity", last_total), ("generation", 2), ("breaks", -1)])
+    wait(2s)
+    first_log = if first.process.exit_code() is none { first.stop() } else { first.log_after(0s) }
+
+    write_in_turn([("parity", next_total), ("breaks", 0)])
+    var second = start_with_state(options)
+    wait(300ms)
+    set("ttyS0/parity", next_total + later)
+    log = second.log_after(5s)
+
+    // If the total fell, both rises were the old load's, and are no part of the new total.
+    is_reset = next_total < last_total
+    old_errors = if is_reset { before_reload + with_reload - sum_of_deltas(first_log) } else { 0 }
+    expect log.lines().first()
+      == if first_log.contains("reload") {
+        resumed(next_total + later - (sum_of_deltas(log) - old_errors), generation: 2)
+      } else {
+        resumed(2 + before_reload)
+      }
+  })
+}
+
 // Puts a port's folder in place in one step. Its other totals are 0.
 fn plug_in(name: Str, parity: Int, generation: Int = 1) {
   load(".new", generation, 0)
