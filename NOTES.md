@@ -95,6 +95,8 @@ With `--state FILE`:
 - All the `resumed` lines come first, and then any lines that the last run still owed. If only some
   of one reading's `wrap`, `reload` and `delta` lines were written, just the rest are owed. All of
   that reading's errors then count toward the rate from when its last line is logged.
+- A port whose `reload` was logged before its totals had settled is read just before its `resumed`
+  line. What that reading finds is logged along with its owed lines.
 - An owed warning is logged as it was, with its own window, threshold and errors, however late.
 - Errors from earlier runs count toward the rate until they're a window old, by the calendar clock.
   Those dated in the future count as if logged at the start.

@@ -89,6 +89,10 @@ finds no room is left to the next run, with all that follow it. These are the li
 - **A second signal may end the watcher at once, and then counts as a kill,** as a second Ctrl-C
   does. So does a stop that a slow disk holds up for 5 seconds.
 - **If saves were failing at the end, it may repeat everything since the last save.**
+- **A `reload` may be logged before its totals have settled,** at a stop or while the port can't be
+  read. In the next `resumed` line, each total is then the errors that were logged as part of it, or
+  0 if its file is lower by now than it was. If it only falls after that line, but within the
+  settling time or before it can be read, its deltas count from 0 whatever the line said.
 - **The start only checks the right to write FILE and its folder.** If FILE still can't be replaced,
   as when it's a mount point, or another user's file in /tmp, the first save gives `state not saved`.
 - **If the driver's generation starts again at each boot, its reset can look like a wrap.** Keep

@@ -1643,8 +1643,9 @@ test "a reload that was logged without its totals resumes from what was counted"
     total = each(0, 3, 8)
     write_in_turn([("parity", total), ("breaks", 0)])
     log = short_run()
-    expect log.starts_with(resumed(5, generation: 2)) and not log.contains("reload")
-    expect sum_of_deltas(log) == if total < 5 { total } else { total - 5 }
+    counts_from = if total < 5 { 0 } else { 5 }
+    expect log.starts_with(resumed(counts_from, generation: 2)) and not log.contains("reload")
+    expect sum_of_deltas(log) == total - counts_from
     expect short_run() == resumed(total, generation: 2)
   })
 }

@@ -5,7 +5,7 @@ import ./alarm { Alarm, Crossing, Limit, SavedAlarm }
 import ./counters { Reading }
 import ./driver { Unreadable }
 import ./report
-import ./strict_log { Delivery }
+import ./strict_log { Delivery, StrictLog }
 import ./tracker { Finding, Sample, SavedTracker, Tracker }
 
 part monitor_saving

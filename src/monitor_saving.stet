@@ -76,7 +76,13 @@ pub fn Monitor.restore(
   }
 }
 
-pub fn Monitor.log_resumed(self) {
+pub fn Monitor.log_resumed(edit self, top: Path) {
+  // If a `reload` was logged before its totals had settled, only the files can say whether they
+  // still count from the errors that were logged. What this reading finds is owed until later.
+  if @tracker.has_new_generation() and @counts_from_by_tracker() is not none {
+    with Log, Delivery = StrictLog.closed() { tasks.uncanceled(forever, () => @check(top)) }
+  }
+
   report.resumed(@name, @counts_from else panic("only a restored port is resumed"))
 }
 

@@ -132,7 +132,7 @@ fn Watcher.flush(edit self, name: Str) {
 
 fn Watcher.resume(edit self) {
   names = replace(edit @to_resume, [])
-  for name in names { @monitors[name].log_resumed() }
+  for name in names { @monitors[name].log_resumed(@top) }
   for name in names {
     @monitors[name].log_owed()
     @remember(name)
