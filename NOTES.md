@@ -10,15 +10,16 @@ None.
    A reload is never taken for a wrap, even if the watcher looks while it's halfway through.
 4. No error is counted twice, wherever in a reload the watcher looks, in whatever order the reload
    writes its five files, and whether a new total is below, equal to or above the old one.
-   The exceptions are answers 3 and 4, below, and two repeats with `--state`. After any end but a
+   The exceptions are answers 3 and 4, below, and three repeats with `--state`. After any end but a
    stop by signal, the next run may repeat the last second of lines that were written. If saves
-   were failing at the end, it may repeat everything since the last save.
+   were failing at the end, it may repeat everything since the last save. And it repeats a line
+   that was only written in part.
 5. Away from a reload, and over a run without lost events, a counter's deltas add up to its growth.
 6. I'm warned when a port's rate of errors goes over its threshold, and never when it hasn't. So a
    reload never causes a warning for errors that didn't happen. The exception is answer 5.
 7. Growth is logged a settling time after it's read, or within two around a reload, however busy
    the port is. It's logged, and can warn, even if the port then goes away or becomes unreadable,
-   or the watcher is stopped. The exception is answer 6.
+   or the watcher is stopped. The exceptions are answer 6, and a second signal, which is a kill.
 8. A missing, half-written or garbled file is never taken for a total, and never stops the other
    ports from being watched.
 9. After lost events, every port is read again.

@@ -48,6 +48,15 @@ by that signal, even if its log has failed or its reader has stalled. Otherwise 
 
 A reader that's only slow is waited for, and loses no line unless the watcher is stopped. A dead log
 isn't noticed until there's a line to write, and a line that `LOG_LEVEL` leaves out doesn't count.
+These limits hold with or without `--state`:
+- **A line is logged once it's in a pipe.** It's lost if the reader ends without reading it, as
+  Ctrl-C on a whole pipeline can make it do.
+- **A second signal may end the watcher at once, and then counts as a kill.** A second Ctrl-C does,
+  and growth that was still held isn't logged by that run.
+- **If a log ends with part of a line,** a run that appends to it starts on that same line.
+- **Errors before a port's `baseline` are never logged,** however long its files delay that.
+- **A port whose files are rewritten without a rest can hardly be read,** since one is nearly always
+  empty. Its deltas are late, and it may be `unreadable`.
 
 | `msg` | When |
 |-|-|
@@ -81,13 +90,13 @@ After a stop by signal, with FILE working, nothing is repeated, even if the log'
 has stalled. It's waited for until 3.5 seconds after the signal. From then on, the first line that
 finds no room is left to the next run, with all that follow it. These are the limits:
 - **A terminal or a TCP connection can take part of a line, and then has one more second for the
-  rest.** If it's too slow for that, as a terminal is below about five lines a second, the log ends
+  rest.** If it's too slow for that, as a terminal may be below five lines a second, the log ends
   with that part, and the next run logs the line again.
 - **After any other end, such as SIGKILL, the next run may repeat the last second of lines that
   were written.** That includes a `baseline`, which starts afresh, and a `forgotten`, whose port is
   resumed with its old totals.
-- **A second signal may end the watcher at once, and then counts as a kill,** as a second Ctrl-C
-  does. So does a stop that a slow disk holds up for 5 seconds.
+- **A stop counts as a kill if it overruns its time,** which is 5 seconds and any waits for the
+  settling time. A slow disk can cause that, or a slow terminal that the watcher may not open itself.
 - **If saves were failing at the end, it may repeat everything since the last save.**
 - **A `reload` may be logged before its totals have settled,** at a stop or while the port can't be
   read. In the next `resumed` line, each total is then the errors that were logged as part of it, or
@@ -100,7 +109,12 @@ finds no room is left to the next run, with all that follow it. These are the li
 - **A watcher that's killed, or ends while blocked on its log, counts as paused since its last
   save.** That leaves out about a quarter of a second before the kill or the stall. So a reload
   between the runs can hide its last errors, as the next section says of any pause.
-- **The watcher waits for each save to reach the disk,** so a slow disk makes its lines late.
+- **The watcher waits for each save to reach the disk,** so a slow disk makes its lines late. A very
+  high threshold with a long window makes the saves large, at some 6 bytes for each delta in it.
+- **FILE belongs to one driver.** With another's folder, ports of the same name are compared with
+  the first one's totals, which can look like a wrap.
+- **A change to FILE during a run isn't noticed.** Another file that's moved to its name is
+  overwritten, and damage stays until the next save.
 
 ## Around a reload
 A reload writes a port's five files in any order, so a total that changes may already be the new
@@ -147,6 +161,8 @@ all its waiting events before it forgets a port, so it may be late. These are th
   compared with its old totals, and so is one that's reused while the watcher is stalled.
 - **A folder that comes and goes unseen doesn't start the time again.** That can happen between two
   polls while the watch is lost, among lost events, or once the watcher has been told to stop.
+- **Errors that came while a forgotten port was away are never logged,** so DURATION has to be longer
+  than any outage. Its warning is never cleared either, except by `forgotten` itself.
 - **A `forgotten` line may wait for a slow reader.** The port was forgotten at the line's `time`, and
   is a new one if it has come back since.
 - **If the log dies before `forgotten` is written, the port stays in the state file,** and the next
@@ -237,11 +253,11 @@ src/tracker.tests draws reloads in any order, with totals near 0 and near a wrap
 readings and stops, and checks what's reported against what happened, from above and from below.
 It also checks that its driver meets the assumptions of the proof.
 
-Also the event loop: waking on changes, timers and signals, following a folder that's replaced, and
-the last readings at a stop. It's proved that lost events mark every known port to be read, and that
-a port asks to be woken by the time anything that it holds comes due or its rate falls back, but
-only tested that the loop then reads it. So are that a good file is accepted, that a bad one holds
-up no other port, and the rest of each line in the log.
+Also the event loop: `no ports yet`, waking on changes, timers and signals, following a folder that's
+replaced, and the last readings at a stop. It's proved that lost events mark every known port to be
+read, and that a port asks to be woken by the time anything that it holds comes due or its rate falls
+back, but only tested that the loop then reads it. So are that a good file is accepted, that a bad
+one holds up no other port, and the rest of each line in the log.
 src/main.tests runs the program on a simulated machine. The scripts in test/ run it on real files,
 with 96 busy ports, torn reloads, wraps after a reload and a real overflow of the event queue.
 

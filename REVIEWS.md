@@ -1,5 +1,8 @@
 # Reviews
 
+Bugs 1 to 3 below have since been fixed, and so have gap 15 and the folder with no ports in gap 11.
+The owner has said that the other gaps stay as built, and README.md gives them as limits.
+
 ## 2027-01-07, of c8762bd
 I found two bugs, of which the second is small, and none in `--forget`.
 
