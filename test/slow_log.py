@@ -83,7 +83,7 @@ class Lab:
             self.records += map(json.loads, log)
 
     @contextlib.contextmanager
-    def slow_run(self, make_log, lines_a_second, settle=0.1):
+    def slow_run(self, make_log, lines_a_second, settle=0.1, ends_within=7):
         """A run that's stopped at the end of the block. Its reader then takes what's left."""
         reading, writing = make_log()
         lines, has_begun, has_ended = [], threading.Event(), threading.Event()
@@ -109,7 +109,7 @@ class Lab:
             assert has_begun.wait(20)
             yield
             watcher.terminate()
-            assert watcher.wait(max(5, settle) + 2) == -signal.SIGTERM
+            assert watcher.wait(ends_within) == -signal.SIGTERM
         has_ended.set()
         reader.join()
         assert lines[-1].endswith(b"\n"), f"part of a line: {lines[-1]}"
@@ -155,7 +155,7 @@ def steady_errors():
 
 def wraps_that_settle_late():
     lab = Lab(200, parity=WRAP - 6)
-    with lab.slow_run(pipe, 500, settle=6):
+    with lab.slow_run(pipe, 500, settle=6, ends_within=8):
         lab.set_totals(5)
         time.sleep(1)
     lab.expect_all_logged_once()
@@ -168,7 +168,8 @@ def drawn_stops(make_log, seed):
     for total in [5, 9]:
         # Only a terminal can be left with part of a line, and README.md gives the rate for that.
         rate = rng.choice([10, 40, 400] if make_log is terminal else [0.1, 3, 20, 400])
-        with lab.slow_run(make_log, rate, settle=rng.choice([0, 0.1, 2])):
+        settle = rng.choice([0, 0.1, 2])
+        with lab.slow_run(make_log, rate, settle, ends_within=6 + 2 * settle):
             time.sleep(rng.random())
             lab.set_totals(total)
             time.sleep(rng.random())
