@@ -90,6 +90,7 @@ pub fn Audit.add(edit self, truth: Truth) -> List<Finding> {
   proved require if @last is some(earlier) { truth.can_follow(earlier) }
   claim @found.errors == old @found.errors + errors_found(result, @counter)
 
+  // The bound holds before this reading, and the rest of the function keeps it.
   proof no_error_is_counted_twice(self)
 
   // A total that the next load has written is counted with that load, even at the baseline.

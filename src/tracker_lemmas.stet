@@ -127,8 +127,9 @@ proof fn recording(
       })
     <= earlier.happened
 
-  // So once the new load has written its total, all but the total's own share came before it.
   promised = counted + released + after.backlog.owed(counter)
+
+  // So once the new load has written its total, all but the total's own share came before it.
   prove if not truth.is_behind() and after.has_new_generation() {
     promised - after.backlog.whole_share(counter) <= truth.happened - truth.total
   }
