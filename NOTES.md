@@ -32,8 +32,9 @@ None.
 13. Across stops by signal, with the state file working, each error is logged once, and counts once
     in the rate, even if the log's reader is slow. The exceptions are README.md's limits.
 14. However the watcher ends, the state file is whole, and the next run accepts it.
-15. However far behind the watcher is, a port is never forgotten while its folder is there, or before
-    it has been gone for the time that `--forget` gives, apart from README.md's unseen visits.
+15. However far behind the watcher is, a port is never forgotten while its folder is there, or
+    before it has been gone for the time that `--forget` gives, apart from README.md's unseen
+    visits.
 16. Once a port is forgotten, no delta counts from its old totals, unless the run ends in a way that
     lets the next one repeat the `forgotten` line.
 17. A watcher that has nothing to watch, or nowhere to save, says so at the start.
@@ -73,8 +74,9 @@ The rest:
 - A port that goes away keeps its last reading until it's forgotten, and is compared with that if it
   comes back.
 - Hidden names and plain files in the driver's folder are ignored. No link below it is followed.
-- `no ports yet` is a warning. It follows any `resumed` and owed lines, whatever the state file holds,
-  and comes before `no such port yet`. A folder with no files counts as a port's, and a link doesn't.
+- `no ports yet` is a warning. It follows any `resumed` and owed lines, whatever the state file
+  holds, and comes before `no such port yet`. A folder with no files counts as a port's, and a link
+  doesn't.
 - A folder that can't be watched at the start is an error. If the watch is lost later, as when the
   folder is removed, the ports are polled four times a second until it can be watched again.
 - The watcher follows the path that it's given. If that comes to lead to another folder, as when a

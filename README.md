@@ -96,14 +96,16 @@ finds no room is left to the next run, with all that follow it. These are the li
   were written.** That includes a `baseline`, which starts afresh, and a `forgotten`, whose port is
   resumed with its old totals.
 - **A stop counts as a kill if it overruns its time,** which is 5 seconds and any waits for the
-  settling time. A slow disk can cause that, or a slow terminal that the watcher may not open itself.
+  settling time. A slow disk can cause that, or a slow terminal that the watcher may not open
+  itself.
 - **If saves were failing at the end, it may repeat everything since the last save.**
 - **A `reload` may be logged before its totals have settled,** at a stop or while the port can't be
   read. In the next `resumed` line, each total is then the errors that were logged as part of it, or
   0 if its file is lower by now than it was. If it only falls after that line, but within the
   settling time or before it can be read, its deltas count from 0 whatever the line said.
 - **The start only checks the right to write FILE and its folder.** If FILE still can't be replaced,
-  as when it's a mount point, or another user's file in /tmp, the first save gives `state not saved`.
+  as when it's a mount point, or another user's file in /tmp, the first save gives `state not
+  saved`.
 - **If the driver's generation starts again at each boot, its reset can look like a wrap.** Keep
   FILE where a boot clears it, such as under /run.
 - **A watcher that's killed, or ends while blocked on its log, counts as paused since its last
@@ -125,9 +127,9 @@ One rule covers a total that rose within the settling time before the generation
 load's total is lower, the rise was the old load's, and is logged before the `reload`. Otherwise
 it's taken as the new load's, and adds nothing of its own. So these errors can be missed:
 - **The old load's errors in its last settling time, if the new load's total for that counter is as
-  high or higher.** If `framing` goes from 0 to 4, and the driver is at once reloaded with 6, the log
-  has 6 errors and not 10. The same goes for the last rise before the watcher was paused, or couldn't
-  read the generation, if a reload came meanwhile.
+  high or higher.** If `framing` goes from 0 to 4, and the driver is at once reloaded with 6, the
+  log has 6 errors and not 10. The same goes for the last rise before the watcher was paused, or
+  couldn't read the generation, if a reload came meanwhile.
 - **A wrap within the settling time before or after a reload,** since it looks like the reset. So
   does an earlier wrap, if the generation can't be read from then until the reload or a stop.
 - **The first errors of a load that lasts less than two settling times,** since the next load may
@@ -161,10 +163,10 @@ all its waiting events before it forgets a port, so it may be late. These are th
   compared with its old totals, and so is one that's reused while the watcher is stalled.
 - **A folder that comes and goes unseen doesn't start the time again.** That can happen between two
   polls while the watch is lost, among lost events, or once the watcher has been told to stop.
-- **Errors that came while a forgotten port was away are never logged,** so DURATION has to be longer
-  than any outage. Its warning is never cleared either, except by `forgotten` itself.
-- **A `forgotten` line may wait for a slow reader.** The port was forgotten at the line's `time`, and
-  is a new one if it has come back since.
+- **Errors that came while a forgotten port was away are never logged,** so DURATION has to be
+  longer than any outage. Its warning is never cleared either, except by `forgotten` itself.
+- **A `forgotten` line may wait for a slow reader.** The port was forgotten at the line's `time`,
+  and is a new one if it has come back since.
 - **If the log dies before `forgotten` is written, the port stays in the state file,** and the next
   run counts the time afresh.
 
@@ -222,9 +224,9 @@ restoring. The event loop that joins them up, and a restart as a whole, are only
 
 **Writing the log** (src/strict_log.stet, src/timed_stderr.stet), except in a stop without `--state`
 - Each line that `LOG_LEVEL` keeps is written to standard error once, with its newline, until a
-  write fails or a stop gives up on the reader. The log counts as dead exactly then, and nothing more
-  is written. The watcher doesn't go on until a line is written whole or the log is dead. That a dead
-  log ends the watcher, and how long a stop waits, are only tested.
+  write fails or a stop gives up on the reader. The log counts as dead exactly then, and nothing
+  more is written. The watcher doesn't go on until a line is written whole or the log is dead. That
+  a dead log ends the watcher, and how long a stop waits, are only tested.
 
 **Carrying on** (src/monitor.stet, src/monitor_saving.stet, src/alarm.stet, src/state_file.stet)
 - A `wrap`, `reload` or `delta` is *owed* to the next run exactly if the log had lost a line once
@@ -253,11 +255,11 @@ src/tracker.tests draws reloads in any order, with totals near 0 and near a wrap
 readings and stops, and checks what's reported against what happened, from above and from below.
 It also checks that its driver meets the assumptions of the proof.
 
-Also the event loop: `no ports yet`, waking on changes, timers and signals, following a folder that's
-replaced, and the last readings at a stop. It's proved that lost events mark every known port to be
-read, and that a port asks to be woken by the time anything that it holds comes due or its rate falls
-back, but only tested that the loop then reads it. So are that a good file is accepted, that a bad
-one holds up no other port, and the rest of each line in the log.
+Also the event loop: `no ports yet`, waking on changes, timers and signals, following a folder
+that's replaced, and the last readings at a stop. It's proved that lost events mark every known port
+to be read, and that a port asks to be woken by the time anything that it holds comes due or its
+rate falls back, but only tested that the loop then reads it. So are that a good file is accepted,
+that a bad one holds up no other port, and the rest of each line in the log.
 src/main.tests runs the program on a simulated machine. The scripts in test/ run it on real files,
 with 96 busy ports, torn reloads, wraps after a reload and a real overflow of the event queue.
 
