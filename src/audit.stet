@@ -34,7 +34,8 @@ pub fn Truth.can_follow(self, earlier: Truth) -> Bool {
   // A total counts its own load's errors, though it may have wrapped any number of times.
   shown = if @written_by == earlier.written_by { @total -% earlier.total } else { @total }
 
-  // The one case that no reading can show. It's answer 4 in NOTES.md.
+  // The one case that no reading can show. README.md has it under "Around a reload", as the watcher
+  // that's stalled from one reload to the next.
   hides_a_load = earlier.is_behind()
     and @is_ahead()
     and @generation() == earlier.generation()

@@ -41,8 +41,8 @@ type Failure = bad_total | bad_generation | gone
 
 // Fails to read the port, and returns what could be seen of it.
 fn Bench.miss(edit self, failure: Failure) -> Glimpse {
-  // A reload that finishes just before its port goes away can't be told from a later one. That's
-  // answer 3 in NOTES.md, so here a port only goes once its load has been read.
+  // A reload that finishes just before its port goes away can't be told from a later one, as
+  // README.md says under "Around a reload". So here a port only goes once its load has been read.
   is_load_read =
     @written_by == [@generation; 4] and @sights.last()?.sample.reading.generation == @generation
   glimpse: Glimpse = match failure {
