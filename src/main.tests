@@ -1,4 +1,5 @@
 // These tests run the real main on a simulated machine.
+import codec
 import file_details
 import io
 import system
@@ -2149,5 +2150,81 @@ test "the start says `no ports yet` exactly when there's no port's folder" (
 
     has_port = items.any(item => item is :port | :empty_folder | :denied_folder)
     expect short_run().count(no_ports) == if has_port { 0 } else { 1 }
+  })
+}
+
+test "--help names every option, and a command with no arguments is refused" with scenarios {
+  with_machine(() => {
+    help = run_command("--help")
+    expect help.exit_code == 0
+    for option in ["--threshold", "--port", "--window", "--settle", "--state", "--forget"] {
+      expect help.stdout.contains("{option} ")
+    }
+
+    expect run_command("").exit_code == 2
+  })
+}
+
+test "a plain file can't be watched" with scenarios {
+  with_machine(() => {
+    main_host().write_file("driver", "0\n")
+    var run = Run { process: start_command("driver") }
+    log = run.log_after(1s)
+    expect log.starts_with("error can't watch") and log.lines().size == 1
+    expect run.process.exit_code() == 1
+  })
+}
+
+test "a generation that goes down is a reload too" with scenarios {
+  with_machine(() => {
+    for name in ["a", "b"] { load(name, 1, 0) }
+    var run = Run { process: start_command("driver") }
+    _ = run.log_after(1s)
+    set("a/parity", 4)
+    wait(1s)
+    set("a/generation", 0)
+    expect run.log_after(5s) == """
+      info delta port=a counter=parity delta=4 total=4
+      info reload port=a from=1 to=0
+      info delta port=a counter=parity delta=4 total=4
+      """
+  })
+}
+
+test "a port that's renamed is a new port, without its old name's threshold" with scenarios {
+  with_machine(() => {
+    for name in ["a", "b"] { load(name, 1, 0) }
+    var run = Run { process: start_command("driver --forget 2s --port a=2") }
+    _ = run.log_after(1s)
+    set("a/parity", 2)
+    expect run.log_after(1s) == "info delta port=a counter=parity delta=2 total=2"
+    main_host().run_function(() => io.rename("driver/a", "driver/c", durable: false))
+    expect run.log_after(5s) == "{totals_line("baseline", "c", 2)}\n{a_is_gone}\n{a_is_forgotten}"
+    set("c/parity", 9)
+    expect run.log_after(5s) == "info delta port=c counter=parity delta=7 total=9"
+  })
+}
+
+// An earlier build wrote this state file. One reading of port a had found 6 breaks and 7 parity
+// errors, and the log had died after the first delta. Don't write it afresh with a later build.
+const earlier_state_hex = """
+  73657269616c2d77617463682073746174650a22becbed834678b081c7db62416187e4572d5fcd7b789179a6baca31f5
+  60068736030413802ae64ce5616d98abed853604bd066630e386adfc01000607003f297c4a8800000008853604bd0666
+  30e386adfc0100060700013f297c4a88000000081aa0470f60853604bd066630e386adfc01000600000061c105418491
+  408f423c642d9607c0e386e007829524eeeb6082af16c1ba1b008793030a1a1364351e5c73f947806406
+  """
+
+test "a state file that an earlier build left with a delta owed is carried on from" with scenarios {
+  with_machine(() => {
+    load("a", 1, 0)
+    set("a/breaks", 6)
+    set("a/parity", 7)
+    saved = codec.from_hex(earlier_state_hex.replace("\n", "")) else panic("it isn't hex")
+    main_host().write_file("state", saved)
+    expect short_run("--settle 1s") == """
+      info resumed port=a generation=1 breaks=6 framing=0 parity=0 overruns=0
+      info delta port=a counter=parity delta=7 total=7
+      warn over threshold port=a window=60s threshold=10 errors=13
+      """
   })
 }
