@@ -6,6 +6,7 @@ import net
 import sockets
 import unix
 import ./alarm { Alarm }
+import ./ledger { Ledger }
 import ./monitor { Monitor }
 import ./options { Options }
 import ./report
@@ -15,9 +16,10 @@ import ./tracker { Tracker }
 import ./watcher { Watcher }
 
 // So the claims on these functions cover every delta and every warning of the rate.
-claim never uses report.growth except [Monitor.write]
-claim never uses Monitor.write except [Monitor.log]
-claim never uses report.crossing except [Monitor.announce]
+claim never uses report.growth except [ledger.write]
+claim never uses ledger.write except [Ledger.log]
+claim never uses Ledger.log except [Monitor.log]
+claim never uses report.crossing except [Ledger.announce]
 claim never uses Alarm.update except [Monitor.log, Alarm.restore]
 claim never uses Monitor.log except [Monitor.check, Monitor.flush, Monitor.log_owed]
 claim never uses Tracker.add except [Monitor.check]

@@ -19,19 +19,19 @@ pub fn SavedPort.has_only_aged(self, earlier: SavedPort) -> Bool {
 // There's nothing to save until the baseline is logged.
 pub fn Monitor.saved(self, origin: MonotonicTime) -> SavedPort? {
   claim if result is some(port) {
-    port.owed_findings == @owed_findings
-      and port.owed_notices == @owed_notices
-      and port.uncounted_errors == @uncounted_errors
+    port.owed_findings == @ledger.owed_findings
+      and port.owed_notices == @ledger.owed_notices
+      and port.uncounted_errors == @ledger.uncounted_errors
   }
 
   SavedPort {
-    counts_from: try @counts_from,
+    counts_from: try @ledger.counts_from,
     tracker: try @tracker.saved(origin),
     alarm: @alarm.saved(origin),
     is_unreadable: @trouble?.is_reported == true,
-    owed_notices: @owed_notices,
-    owed_findings: @owed_findings,
-    uncounted_errors: @uncounted_errors,
+    owed_notices: @ledger.owed_notices,
+    owed_findings: @ledger.owed_findings,
+    uncounted_errors: @ledger.uncounted_errors,
   }
 }
 
@@ -50,10 +50,10 @@ pub fn Monitor.restore(
   claim if result is some(restored) {
     restored.name == name
       and restored.alarm.limit == limit
-      and restored.counts_from == saved.counts_from
-      and restored.owed_findings == saved.owed_findings
-      and restored.uncounted_errors == saved.uncounted_errors
-      and restored.owed_notices.first_items(saved.owed_notices.size) == saved.owed_notices
+      and restored.ledger.counts_from == saved.counts_from
+      and restored.ledger.owed_findings == saved.owed_findings
+      and restored.ledger.uncounted_errors == saved.uncounted_errors
+      and restored.ledger.owed_notices.first_items(saved.owed_notices.size) == saved.owed_notices
   }
 
   now = restart.now
@@ -66,12 +66,10 @@ pub fn Monitor.restore(
     name,
     tracker,
     alarm,
+    ledger: Ledger.restore(
+      saved.counts_from, owed_notices, saved.owed_findings, saved.uncounted_errors,
+    ),
     trouble: if saved.is_unreadable { lasting } else { none },
-    counts_from: saved.counts_from,
-    was_reloading: true,
-    owed_notices,
-    owed_findings: saved.owed_findings,
-    uncounted_errors: saved.uncounted_errors,
     is_port: true,
   }
 }
@@ -79,21 +77,26 @@ pub fn Monitor.restore(
 pub fn Monitor.log_resumed(edit self, top: Path) {
   // If a `reload` was logged before its totals had settled, only the files can say whether they
   // still count from the errors that were logged. What this reading finds is owed until later.
-  if @tracker.has_new_generation() and @counts_from_by_tracker() is not none {
+  if @tracker.is_reload_early() and not @ledger.owes_reload() {
+    @was_read_to_resume = true
     with Log, Delivery = StrictLog.closed() { tasks.uncanceled(forever, () => @check(top)) }
   }
 
-  report.resumed(@name, @counts_from else panic("only a restored port is resumed"))
+  report.resumed(@name, @ledger.counts_from else panic("only a restored port is resumed"))
 }
 
 // Logs the lines that are owed at the start of a run.
 pub fn Monitor.log_owed(edit self) {
   claim Monitor.log.calls.size == 1
-  claim before Monitor.log(_, findings) {
-    findings == old @owed_findings and Monitor.announce.calls.size == (old @owed_notices).size
+  claim before Monitor.log(_, batch) {
+    batch.findings == (old @ledger).owed_findings
+      and Ledger.announce.calls.size == (old @ledger).owed_notices.size
   }
 
-  for notice in replace(edit @owed_notices, []) { @announce(notice) }
+  (notices, findings) = @ledger.take_owed()
+  for notice in notices { @ledger.announce(@name, notice) }
 
-  @log(replace(edit @owed_findings, []))
+  // The state file doesn't say whether this growth was found around a reload, so it may have been.
+  // A port that settled as it was resumed is an exception, which NOTES.md has as an open question.
+  @log(@batch_of(findings, was_unsettled: @tracker.has_new_generation() or not @was_read_to_resume))
 }

@@ -103,6 +103,27 @@ pub fn Tracker.is_settling(self) -> Bool { @has_new_generation() or @backlog.has
 
 pub fn Tracker.has_new_generation(self) -> Bool { @latest?.generation != @accepted?.generation }
 
+// Whether a `reload` has been passed on before its totals have settled.
+pub fn Tracker.is_reload_early(self) -> Bool {
+  @has_new_generation() and @logged_generation == @latest?.generation
+}
+
+// How much of the latest load's totals has been passed on. It's none before the baseline, and while
+// that load's `reload` is held.
+pub fn Tracker.passed_on(self) -> Reading? {
+  latest = try @latest
+  if @logged_generation != latest.generation { return none }
+
+  // Until a new load's totals are accepted, it's only what had to be logged early.
+  latest.map_totals((counter, total) => {
+    if @has_new_generation() {
+      u32.wrap(@backlog.errors(counter, is_logged: true))
+    } else {
+      total -% u32.wrap(@backlog.errors(counter, is_logged: false))
+    }
+  })
+}
+
 // Takes a port's newest sample, and returns what can now be logged.
 pub fn Tracker.add(edit self, sample: Sample) -> List<Finding> {
   spec is_same_generation = (old @latest)?.generation == sample.reading.generation

@@ -65,13 +65,13 @@ fn Bench.feed(edit self, step: fn(edit Tracker) -> List<Finding>) {
     @restarted = Tracker.restore(saved, origin, @now, settle) else panic("a save was refused")
   }
 
-  before = if @restarted.has_new_generation() { none } else { @restarted.counts_from() }
+  before = if @restarted.has_new_generation() { none } else { @restarted.passed_on() }
   findings = step(edit @tracker)
   expect step(edit @restarted) == findings
 
   // Within a settled load, the totals that deltas count from move by just those deltas.
   if before is some(earlier)
-      and @restarted.counts_from() is some(later)
+      and @restarted.passed_on() is some(later)
       and later.generation == earlier.generation {
     expect later == earlier.map_totals((counter, total) => {
       total +% u32.wrap(findings.sum(finding => {
@@ -527,7 +527,7 @@ test "what's held waits no longer than the next run's settling time" {
   saved = bench.tracker.saved(bench.now) else panic("there's a baseline")
   var tracker = Tracker.restore(saved, bench.now, bench.now, 0s) else panic("a save was refused")
   reading = Reading { ..saved.latest, breaks: 16 }
-  expect tracker.counts_from()?.breaks == 10
+  expect tracker.passed_on()?.breaks == 10
   expect tracker.add(Sample { reading, began: bench.now, ended: bench.now })
     == [:growth(Growth { counter: :breaks, errors: 6, total: 16 })]
 }

@@ -79,19 +79,3 @@ pub fn Tracker.restore(
     tried_at: origin + saved.tried_at,
   }
 }
-
-// The generation and totals that the next deltas count from. It's none before the baseline, and
-// while a `reload` is held, since the old load's totals have been overwritten by then.
-pub fn Tracker.counts_from(self) -> Reading? {
-  latest = try @latest
-  if @logged_generation != latest.generation { return none }
-
-  // Until a new load's totals are accepted, they count from what had to be logged early.
-  latest.map_totals((counter, total) => {
-    if @has_new_generation() {
-      u32.wrap(@backlog.errors(counter, is_logged: true))
-    } else {
-      total -% u32.wrap(@backlog.errors(counter, is_logged: false))
-    }
-  })
-}
