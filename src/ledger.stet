@@ -42,6 +42,17 @@ pub fn Ledger.owes_reload(self) -> Bool { has_reload(@owed_findings) }
 
 pub fn has_reload(findings: [Finding]) -> Bool { findings.any(finding => finding is :reload(_, _)) }
 
+// Puts the findings after those that are owed, without trying the log.
+pub fn Ledger.owe(edit self, batch: Batch) {
+  claim @owed_findings == old @owed_findings + batch.findings
+  claim @uncounted_errors == old @uncounted_errors
+
+  @owed_findings.extend(batch.findings)
+  if batch.leads_to is some(totals) { @counts_from = @less_owed(totals) }
+}
+
+pub fn Ledger.owe_notice(edit self, notice: Notice) { @owed_notices.push(notice) }
+
 // Hands over what's owed, to be logged again.
 pub fn Ledger.take_owed(edit self) -> (List<Notice>, List<Finding>) {
   (replace(edit @owed_notices, []), replace(edit @owed_findings, []))
@@ -136,7 +147,7 @@ pub fn Ledger.announce(edit self, name: Str, notice: Notice) {
     :readable => report.readable(name)
   }
 
-  if Delivery.has_lost_line() { @owed_notices.push(notice) }
+  if Delivery.has_lost_line() { @owe_notice(notice) }
 }
 
 // What deltas count from after this finding's lines.

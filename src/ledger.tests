@@ -62,3 +62,15 @@ test "a wrap that's owed leaves the total that it fell from" {
 
   expect ledger.counts_from == reading(1, 4_294_967_290)
 }
+
+test "findings that are put off are owed just as if the log had lost them" {
+  batch = Batch {
+    findings: [rise(5, 9)],
+    leads_to: each<Reading?>(none, reading(1, 9), reading(1, 7)),
+  }
+
+  var put_off = ledger_at(4), lost = ledger_at(4)
+  put_off.owe(batch)
+  with Delivery = ShortLog { room: 0 } { _ = lost.log("a", batch) }
+  expect put_off == lost
+}

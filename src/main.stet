@@ -22,8 +22,9 @@ claim never uses Ledger.log except [Monitor.log]
 claim never uses report.crossing except [Ledger.announce]
 claim never uses Alarm.update except [Monitor.log, Alarm.restore]
 claim never uses Monitor.log except [Monitor.check, Monitor.flush, Monitor.log_owed]
-claim never uses Tracker.add except [Monitor.check]
-claim never uses Tracker.miss except [Monitor.check]
+claim never uses Monitor.track except [Monitor.check, Monitor.read_to_resume]
+claim never uses Tracker.add except [Monitor.track]
+claim never uses Tracker.miss except [Monitor.track]
 claim never uses Tracker.flush except [Monitor.flush]
 
 // And these cover every port that's forgotten.

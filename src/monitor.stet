@@ -5,7 +5,7 @@ import ./counters { Reading }
 import ./driver { Unreadable }
 import ./ledger { Batch, Ledger, Notice, has_reload, sum_of_deltas }
 import ./report
-import ./strict_log { Delivery, StrictLog }
+import ./strict_log { Delivery }
 import ./tracker { Finding, Sample, SavedTracker, Tracker }
 
 part monitor_saving
@@ -18,6 +18,12 @@ const retry_interval = 1s
 
 // A run of failed readings.
 data Trouble { since: MonotonicTime, retry_at: MonotonicTime, is_reported: Bool = false }
+
+// What came of trying to read a port.
+type Attempt =
+  | read(Sample)
+  | failed(reason: Unreadable, began: MonotonicTime, ended: MonotonicTime)
+  | canceled(Unreadable)  // The task was canceled, which makes its file calls fail.
 
 pub type Monitor {
   name: Text,
@@ -51,36 +57,14 @@ pub fn Monitor.due_at(self) -> MonotonicTime? {
 pub fn Monitor.settles_at(self) -> MonotonicTime? { @tracker.settles_at() }
 pub fn Monitor.is_settling(self) -> Bool { @tracker.is_settling() }
 
+// Reads the port, and logs what has happened.
 pub fn Monitor.check(edit self, top: Path) {
-  // All that the tracker finds is logged, once, and nothing else is.
-  claim Monitor.log.calls.size == 1 and Tracker.add.calls.size + Tracker.miss.calls.size <= 1
-  claim before Monitor.log(_, batch) {
-    (every Tracker.add returned found { found == batch.findings })
-      and (every Tracker.miss returned found { found == batch.findings })
-      and (Tracker.add called or Tracker.miss called or batch.findings == [])
-  }
-
-  // Only a whole reading of this port is given to the tracker, and each one is.
-  claim before Tracker.add(_, sample) {
-    last driver.read_port(_, name) returned reading
-      and name == old @name
-      and reading == sample.reading
-  }
-
-  claim after driver.read_port returned _ { Tracker.add called }
-
-  // The tracker's proofs rely on `began` being no later than the reading, and `ended` no earlier.
-  claim before driver.read_port(_, _) { Clock.monotonic.calls.size == 1 }
-  claim before Tracker.add(_, sample) {
-    Clock.monotonic.calls.map(call => call.result) == [some(sample.began), some(sample.ended)]
-  }
-
-  claim before Tracker.miss(_, began, glimpse) {
-    Clock.monotonic.calls.first()?.result == began
-      and last driver.glimpse_port(_, name) returned seen
-      and name == old @name
-      and seen == glimpse
-  }
+  // The port is read once. All that the tracker finds in that is logged, once, and nothing else is.
+  claim try_reading.calls.size == 1 and Monitor.track.calls.size == 1
+  claim Monitor.log.calls.size == 1
+  claim before try_reading(_, name) { name == old @name }
+  claim before Monitor.track(_, _, given) { last try_reading returned attempt and attempt == given }
+  claim before Monitor.log(_, given) { last Monitor.track returned batch and batch == given }
 
   // A port counts as gone exactly while its checks find no folder, from the first that did.
   claim (@gone_since is not none)
@@ -93,9 +77,9 @@ pub fn Monitor.check(edit self, top: Path) {
     }
   }
 
-  was_unsettled = @tracker.has_new_generation()
-  findings = @take_sample(top)
-  @log(@batch_of(findings, was_unsettled))
+  attempt = try_reading(top, @name)
+  if @update_trouble(attempt) is some(notice) { @ledger.announce(@name, notice) }
+  @log(@track(top, attempt))
 }
 
 // Logs the growth that's held, as the watcher is stopping.
@@ -138,22 +122,87 @@ pub fn Monitor.sign_off(edit self, top: Path) -> Bool {
   not Delivery.has_lost_line()
 }
 
-fn Monitor.take_sample(edit self, top: Path) -> List<Finding> {
-  gone_since = @gone_since.take()  // Only finding the folder gone again keeps that time running.
-  began = Clock.monotonic()
-  reading = driver.read_port(top, @name) catch reason {
-    if reason is not :absent { @is_port = true }
-    if tasks.is_canceled() { return [] }
-    @note_failure(reason, Clock.monotonic())
-    glimpse = driver.glimpse_port(top, @name)
-    if reason is :absent and glimpse is :gone { @gone_since = gone_since else Clock.monotonic() }
-    return @tracker.miss(began, glimpse)
+fn try_reading(top: Path, name: Str) -> Attempt {
+  // Only a whole reading of this port makes a sample, and each one does.
+  claim driver.read_port.calls.size == 1
+  claim before driver.read_port(_, given) { given == name }
+  claim (result is :read(_)) == (driver.read_port returned _)
+  claim if result is :read(sample) {
+    last driver.read_port returned found and found == sample.reading
   }
 
-  @is_port = true
-  sample = Sample { reading, began, ended: Clock.monotonic() }
-  if @trouble.take() is some(past) and past.is_reported { @ledger.announce(@name, :readable) }
-  @tracker.add(sample)
+  // The tracker's proofs rely on `began` being no later than the reading, and `ended` no earlier.
+  claim before driver.read_port(_, _) { Clock.monotonic.calls.size == 1 }
+  claim if result is :read(sample) {
+    Clock.monotonic.calls.map(call => call.result) == [some(sample.began), some(sample.ended)]
+  }
+
+  claim if result is :failed(_, began, _) { Clock.monotonic.calls.first()?.result == began }
+
+  began = Clock.monotonic()
+  reading = driver.read_port(top, name) catch reason {
+    return if tasks.is_canceled() {
+      :canceled(reason)
+    } else {
+      :failed(reason, began, Clock.monotonic())
+    }
+  }
+
+  :read(Sample { reading, began, ended: Clock.monotonic() })
+}
+
+// Returns a notice if the port's failures have now lasted, or if those that had are over.
+fn Monitor.update_trouble(edit self, attempt: Attempt) -> Notice? {
+  was_reported = @trouble?.is_reported == true
+  match attempt {
+    :read(_) => {
+      @trouble = none
+      if was_reported { :readable } else { none }
+    }
+    :failed(reason, _, now) => {
+      since = @trouble?.since else now
+      has_lasted = now - since >= patience
+      retry_at = if has_lasted { now + retry_interval } else { since + patience }
+      @trouble = Trouble { since, retry_at, is_reported: has_lasted }
+      if has_lasted and not was_reported { :unreadable(copy reason.text()) } else { none }
+    }
+    :canceled(_) => none
+  }
+}
+
+// Gives the attempt to the tracker, and notes whether the port's folder is there.
+fn Monitor.track(edit self, top: Path, attempt: Attempt) -> Batch {
+  // The batch has all that the tracker finds, and nothing else.
+  claim Tracker.add.calls.size == if attempt is :read(_) { 1 } else { 0 }
+  claim Tracker.miss.calls.size == if attempt is :failed(_, _, _) { 1 } else { 0 }
+  claim (every Tracker.add returned found { found == result.findings })
+    and (every Tracker.miss returned found { found == result.findings })
+    and (Tracker.add called or Tracker.miss called or result.findings == [])
+
+  // The tracker is given just what was seen of this port.
+  claim before Tracker.add(_, sample) { attempt == :read(sample) }
+  claim before Tracker.miss(_, given, glimpse) {
+    attempt is :failed(_, began, _)
+      and began == given
+      and last driver.glimpse_port(_, name) returned seen
+      and name == old @name
+      and seen == glimpse
+  }
+
+  if attempt is not :failed(:absent, _, _) | :canceled(:absent) { @is_port = true }
+  gone_since = @gone_since.take()  // Only finding the folder gone again keeps that time running.
+  was_unsettled = @tracker.has_new_generation()
+  findings: List<Finding> = match attempt {
+    :read(sample) => @tracker.add(sample)
+    :failed(reason, began, _) => {
+      glimpse = driver.glimpse_port(top, @name)
+      if reason is :absent and glimpse is :gone { @gone_since = gone_since else Clock.monotonic() }
+      @tracker.miss(began, glimpse)
+    }
+    :canceled(_) => []
+  }
+
+  @batch_of(findings, was_unsettled)
 }
 
 // Around a reload, a batch has the tracker's totals. Those add up its whole backlog, which is too
@@ -206,15 +255,4 @@ fn Monitor.log(edit self, batch: Batch) {
   if @alarm.update(Clock.monotonic(), errors) is some(crossing) {
     @ledger.announce(@name, :crossing(crossing, @alarm.limit))
   }
-}
-
-fn Monitor.note_failure(edit self, reason: Unreadable, now: MonotonicTime) {
-  since = @trouble?.since else now
-  has_lasted = now - since >= patience
-  if has_lasted and @trouble?.is_reported != true {
-    @ledger.announce(@name, :unreadable(copy reason.text()))
-  }
-
-  retry_at = if has_lasted { now + retry_interval } else { since + patience }
-  @trouble = Trouble { since, retry_at, is_reported: has_lasted }
 }

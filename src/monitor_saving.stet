@@ -76,13 +76,26 @@ pub fn Monitor.restore(
 
 pub fn Monitor.log_resumed(edit self, top: Path) {
   // If a `reload` was logged before its totals had settled, only the files can say whether they
-  // still count from the errors that were logged. What this reading finds is owed until later.
+  // still count from the errors that were logged.
   if @tracker.is_reload_early() and not @ledger.owes_reload() {
-    @was_read_to_resume = true
-    with Log, Delivery = StrictLog.closed() { tasks.uncanceled(forever, () => @check(top)) }
+    tasks.uncanceled(forever, () => @read_to_resume(top))
   }
 
   report.resumed(@name, @ledger.counts_from else panic("only a restored port is resumed"))
+}
+
+// Reads the port as `check` does, but owes the lines, since every `resumed` line has to come first.
+fn Monitor.read_to_resume(edit self, top: Path) {
+  claim try_reading.calls.size == 1 and Monitor.track.calls.size == 1
+  claim Ledger.owe.calls.size == 1
+  claim before try_reading(_, name) { name == old @name }
+  claim before Monitor.track(_, _, given) { last try_reading returned attempt and attempt == given }
+  claim before Ledger.owe(_, given) { last Monitor.track returned batch and batch == given }
+
+  attempt = try_reading(top, @name)
+  if @update_trouble(attempt) is some(notice) { @ledger.owe_notice(notice) }
+  @ledger.owe(@track(top, attempt))
+  @was_read_to_resume = true
 }
 
 // Logs the lines that are owed at the start of a run.

@@ -50,11 +50,6 @@ pub fn StrictLog.new(min_level: LogLevel, take output: TimedStderr) -> StrictLog
   StrictLog { min_level, output, death: tasks.Notify.new() }
 }
 
-// A log that takes no line.
-pub fn StrictLog.closed() -> StrictLog {
-  StrictLog { ..StrictLog.new(:info, TimedStderr.blocking()), is_dead: true }
-}
-
 pub fn StrictLog.note_stop(edit self) { @output.note_stop() }
 
 pub StrictLog is Log {
