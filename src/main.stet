@@ -9,6 +9,7 @@ import ./alarm { Alarm }
 import ./ledger { Ledger }
 import ./monitor { Monitor }
 import ./options { Options }
+import ./ports { Ports }
 import ./report
 import ./state_file { StateFile }
 import ./strict_log { StrictLog }
@@ -27,9 +28,11 @@ claim never uses Tracker.add except [Monitor.track]
 claim never uses Tracker.miss except [Monitor.track]
 claim never uses Tracker.flush except [Monitor.flush]
 
-// And these cover every port that's forgotten.
+// And these cover every port that's new or forgotten.
+claim never uses Monitor.new except [Ports.start_afresh]
 claim never uses report.forgotten except [Monitor.sign_off]
-claim never uses Monitor.sign_off except [Watcher.forget_if_due]
+claim never uses Monitor.sign_off except [Ports.forget]
+claim never uses Ports.forget except [Watcher.forget_if_due]
 claim never uses Watcher.forget_if_due except [Watcher.forget_watched, Watcher.check_unwatched]
 
 // Only the state file is ever written.
@@ -40,11 +43,12 @@ claim never uses Stderr.write except [StrictLog.send]
 claim never uses Net.write_some except [StrictLog.send]
 
 fn watch(chosen: Options, level: logging.Level) -> u8 {
-  var ready = Watcher.new(chosen) catch e {
+  opened = Ports.open(chosen) catch e {
     logging.error("can't use state", [("reason", "{e}")])
     return 4
   }
 
+  var ready = Watcher.new(opened)
   ending = ready.run(level) catch e {
     logging.error("can't watch", [("reason", e.text())])
     return 1

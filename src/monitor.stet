@@ -82,7 +82,8 @@ pub fn Monitor.check(edit self, top: Path) {
   @log(@track(top, attempt))
 }
 
-// Logs the growth that's held, as the watcher is stopping.
+// Logs all that's held and needs no other reading, since the watcher is stopping or the port is
+// about to be forgotten.
 pub fn Monitor.flush(edit self) {
   claim Monitor.log.calls.size == 1 and Tracker.flush.calls.size == 1
   claim before Monitor.log(_, batch) {

@@ -9,9 +9,8 @@ import tasks
 import unix
 import ./driver
 import ./monitor { Monitor }
-import ./options { Options }
+import ./ports { Ports, Round }
 import ./report
-import ./state { State }
 import ./strict_log { Delivery, StrictLog }
 import ./timed_stderr { TimedStderr }
 
@@ -37,14 +36,7 @@ const log_grace = 5s
 type FolderWatch { tree: TreeWatch, folder: io.Stat }
 
 pub type Watcher {
-  top: Path,
-  options: Options,
-  monitors: Map<Text, Monitor> = Map(),
-  // The ports that have to be read. Many changes to one port need only one reading.
-  changed: Set<Text> = Set(),
-  state: State? = none,
-  // The ports from the state file that haven't had their `resumed` line.
-  to_resume: List<Text> = [],
+  ports: Ports,
   // Whether the last event was about a folder that the watch then had to open.
   was_opening: Bool = false,
 }
@@ -52,15 +44,7 @@ pub type Watcher {
 // Why the watcher ended.
 pub type Ending = stopped | log_died
 
-// Fails if the state file can't be used.
-pub fn Watcher.new(chosen: Options) -> Watcher {
-  top = chosen.folder.path()
-  file = chosen.state else return Watcher { top, options: chosen }
-
-  // A signal mustn't make a good file look unusable.
-  (opened, monitors) = tasks.uncanceled(forever, () => state.open(file.path(), chosen))
-  Watcher { top, options: chosen, to_resume: monitors.keys(), monitors, state: opened }
-}
+pub fn Watcher.new(take ports: Ports) -> Watcher { Watcher { ports } }
 
 // Watches the driver's folder until a signal stops it, or a line of the log can't be written.
 pub fn Watcher.run(edit self, level: logging.Level) -> Ending {
@@ -68,7 +52,7 @@ pub fn Watcher.run(edit self, level: logging.Level) -> Ending {
   claim never uses Log except [strict_log.log, StrictLog.send, io.File.lock]
 
   // With a state file, a stop gives up on a slow reader in time to save what's left.
-  output = if @state is none { TimedStderr.blocking() } else { TimedStderr.open() }
+  output = if @ports.options.state is none { TimedStderr.blocking() } else { TimedStderr.open() }
   var log = StrictLog.new(level, output)
 
   // A write that blocks can't be canceled, so this grace period is what ends it. It's shorter than
@@ -79,7 +63,7 @@ pub fn Watcher.run(edit self, level: logging.Level) -> Ending {
   // From here on the signal ends the watcher, whatever becomes of its lines.
   log.note_stop()
   tasks.uncanceled(forever, () => {
-    if @state is none {
+    if @ports.options.state is none {
       // The ordinary log gives up on a stalled reader by itself.
       with Delivery = edit log { @finish() }
     } else {
@@ -100,62 +84,41 @@ fn Watcher.watch_while_logged(edit self, edit log: StrictLog) {
       }
     })
 
-    if Delivery.has_lost_line() and edit @state is some(kept) {
-      kept.wait_for_turn()
-      kept.save_last(@monitors)
+    if Delivery.has_lost_line() {
+      @ports.wait_for_turn_to_save()
+      @ports.save_last()
     }
   }
 }
 
 // Takes a last reading, so that the log accounts for the totals as they were at the stop.
 fn Watcher.finish(edit self) {
-  @resume()  // The signal may have come before the watch began.
+  @ports.resume()  // The signal may have come before the watch began.
   @poll()
   for _ in 0..max_waits_at_stop {
-    if not @monitors.any((_, watched) => watched.is_settling()) { break }
-    for name in @monitors.keys() {
-      if not @monitors[name].is_settling() { @flush(name) }
+    if not @ports.monitors.any((_, watched) => watched.is_settling()) { break }
+    for name in @ports.monitors.keys() {
+      if not @ports.monitors[name].is_settling() { @ports.flush(name) }
     }
 
-    _ = @sleep(@options.settle)
+    _ = @sleep(@ports.options.settle)
     @poll()
   }
 
-  for name in @monitors.keys() { @flush(name) }
-  if edit @state is some(kept) { kept.save_last(@monitors) }
-}
-
-fn Watcher.flush(edit self, name: Str) {
-  @monitors[name].flush()
-  @remember(name)
-}
-
-fn Watcher.resume(edit self) {
-  names = replace(edit @to_resume, [])
-  for name in names { @monitors[name].log_resumed(@top) }
-  for name in names {
-    @monitors[name].log_owed()
-    @remember(name)
-  }
-}
-
-// A slow reader can make one round of the ports last any time, so a save may come after any port.
-fn Watcher.remember(edit self, name: Str) {
-  edit kept = @state else return
-  kept.notice(name, @monitors[name])
-  kept.save_if_due(@monitors)
+  for name in @ports.monitors.keys() { @ports.flush(name) }
+  @ports.save_last()
 }
 
 fn Watcher.watch(edit self) {
   // At the start, a folder that can't be watched is probably a mistake, so that failure is final.
   var watching = @start_watch()
-  has_port = @changed.any(name => driver.may_be_folder(@top, name))
-  @resume()
+  has_port = @ports.marked.any(name => driver.may_be_folder(@ports.top, name))
+  @ports.resume()
 
   // Each of these may be a mistake, or a port that hasn't been plugged in yet.
   if not has_port { report.no_ports() }
-  for own in @options.ports {
-    if not @changed.has(own.name) { report.unknown(own.name) }
+  for own in @ports.options.ports {
+    if not @ports.marked.has(own.name) { report.unknown(own.name) }
   }
 
   loop {
@@ -172,23 +135,25 @@ fn Watcher.watch(edit self) {
 // The folder is identified, then watched and then listed, so that no change falls between these.
 fn Watcher.start_watch(edit self) -> FolderWatch {
   folder = @find_folder()
-  tree = file_watch.watch_tree(@top, [])
-  @rescan()
+  tree = file_watch.watch_tree(@ports.top, [])
+  @ports.rescan()
   FolderWatch { tree, folder }
 }
 
-fn Watcher.find_folder(self) -> io.Stat { io.stat(@top) else fail io.error(@top, :missing) }
+fn Watcher.find_folder(self) -> io.Stat {
+  io.stat(@ports.top) else fail io.error(@ports.top, :missing)
+}
 
 // Reads ports as they change, until the task is canceled or the watch fails.
 fn Watcher.follow(edit self, edit watching: FolderWatch) {
   while not tasks.is_canceled() {
-    long_gone = @check_ports()
+    round = @read_round()
     if not @find_folder().is_same_file(watching.folder) {
       fail error.other("its path leads to another folder now")
     }
 
-    @forget_watched(long_gone, edit watching.tree)
-    if not @changed.is_empty() { continue }
+    @forget_watched(@long_gone(round), edit watching.tree)
+    if not @ports.marked.is_empty() { continue }
 
     time_limit = min(@time_until(Monitor.due_at), path_check_interval)
     changes = tasks.limit_waits(time_limit, () => watching.tree.next())
@@ -201,14 +166,14 @@ fn Watcher.follow(edit self, edit watching: FolderWatch) {
 fn Watcher.forget_watched(edit self, names: [Text], edit tree: TreeWatch) {
   claim before Watcher.forget_if_due(_, name, _) {
     last Watcher.catch_up returned true
-      and last Watcher.flush(_, flushed) returned _
+      and last Ports.flush(_, flushed) returned _
       and flushed == name
-      and Watcher.catch_up.calls.size == Watcher.flush.calls.size
+      and Watcher.catch_up.calls.size == Ports.flush.calls.size
       and Watcher.catch_up.calls.size == Watcher.forget_if_due.calls.size + 1
   }
 
   for name in names {
-    @flush(name)
+    @ports.flush(name)
     if tasks.is_canceled() or not @catch_up(edit tree) { return }
     @forget_if_due(name, Clock.monotonic())
   }
@@ -237,14 +202,14 @@ fn waiting_changes(edit tree: TreeWatch) -> List<unix.Change>? {
 
 // The events that are left may have a visit in them. A watch that has ended has no more to give.
 fn Watcher.end_watch(edit self, take tree: TreeWatch) {
-  if @options.forget is none { return }
+  if @ports.options.forget is none { return }
   is_caught_up = @catch_up(edit tree) catch e { e.reason is :missing | :closed }
   if not is_caught_up { @assume_visits() }
 }
 
 // Some events will never be read, so each port's time away starts again.
 fn Watcher.assume_visits(edit self) {
-  for _, edit watched in @monitors { watched.note_arrival() }
+  for name in @ports.monitors.keys() { @ports.note_arrival(name) }
 }
 
 // Unloading the driver may remove its whole folder, and the system may run out of watches. Until
@@ -274,131 +239,102 @@ fn Watcher.sleep(edit self, time: Duration) -> Bool {
 
 fn Watcher.poll(edit self) {
   // If the folder can't be listed, each known port is still read, and reports its own failure.
-  @rescan() catch _ {}
+  @ports.rescan() catch _ {}
   @check_unwatched()
 }
 
 fn Watcher.check_unwatched(edit self) {
   claim before Watcher.forget_if_due(_, name, _) {
-    last Watcher.flush(_, flushed) returned _ and flushed == name
+    last Ports.flush(_, flushed) returned _ and flushed == name
   }
 
-  for name in @check_ports() {
-    @flush(name)
+  round = @read_round()
+  for name in @long_gone(round) {
+    @ports.flush(name)
     @forget_if_due(name, Clock.monotonic())
   }
 }
 
 fn Watcher.time_until(self, deadline: fn(Monitor) -> MonotonicTime?) -> Duration {
-  var times = @monitors.filter_map((_, watched) => deadline(watched))
-  if @options.forget is some(absence) {
-    times += @monitors.filter_map((_, watched) => watched.forgets_at(absence))
+  var times = @ports.monitors.filter_map((_, watched) => deadline(watched))
+  if @ports.options.forget is some(absence) {
+    times += @ports.monitors.filter_map((_, watched) => watched.forgets_at(absence))
   }
 
-  if @state?.due_at() is some(save_at) { times.push(save_at) }
+  if @ports.save_due_at() is some(save_at) { times.push(save_at) }
   earliest = times.min() else return forever
 
   // A limit of 0s would skip the wait, and with it any changes that are ready.
   max(earliest - Clock.monotonic(), 1ms)
 }
 
-fn Watcher.rescan(edit self) {
-  claim every name, _ in @monitors { @changed.has(name) }
-  claim if succeeds {
-    any driver.port_names(_) returned names {
-      every name in names { @changed.has(name) }
-    }
-  }
-
-  @changed.extend(@monitors.keys())
-  @changed.extend(driver.port_names(@top))
-}
-
 fn Watcher.notice(edit self, change: unix.Change) {
   // After lost events, every port that's known has to be read, and the folder is listed for others.
   claim if change.kind is :events_lost {
-    Watcher.rescan called and every name, _ in @monitors { @changed.has(name) }
+    Ports.rescan called and every name, _ in @ports.monitors { @ports.marked.has(name) }
   }
 
   match change.kind {
     :events_lost => {
       strict_log.log(:warn, "events lost")
-      @rescan()
+      @ports.rescan()
     }
     :watch_ended => {
       // A watch that finds the top gone as it opens a folder ends there, without its later events.
       if @was_opening { @assume_visits() }
-      fail io.error(@top, :missing)
+      fail io.error(@ports.top, :missing)
     }
     // Every other kind counts, since a driver may rewrite a file, replace it or keep it open.
     else => {
       name = system.decode_file_name(change.name.cut('/').0)
-      if driver.may_be_port(name) { @changed.add(name) }
+      @ports.mark(name)
 
       // The folder may be gone again by the time that it's read.
       has_arrived = change.is_folder and change.kind is :created | :moved_here
-      if has_arrived and edit @monitors.get(name) is some(watched) { watched.note_arrival() }
+      if has_arrived { @ports.note_arrival(name) }
       @was_opening = change.is_folder and change.kind is not :removed | :moved_away
     }
   }
 }
 
-// Returns the ports that seem to have been gone for long enough to be forgotten.
-fn Watcher.check_ports(edit self) -> List<Text> {
-  claim before Monitor.new(name, settle, limit) {
-    settle == (old @options).settle and limit == (old @options).limit_for(name)
-  }
+// Reads the ports that have changed or are due, and brings the state file up to date.
+fn Watcher.read_round(edit self) -> Round {
+  forget = @ports.options.forget
+  round = @ports.read_round((watched, now) => {
+    (watched.due_at() is some(time) and time <= now) or is_long_gone(watched, forget, now)
+  })
 
-  now = Clock.monotonic()
-  for name, watched in @monitors {
-    is_due = watched.due_at() is some(time) and time <= now
-    if is_due or @is_long_gone(watched, now) { @changed.add(name) }
-  }
-
-  var long_gone = List<Text>()
-  for name in replace(edit @changed, Set()) {
-    if not @monitors.has(name) { @start_afresh(name) }
-    @monitors[name].check(@top)
-    @remember(name)
-    if @is_long_gone(@monitors[name], now) { long_gone.push(name) }
-  }
-
-  if edit @state is some(kept) { kept.save_if_due(@monitors) }
-
-  // A port that has gone is kept until it's forgotten, since its generation will say what happened
-  // if it comes back.
-  @monitors.retain((_, watched) => watched.is_port)
-  long_gone
+  @ports.save_if_due()
+  @ports.drop_non_ports()
+  round
 }
 
-// The new monitor has nothing to save, and is dropped unless it finds a folder in the next round.
-fn Watcher.start_afresh(edit self, name: Str) {
-  @monitors[name] = Monitor.new(name, @options.settle, @options.limit_for(name))
+// The round's ports that seem to have been gone for long enough to be forgotten.
+fn Watcher.long_gone(self, round: Round) -> List<Text> {
+  round.names.filter_map(name => {
+    if is_long_gone(try @ports.monitors.get(name), @ports.options.forget, round.began) {
+      name
+    } else {
+      none
+    }
+  })
 }
 
-fn Watcher.is_long_gone(self, watched: Monitor, now: MonotonicTime) -> Bool {
-  @options.forget is some(absence) and watched.forgets_at(absence) is some(time) and time <= now
+fn is_long_gone(watched: Monitor, forget: Duration?, now: MonotonicTime) -> Bool {
+  forget is some(absence) and watched.forgets_at(absence) is some(time) and time <= now
 }
 
 // The port has to have been flushed, since with a short --forget it may still hold growth.
 fn Watcher.forget_if_due(edit self, name: Str, now: MonotonicTime) {
-  require @monitors.has(name)
+  require @ports.monitors.has(name)
 
   // A port is signed off exactly when there's a --forget, and it has been gone for that long.
-  spec watched = old @monitors[name]
+  spec watched = (old @ports).monitors[name]
   claim (Monitor.sign_off called)
     == (watched.is_port
-      and (old @options).forget is some(absence)
+      and (old @ports).options.forget is some(absence)
       and watched.gone_since is some(since)
       and since + absence <= now)
 
-  // Nothing is left of a forgotten port for a delta to count from, or for the state file.
-  claim if Monitor.sign_off returned true {
-    identical(@monitors[name], Monitor.new(name, @options.settle, @options.limit_for(name)))
-  }
-
-  if @is_long_gone(@monitors[name], now) and @monitors[name].sign_off(@top) {
-    @start_afresh(name)
-    @remember(name)
-  }
+  if is_long_gone(@ports.monitors[name], @ports.options.forget, now) { @ports.forget(name) }
 }
