@@ -1,5 +1,7 @@
 // Reads the driver's folder, which has a folder for each port.
 import io
+import system
+import unix
 import ./counters { Counter, Generation, Reading }
 
 // A sysfs attribute is at most one page. This keeps a stray large file out of memory.
@@ -29,6 +31,9 @@ pub Unreadable is Shown {
 pub fn may_be_port(name: Str) -> Bool { not name.is_empty() and not name.starts_with(".") }
 
 pub fn port_names(top: Path) -> List<Text> { io.list_names(top).filter(may_be_port) }
+
+// The name in the driver's folder that a change was to, or below.
+pub fn port_of(change: unix.Change) -> Text { system.decode_file_name(change.name.cut('/').0) }
 
 // Whether the name is a folder's, and not a link's. It may be if it can't be looked up.
 pub fn may_be_folder(top: Path, name: Str) -> Bool {

@@ -6,6 +6,7 @@ import net
 import sockets
 import unix
 import ./alarm { Alarm }
+import ./forgetting { Forgetter }
 import ./ledger { Ledger }
 import ./monitor { Monitor }
 import ./options { Options }
@@ -32,8 +33,12 @@ claim never uses Tracker.flush except [Monitor.flush]
 claim never uses Monitor.new except [Ports.start_afresh]
 claim never uses report.forgotten except [Monitor.sign_off]
 claim never uses Monitor.sign_off except [Ports.forget]
-claim never uses Ports.forget except [Watcher.forget_if_due]
-claim never uses Watcher.forget_if_due except [Watcher.forget_watched, Watcher.check_unwatched]
+claim never uses Ports.forget except [Forgetter.forget_if_due]
+
+claim never uses Forgetter.forget_if_due except [
+  Forgetter.forget_watched,
+  Forgetter.forget_unwatched,
+]
 
 // Only the state file is ever written.
 claim never uses files except [files.read, StateFile.open, StateFile.save]

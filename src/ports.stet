@@ -1,9 +1,12 @@
 // The monitors of all the ports, which of them have to be read, and the state file that has them.
+import io
 import tasks
+import unix
 import ./driver
 import ./monitor { Monitor }
 import ./options { Options }
 import ./state { State }
+import ./strict_log
 
 pub type Ports {
   pub readonly top: Path,
@@ -39,8 +42,25 @@ pub fn Ports.resume(edit self) {
   }
 }
 
-pub fn Ports.mark(edit self, name: Str) {
-  if driver.may_be_port(name) { @marked.add(name) }
+// Marks the ports that one of the watch's events is about. Fails if the watch has ended.
+pub fn Ports.notice(edit self, change: unix.Change) {
+  // After lost events, every port that's known has to be read, and the folder is listed for others.
+  claim if change.kind is :events_lost {
+    Ports.rescan called and every name, _ in @monitors { @marked.has(name) }
+  }
+
+  match change.kind {
+    :events_lost => {
+      strict_log.log(:warn, "events lost")
+      @rescan()
+    }
+    :watch_ended => fail io.error(@top, :missing)
+    // Every other kind counts, since a driver may rewrite a file, replace it or keep it open.
+    else => {
+      name = driver.port_of(change)
+      if driver.may_be_port(name) { @marked.add(name) }
+    }
+  }
 }
 
 // Marks every port that's known, and lists the folder for others.

@@ -4,10 +4,10 @@ import file_watch { TreeWatch }
 import io
 import logging
 import sockets
-import system
 import tasks
 import unix
 import ./driver
+import ./forgetting { Forgetter }
 import ./monitor { Monitor }
 import ./ports { Ports, Round }
 import ./report
@@ -21,9 +21,6 @@ const poll_interval = 250ms
 // that a link was repointed, a folder above was moved, or a folder that's open was removed.
 const path_check_interval = 1s
 
-// How long to read waiting events at a stretch, before going back to the ports.
-const catch_up_limit = 100ms
-
 // A total that fell takes one settling time to show itself as a reload, and the new load another.
 pub const max_waits_at_stop = 2
 
@@ -35,16 +32,15 @@ const log_grace = 5s
 // A watch, and the folder that the path led to when it began.
 type FolderWatch { tree: TreeWatch, folder: io.Stat }
 
-pub type Watcher {
-  ports: Ports,
-  // Whether the last event was about a folder that the watch then had to open.
-  was_opening: Bool = false,
-}
+pub type Watcher { ports: Ports, forgetter: Forgetter }
+  claim @forgetter.absence == @ports.options.forget
 
 // Why the watcher ended.
 pub type Ending = stopped | log_died
 
-pub fn Watcher.new(take ports: Ports) -> Watcher { Watcher { ports } }
+pub fn Watcher.new(take ports: Ports) -> Watcher {
+  Watcher { forgetter: Forgetter.new(ports.options.forget), ports }
+}
 
 // Watches the driver's folder until a signal stops it, or a line of the log can't be written.
 pub fn Watcher.run(edit self, level: logging.Level) -> Ending {
@@ -126,7 +122,7 @@ fn Watcher.watch(edit self) {
       if not tasks.is_canceled() { strict_log.log(:warn, "watch lost", [("reason", "{e}")]) }
     }
 
-    @end_watch(watching.tree)
+    @forgetter.end_watch(edit @ports, watching.tree)
     watching = @poll_until_watched() else return
     strict_log.log(:info, "watching again")
   }
@@ -152,64 +148,16 @@ fn Watcher.follow(edit self, edit watching: FolderWatch) {
       fail error.other("its path leads to another folder now")
     }
 
-    @forget_watched(@long_gone(round), edit watching.tree)
+    @forgetter.forget_watched(edit @ports, round, edit watching.tree)
     if not @ports.marked.is_empty() { continue }
 
     time_limit = min(@time_until(Monitor.due_at), path_check_interval)
     changes = tasks.limit_waits(time_limit, () => watching.tree.next())
-    for change in changes else [] { @notice(change) }
+    for change in changes else [] {
+      @forgetter.notice(edit @ports, change)
+      @ports.notice(change)
+    }
   }
-}
-
-// A folder's visit may be among the events that are waiting, and any line may have waited any time
-// for a slow reader. So the events are read again just before each port is forgotten.
-fn Watcher.forget_watched(edit self, names: [Text], edit tree: TreeWatch) {
-  claim before Watcher.forget_if_due(_, name, _) {
-    last Watcher.catch_up returned true
-      and last Ports.flush(_, flushed) returned _
-      and flushed == name
-      and Watcher.catch_up.calls.size == Ports.flush.calls.size
-      and Watcher.catch_up.calls.size == Watcher.forget_if_due.calls.size + 1
-  }
-
-  for name in names {
-    @ports.flush(name)
-    if tasks.is_canceled() or not @catch_up(edit tree) { return }
-    @forget_if_due(name, Clock.monotonic())
-  }
-}
-
-// Notices the events that are waiting. Returns false if there may be more.
-fn Watcher.catch_up(edit self, edit tree: TreeWatch) -> Bool {
-  claim if succeeds and result { last waiting_changes returned none }
-
-  end = Clock.monotonic() + catch_up_limit
-  while waiting_changes(edit tree) is some(changes) {
-    for change in changes { @notice(change) }
-    if Clock.monotonic() >= end { return false }
-  }
-
-  true
-}
-
-// Returns none only if there are no events. A time limit won't do for that, since it can run out
-// before the queue is looked at, and even the shortest waits for a millisecond without any.
-fn waiting_changes(edit tree: TreeWatch) -> List<unix.Change>? {
-  tasks.uncanceled(forever, () => {
-    tasks.cancel_when(() => tree.next(), () => { _ = tasks.sleep(0s) })
-  })
-}
-
-// The events that are left may have a visit in them. A watch that has ended has no more to give.
-fn Watcher.end_watch(edit self, take tree: TreeWatch) {
-  if @ports.options.forget is none { return }
-  is_caught_up = @catch_up(edit tree) catch e { e.reason is :missing | :closed }
-  if not is_caught_up { @assume_visits() }
-}
-
-// Some events will never be read, so each port's time away starts again.
-fn Watcher.assume_visits(edit self) {
-  for name in @ports.monitors.keys() { @ports.note_arrival(name) }
 }
 
 // Unloading the driver may remove its whole folder, and the system may run out of watches. Until
@@ -244,21 +192,14 @@ fn Watcher.poll(edit self) {
 }
 
 fn Watcher.check_unwatched(edit self) {
-  claim before Watcher.forget_if_due(_, name, _) {
-    last Ports.flush(_, flushed) returned _ and flushed == name
-  }
-
   round = @read_round()
-  for name in @long_gone(round) {
-    @ports.flush(name)
-    @forget_if_due(name, Clock.monotonic())
-  }
+  @forgetter.forget_unwatched(edit @ports, round)
 }
 
 fn Watcher.time_until(self, deadline: fn(Monitor) -> MonotonicTime?) -> Duration {
   var times = @ports.monitors.filter_map((_, watched) => deadline(watched))
-  if @ports.options.forget is some(absence) {
-    times += @ports.monitors.filter_map((_, watched) => watched.forgets_at(absence))
+  if @forgetter.absence is not none {
+    times += @ports.monitors.filter_map((_, watched) => @forgetter.due_at(watched))
   }
 
   if @ports.save_due_at() is some(save_at) { times.push(save_at) }
@@ -268,73 +209,13 @@ fn Watcher.time_until(self, deadline: fn(Monitor) -> MonotonicTime?) -> Duration
   max(earliest - Clock.monotonic(), 1ms)
 }
 
-fn Watcher.notice(edit self, change: unix.Change) {
-  // After lost events, every port that's known has to be read, and the folder is listed for others.
-  claim if change.kind is :events_lost {
-    Ports.rescan called and every name, _ in @ports.monitors { @ports.marked.has(name) }
-  }
-
-  match change.kind {
-    :events_lost => {
-      strict_log.log(:warn, "events lost")
-      @ports.rescan()
-    }
-    :watch_ended => {
-      // A watch that finds the top gone as it opens a folder ends there, without its later events.
-      if @was_opening { @assume_visits() }
-      fail io.error(@ports.top, :missing)
-    }
-    // Every other kind counts, since a driver may rewrite a file, replace it or keep it open.
-    else => {
-      name = system.decode_file_name(change.name.cut('/').0)
-      @ports.mark(name)
-
-      // The folder may be gone again by the time that it's read.
-      has_arrived = change.is_folder and change.kind is :created | :moved_here
-      if has_arrived { @ports.note_arrival(name) }
-      @was_opening = change.is_folder and change.kind is not :removed | :moved_away
-    }
-  }
-}
-
 // Reads the ports that have changed or are due, and brings the state file up to date.
 fn Watcher.read_round(edit self) -> Round {
-  forget = @ports.options.forget
   round = @ports.read_round((watched, now) => {
-    (watched.due_at() is some(time) and time <= now) or is_long_gone(watched, forget, now)
+    (watched.due_at() is some(time) and time <= now) or @forgetter.is_due(watched, now)
   })
 
   @ports.save_if_due()
   @ports.drop_non_ports()
   round
-}
-
-// The round's ports that seem to have been gone for long enough to be forgotten.
-fn Watcher.long_gone(self, round: Round) -> List<Text> {
-  round.names.filter_map(name => {
-    if is_long_gone(try @ports.monitors.get(name), @ports.options.forget, round.began) {
-      name
-    } else {
-      none
-    }
-  })
-}
-
-fn is_long_gone(watched: Monitor, forget: Duration?, now: MonotonicTime) -> Bool {
-  forget is some(absence) and watched.forgets_at(absence) is some(time) and time <= now
-}
-
-// The port has to have been flushed, since with a short --forget it may still hold growth.
-fn Watcher.forget_if_due(edit self, name: Str, now: MonotonicTime) {
-  require @ports.monitors.has(name)
-
-  // A port is signed off exactly when there's a --forget, and it has been gone for that long.
-  spec watched = (old @ports).monitors[name]
-  claim (Monitor.sign_off called)
-    == (watched.is_port
-      and (old @ports).options.forget is some(absence)
-      and watched.gone_since is some(since)
-      and since + absence <= now)
-
-  if is_long_gone(@ports.monitors[name], @ports.options.forget, now) { @ports.forget(name) }
 }
