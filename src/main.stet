@@ -12,10 +12,11 @@ import ./monitor { Monitor }
 import ./options { Options }
 import ./ports { Ports }
 import ./report
+import ./session
 import ./state_file { StateFile }
 import ./strict_log { StrictLog }
 import ./tracker { Tracker }
-import ./watcher { Watcher }
+import ./watcher
 
 // So the claims on these functions cover every delta and every warning of the rate.
 claim never uses report.growth except [ledger.write]
@@ -53,8 +54,7 @@ fn watch(chosen: Options, level: logging.Level) -> u8 {
     return 4
   }
 
-  var ready = Watcher.new(opened)
-  ending = ready.run(level) catch e {
+  ending = session.run(opened, level) catch e {
     logging.error("can't watch", [("reason", e.text())])
     return 1
   }
@@ -68,7 +68,7 @@ fn main() -> u8 {
   with Log = logging.JsonLogger.new(min_level: level) {
     grace = chosen.settle * watcher.max_waits_at_stop + 5s
     (exit_code, received) =
-      sockets.until_signal(watcher.stop_signals, grace, () => watch(chosen, level))
+      sockets.until_signal(session.stop_signals, grace, () => watch(chosen, level))
     if received is some(signal) { Signals.exit_with_signal(signal) }
     exit_code
   }

@@ -2,17 +2,15 @@
 import error
 import file_watch { TreeWatch }
 import io
-import logging
-import sockets
 import tasks
-import unix
 import ./driver
 import ./forgetting { Forgetter }
 import ./monitor { Monitor }
 import ./ports { Ports, Round }
 import ./report
-import ./strict_log { Delivery, StrictLog }
-import ./timed_stderr { TimedStderr }
+import ./strict_log
+
+part watcher_ending
 
 // How often to look for a folder that can't be watched any more.
 const poll_interval = 250ms
@@ -21,91 +19,18 @@ const poll_interval = 250ms
 // that a link was repointed, a folder above was moved, or a folder that's open was removed.
 const path_check_interval = 1s
 
-// A total that fell takes one settling time to show itself as a reload, and the new load another.
-pub const max_waits_at_stop = 2
-
-pub const stop_signals: List<unix.SignalKind> = [:int, :term, :hup]
-
-// How long after a signal a stalled reader may hold up the stop. The ordinary log allows the same.
-const log_grace = 5s
-
 // A watch, and the folder that the path led to when it began.
 type FolderWatch { tree: TreeWatch, folder: io.Stat }
 
 pub type Watcher { ports: Ports, forgetter: Forgetter }
   claim @forgetter.absence == @ports.options.forget
 
-// Why the watcher ended.
-pub type Ending = stopped | log_died
-
 pub fn Watcher.new(take ports: Ports) -> Watcher {
   Watcher { forgetter: Forgetter.new(ports.options.forget), ports }
 }
 
-// Watches the driver's folder until a signal stops it, or a line of the log can't be written.
-pub fn Watcher.run(edit self, level: logging.Level) -> Ending {
-  // So no line is still waiting when it's taken as written. A lock only logs if it's waited for.
-  claim never uses Log except [strict_log.log, StrictLog.send, io.File.lock]
-
-  // With a state file, a stop gives up on a slow reader in time to save what's left.
-  output = if @ports.options.state is none { TimedStderr.blocking() } else { TimedStderr.open() }
-  var log = StrictLog.new(level, output)
-
-  // A write that blocks can't be canceled, so this grace period is what ends it. It's shorter than
-  // main's, which has to allow for the settling times in `finish`.
-  _ = sockets.until_signal(stop_signals, log_grace, () => @watch_while_logged(edit log))
-  if log.is_dead { return :log_died }
-
-  // From here on the signal ends the watcher, whatever becomes of its lines.
-  log.note_stop()
-  tasks.uncanceled(forever, () => {
-    if @ports.options.state is none {
-      // The ordinary log gives up on a stalled reader by itself.
-      with Delivery = edit log { @finish() }
-    } else {
-      with Log, Delivery = edit log { @finish() }
-    }
-  })
-
-  :stopped
-}
-
-fn Watcher.watch_while_logged(edit self, edit log: StrictLog) {
-  death = log.death
-  with Log, Delivery = edit log {
-    tasks.cancel_on_wake(death, () => {
-      @watch() catch e {
-        // Canceling the task also makes its file calls fail, which isn't worth reporting.
-        if not tasks.is_canceled() { fail e }
-      }
-    })
-
-    if Delivery.has_lost_line() {
-      @ports.wait_for_turn_to_save()
-      @ports.save_last()
-    }
-  }
-}
-
-// Takes a last reading, so that the log accounts for the totals as they were at the stop.
-fn Watcher.finish(edit self) {
-  @ports.resume()  // The signal may have come before the watch began.
-  @poll()
-  for _ in 0..max_waits_at_stop {
-    if not @ports.monitors.any((_, watched) => watched.is_settling()) { break }
-    for name in @ports.monitors.keys() {
-      if not @ports.monitors[name].is_settling() { @ports.flush(name) }
-    }
-
-    _ = @sleep(@ports.options.settle)
-    @poll()
-  }
-
-  for name in @ports.monitors.keys() { @ports.flush(name) }
-  @ports.save_last()
-}
-
-fn Watcher.watch(edit self) {
+// Watches the driver's folder until the task is canceled.
+pub fn Watcher.watch(edit self) {
   // At the start, a folder that can't be watched is probably a mistake, so that failure is final.
   var watching = @start_watch()
   has_port = @ports.marked.any(name => driver.may_be_folder(@ports.top, name))

@@ -1,0 +1,66 @@
+// One run of the watcher. This sets up its log, and ends it at a signal or when that log dies.
+import io
+import logging
+import sockets
+import tasks
+import unix
+import ./ports { Ports }
+import ./strict_log { Delivery, StrictLog }
+import ./timed_stderr { TimedStderr }
+import ./watcher { Watcher }
+
+pub const stop_signals: List<unix.SignalKind> = [:int, :term, :hup]
+
+// How long after a signal a stalled reader may hold up the stop. The ordinary log allows the same.
+const log_grace = 5s
+
+// Why the watcher ended.
+pub type Ending = stopped | log_died
+
+// Watches the driver's folder until a signal stops it, or a line of the log can't be written.
+pub fn run(take ports: Ports, level: logging.Level) -> Ending {
+  // So no line is still waiting when it's taken as written. A lock only logs if it's waited for.
+  claim never uses Log except [strict_log.log, StrictLog.send, io.File.lock]
+
+  // With a state file, a stop gives up on a slow reader in time to save what's left.
+  has_state = ports.options.state is not none
+  var log =
+    StrictLog.new(level, if has_state { TimedStderr.open() } else { TimedStderr.blocking() })
+  var running = Watcher.new(ports)
+
+  // A write that blocks can't be canceled, so this grace period is what ends it. It's shorter than
+  // main's, which has to allow for the settling times of a stop.
+  _ = sockets.until_signal(
+    stop_signals,
+    log_grace,
+    () => watch_while_logged(edit running, edit log),
+  )
+  if log.is_dead { return :log_died }
+
+  // From here on the signal ends the watcher, whatever becomes of its lines.
+  log.note_stop()
+  tasks.uncanceled(forever, () => {
+    if has_state {
+      with Log, Delivery = edit log { running.stop() }
+    } else {
+      // The ordinary log gives up on a stalled reader by itself.
+      with Delivery = edit log { running.stop() }
+    }
+  })
+
+  :stopped
+}
+
+fn watch_while_logged(edit running: Watcher, edit log: StrictLog) {
+  death = log.death
+  with Log, Delivery = edit log {
+    tasks.cancel_on_wake(death, () => {
+      running.watch() catch e {
+        // Canceling the task also makes its file calls fail, which isn't worth reporting.
+        if not tasks.is_canceled() { fail e }
+      }
+    })
+
+    if Delivery.has_lost_line() { running.give_up() }
+  }
+}
