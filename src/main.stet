@@ -14,9 +14,9 @@ import ./ports { Ports }
 import ./report
 import ./session
 import ./state_file { StateFile }
+import ./stop_limits
 import ./strict_log { StrictLog }
 import ./tracker { Tracker }
-import ./watcher
 
 // So the claims on these functions cover every delta and every warning of the rate.
 claim never uses report.growth except [ledger.write]
@@ -66,9 +66,9 @@ fn main() -> u8 {
   chosen = cli.read<Options>("serial-watch") catch e { return cli.report(e) }
   level = logging.level_setting("LOG_LEVEL") else :info
   with Log = logging.JsonLogger.new(min_level: level) {
-    grace = chosen.settle * watcher.max_waits_at_stop + 5s
+    grace = stop_limits.whole_stop(chosen.settle)
     (exit_code, received) =
-      sockets.until_signal(session.stop_signals, grace, () => watch(chosen, level))
+      sockets.until_signal(stop_limits.signals, grace, () => watch(chosen, level))
     if received is some(signal) { Signals.exit_with_signal(signal) }
     exit_code
   }

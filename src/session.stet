@@ -3,16 +3,11 @@ import io
 import logging
 import sockets
 import tasks
-import unix
 import ./ports { Ports }
+import ./stop_limits
 import ./strict_log { Delivery, StrictLog }
 import ./timed_stderr { TimedStderr }
 import ./watcher { Watcher }
-
-pub const stop_signals: List<unix.SignalKind> = [:int, :term, :hup]
-
-// How long after a signal a stalled reader may hold up the stop. The ordinary log allows the same.
-const log_grace = 5s
 
 // Why the watcher ended.
 pub type Ending = stopped | log_died
@@ -28,13 +23,11 @@ pub fn run(take ports: Ports, level: logging.Level) -> Ending {
     StrictLog.new(level, if has_state { TimedStderr.open() } else { TimedStderr.blocking() })
   var running = Watcher.new(ports)
 
-  // A write that blocks can't be canceled, so this grace period is what ends it. It's shorter than
-  // main's, which has to allow for the settling times of a stop.
-  _ = sockets.until_signal(
-    stop_signals,
-    log_grace,
-    () => watch_while_logged(edit running, edit log),
-  )
+  // A write that blocks can't be canceled, so it's the kill that ends one.
+  _ = sockets.until_signal(stop_limits.signals, stop_limits.kill_after, () => {
+    watch_while_logged(edit running, edit log)
+  })
+
   if log.is_dead { return :log_died }
 
   // From here on the signal ends the watcher, whatever becomes of its lines.

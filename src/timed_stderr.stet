@@ -4,12 +4,7 @@
 import exec
 import net
 import unix
-
-// A signal kills the watcher after 5 seconds. These two leave it the time to save.
-const reader_grace = 3500ms
-
-// A terminal may take just part of a line, and the next run couldn't add the rest.
-const line_grace = 1s
+import ./stop_limits { line_grace, reader_grace }
 
 pub type TimedStderr {
   stream: net.ConnId?,  // If this is none, writes block, and have no time limit.

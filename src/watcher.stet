@@ -8,6 +8,7 @@ import ./forgetting { Forgetter }
 import ./monitor { Monitor }
 import ./ports { Ports, Round }
 import ./report
+import ./stop_limits
 import ./strict_log
 
 part watcher_ending

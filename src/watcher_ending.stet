@@ -1,14 +1,11 @@
 // What's left to do once the event loop has ended.
 part of watcher
 
-// A total that fell takes one settling time to show itself as a reload, and the new load another.
-pub const max_waits_at_stop = 2
-
 // Takes a last reading, so that the log accounts for the totals as they were at the stop.
 pub fn Watcher.stop(edit self) {
   @ports.resume()  // The signal may have come before the watch began.
   @poll()
-  for _ in 0..max_waits_at_stop {
+  for _ in 0..stop_limits.max_settling_waits {
     if not @ports.monitors.any((_, watched) => watched.is_settling()) { break }
     for name in @ports.monitors.keys() {
       if not @ports.monitors[name].is_settling() { @ports.flush(name) }
