@@ -3,10 +3,10 @@ import io
 import logging
 import sockets
 import tasks
+import ./log_mode { LogMode }
 import ./ports { Ports }
 import ./stop_limits
 import ./strict_log { Delivery, StrictLog }
-import ./timed_stderr { TimedStderr }
 import ./watcher { Watcher }
 
 // Why the watcher ended.
@@ -17,10 +17,8 @@ pub fn run(take ports: Ports, level: logging.Level) -> Ending {
   // So no line is still waiting when it's taken as written. A lock only logs if it's waited for.
   claim never uses Log except [strict_log.log, StrictLog.send, io.File.lock]
 
-  // With a state file, a stop gives up on a slow reader in time to save what's left.
-  has_state = ports.options.state is not none
-  var log =
-    StrictLog.new(level, if has_state { TimedStderr.open() } else { TimedStderr.blocking() })
+  mode = LogMode.of(ports.options)
+  var log = mode.open(level)
   var running = Watcher.new(ports)
 
   // A write that blocks can't be canceled, so it's the kill that ends one.
@@ -31,16 +29,7 @@ pub fn run(take ports: Ports, level: logging.Level) -> Ending {
   if log.is_dead { return :log_died }
 
   // From here on the signal ends the watcher, whatever becomes of its lines.
-  log.note_stop()
-  tasks.uncanceled(forever, () => {
-    if has_state {
-      with Log, Delivery = edit log { running.stop() }
-    } else {
-      // The ordinary log gives up on a stalled reader by itself.
-      with Delivery = edit log { running.stop() }
-    }
-  })
-
+  tasks.uncanceled(forever, () => mode.stop(edit running, edit log))
   :stopped
 }
 
