@@ -6,12 +6,31 @@ import net
 import unix
 import ./stop_limits { line_grace, reader_grace }
 
+// How much longer the reader is waited for. A deadline is a plain number of microseconds, since
+// Monitor.check's claims count the calls of `Clock.monotonic`.
+type Stage =
+  | unlimited                 // There has been no stop.
+  | stopping(deadline: Int)   // Lines go on until one finds no room after the deadline.
+  | last_line(deadline: Int)  // That one was partly written, and has a little longer.
+  | out_of_time
+
+// What's left of the line that was last offered.
+type Unwritten = nothing | part_of_line | whole_line
+
+fn Stage.after_write(self, left: Unwritten, now: Int) -> Stage {
+  match (self, left) {
+    (:stopping(deadline), :whole_line) if now >= deadline => :out_of_time
+    (:stopping(deadline), :part_of_line) if now >= deadline => :last_line(now + line_grace.micros())
+    (:last_line(_), :nothing) => :out_of_time
+    (:last_line(deadline), _) if now >= deadline => :out_of_time
+    else => self
+  }
+}
+
 pub type TimedStderr {
   stream: net.ConnId?,  // If this is none, writes block, and have no time limit.
-  // It's a plain number, since Monitor.check's claims count the calls of `Clock.monotonic`.
-  deadline_micros: Int? = none,
-  is_mid_line: Bool = false,
-  is_on_last_line: Bool = false,
+  stage: Stage = :unlimited,
+  left: Unwritten = :nothing,
 }
 
 pub fn TimedStderr.blocking() -> TimedStderr { TimedStderr { stream: none } }
@@ -23,11 +42,9 @@ pub fn TimedStderr.open() -> TimedStderr {
 
 // Starts the time limit, unless that's running already.
 pub fn TimedStderr.note_stop(edit self) {
-  if @deadline_micros is none { @allow(reader_grace) }
-}
-
-fn TimedStderr.allow(edit self, time: Duration) {
-  @deadline_micros = Clock.monotonic_micros() + time.micros()
+  if @stage is :unlimited {
+    @stage = :stopping(Clock.monotonic_micros() + reader_grace.micros())
+  }
 }
 
 // Writes what there's room for, of a line or the rest of one, and returns how many bytes that was.
@@ -50,19 +67,22 @@ pub fn TimedStderr.write_some(edit self, bytes: [u8]) -> Size? {
   }
 
   // Until a stop, a reader that's only slow is never given up on.
-  claim if result is none and old @deadline_micros is none and not old @is_on_last_line {
+  claim if result is none and old @stage is :unlimited {
     Stderr.write returned :failed(_) or Net.write_some returned :closed | :secured
   }
 
   stream = @stream else return if Stderr.write(bytes) is :done { bytes.size } else { none }
-  if @is_on_last_line and not @is_mid_line { return none }
+  if @stage is :out_of_time { return none }
   :sent(count) = Net.write_some(stream, bytes) else return none
-  if count > 0 { @is_mid_line = count < bytes.size }
-  if count < bytes.size and @deadline_micros is some(time) and Clock.monotonic_micros() >= time {
-    if @is_on_last_line or not @is_mid_line { return none }
-    @is_on_last_line = true
-    @allow(line_grace)
+  has_begun = count > 0 or @left is :part_of_line
+  @left = if count == bytes.size {
+    :nothing
+  } else if has_begun {
+    :part_of_line
+  } else {
+    :whole_line
   }
 
-  count
+  @stage = @stage.after_write(@left, Clock.monotonic_micros())
+  if @stage is :out_of_time and @left is not :nothing { none } else { count }
 }
