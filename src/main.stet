@@ -50,12 +50,12 @@ claim never uses Net.write_some except [StrictLog.send]
 
 fn watch(chosen: Options, level: logging.Level) -> u8 {
   opened = Ports.open(chosen) catch e {
-    logging.error("can't use state", [("reason", "{e}")])
+    report.cannot_use_state("{e}")
     return 4
   }
 
   ending = session.run(opened, level) catch e {
-    logging.error("can't watch", [("reason", e.text())])
+    report.cannot_watch(e.text())
     return 1
   }
 

@@ -5,8 +5,8 @@ import unix
 import ./driver
 import ./monitor { Monitor }
 import ./options { Options }
+import ./report
 import ./state { State }
-import ./strict_log
 
 pub type Ports {
   pub readonly top: Path,
@@ -51,7 +51,7 @@ pub fn Ports.notice(edit self, change: unix.Change) {
 
   match change.kind {
     :events_lost => {
-      strict_log.log(:warn, "events lost")
+      report.events_lost()
       @rescan()
     }
     :watch_ended => fail io.error(@top, :missing)

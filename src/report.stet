@@ -1,4 +1,4 @@
-// Every line that's logged about a port.
+// Every line of the log: those about a port, then the watch, the state file and a failed start.
 import logging
 import system
 import ./alarm { Crossing, Limit }
@@ -95,3 +95,17 @@ pub fn forgotten(name: Str) { log(:info, "forgotten", [("port", "{name}")]) }
 pub fn unknown(name: Str) { log(:warn, "no such port yet", [("port", "{name}")]) }
 
 pub fn no_ports() { log(:warn, "no ports yet") }
+
+pub fn events_lost() { log(:warn, "events lost") }
+
+pub fn watch_lost(reason: LogLine) { log(:warn, "watch lost", [("reason", reason)]) }
+
+pub fn watching_again() { log(:info, "watching again") }
+
+pub fn state_not_saved(reason: LogLine) { log(:warn, "state not saved", [("reason", reason)]) }
+
+pub fn state_saved_again() { log(:info, "state saved again") }
+
+// These two go to the ordinary log, since the exit code is the same whether or not they're written.
+pub fn cannot_use_state(reason: LogLine) { logging.error("can't use state", [("reason", reason)]) }
+pub fn cannot_watch(reason: LogLine) { logging.error("can't watch", [("reason", reason)]) }

@@ -4,8 +4,8 @@ import error
 import tasks
 import ./monitor { Monitor, SavedPort }
 import ./options { Options }
+import ./report
 import ./state_file { StateFile }
-import ./strict_log
 
 // This keeps well within five saves a second, and within a second of what was logged.
 const save_interval = 250ms
@@ -102,17 +102,14 @@ fn State.save(edit self, monitors: Map<Text, Monitor>) {
 
   // A signal or a dead log cancels the task, and what was logged has to be saved all the same.
   tasks.uncanceled(forever, () => @file.save(bytes.encode(next))) catch e {
-    if not @is_failing {
-      strict_log.log(:warn, "state not saved", [("reason", "{e}")])
-    }
-
+    if not @is_failing { report.state_not_saved("{e}") }
     @is_failing = true
     @is_changed = true
     @next_save_at = Clock.monotonic() + retry_interval
     return
   }
 
-  if @is_failing { strict_log.log(:info, "state saved again") }
+  if @is_failing { report.state_saved_again() }
   @saved = next
   @is_failing = false
   @is_changed = false

@@ -9,7 +9,6 @@ import ./monitor { Monitor }
 import ./ports { Ports, Round }
 import ./report
 import ./stop_limits
-import ./strict_log
 
 part watcher_ending
 
@@ -45,12 +44,12 @@ pub fn Watcher.watch(edit self) {
 
   loop {
     @follow(edit watching) catch e {
-      if not tasks.is_canceled() { strict_log.log(:warn, "watch lost", [("reason", "{e}")]) }
+      if not tasks.is_canceled() { report.watch_lost("{e}") }
     }
 
     @forgetter.end_watch(edit @ports, watching.tree)
     watching = @poll_until_watched() else return
-    strict_log.log(:info, "watching again")
+    report.watching_again()
   }
 }
 
