@@ -1,115 +1,39 @@
 #!/usr/bin/env python3
 """Ends the built program in each way, with real logs and disks, and starts it again."""
-import concurrent.futures, contextlib, fcntl, json, os, resource, signal, socket, subprocess
-import tempfile, threading, time
+import json, os, resource, signal, subprocess, time
 
-COUNTERS = ["breaks", "framing", "parity", "overruns"]
+from rig import BOTH, Lab, expect_end, expect_log, expect_next, fill, full_device, limit_file_size
+from rig import line, numbered_ports, read_records, run_cases, small_pipe, socket_pair, wait_until
+
 ENDS = [signal.SIGTERM, signal.SIGKILL]
-FIFTY_ERRORS = [("resumed", 0), ("delta", 50), ("over threshold", 50)]
+BASELINE = line("baseline", parity=0)
+FIFTY_ERRORS = [line("delta", delta=50), line("over threshold", errors=50)]
 
 
-class Lab:
-    """A driver's folder and a state file."""
-
-    def __init__(self, ports=1):
-        self.top = tempfile.mkdtemp(dir=".")
-        self.state = f"{self.top}/state"
-        self.launcher = []
-        self.ports = [f"ttyS{n}" for n in range(ports)]
-        for port in self.ports:
-            os.makedirs(f"{self.top}/driver/{port}")
-            self.write("generation", 1, port)
-            for counter in COUNTERS:
-                self.write(counter, 0, port)
-
-    def write(self, name, value, port="ttyS0"):
-        with open(f"{self.top}/driver/{port}/{name}", "w") as file:
-            file.write(f"{value}\n")
-
-    @contextlib.contextmanager
-    def watching(self, log, *args):
-        command = [os.environ["PROGRAM"], f"{self.top}/driver", "--state", self.state, *args]
-        settings = {**os.environ, "LOG_LEVEL": "info"}
-        watcher = subprocess.Popen([*self.launcher, *command], stderr=log, env=settings)
-        try:
-            yield watcher
-        finally:
-            watcher.kill()
-            watcher.wait()
-
-    def short_run(self, *args, lines=1):
-        """Returns the whole log of a run that's stopped a second after this many lines."""
-        with self.watching(subprocess.PIPE, *args) as watcher:
-            first = [watcher.stderr.readline() for _ in range(lines)]
-            threading.Timer(1, watcher.terminate).start()
-            records = [json.loads(line) for line in [*first, *watcher.stderr]]
-            expect_end(watcher, -signal.SIGTERM, 20)
-        return records
+def resumed(parity):
+    return line("resumed", parity=parity)
 
 
-def brief(record):
-    """A line's message, and its one number that matters here."""
-    numbers = [record[key] for key in ["parity", "delta", "errors"] if key in record]
-    return (record["msg"], *numbers)
-
-
-def expect_log(records, expected):
-    assert [brief(record) for record in records] == expected, records
-
-
-def expect_next(reader, *expected):
-    expect_log([json.loads(reader.readline()) for _ in expected], list(expected))
-
-
-def expect_end(watcher, code, seconds):
-    assert watcher.wait(seconds) == code, f"expected {code}, not {watcher.returncode}"
-
-
-@contextlib.contextmanager
-def small_pipe():
-    reader, writer = os.pipe()
-    fcntl.fcntl(writer, fcntl.F_SETPIPE_SZ, 4096)
-    with open(reader, "rb") as reading, open(writer, "wb", buffering=0) as writing:
-        yield reading, writing
-
-
-@contextlib.contextmanager
-def socket_pair():
-    ours, theirs = socket.socketpair()
-    with ours, theirs, ours.makefile("rb") as reading, theirs.makefile("wb", 0) as writing:
-        yield reading, writing
-
-
-def fill(writer):
-    """Leaves no room in a log that's empty. Returns how many bytes that took."""
-    os.set_blocking(writer.fileno(), False)
-    size = 0
-    while written := writer.write(b"." * 4096):
-        size += written
-    os.set_blocking(writer.fileno(), True)
-    return size
-
-
-def limit_file_size(watcher, size):
-    resource.prlimit(watcher.pid, resource.RLIMIT_FSIZE, (size, resource.RLIM_INFINITY))
+def by_message(records):
+    return sorted(records, key=lambda record: record["msg"])
 
 
 def dead_log(is_stopped):
     lab = Lab()
     with small_pipe() as (reader, log), lab.watching(log, "--settle", "1s") as watcher:
-        expect_next(reader, ("baseline", 0))
+        expect_next(reader, BASELINE)
         time.sleep(2)
         reader.close()
-        lab.write("parity", 50)
+        lab.write("ttyS0", "parity", 50)
         if is_stopped:
             time.sleep(0.2)
             watcher.terminate()
         expect_end(watcher, -signal.SIGTERM if is_stopped else 3, 5)
 
     # The lines are still owed after a run that can't log either.
-    with open("/dev/full", "wb") as log, lab.watching(log) as watcher:
+    with full_device() as log, lab.watching(log) as watcher:
         expect_end(watcher, 3, 20)
-    expect_log(lab.short_run(), FIFTY_ERRORS)
+    expect_log(lab.short_run(), [resumed(0), *FIFTY_ERRORS])
 
 
 def log_file_fills_at_the_warning(is_stopped):
@@ -117,49 +41,48 @@ def log_file_fills_at_the_warning(is_stopped):
     with open(f"{lab.top}/log", "wb", buffering=0) as log:
         log.write(b"." * 4096)  # The limit on a file's size has to leave room for the state.
         with lab.watching(log, "--settle", "1s") as watcher:
-            while os.path.getsize(log.name) == 4096 and watcher.poll() is None:
-                time.sleep(0.05)
+            wait_until("the baseline", lambda: os.path.getsize(log.name) > 4096)
             room = os.path.getsize(log.name) + 150
             limit_file_size(watcher, room)
-            lab.write("parity", 50)
+            lab.write("ttyS0", "parity", 50)
             if is_stopped:
                 watcher.terminate()
             expect_end(watcher, -signal.SIGTERM if is_stopped else 3, 5)
     with open(log.name) as file:
         lines = file.read()[4096:].split("\n")[:-1]
-    expect_log(map(json.loads, lines), [("baseline", 0), ("delta", 50)])
-    expect_log(lab.short_run(), [("resumed", 50), ("over threshold", 50)])
+    expect_log([json.loads(text) for text in lines], [BASELINE, line("delta", delta=50)])
+    expect_log(lab.short_run(), [resumed(50), line("over threshold", errors=50)])
 
 
 def stalled_log(settle, end):
     lab = Lab()
     with small_pipe() as (reader, log), lab.watching(log, "--settle", settle) as watcher:
-        expect_next(reader, ("baseline", 0))
+        expect_next(reader, BASELINE)
         time.sleep(2)
         fill(log)
-        lab.write("parity", 50)
+        lab.write("ttyS0", "parity", 50)
         time.sleep(1)
         watcher.send_signal(end)
         expect_end(watcher, -end, 6)
 
     # What was read is still owed, though the driver no longer shows it.
-    lab.write("parity", 0)
-    lab.write("generation", 2)
-    expect_log(lab.short_run(), FIFTY_ERRORS + [("reload",)])
+    lab.write("ttyS0", "parity", 0)
+    lab.write("ttyS0", "generation", 2)
+    expect_log(lab.short_run(), [resumed(0), *FIFTY_ERRORS, line("reload")])
 
 
 def slow_log_at_a_stop(make_log):
     lab = Lab()
     with make_log() as (reader, log), lab.watching(log, "--settle", "2s") as watcher:
-        expect_next(reader, ("baseline", 0))
+        expect_next(reader, BASELINE)
         filler = fill(log)
-        lab.write("parity", 50)
+        lab.write("ttyS0", "parity", 50)
         watcher.terminate()
         time.sleep(2)
         reader.read(filler)
-        expect_next(reader, *FIFTY_ERRORS[1:])
+        expect_next(reader, *FIFTY_ERRORS)
         expect_end(watcher, -signal.SIGTERM, 5)
-    expect_log(lab.short_run(), [("resumed", 50)])
+    expect_log(lab.short_run(), [resumed(50)])
 
 
 def saves_fail(cause):
@@ -168,25 +91,26 @@ def saves_fail(cause):
     os.mkdir(folder)
     lab.state = f"{folder}/state"
     with lab.watching(subprocess.PIPE) as watcher:
-        expect_next(watcher.stderr, ("baseline", 0))
+        expect_next(watcher.stderr, BASELINE)
         time.sleep(1)
         if cause == "size":
             limit_file_size(watcher, 10)
         else:
             os.rename(folder, f"{folder}.away")
         for total in [9, 10]:
-            lab.write("parity", total)
+            lab.write("ttyS0", "parity", total)
             time.sleep(1)
         # In a development build, which scripts are given, the runtime logs a failed write too.
-        own = (line for line in watcher.stderr if b'"msg":"Disk.write_at failed' not in line)
-        lines = [brief(json.loads(next(own))) for _ in range(3)]
-        assert sorted(lines) == [("delta", 1), ("delta", 9), ("state not saved",)], lines
+        own = (text for text in watcher.stderr if b'"msg":"Disk.write_at failed' not in text)
+        records = [json.loads(next(own)) for _ in range(3)]
+        expected = [line("delta", delta=9), line("delta", delta=1), line("state not saved")]
+        expect_log(by_message(records), expected)
         if cause == "size":
             limit_file_size(watcher, resource.RLIM_INFINITY)
         else:
             os.rename(f"{folder}.away", folder)
-        expect_next(watcher.stderr, ("state saved again",))
-    expect_log(lab.short_run(), [("resumed", 10)])
+        expect_next(watcher.stderr, line("state saved again"))
+    expect_log(lab.short_run(), [resumed(10)])
     assert os.listdir(folder) == ["state"]
 
 
@@ -213,7 +137,7 @@ def could_never_be_saved(cause):
     try:
         with lab.watching(subprocess.PIPE) as watcher:
             expect_end(watcher, 4, 5)
-            expect_log([json.loads(line) for line in watcher.stderr], [("can't use state",)])
+            expect_log([json.loads(text) for text in watcher.stderr], [line("can't use state")])
         assert contents() == before
     finally:
         os.chmod(folder, 0o755)
@@ -225,15 +149,15 @@ def others_are_refused_while_it_saves():
     os.symlink("state", link)
     lab.state = link
     with lab.watching(subprocess.PIPE, "--threshold", "1000") as first:
-        expect_next(first.stderr, ("baseline", 0))
+        expect_next(first.stderr, BASELINE)
         for total in range(1, 101):
-            lab.write("parity", total)
+            lab.write("ttyS0", "parity", total)
             lab.state = [real, link][total % 2]
-            with open("/dev/full", "wb") as log, lab.watching(log) as other:
+            with full_device() as log, lab.watching(log) as other:
                 expect_end(other, 4, 20)
         first.terminate()
-        assert sum(json.loads(line)["delta"] for line in first.stderr) == 100
-    expect_log(lab.short_run(), [("resumed", 100)])
+        assert sum(json.loads(text)["delta"] for text in first.stderr) == 100
+    expect_log(lab.short_run(), [resumed(100)])
     assert os.path.islink(link)
 
 
@@ -243,24 +167,24 @@ def killed_at_any_time():
     lab.short_run()
     for run in range(20):
         with lab.watching(subprocess.PIPE, "--threshold", "100000") as watcher:
-            message, counts_from = brief(json.loads(watcher.stderr.readline()))
-            assert message == "resumed" and counts_from <= logged
+            [first] = read_records(watcher.stderr, 1)
+            assert first["msg"] == "resumed" and first["parity"] <= logged
             for _ in range(200 + run * 5):
                 total += 1
-                lab.write("parity", total)
+                lab.write("ttyS0", "parity", total)
                 time.sleep(0.001)
             watcher.kill()
-            deltas = sum(json.loads(line)["delta"] for line in watcher.stderr)
-            logged = max(logged, counts_from + deltas)
-    resumed, *rest = lab.short_run("--threshold", "100000")
-    assert resumed["parity"] + sum(record["delta"] for record in rest) == total
+            deltas = sum(json.loads(text)["delta"] for text in watcher.stderr)
+            logged = max(logged, first["parity"] + deltas)
+    first, *rest = lab.short_run("--threshold", "100000")
+    assert first["parity"] + sum(record["delta"] for record in rest) == total
 
 
 def killed_with_a_slow_reader():
     """One round of the ports takes seconds here, and only its last second may be repeated."""
-    lab = Lab(300)
+    lab = Lab(numbered_ports(300))
     with small_pipe() as (reader, log), lab.watching(log):
-        early = {json.loads(reader.readline())["port"] for _ in range(30)}
+        early = {record["port"] for record in read_records(reader, 30)}
         for _ in range(4):
             time.sleep(0.6)
             for _ in range(30):
@@ -269,12 +193,13 @@ def killed_with_a_slow_reader():
 
 
 def many_ports():
-    lab = Lab(2000)
+    lab = Lab(numbered_ports(2000))
     assert len(lab.short_run(lines=2000)) == 2000
     for port in lab.ports:
-        lab.write("parity", 50, port)
-    assert sorted(map(brief, lab.short_run(lines=6000))) == sorted(FIFTY_ERRORS * 2000)
-    expect_log(lab.short_run(lines=2000), [("resumed", 50)] * 2000)
+        lab.write(port, "parity", 50)
+    expected = [resumed(0), *FIFTY_ERRORS] * 2000
+    expect_log(by_message(lab.short_run(lines=6000)), by_message(expected))
+    expect_log(lab.short_run(lines=2000), [resumed(50)] * 2000)
 
 
 CASES = [
@@ -285,17 +210,9 @@ CASES = [
     *[(could_never_be_saved, cause) for cause in ["slash", "link with a slash", "folder"]],
     *[(saves_fail, cause) for cause in ["size", "folder"]],
     *[(stalled_log, settle, end) for settle in ["100ms", "3s"] for end in ENDS],
-    *[(dead_log, is_stopped) for is_stopped in [False, True]],
-    *[(log_file_fills_at_the_warning, is_stopped) for is_stopped in [False, True]],
+    *[(dead_log, is_stopped) for is_stopped in BOTH],
+    *[(log_file_fills_at_the_warning, is_stopped) for is_stopped in BOTH],
     *[(slow_log_at_a_stop, make_log) for make_log in [small_pipe, socket_pair]],
 ]
 
-# A signal that this script was told to ignore would be ignored by the watcher too.
-signal.signal(signal.SIGTERM, signal.SIG_DFL)
-
-# The cases mostly wait, so they run side by side.
-with concurrent.futures.ThreadPoolExecutor(8) as pool:
-    outcomes = [(case, pool.submit(*case)) for case in CASES]
-
-failures = [f"{case}: {done.exception()!r}" for case, done in outcomes if done.exception()]
-assert not failures, "\n".join(["", *failures])
+run_cases(CASES, at_once=8)

@@ -2,11 +2,17 @@
 
 It has no #! line, so it isn't run as a script itself.
 """
-import concurrent.futures, contextlib, json, os, signal, subprocess, tempfile, threading, time
+import concurrent.futures, contextlib, fcntl, json, os, pty, resource, signal, socket, subprocess
+import tempfile, threading, time
 
 COUNTERS = ["breaks", "framing", "parity", "overruns"]
+WRAP = 2**32
 STOPS = [signal.SIGINT, signal.SIGTERM, signal.SIGHUP]
 BOTH = [True, False]
+
+
+def numbered_ports(count):
+    return [f"ttyS{n}" for n in range(count)]
 
 
 class Lab:
@@ -17,6 +23,7 @@ class Lab:
         self.driver = f"{self.top}/driver"
         self.state = f"{self.top}/state" if has_state else None
         self.ports = list(ports)
+        self.launcher = []  # a command that the watcher is run under
         os.mkdir(self.driver)
         for port in self.ports:
             self.make_port(port, **files)
@@ -31,6 +38,12 @@ class Lab:
     def plug_in(self, port):
         os.rename(f"{self.top}/{port}", f"{self.driver}/{port}")
 
+    def unplug(self, port):
+        """Returns a time just before the folder went."""
+        now = time.monotonic()
+        os.rename(f"{self.driver}/{port}", f"{self.top}/{port}")
+        return now
+
     def write(self, port, name, value, replace=False):
         """Rewrites one of a port's files in place, or else replaces it in one step."""
         path = f"{self.driver}/{port}/{name}"
@@ -39,11 +52,11 @@ class Lab:
             os.rename(f"{path}.new", path)
 
     @contextlib.contextmanager
-    def watching(self, log, *options):
+    def watching(self, log, *options, level="info"):
         """Starts a watcher, and kills it if it's still running at the end of the block."""
         state = ["--state", self.state] if self.state else []
-        command = [os.environ["PROGRAM"], self.driver, *state, *options]
-        watcher = subprocess.Popen(command, stderr=log, env={**os.environ, "LOG_LEVEL": "info"})
+        command = [*self.launcher, os.environ["PROGRAM"], self.driver, *state, *options]
+        watcher = subprocess.Popen(command, stderr=log, env={**os.environ, "LOG_LEVEL": level})
         try:
             yield watcher
         finally:
@@ -63,6 +76,50 @@ class Lab:
 def write_number(path, value):
     with open(path, "w") as file:
         file.write(f"{value}\n")
+
+
+@contextlib.contextmanager
+def both_ends(reading, writing):
+    """Each kind of log below gives a `with` its reader's end, and the end for the watcher."""
+    with open(reading, "rb") as reader, open(writing, "wb", buffering=0) as log:
+        yield reader, log
+
+
+def pipe():
+    return both_ends(*os.pipe())
+
+
+def small_pipe(blocks=True):
+    reading, writing = os.pipe()
+    fcntl.fcntl(writing, fcntl.F_SETPIPE_SZ, 4096)
+    os.set_blocking(writing, blocks)
+    return both_ends(reading, writing)
+
+
+def socket_pair():
+    return both_ends(*(end.detach() for end in socket.socketpair()))
+
+
+def terminal():
+    return both_ends(*pty.openpty())
+
+
+def full_device():
+    return open("/dev/full", "wb")
+
+
+def fill(log):
+    """Leaves no room in a log that's empty. Returns how many bytes that took."""
+    os.set_blocking(log.fileno(), False)
+    size = 0
+    while written := log.write(b"." * 4096):
+        size += written
+    os.set_blocking(log.fileno(), True)
+    return size
+
+
+def limit_file_size(watcher, size):
+    resource.prlimit(watcher.pid, resource.RLIMIT_FSIZE, (size, resource.RLIM_INFINITY))
 
 
 def read_records(reader, count):
