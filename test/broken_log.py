@@ -1,70 +1,30 @@
 #!/usr/bin/env python3
 """Runs the built program with real logs that are dead, full, slow or stalled."""
-import concurrent.futures, contextlib, fcntl, json, os, resource, select, signal, subprocess
-import tempfile, threading, time
+import contextlib, json, os, select, signal, time
 
-BOTH = [True, False]
-SIGNALS = [signal.SIGINT, signal.SIGTERM, signal.SIGHUP]
+from rig import BOTH, STOPS, WRAP, Lab, expect_end, expect_next, full_device, limit_file_size, line
+from rig import numbered_ports, read_records, run_cases, small_pipe, wait_until
 
-# The log is written in another way with --state, so each case runs with and without that.
-this_case = threading.local()
-
-
-def write(driver, name, value, port="ttyS0"):
-    with open(f"{driver}/{port}/{name}", "w") as file:
-        file.write(f"{value}\n")
-
-
-def make_driver(ports=1):
-    driver = tempfile.mkdtemp(dir=".")
-    for port in (f"ttyS{n}" for n in range(ports)):
-        os.mkdir(f"{driver}/{port}")
-        write(driver, "generation", 1, port)
-        for counter in ["breaks", "framing", "parity", "overruns"]:
-            write(driver, counter, 0, port)
-    return driver
+MANY_PORTS = numbered_ports(200)  # Their baselines don't fit in a small pipe.
 
 
 @contextlib.contextmanager
-def watching(log, *args, level="info"):
-    """Starts a watcher, and gives it the descriptor `log` to keep."""
-    state = ["--state", f"{tempfile.mkdtemp(dir='.')}/state"] if this_case.has_state else []
-    command = [os.environ["PROGRAM"], *args, *state]
-    watcher = subprocess.Popen(command, stderr=log, env={**os.environ, "LOG_LEVEL": level})
-    os.close(log)
-    try:
-        yield watcher
-    finally:
-        watcher.kill()
-        watcher.wait()
-
-
-def small_pipe(blocks=True):
-    reader, writer = os.pipe()
-    fcntl.fcntl(writer, fcntl.F_SETPIPE_SZ, 4096)
-    os.set_blocking(writer, blocks)
-    return open(reader, "rb"), writer
-
-
-def full_device():
-    return os.open("/dev/full", os.O_WRONLY)
-
-
 def closed_pipe():
-    reader, writer = small_pipe()
-    reader.close()
-    return writer
+    with small_pipe() as (reader, log):
+        reader.close()
+        yield log
 
 
 def read_only_file():
-    return os.open("/dev/null", os.O_RDONLY)
+    return open("/dev/null", "rb")
 
 
 DEAD_LOGS = [full_device, closed_pipe, read_only_file]
 
 
-def close_after_baseline(reader):
-    assert json.loads(reader.readline())["msg"] == "baseline"
+def close_after_baseline(reader, log):
+    log.close()
+    expect_next(reader, line("baseline"))
     reader.close()
 
 
@@ -74,79 +34,73 @@ def stall(reader):
     time.sleep(2)
 
 
-def expect_end(watcher, code, seconds):
-    assert watcher.wait(seconds) == code, f"expected {code}, not {watcher.returncode}"
-
-
-def reader_ends():
-    driver, (reader, log) = make_driver(), small_pipe()
-    with watching(log, driver) as watcher:
-        close_after_baseline(reader)
-        write(driver, "parity", 50)
+def reader_ends(has_state):
+    lab = Lab(has_state=has_state)
+    with small_pipe() as (reader, log), lab.watching(log) as watcher:
+        close_after_baseline(reader, log)
+        lab.write("ttyS0", "parity", 50)
         expect_end(watcher, 3, 2)
 
 
-def dead_from_the_start(dead_log):
-    with watching(dead_log(), make_driver()) as watcher:
+def dead_from_the_start(has_state, dead_log):
+    lab = Lab(has_state=has_state)
+    with dead_log() as log, lab.watching(log) as watcher:
         expect_end(watcher, 3, 2)
 
 
-def line_left_out_cant_fail():
-    driver = make_driver()
-    with watching(full_device(), driver, level="warn") as watcher:
+def line_left_out_cant_fail(has_state):
+    lab = Lab(has_state=has_state)
+    with full_device() as log, lab.watching(log, level="warn") as watcher:
         time.sleep(2)
-        write(driver, "parity", 3)
+        lab.write("ttyS0", "parity", 3)
         time.sleep(2)
         assert watcher.poll() is None
-        write(driver, "parity", 50)
+        lab.write("ttyS0", "parity", 50)
         expect_end(watcher, 3, 2)
 
 
-def file_cant_grow():
-    driver = make_driver()
-    path = f"{driver}.log"
-    with watching(os.open(path, os.O_WRONLY | os.O_CREAT), driver) as watcher:
-        while os.path.getsize(path) == 0 and watcher.poll() is None:
-            time.sleep(0.05)
-        room = os.path.getsize(path) + 20
-        resource.prlimit(watcher.pid, resource.RLIMIT_FSIZE, (room, room))
-        write(driver, "parity", 50)
+def file_cant_grow(has_state):
+    lab = Lab(has_state=has_state)
+    with open(f"{lab.top}/log", "wb") as log, lab.watching(log) as watcher:
+        wait_until("the baseline", lambda: os.path.getsize(log.name) > 0)
+        room = os.path.getsize(log.name) + 20
+        limit_file_size(watcher, room)
+        lab.write("ttyS0", "parity", 50)
         expect_end(watcher, 3, 2)
-        assert os.path.getsize(path) == room
+        assert os.path.getsize(log.name) == room
 
 
-def slow_reader_loses_nothing(blocks):
-    reader, log = small_pipe(blocks)
-    with watching(log, make_driver(200)) as watcher:
+def slow_reader_loses_nothing(has_state, blocks):
+    lab = Lab(MANY_PORTS, has_state)
+    with small_pipe(blocks) as (reader, log), lab.watching(log) as watcher:
+        log.close()
         stall(reader)
-        records = [json.loads(reader.readline()) for _ in range(200)]
-        assert {(record["msg"], record["port"]) for record in records} == {
-            ("baseline", f"ttyS{n}") for n in range(200)
-        }
+        logged = {(record["msg"], record["port"]) for record in read_records(reader, 200)}
+        assert logged == {("baseline", port) for port in MANY_PORTS}
         time.sleep(1)
         assert watcher.poll() is None
 
 
-def stalled_reader_ends():
-    reader, log = small_pipe()
-    with watching(log, make_driver(200)) as watcher:
+def stalled_reader_ends(has_state):
+    lab = Lab(MANY_PORTS, has_state)
+    with small_pipe() as (reader, log), lab.watching(log) as watcher:
         stall(reader)
         reader.close()
         expect_end(watcher, 3, 2)
 
 
-def stop_with_stalled_reader(blocks, settle):
+def stop_with_stalled_reader(has_state, blocks, settle):
     """However long a stop may wait for the ports to settle, it doesn't wait longer for the log."""
-    reader, log = small_pipe(blocks)
-    with reader, watching(log, make_driver(200), "--settle", settle) as watcher:
+    lab = Lab(MANY_PORTS, has_state)
+    with small_pipe(blocks) as (reader, log), lab.watching(log, "--settle", settle) as watcher:
         stall(reader)
         watcher.terminate()
         expect_end(watcher, -signal.SIGTERM, 6)
 
 
-def stalled_reader_ends_after_stop(stop):
-    reader, log = small_pipe()
-    with watching(log, make_driver(200)) as watcher:
+def stalled_reader_ends_after_stop(has_state, stop):
+    lab = Lab(MANY_PORTS, has_state)
+    with small_pipe() as (reader, log), lab.watching(log) as watcher:
         stall(reader)
         watcher.send_signal(stop)
         time.sleep(0.2)
@@ -154,48 +108,46 @@ def stalled_reader_ends_after_stop(stop):
         expect_end(watcher, -stop, 2)
 
 
-def stalled_reader_resumes_after_stop(blocks):
-    driver, (reader, log) = make_driver(200), small_pipe(blocks)
-    with watching(log, driver) as watcher:
+def stalled_reader_resumes_after_stop(has_state, blocks):
+    lab = Lab(MANY_PORTS, has_state)
+    with small_pipe(blocks) as (reader, log), lab.watching(log) as watcher:
+        log.close()
         stall(reader)
         watcher.terminate()
         time.sleep(1)
-        assert sorted(json.loads(line)["port"] for line in reader) == sorted(os.listdir(driver))
+        assert sorted(json.loads(text)["port"] for text in reader) == sorted(MANY_PORTS)
         expect_end(watcher, -signal.SIGTERM, 2)
 
 
-def stop_outlasts_the_logs_grace():
+def stop_outlasts_the_logs_grace(has_state):
     """The 5 seconds that a stalled reader gets don't cut short a stop whose log is being read."""
-    driver, (reader, log) = make_driver(), small_pipe()
-    write(driver, "parity", 2**32 - 1)
-    with watching(log, driver, "--settle", "7s") as watcher:
+    lab = Lab(has_state=has_state, parity=WRAP - 1)
+    with small_pipe() as (reader, log), lab.watching(log, "--settle", "7s") as watcher:
+        log.close()
         reader.readline()
-        write(driver, "parity", 0)
+        lab.write("ttyS0", "parity", 0)
         watcher.terminate()
-        assert [json.loads(line)["msg"] for line in reader] == ["wrap", "delta"]
+        assert [json.loads(text)["msg"] for text in reader] == ["wrap", "delta"]
         expect_end(watcher, -signal.SIGTERM, 2)
 
 
-def stop_with_dead_log(stop):
-    driver, (reader, log) = make_driver(), small_pipe()
-    with watching(log, driver, "--settle", "1s") as watcher:
-        close_after_baseline(reader)
-        write(driver, "parity", 5)
+def stop_with_dead_log(has_state, stop):
+    lab = Lab(has_state=has_state)
+    with small_pipe() as (reader, log), lab.watching(log, "--settle", "1s") as watcher:
+        close_after_baseline(reader, log)
+        lab.write("ttyS0", "parity", 5)
         time.sleep(0.2)
         watcher.send_signal(stop)
         expect_end(watcher, -stop, 6)
 
 
-def bad_start_keeps_its_code(dead_log):
-    with watching(dead_log(), "missing") as watcher:
-        expect_end(watcher, 1, 20)
-    with watching(dead_log(), make_driver(), "--port", "a") as watcher:
+def bad_start_keeps_its_code(has_state, dead_log):
+    lab = Lab(has_state=has_state)
+    with dead_log() as log, lab.watching(log, "--port", "a") as watcher:
         expect_end(watcher, 2, 20)
-
-
-def run(has_state, case, *args):
-    this_case.has_state = has_state
-    case(*args)
+    lab.driver = "missing"
+    with dead_log() as log, lab.watching(log) as watcher:
+        expect_end(watcher, 1, 20)
 
 
 CASES = [
@@ -207,20 +159,11 @@ CASES = [
     (file_cant_grow,),
     *[(slow_reader_loses_nothing, blocks) for blocks in BOTH],
     (stalled_reader_ends,),
-    *[(stalled_reader_ends_after_stop, stop) for stop in SIGNALS],
+    *[(stalled_reader_ends_after_stop, stop) for stop in STOPS],
     *[(stalled_reader_resumes_after_stop, blocks) for blocks in BOTH],
-    *[(stop_with_dead_log, stop) for stop in SIGNALS],
+    *[(stop_with_dead_log, stop) for stop in STOPS],
     *[(bad_start_keeps_its_code, log) for log in DEAD_LOGS],
 ]
 
-# A signal that this script was told to ignore would be ignored by the watcher too.
-for stop in SIGNALS:
-    signal.signal(stop, signal.SIG_DFL)
-
-# The cases mostly wait, so they run side by side.
-with concurrent.futures.ThreadPoolExecutor(12) as pool:
-    runs = [(has_state, *case) for case in CASES for has_state in BOTH]
-    outcomes = [(case, pool.submit(run, *case)) for case in runs]
-
-failures = [f"{case}: {done.exception()!r}" for case, done in outcomes if done.exception()]
-assert not failures, "\n".join(["", *failures])
+# The log is written in another way with --state, so each case runs with and without that.
+run_cases([(case, has_state, *args) for case, *args in CASES for has_state in BOTH], at_once=12)

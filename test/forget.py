@@ -1,77 +1,22 @@
 #!/usr/bin/env python3
 """Has the built program forget ports, with real folders, and while it's paused or blocked."""
-import concurrent.futures, contextlib, datetime, fcntl, json, os, shutil, signal, subprocess
-import tempfile, time
+import datetime, json, os, shutil, signal, time
+
+from rig import COUNTERS, Lab, expect_end, expect_next, fill, line, numbered_ports, read_records
+from rig import run_cases, small_pipe, stop, wait_until
 
 OTHERS = [f"p{n}" for n in range(48)]
 
 
-class Lab:
-    """A driver's folder, whose ports have 40 parity errors, and a state file."""
-
-    def __init__(self, ports="ab"):
-        self.top = tempfile.mkdtemp(dir=".")
-        self.driver = f"{self.top}/driver"
-        os.mkdir(self.driver)
-        for port in ports:
-            self.fill(port, 40)
-            self.plug_in(port)
-
-    def fill(self, port, parity):
-        """Makes a port's folder, outside the driver's."""
-        os.makedirs(f"{self.top}/{port}", exist_ok=True)
-        files = {"generation": 1, "breaks": 0, "framing": 0, "parity": parity, "overruns": 0}
-        for name, value in files.items():
-            with open(f"{self.top}/{port}/{name}", "w") as file:
-                file.write(f"{value}\n")
-
-    def plug_in(self, port):
-        os.rename(f"{self.top}/{port}", f"{self.driver}/{port}")
-
-    def unplug(self, port):
-        """Returns a time just before the folder went."""
-        now = time.monotonic()
-        os.rename(f"{self.driver}/{port}", f"{self.top}/{port}")
-        return now
-
-    def set_parity(self, port, parity):
-        with open(f"{self.driver}/{port}/parity", "w") as file:
-            file.write(f"{parity}\n")
-
-    def rewrite_others(self, total):
-        for port in OTHERS:
-            for counter in ["breaks", "framing", "parity", "overruns"]:
-                with open(f"{self.driver}/{port}/{counter}", "w") as file:
-                    file.write(f"{total + (40 if counter == 'parity' else 0)}\n")
-
-    @contextlib.contextmanager
-    def watching(self, forget, *args, log=None):
-        """Gives the watcher, and both ends of a pipe, which is its log unless another is given."""
-        reader, writer = os.pipe()
-        fcntl.fcntl(writer, fcntl.F_SETPIPE_SZ, 4096)
-        options = ["--state", f"{self.top}/state", "--forget", forget, *args]
-        watcher = subprocess.Popen(
-            [os.environ["PROGRAM"], self.driver, *options],
-            stderr=log or writer,
-            env={**os.environ, "LOG_LEVEL": "info"},
-        )
-        try:
-            with open(reader, "rb") as reading:
-                yield watcher, reading, writer
-        finally:
-            watcher.kill()
-            watcher.wait()
-            os.close(writer)
+def rewrite_others(lab, errors):
+    """Gives the other ports this many errors in each counter, on top of their 40 of parity."""
+    for port in OTHERS:
+        for counter in COUNTERS:
+            lab.write(port, counter, errors + (40 if counter == "parity" else 0))
 
 
-def read_lines(log, count):
-    records = [json.loads(log.readline()) for _ in range(count)]
-    return [(record["msg"], record.get("port")) for record in records]
-
-
-def expect_next(log, *expected):
-    lines = read_lines(log, len(expected))
-    assert lines == list(expected), lines
+def messages_and_ports(reader, count):
+    return [(record["msg"], record.get("port")) for record in read_records(reader, count)]
 
 
 def logged_at(record):
@@ -79,37 +24,32 @@ def logged_at(record):
     return datetime.datetime.strptime(record["time"], "%Y-%m-%dT%H:%M:%S.%f%z").timestamp() + 0.001
 
 
-def stop(watcher):
-    watcher.terminate()
-    assert watcher.wait(20) == -signal.SIGTERM
-
-
 def name_is_reused():
-    lab = Lab()
-    with lab.watching("2s") as (watcher, log, _):
-        expect_next(log, ("baseline", "a"), ("baseline", "b"))
+    lab = Lab("ab", parity=40)
+    with small_pipe() as (reader, log), lab.watching(log, "--forget", "2s"):
+        expect_next(reader, line("baseline", port="a"), line("baseline", port="b"))
         removed_at = time.monotonic()
         shutil.rmtree(f"{lab.driver}/a")
-        expect_next(log, ("unreadable", "a"), ("forgotten", "a"))
+        expect_next(reader, line("unreadable", port="a"), line("forgotten", port="a"))
         assert time.monotonic() - removed_at >= 2
-        lab.fill("a", 0)
+        lab.make_port("a", parity=0)
         lab.plug_in("a")
-        expect_next(log, ("baseline", "a"))
+        expect_next(reader, line("baseline", port="a"))
 
 
 def visit_while_held_up(how):
     """a's folder comes and goes when the watcher can't look, and its first time runs out."""
-    lab = Lab()
-    with lab.watching("4s") as (watcher, log, writer):
-        expect_next(log, ("baseline", "a"), ("baseline", "b"))
+    lab = Lab("ab", parity=40)
+    with small_pipe() as (reader, log), lab.watching(log, "--forget", "4s") as watcher:
+        expect_next(reader, line("baseline", port="a"), line("baseline", port="b"))
         lab.unplug("a")
-        expect_next(log, ("unreadable", "a"))
+        expect_next(reader, line("unreadable", port="a"))
         time.sleep(0.5)
         if how == "paused":
             watcher.send_signal(signal.SIGSTOP)
         else:
-            os.write(writer, b"." * 4096)
-            lab.set_parity("b", 41)
+            fill(log)
+            lab.write("b", "parity", 41)
         time.sleep(1)
         lab.plug_in("a")
         removed_at = lab.unplug("a")
@@ -117,63 +57,62 @@ def visit_while_held_up(how):
         if how == "paused":
             watcher.send_signal(signal.SIGCONT)
         else:
-            log.read(4096)
-            expect_next(log, ("delta", "b"))
-        expect_next(log, ("forgotten", "a"))
+            reader.read(4096)
+            expect_next(reader, line("delta", port="b"))
+        expect_next(reader, line("forgotten", port="a"))
         assert time.monotonic() - removed_at >= 4
 
 
 def back_while_its_last_delta_waits():
-    lab = Lab("a")
-    with lab.watching("200ms", "--settle", "3s") as (watcher, log, writer):
-        expect_next(log, ("baseline", "a"))
-        os.write(writer, b"." * 4096)
-        lab.set_parity("a", 41)
+    lab = Lab("a", parity=40)
+    with small_pipe() as (reader, log), lab.watching(log, "--forget", "200ms", "--settle", "3s"):
+        expect_next(reader, line("baseline", port="a"))
+        fill(log)
+        lab.write("a", "parity", 41)
         time.sleep(1)
         lab.unplug("a")
         time.sleep(1)
         lab.plug_in("a")
-        lab.set_parity("a", 43)
-        log.read(4096)
-        records = [json.loads(log.readline()) for _ in range(2)]
-        assert [record.get("delta") for record in records] == [1, 2], records
+        lab.write("a", "parity", 43)
+        reader.read(4096)
+        expect_next(reader, line("delta", delta=1), line("delta", delta=2))
 
 
 def visit_behind_other_events():
-    lab = Lab(["a", *OTHERS])
-    with lab.watching("3s") as (watcher, log, _):
-        read_lines(log, 49)
+    lab = Lab(["a", *OTHERS], parity=40)
+    with small_pipe() as (reader, log), lab.watching(log, "--forget", "3s") as watcher:
+        read_records(reader, 49)
         lab.unplug("a")
-        expect_next(log, ("unreadable", "a"))
+        expect_next(reader, line("unreadable", port="a"))
         time.sleep(0.5)
         watcher.send_signal(signal.SIGSTOP)
         for _ in range(10):
-            lab.rewrite_others(0)
+            rewrite_others(lab, 0)
             time.sleep(0.3)
         lab.plug_in("a")
         time.sleep(0.5)
         lab.unplug("a")
         watcher.send_signal(signal.SIGCONT)
-        lab.fill("a", 540)
+        lab.make_port("a", parity=540)
         time.sleep(1)
         lab.plug_in("a")
-        expect_next(log, ("readable again", "a"))
-        assert json.loads(log.readline())["delta"] == 500
-        expect_next(log, ("over threshold", "a"))
+        expect_next(reader, line("readable again", port="a"))
+        expect_next(reader, line("delta", port="a", delta=500))
+        expect_next(reader, line("over threshold", port="a"))
 
 
 def never_early(held_up, backlog, then):
     """b's folder visits after its time has run out, while the watcher can't act on that."""
-    lab = Lab(["a", "b", *OTHERS])
-    with lab.watching("2s") as (watcher, log, writer):
-        read_lines(log, 50)
+    lab = Lab(["a", "b", *OTHERS], parity=40)
+    with small_pipe() as (reader, log), lab.watching(log, "--forget", "2s") as watcher:
+        read_records(reader, 50)
         for port in "ab":
             lab.unplug(port)
-        read_lines(log, 2)
+        read_records(reader, 2)
         if held_up != "paused":
-            os.write(writer, b"." * 4096)
+            fill(log)
         if held_up == "by a delta":
-            lab.set_parity("p0", 41)
+            lab.write("p0", "parity", 41)
         else:
             watcher.send_signal(signal.SIGSTOP)
         time.sleep(1.5)
@@ -182,9 +121,9 @@ def never_early(held_up, backlog, then):
             time.sleep(0.5)
 
         for _ in range(20 if backlog == "writes" else 0):
-            lab.rewrite_others(0)
+            rewrite_others(lab, 0)
         if backlog == "a new port":
-            lab.fill("c", 0)
+            lab.make_port("c", parity=0)
             lab.plug_in("c")
         lab.plug_in("b")
         last_there = time.time()
@@ -196,12 +135,12 @@ def never_early(held_up, backlog, then):
             os.rename(lab.driver, f"{lab.driver}.old")
         watcher.send_signal(signal.SIGCONT)
         if held_up != "paused":
-            log.read(4096)
+            reader.read(4096)
         if then == "is stopped":
-            assert watcher.wait(20) == -signal.SIGTERM
-            os.write(writer, b"null\n")
+            expect_end(watcher, -signal.SIGTERM, 20)
+            log.write(b"null\n")
 
-        for record in iter(lambda: json.loads(log.readline()), None):
+        for record in iter(lambda: json.loads(reader.readline()), None):
             assert record["msg"] != "events lost"
             if (record["msg"], record.get("port")) == ("forgotten", "b"):
                 assert logged_at(record) - last_there >= 2, f"{logged_at(record) - last_there}s"
@@ -210,27 +149,26 @@ def never_early(held_up, backlog, then):
 
 def late_but_not_never():
     """The other ports give more lines than the reader takes, so the watcher is always behind."""
-    lab = Lab(["a", *OTHERS])
-    with lab.watching("2s") as (_, log, _):
-        read_lines(log, 49)
+    lab = Lab(["a", *OTHERS], parity=40)
+    with small_pipe() as (reader, log), lab.watching(log, "--forget", "2s"):
+        read_records(reader, 49)
         lab.unplug("a")
         for total in range(1, 200):
-            lab.rewrite_others(total)
-            if ("forgotten", "a") in read_lines(log, 40):
+            rewrite_others(lab, total)
+            if ("forgotten", "a") in messages_and_ports(reader, 40):
                 return
             time.sleep(0.1)
         assert False, "never forgotten"
 
 
 def busy_ports_dont_delay_it():
-    lab = Lab(["a", *OTHERS])
-    with open(f"{lab.top}/log", "w+b") as log, lab.watching("3s", log=log) as (watcher, _, _):
-        while os.path.getsize(log.name) == 0 and watcher.poll() is None:
-            time.sleep(0.05)
+    lab = Lab(["a", *OTHERS], parity=40)
+    with open(f"{lab.top}/log", "w+b") as log, lab.watching(log, "--forget", "3s") as watcher:
+        wait_until("the baselines", lambda: os.path.getsize(log.name) > 0)
         removed_at = time.time()
         lab.unplug("a")
         for total in range(1, 46):
-            lab.rewrite_others(total)
+            rewrite_others(lab, total)
             time.sleep(max(removed_at + total / 10 - time.time(), 0))
         stop(watcher)
         log.seek(0)
@@ -239,18 +177,18 @@ def busy_ports_dont_delay_it():
 
 
 def many_ports():
-    ports = [f"ttyS{n}" for n in range(2000)]
-    lab = Lab(ports)
-    with lab.watching("2s") as (watcher, log, _):
-        read_lines(log, len(ports))
+    ports = numbered_ports(2000)
+    lab = Lab(ports, parity=40)
+    with small_pipe() as (reader, log), lab.watching(log, "--forget", "2s") as watcher:
+        read_records(reader, len(ports))
         for port in ports[1:]:
             lab.unplug(port)
-        expected = [(line, port) for line in ["unreadable", "forgotten"] for port in ports[1:]]
-        assert sorted(read_lines(log, len(expected))) == sorted(expected)
+        expected = [(msg, port) for msg in ["unreadable", "forgotten"] for port in ports[1:]]
+        assert sorted(messages_and_ports(reader, len(expected))) == sorted(expected)
         stop(watcher)
-    with lab.watching("2s") as (watcher, log, _):
-        lab.set_parity("ttyS0", 41)
-        expect_next(log, ("resumed", "ttyS0"), ("delta", "ttyS0"))
+    with small_pipe() as (reader, log), lab.watching(log, "--forget", "2s"):
+        lab.write("ttyS0", "parity", 41)
+        expect_next(reader, line("resumed", port="ttyS0"), line("delta", port="ttyS0"))
 
 
 CASES = [
@@ -269,12 +207,4 @@ CASES = [
     (many_ports,),
 ]
 
-# A signal that this script was told to ignore would be ignored by the watcher too.
-signal.signal(signal.SIGTERM, signal.SIG_DFL)
-
-# The cases mostly wait, so they run side by side.
-with concurrent.futures.ThreadPoolExecutor(12) as pool:
-    outcomes = [(case, pool.submit(*case)) for case in CASES]
-
-failures = [f"{case}: {done.exception()!r}" for case, done in outcomes if done.exception()]
-assert not failures, "\n".join(["", *failures])
+run_cases(CASES, at_once=12)

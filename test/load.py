@@ -2,23 +2,16 @@
 """Runs the built program against busy drivers, and checks that its deltas add up exactly."""
 import collections, json, os, random, signal, subprocess, threading, time
 
-COUNTERS = ["breaks", "framing", "parity", "overruns"]
-PORTS = [f"ttyS{n}" for n in range(96)]
-WRAP = 2**32
+from rig import COUNTERS, WRAP, Lab, numbered_ports, wait_until
+
+PORTS = numbered_ports(96)
 NEAR_WRAP = WRAP - 1000  # The errors that are drawn while a new load settles stay below 1,000.
 SETTLE = 2  # seconds, which leaves room for a slow machine to finish a reload
 
+lab = Lab(PORTS, has_state=False, **dict.fromkeys(COUNTERS, WRAP - 50))
 totals = {(port, counter): WRAP - 50 for port in PORTS for counter in COUNTERS}
 happened = collections.Counter()
 records = []
-
-
-def write(port, name, value, replace=False):
-    path = f"driver/{port}/{name}"
-    with open(path + ".new" if replace else path, "w") as file:
-        file.write(f"{value}\n")
-    if replace:
-        os.rename(path + ".new", path)
 
 
 def add_errors(ports, rng, rounds):
@@ -26,20 +19,20 @@ def add_errors(ports, rng, rounds):
         key, errors = (rng.choice(ports), rng.choice(COUNTERS)), rng.randrange(1, 20)
         totals[key] = (totals[key] + errors) % WRAP
         happened[key] += errors
-        write(*key, totals[key], replace=rng.random() < 0.5)
+        lab.write(*key, totals[key], replace=rng.random() < 0.5)
 
 
 def reload(ports, rng):
     for port in ports:
         for name in rng.sample(COUNTERS + ["generation"], 5):
             if name == "generation":
-                write(port, name, 2)
+                lab.write(port, name, 2)
             else:
                 # The new total may be below the old one, equal to it, above it or near a wrap.
                 old = totals[port, name] % 1000
                 totals[port, name] = total = rng.choice([0, old // 2, old, old + 5, NEAR_WRAP])
                 happened[port, name] += total
-                write(port, name, total)
+                lab.write(port, name, total)
             time.sleep(0.002)  # This lets the watcher see each stage.
 
 
@@ -49,7 +42,7 @@ def wrap_high_totals():
     for key in high:
         totals[key] = (totals[key] + 1000) % WRAP
         happened[key] += 1000
-        write(*key, totals[key])
+        lab.write(*key, totals[key])
     return len(high)
 
 
@@ -75,19 +68,12 @@ def deltas_add_up():
     return reported == +happened
 
 
-def wait_until(what, is_done):
-    deadline = time.monotonic() + 20
-    while not is_done():
-        assert time.monotonic() < deadline, f"gave up waiting for {what}: {records[-5:]}"
-        time.sleep(0.05)
-
-
 def overflow_event_queue():
     with open("/proc/sys/fs/inotify/max_queued_events") as file:
         capacity = int(file.read())
 
     # Linux merges an event with an identical one just before it, so two files take turns.
-    with open("driver/a", "wb", buffering=0) as a, open("driver/b", "wb", buffering=0) as b:
+    with open(f"{lab.driver}/a", "wb", 0) as a, open(f"{lab.driver}/b", "wb", 0) as b:
         for _ in range(capacity):
             a.write(b".")
             b.write(b".")
@@ -98,15 +84,7 @@ def read_log():
         records.append(json.loads(line))
 
 
-for port in PORTS:
-    os.makedirs(f"driver/{port}")
-    write(port, "generation", 1)
-for key, total in totals.items():
-    write(*key, total)
-
-command = [os.environ["PROGRAM"], "driver", "--settle", f"{SETTLE}s", "--window", "1h"]
-watcher = subprocess.Popen(command, stderr=subprocess.PIPE)
-try:
+with lab.watching(subprocess.PIPE, "--settle", f"{SETTLE}s", "--window", "1h") as watcher:
     threading.Thread(target=read_log, daemon=True).start()
     wait_until("the baselines", lambda: len(logged("baseline")) == len(PORTS))
 
@@ -133,5 +111,3 @@ try:
     assert len(logged("events lost")) > losses
     assert len(logged("wrap")) == wraps
     assert sorted(record["port"] for record in logged("over threshold")) == sorted(PORTS)
-finally:
-    watcher.kill()
