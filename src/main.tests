@@ -8,6 +8,8 @@ import server/scenarios { HostProcess, main_host, run_command, start_command, wa
 
 fn with_machine(scene: fn()) { scenarios.run(main, autostart: false, scene) }
 
+const port_files: List<Text> = ["generation", "breaks", "framing", "parity", "overruns"]
+
 fn set(path: Str, value: Int) { main_host().write_file("driver/{path}", "{value}\n") }
 
 // Gives a port this generation, and this total in each of its counters.
@@ -37,11 +39,23 @@ fn Run.log_after(edit self, time: Duration) -> Text {
   lines.map(line => copy line.trim_suffix("}")).join("\n")
 }
 
-// Starts a watcher on ttyS0 and ttyS1, whose totals are all 100, and skips their baselines.
-fn start_on_two_ports(options: Str = "") -> Run {
-  for name in ["ttyS0", "ttyS1"] { load(name, 1, 100) }
-  var run = Run { process: start_command("driver {options}".trim()) }
-  _ = run.log_after(5s)
+fn start(options: Str = "") -> Run { Run { process: start_command("driver {options}".trim()) } }
+
+// Starts a watcher, and waits for the baselines of the ports that are there. They have to be all
+// that it logs, and to agree with the files.
+fn start_past_baselines(options: Str = "") -> Run {
+  names = main_host().run_function(() => io.list_names("driver"))
+  baselines = names.filter_map(name => {
+    var line = "info baseline port={name}"
+    for file in port_files {
+      line.add(" {file}={(try main_host().read_file("driver/{name}/{file}")).trim()}")
+    }
+
+    line
+  })
+
+  var run = start(options)
+  expect run.log_after(10s) == baselines.join("\n")
   run
 }
 
@@ -50,7 +64,7 @@ test "each port's first reading is logged as its baseline" with scenarios {
     load("ttyS0", 1, 0)
     load("ttyS1", 3, 500)
     set("version", 2)
-    var run = Run { process: start_command("driver") }
+    var run = start()
     expect run.log_after(5s) == """
       info baseline port=ttyS0 generation=1 breaks=0 framing=0 parity=0 overruns=0
       info baseline port=ttyS1 generation=3 breaks=500 framing=500 parity=500 overruns=500
@@ -67,7 +81,8 @@ test "a folder that isn't there is an error" with scenarios {
 
 test "growth is logged once, for the counter that grew" with scenarios {
   with_machine(() => {
-    var run = start_on_two_ports()
+    for name in ["ttyS0", "ttyS1"] { load(name, 1, 100) }
+    var run = start_past_baselines()
     set("ttyS1/framing", 103)
     expect run.log_after(1s) == "info delta port=ttyS1 counter=framing delta=3 total=103"
     set("ttyS1/framing", 103)
@@ -81,7 +96,7 @@ test "growth is logged once, for the counter that grew" with scenarios {
 test "a wrap is logged with the true growth" with scenarios {
   with_machine(() => {
     load("ttyS0", 1, 4_294_967_294)
-    var run = Run { process: start_command("driver") }
+    var run = start()
     _ = run.log_after(1s)
     set("ttyS0/overruns", 3)
     expect run.log_after(1s) == """
@@ -93,7 +108,8 @@ test "a wrap is logged with the true growth" with scenarios {
 
 test "a reload is logged with the new totals" with scenarios {
   with_machine(() => {
-    var run = start_on_two_ports()
+    for name in ["ttyS0", "ttyS1"] { load(name, 1, 100) }
+    var run = start_past_baselines()
     load("ttyS0", 2, 0)
     set("ttyS0/parity", 4)
     expect run.log_after(1s) == """
@@ -105,7 +121,8 @@ test "a reload is logged with the new totals" with scenarios {
 
 test "half of a reload isn't taken for a wrap, whichever half comes first" with scenarios {
   with_machine(() => {
-    var run = start_on_two_ports("--settle 2s")
+    for name in ["ttyS0", "ttyS1"] { load(name, 1, 100) }
+    var run = start_past_baselines("--settle 2s")
     set(each("ttyS0/breaks", "ttyS0/generation"), 2)
     expect run.log_after(1s) == ""
     load("ttyS0", 2, 0)
@@ -119,7 +136,8 @@ test "half of a reload isn't taken for a wrap, whichever half comes first" with 
 
 test "a port that arrives later is watched too" with scenarios {
   with_machine(() => {
-    var run = start_on_two_ports()
+    for name in ["ttyS0", "ttyS1"] { load(name, 1, 100) }
+    var run = start_past_baselines()
     load("ttyUSB0", 1, 7)
     expect run.log_after(1s)
       == "info baseline port=ttyUSB0 generation=1 breaks=7 framing=7 parity=7 overruns=7"
@@ -130,7 +148,8 @@ test "a port that arrives later is watched too" with scenarios {
 
 test "after lost events, every port is read again" with scenarios {
   with_machine(() => {
-    var run = start_on_two_ports()
+    for name in ["ttyS0", "ttyS1"] { load(name, 1, 100) }
+    var run = start_past_baselines()
 
     // The watcher isn't told of these.
     main_host().edit_disk(disk => {
@@ -151,7 +170,8 @@ test "after lost events, every port is read again" with scenarios {
 
 test "after lost events, a port that came or went meanwhile is noticed" with scenarios {
   with_machine(() => {
-    var run = start_on_two_ports()
+    for name in ["ttyS0", "ttyS1"] { load(name, 1, 100) }
+    var run = start_past_baselines()
     main_host().edit_disk(disk => {
       disk.files.retain((path, _) => not path.contains("ttyS1"))
       disk.folders.retain((path, _) => not path.contains("ttyS1"))
@@ -173,7 +193,8 @@ test "after lost events, a port that came or went meanwhile is noticed" with sce
 
 test "a hidden folder that arrives later isn't a port" with scenarios {
   with_machine(() => {
-    var run = start_on_two_ports()
+    for name in ["ttyS0", "ttyS1"] { load(name, 1, 100) }
+    var run = start_past_baselines()
     load(".ttyS2", 1, 0)
     expect run.log_after(5s) == ""
   })
@@ -182,7 +203,7 @@ test "a hidden folder that arrives later isn't a port" with scenarios {
 test "a port that's garbled from the start is reported" with scenarios {
   with_machine(() => {
     load("ttyS0", 1, -1)
-    var run = Run { process: start_command("driver") }
+    var run = start()
     expect run.log_after(5s)
       == "warn unreadable port=ttyS0 reason=the file breaks isn't a 32-bit number and a newline"
   })
@@ -190,7 +211,8 @@ test "a port that's garbled from the start is reported" with scenarios {
 
 test "a file that's caught being rewritten isn't mentioned" with scenarios {
   with_machine(() => {
-    var run = start_on_two_ports()
+    for name in ["ttyS0", "ttyS1"] { load(name, 1, 100) }
+    var run = start_past_baselines()
     main_host().write_file("driver/ttyS0/breaks", each("", "1"))
     expect run.log_after(500ms) == ""
     set("ttyS0/breaks", 105)
@@ -200,7 +222,8 @@ test "a file that's caught being rewritten isn't mentioned" with scenarios {
 
 test "a garbled file is reported once, and costs no errors and no other port" with scenarios {
   with_machine(() => {
-    var run = start_on_two_ports()
+    for name in ["ttyS0", "ttyS1"] { load(name, 1, 100) }
+    var run = start_past_baselines()
     main_host().write_file("driver/ttyS0/breaks", "oops\n")
     set("ttyS0/parity", 101)
     set("ttyS1/parity", 102)
@@ -219,7 +242,8 @@ test "a garbled file is reported once, and costs no errors and no other port" wi
 
 test "a failure that ends without an event is retried" with scenarios {
   with_machine(() => {
-    var run = start_on_two_ports()
+    for name in ["ttyS0", "ttyS1"] { load(name, 1, 100) }
+    var run = start_past_baselines()
     main_host().edit_disk(disk => { disk.denied = ["driver/ttyS0/parity"] })
     set("ttyS0/breaks", 101)
     expect run.log_after(5s).starts_with("warn unreadable port=ttyS0")
@@ -233,7 +257,8 @@ test "a failure that ends without an event is retried" with scenarios {
 
 test "a port that goes away is remembered when it comes back" with scenarios {
   with_machine(() => {
-    var run = start_on_two_ports()
+    for name in ["ttyS0", "ttyS1"] { load(name, 1, 100) }
+    var run = start_past_baselines()
     main_host().run_function(() => io.remove_tree("driver/ttyS0"))
     expect run.log_after(5s) == "warn unreadable port=ttyS0 reason=its folder is gone"
     load("ttyS0", 2, 0)
@@ -248,7 +273,8 @@ test "a port that goes away is remembered when it comes back" with scenarios {
 
 test "a reload that replaces the driver's whole folder is followed" with scenarios {
   with_machine(() => {
-    var run = start_on_two_ports()
+    for name in ["ttyS0", "ttyS1"] { load(name, 1, 100) }
+    var run = start_past_baselines()
     main_host().run_function(() => io.remove_tree("driver"))
     expect run.log_after(10s) == """
       warn watch lost reason=driver: no such file or folder
@@ -280,7 +306,7 @@ test "a link to the driver's folder is followed when it's pointed at a new load"
   with_machine(() => {
     for generation in 1..=2 { make_driver("load{generation}", generation) }
     main_host().run_function(() => file_details.make_symlink("load1", "driver"))
-    var run = Run { process: start_command("driver") }
+    var run = start()
     _ = run.log_after(5s)
     main_host().run_function(() => {
       file_details.make_symlink("load2", "next")
@@ -347,7 +373,8 @@ test "errors are logged from whichever folder the path leads to, however it came
 
 test "the ports are polled while the system is out of watches" with scenarios {
   with_machine(() => {
-    var run = start_on_two_ports()
+    for name in ["ttyS0", "ttyS1"] { load(name, 1, 100) }
+    var run = start_past_baselines()
     main_host().edit_disk(disk => { disk.max_watches = 3 })
     load("ttyS2", 1, 0)
     expect run.log_after(1s) == """
@@ -368,7 +395,8 @@ test "the ports are polled while the system is out of watches" with scenarios {
 test "a port warns once as its four counters pass the threshold, and again after it recovers"
     with scenarios {
   with_machine(() => {
-    var run = start_on_two_ports("--threshold 7 --window 30s")
+    for name in ["ttyS0", "ttyS1"] { load(name, 1, 100) }
+    var run = start_past_baselines("--threshold 7 --window 30s")
     load("ttyS1", 1, 101)
     load("ttyS0", 1, 101)
     expect not run.log_after(10s).contains("threshold")
@@ -387,8 +415,7 @@ test "a port warns once as its four counters pass the threshold, and again after
 test "a port can have a threshold of its own" with scenarios {
   scenarios.run(main, autostart: false, settings: ["LOG_LEVEL=warn"], () => {
     for name in ["ttyS0", "ttyS1", "ttyS2"] { load(name, 1, 0) }
-    process = start_command("driver --threshold 5 --port ttyS0=0 --port ttyS1=6 --port ttyS3=1")
-    var run = Run { process }
+    var run = start("--threshold 5 --port ttyS0=0 --port ttyS1=6 --port ttyS3=1")
     expect run.log_after(1s) == "warn no such port yet port=ttyS3"
     load("ttyS3", 1, 0)
     wait(1s)
@@ -406,7 +433,9 @@ test "a port can have a threshold of its own" with scenarios {
 
 test "LOG_LEVEL=warn leaves only the warnings" with scenarios {
   scenarios.run(main, autostart: false, settings: ["LOG_LEVEL=warn"], () => {
-    var run = start_on_two_ports()
+    for name in ["ttyS0", "ttyS1"] { load(name, 1, 100) }
+    var run = start()
+    wait(5s)
     set("ttyS0/parity", 111)
     expect run.log_after(2m) == "warn over threshold port=ttyS0 window=60s threshold=10 errors=11"
   })
@@ -430,7 +459,8 @@ test "a bad option is refused" with scenarios {
 
 test "a signal stops the watcher quietly" with scenarios {
   with_machine(() => {
-    var run = start_on_two_ports()
+    for name in ["ttyS0", "ttyS1"] { load(name, 1, 100) }
+    var run = start_past_baselines()
     run.process.signal(:term)
     expect run.process.wait_for_exit(1s) == 143 and run.log_after(0s) == ""
   })
@@ -438,7 +468,8 @@ test "a signal stops the watcher quietly" with scenarios {
 
 test "a stop reports what's still held, and what hasn't been noticed yet" with scenarios {
   with_machine(() => {
-    var run = start_on_two_ports("--threshold 9999999999 --settle 2s")
+    for name in ["ttyS0", "ttyS1"] { load(name, 1, 100) }
+    var run = start_past_baselines("--threshold 9999999999 --settle 2s")
     set("ttyS0/breaks", 99)
     expect run.log_after(1s) == ""
     main_host().edit_disk(disk => disk.write_file("driver/ttyS1/parity", "102\n"))
@@ -456,7 +487,7 @@ test "a stop waits out a long settling time, and logs the growth that came meanw
     with scenarios {
   with_machine(() => {
     for name in ["ttyS0", "ttyS1"] { load(name, 1, 4_294_967_290) }
-    var run = Run { process: start_command("driver --settle 20s") }
+    var run = start("--settle 20s")
     _ = run.log_after(1m)
     set("ttyS0/breaks", 0)
     expect run.log_after(1s) == ""
@@ -476,7 +507,7 @@ test "a stop waits out a long settling time, and logs the growth that came meanw
 test "a stop waits out two long settling times, for a reload that had begun" with scenarios {
   with_machine(() => {
     load("ttyS0", 1, 1)
-    var run = Run { process: start_command("driver --settle 20s") }
+    var run = start("--settle 20s")
     _ = run.log_after(1m)
     set("ttyS0/breaks", 0)
     run.process.signal(:term)
@@ -488,7 +519,8 @@ test "a stop waits out two long settling times, for a reload that had begun" wit
 
 test "a disk call that fails, at any point, delays a delta but doesn't lose it" with scenarios {
   with_machine(() => {
-    var run = start_on_two_ports()
+    for name in ["ttyS0", "ttyS1"] { load(name, 1, 100) }
+    var run = start_past_baselines()
     calls_before = each(0..60)
     main_host().edit_disk(disk => { disk.failing_calls = [calls_before] })
 
@@ -498,15 +530,6 @@ test "a disk call that fails, at any point, delays a delta but doesn't lose it" 
     lines = run.log_after(5s).lines().filter(line => line.contains(" port=")).join("\n")
     expect lines == "info delta port=ttyS0 counter=parity delta=3 total=103"
   })
-}
-
-// Starts a watcher on ttyS0 alone, with a settling time of a second, and skips its baseline.
-fn start_on_one_port(totals: [(Str, Int)] = []) -> Run {
-  load("ttyS0", 1, 0)
-  for (counter, total) in totals { set("ttyS0/{counter}", total) }
-  var run = Run { process: start_command("driver --settle 1s") }
-  _ = run.log_after(5s)
-  run
 }
 
 // Writes ttyS0's files in this order, 20ms apart.
@@ -527,7 +550,8 @@ fn sum_of_deltas(log: Str) -> Int {
 
 test "a new load's total that's written before its generation is counted once" with scenarios {
   with_machine(() => {
-    var run = start_on_one_port()
+    load("ttyS0", 1, 0)
+    var run = start_past_baselines("--settle 1s")
     write_in_turn([("framing", 6), ("generation", 2)])
     expect run.log_after(5s) == """
       info reload port=ttyS0 from=1 to=2
@@ -538,7 +562,10 @@ test "a new load's total that's written before its generation is counted once" w
 
 test "a reload is logged the same way in each of its 120 orders" with scenarios {
   with_machine(() => {
-    var run = start_on_one_port([("framing", 2), ("parity", 50)])
+    load("ttyS0", 1, 0)
+    set("ttyS0/framing", 2)
+    set("ttyS0/parity", 50)
+    var run = start_past_baselines("--settle 1s")
     var left: List<(Str, Int)> = [
       ("breaks", 1),
       ("framing", 6),
@@ -557,7 +584,8 @@ test "a reload is logged the same way in each of its 120 orders" with scenarios 
 
 test "a rise is the old load's if the new load's total is lower" with scenarios {
   with_machine(() => {
-    var run = start_on_one_port()
+    load("ttyS0", 1, 0)
+    var run = start_past_baselines("--settle 1s")
     write_in_turn([("parity", 20)])
     write_in_turn(each([("parity", 3), ("generation", 2)], [("generation", 2), ("parity", 3)]))
     expect run.log_after(5s) == """
@@ -571,7 +599,8 @@ test "a rise is the old load's if the new load's total is lower" with scenarios 
 
 test "a total that rises on both sides of the new generation is counted once" with scenarios {
   with_machine(() => {
-    var run = start_on_one_port()
+    load("ttyS0", 1, 0)
+    var run = start_past_baselines("--settle 1s")
     write_in_turn([("framing", 4), ("generation", 2), ("framing", 7)])
     expect run.log_after(5s) == """
       info reload port=ttyS0 from=1 to=2
@@ -582,7 +611,8 @@ test "a total that rises on both sides of the new generation is counted once" wi
 
 test "a rise well before a reload is counted as well as the new total" with scenarios {
   with_machine(() => {
-    var run = start_on_one_port()
+    load("ttyS0", 1, 0)
+    var run = start_past_baselines("--settle 1s")
     set("ttyS0/framing", 6)
     wait(3s)
     set("ttyS0/generation", 2)
@@ -597,7 +627,8 @@ test "a rise well before a reload is counted as well as the new total" with scen
 
 test "a reload that begins just as the last one settles is counted once" with scenarios {
   with_machine(() => {
-    var run = start_on_one_port()
+    load("ttyS0", 1, 0)
+    var run = start_past_baselines("--settle 1s")
     write_in_turn([("generation", 2), ("framing", 3)])
     wait(900ms)
     set("ttyS0/framing", 6)
@@ -614,7 +645,8 @@ test "a reload that begins just as the last one settles is counted once" with sc
 
 test "a port that never rests has its growth logged within the settling time" with scenarios {
   with_machine(() => {
-    var run = start_on_one_port(), logged = 0, warned_at: Int? = none
+    load("ttyS0", 1, 0)
+    var run = start_past_baselines("--settle 1s"), logged = 0, warned_at: Int? = none
     for total in 1..=250 {
       set("ttyS0/overruns", total)
       log = run.log_after(20ms)
@@ -630,7 +662,8 @@ test "a port that never rests has its growth logged within the settling time" wi
 
 test "growth is logged, and warns, though the port then goes away" with scenarios {
   with_machine(() => {
-    var run = start_on_one_port()
+    load("ttyS0", 1, 0)
+    var run = start_past_baselines("--settle 1s")
     set("ttyS0/breaks", 15)
     wait(200ms)
     remove_port()
@@ -644,7 +677,8 @@ test "growth is logged, and warns, though the port then goes away" with scenario
 
 test "growth is logged though the watcher is then stopped" with scenarios {
   with_machine(() => {
-    var run = start_on_one_port()
+    load("ttyS0", 1, 0)
+    var run = start_past_baselines("--settle 1s")
     set("ttyS0/parity", 5)
     wait(200ms)
     run.process.signal(:term)
@@ -656,7 +690,9 @@ test "growth is logged though the watcher is then stopped" with scenarios {
 test "a reload's growth is logged though the port then goes away" with scenarios {
   with_machine(() => {
     // The reload never gets to the overruns, so they aren't the new load's.
-    var run = start_on_one_port([("overruns", 50)])
+    load("ttyS0", 1, 0)
+    set("ttyS0/overruns", 50)
+    var run = start_past_baselines("--settle 1s")
     write_in_turn([("parity", 5), ("parity", 3), ("generation", 2)])
     wait(200ms)
     remove_port()
@@ -674,7 +710,9 @@ test "a reload's growth is logged though the port then goes away" with scenarios
 
 test "a fall isn't called a wrap when the port goes away, and holds up no growth" with scenarios {
   with_machine(() => {
-    var run = start_on_one_port([("parity", 50)])
+    load("ttyS0", 1, 0)
+    set("ttyS0/parity", 50)
+    var run = start_past_baselines("--settle 1s")
     write_in_turn([("parity", 0), ("framing", 6)])
     remove_port()
     expect run.log_after(5s) == """
@@ -686,7 +724,9 @@ test "a fall isn't called a wrap when the port goes away, and holds up no growth
 
 test "a wrap is logged, and warns, though another counter's file is then garbled" with scenarios {
   with_machine(() => {
-    var run = start_on_one_port([("parity", 4_294_967_291)])
+    load("ttyS0", 1, 0)
+    set("ttyS0/parity", 4_294_967_291)
+    var run = start_past_baselines("--settle 1s")
     write_in_turn([("parity", 50), ("breaks", -1)])
     expect run.log_after(5s) == """
       info wrap port=ttyS0 counter=parity from=4294967291 to=50
@@ -704,7 +744,8 @@ test "a wrap is logged, and warns, though another counter's file is then garbled
 
 test "a reload that a garbled file hides is counted once" with scenarios {
   with_machine(() => {
-    var run = start_on_one_port()
+    load("ttyS0", 1, 0)
+    var run = start_past_baselines("--settle 1s")
     write_in_turn([("framing", 6)])
     garbled = each("breaks", "generation")
     set("ttyS0/{garbled}", -1)
@@ -719,7 +760,8 @@ test "a reload that a garbled file hides is counted once" with scenarios {
 test "a rise doesn't wait for a second reload, if the generation was garbled when it came due"
     with scenarios {
   with_machine(() => {
-    var run = start_on_one_port()
+    load("ttyS0", 1, 0)
+    var run = start_past_baselines("--settle 1s")
     set("ttyS0/framing", 6)
     wait(900ms)
     write_in_turn([("generation", 2), ("generation", -1)])
@@ -732,7 +774,9 @@ test "a rise doesn't wait for a second reload, if the generation was garbled whe
 
 test "a stop just after a reload logs the new load's errors once" with scenarios {
   with_machine(() => {
-    var run = start_on_one_port([("framing", 2)])
+    load("ttyS0", 1, 0)
+    set("ttyS0/framing", 2)
+    var run = start_past_baselines("--settle 1s")
     write_in_turn([("framing", 6), ("generation", 2)])
     run.process.signal(:term)
     expect run.process.wait_for_exit(2s) == 143
@@ -745,7 +789,10 @@ test "a stop just after a reload logs the new load's errors once" with scenarios
 
 test "a stop halfway through a reload logs the new load's whole total" with scenarios {
   with_machine(() => {
-    var run = start_on_one_port([("breaks", 9), ("framing", 20)])
+    load("ttyS0", 1, 0)
+    set("ttyS0/breaks", 9)
+    set("ttyS0/framing", 20)
+    var run = start_past_baselines("--settle 1s")
     write_in_turn([("breaks", 0)])
     run.process.signal(:term)
     wait(200ms)
@@ -761,7 +808,11 @@ test "a stop halfway through a reload logs the new load's whole total" with scen
 
 test "wherever in a reload a stop comes, a logged reload has the whole new totals" with scenarios {
   with_machine(() => {
-    var run = start_on_one_port([("breaks", 9), ("framing", 2), ("parity", 1)])
+    load("ttyS0", 1, 0)
+    set("ttyS0/breaks", 9)
+    set("ttyS0/framing", 2)
+    set("ttyS0/parity", 1)
+    var run = start_past_baselines("--settle 1s")
     var left: List<(Str, Int)> = [("breaks", 3), ("framing", 6), ("generation", 2)]
     stop_at = each(0..left.size)
     var is_reload_seen = false
@@ -786,7 +837,8 @@ test "wherever in a reload a stop comes, a logged reload has the whole new total
 
 test "a reload long after a port was lost is logged with its whole total" with scenarios {
   with_machine(() => {
-    var run = start_on_one_port()
+    load("ttyS0", 1, 0)
+    var run = start_past_baselines("--settle 1s")
     write_in_turn([("framing", 4)])
     if each(true, false) { write_in_turn([("generation", 2)]) }
     if each(true, false) { remove_port() } else { set("ttyS0/breaks", -1) }
@@ -805,7 +857,8 @@ test "a reload long after a port was lost is logged with its whole total" with s
 
 test "growth isn't kept waiting for a poll, when the watch is lost" with scenarios {
   with_machine(() => {
-    var run = start_on_two_ports()
+    for name in ["ttyS0", "ttyS1"] { load(name, 1, 100) }
+    var run = start_past_baselines()
     write_in_turn([("breaks", 101)])
     main_host().run_function(() => io.remove_tree("driver", durable: false))
     expect run.log_after(120ms).ends_with("info delta port=ttyS0 counter=breaks delta=1 total=101")
@@ -814,7 +867,9 @@ test "growth isn't kept waiting for a poll, when the watch is lost" with scenari
 
 test "growth isn't kept waiting for a wrap to settle, when the watcher is stopped" with scenarios {
   with_machine(() => {
-    var run = start_on_one_port([("parity", 4_294_967_295)])
+    load("ttyS0", 1, 0)
+    set("ttyS0/parity", 4_294_967_295)
+    var run = start_past_baselines("--settle 1s")
     set("ttyS0/framing", 6)
     wait(800ms)
     write_in_turn([("parity", 0)])
@@ -941,16 +996,13 @@ test "after a stop the watcher ends by the signal, whichever line is lost" with 
 
   // After the baseline, the stop logs a delta, a wrap, its delta and a warning.
   with_flaky_log(each(2..=5), "info", () => {
-    run = start_on_one_port([("parity", 100)])
+    load("ttyS0", 1, 0)
+    set("ttyS0/parity", 100)
+    run = start_past_baselines("--settle 1s")
     write_in_turn([("breaks", 1), ("parity", 50)])
     run.process.signal(signal)
     expect run.process.wait_for_exit(2s) == exit_code and not run.process.stdout().is_empty()
   })
-}
-
-// Starts a watcher that keeps its state in the file `state`.
-fn start_with_state(options: Str = "") -> Run {
-  Run { process: start_command("driver --state state {options}".trim()) }
 }
 
 // Stops the watcher by a signal, and returns the rest of its log.
@@ -960,9 +1012,9 @@ fn Run.stop(edit self) -> Text {
   @log_after(0s)
 }
 
-// The whole log of a run that's stopped after two seconds.
+// The whole log of a run with the state file `state`, that's stopped after two seconds.
 fn short_run(options: Str = "") -> Text {
-  var run = start_with_state(options)
+  var run = start("--state state {options}")
   wait(2s)
   run.stop()
 }
@@ -972,7 +1024,7 @@ fn state_bytes() -> List<u8> {
 }
 
 fn expect_refusal(state: Str, reason: Str) {
-  var run = Run { process: start_command("driver --state {state}") }
+  var run = start("--state {state}")
   expect run.log_after(1s) == "error can't use state reason={reason}"
   expect run.process.exit_code() == 4
 }
@@ -1024,7 +1076,7 @@ test "a state file in a folder that can't be written is refused, and left as it 
   with_machine(() => {
     load("ttyS0", 1, 0)
     main_host().run_function(() => io.make_folders("kept"))
-    var first = Run { process: start_command("driver --state kept/s") }
+    var first = start("--state kept/s")
     expect first.log_after(1s).contains("baseline") and first.stop() == ""
     set_mode("kept", 0o555)
     changes = disk_changes()
@@ -1043,7 +1095,7 @@ test "whatever --state names, either its saves work, or it's refused with nothin
     })
 
     if each(true, false) {
-      var first = Run { process: start_command("driver --state kept/s") }
+      var first = start("--state kept/s")
       expect first.log_after(1s).contains("baseline") and first.stop() == ""
       set_mode("kept/s", each(0o644, 0o444))
     }
@@ -1069,7 +1121,7 @@ test "whatever --state names, either its saves work, or it's refused with nothin
 
 test "a state file that only lacks the room for a save is accepted" with scenarios {
   with_machine(() => {
-    first_run_with(4)
+    save_state_after(4)
     main_host().edit_disk(disk => { disk.free_bytes = 0 })
     expect short_run() == "{resumed(4)}\nwarn state not saved reason=state: the disk is full"
   })
@@ -1078,7 +1130,7 @@ test "a state file that only lacks the room for a save is accepted" with scenari
 test "a second watcher on a state file is refused, and the first carries on" with scenarios {
   with_machine(() => {
     load("ttyS0", 1, 0)
-    var run = start_with_state()
+    var run = start("--state state")
     _ = run.log_after(1s)
     for total in 1..=3 {
       expect_refusal("state", "another watcher is using it")
@@ -1091,7 +1143,7 @@ test "a second watcher on a state file is refused, and the first carries on" wit
 test "of watchers that start together on a new state file, one runs" with scenarios {
   with_machine(() => {
     load("ttyS0", 1, 0)
-    runs = List.filled_by(3, _ => start_with_state())
+    runs = List.filled_by(3, _ => start("--state state"))
     wait(1s)
     expect runs.filter_map(run => run.process.exit_code()) == [4, 4]
   })
@@ -1102,18 +1154,10 @@ fn resumed(parity: Int, generation: Int = 1) -> Text {
   "info resumed port=ttyS0 generation={generation} breaks=0 framing=0 parity={parity} overruns=0"
 }
 
-// Starts a watcher with a new state file on ttyS0 alone, and skips its baseline.
-fn first_run(options: Str = "") -> Run {
+// Leaves the state file of a run in which ttyS0, from totals of 0, got this many parity errors.
+fn save_state_after(parity: Int, options: Str = "") {
   load("ttyS0", 1, 0)
-  var run = start_with_state(options)
-  expect run.log_after(3s)
-    == "info baseline port=ttyS0 generation=1 breaks=0 framing=0 parity=0 overruns=0"
-  run
-}
-
-// A first run in which ttyS0 gets this many parity errors, and which is stopped a second later.
-fn first_run_with(parity: Int, options: Str = "") {
-  var run = first_run(options)
+  var run = start_past_baselines("--state state {options}")
   set("ttyS0/parity", parity)
   expect sum_of_deltas(run.log_after(1s)) == parity and run.stop() == ""
 }
@@ -1122,14 +1166,14 @@ fn disk_changes() -> Int { main_host().edit_disk(disk => disk.changes_tried) }
 
 test "errors that came between two runs are logged once, and warn once" with scenarios {
   with_machine(() => {
-    first_run_with(4)
+    save_state_after(4)
     set("ttyS0/parity", 504)
     expect short_run() == """
       {resumed(4)}
       info delta port=ttyS0 counter=parity delta=500 total=504
       warn over threshold port=ttyS0 window=60s threshold=10 errors=504
       """
-    var third = start_with_state()
+    var third = start("--state state")
     expect third.log_after(1s) == resumed(504)
     changes = disk_changes()
     expect third.log_after(30s) == "" and third.stop() == "" and disk_changes() == changes
@@ -1180,8 +1224,8 @@ test "wraps, reloads and ports that come or go between runs follow the usual rul
 
 test "an earlier run's errors count toward the rate, and its warning is cleared" with scenarios {
   with_machine(() => {
-    first_run_with(6, "--window 8s")
-    var second = start_with_state("--window 8s")
+    save_state_after(6, "--window 8s")
+    var second = start("--state state --window 8s")
     set("ttyS0/parity", 12)
     expect second.log_after(1s) == """
       {resumed(6)}
@@ -1198,7 +1242,7 @@ test "an earlier run's errors count toward the rate, and its warning is cleared"
 
 test "they don't count once they're a window old, or under another limit" with scenarios {
   with_machine(() => {
-    first_run_with(6, "--window 8s")
+    save_state_after(6, "--window 8s")
     options = each("--window 8s", "--window 8s --threshold 11", "--window 8s --port ttyS0=9", "")
     if options == "--window 8s" { wait(9s) }
     set("ttyS0/parity", 12)
@@ -1209,7 +1253,7 @@ test "they don't count once they're a window old, or under another limit" with s
 
 test "under another limit a port that stood warned is cleared, and can warn again" with scenarios {
   with_machine(() => {
-    first_run_with(50)
+    save_state_after(50)
     set("ttyS0/parity", 80)
     expect short_run("--threshold 20 --settle {each("0s", "100ms")}") == """
       {resumed(50)}
@@ -1222,10 +1266,10 @@ test "under another limit a port that stood warned is cleared, and can warn agai
 
 test "errors that the calendar dates in the future count from the start" with scenarios {
   with_machine(() => {
-    first_run_with(50)
+    save_state_after(50)
     main_host().move_clock(-24h)
     expect short_run() == resumed(50)
-    var run = start_with_state()
+    var run = start("--state state")
     expect run.log_after(57s) == resumed(50)
     expect run.log_after(2s) == "info back within threshold port=ttyS0 window=60s threshold=10"
   })
@@ -1233,13 +1277,14 @@ test "errors that the calendar dates in the future count from the start" with sc
 
 test "a step of the calendar during a run doesn't age its errors" with scenarios {
   with_machine(() => {
-    var run = first_run()
+    load("ttyS0", 1, 0)
+    var run = start_past_baselines("--state state")
     set("ttyS0/parity", 50)
     wait(1s)
     main_host().move_clock(each(24h, -24h))
     wait(30s)
     _ = run.stop()
-    var next = start_with_state()
+    var next = start("--state state")
     expect next.log_after(28s) == resumed(50)
     expect next.log_after(2s) == "info back within threshold port=ttyS0 window=60s threshold=10"
   })
@@ -1250,7 +1295,7 @@ test "a run that starts halfway through a reload doesn't see a wrap" with scenar
     load("ttyS0", 1, 500)
     _ = short_run("--settle 1s")
     set("ttyS0/parity", 0)
-    var run = start_with_state("--settle 1s")
+    var run = start("--state state --settle 1s")
     wait(300ms)
     load("ttyS0", 2, 0)
     expect run.log_after(5s) == """
@@ -1262,7 +1307,8 @@ test "a run that starts halfway through a reload doesn't see a wrap" with scenar
 
 test "a total that a stop logged halfway through a reload isn't counted again" with scenarios {
   with_machine(() => {
-    var run = first_run("--settle 1s")
+    load("ttyS0", 1, 0)
+    var run = start_past_baselines("--state state --settle 1s")
     set("ttyS0/parity", 24)
     wait(200ms)
     expect run.stop() == """
@@ -1280,9 +1326,9 @@ test "a total that a stop logged halfway through a reload isn't counted again" w
 
 test "a run that's stopped as it starts forgets nothing" with scenarios {
   with_machine(() => {
-    first_run_with(4)
+    save_state_after(4)
     set("ttyS0/parity", 5)
-    var run = start_with_state()
+    var run = start("--state state")
     wait(each(0ms, 1ms, 2ms, 50ms))
     log = run.stop() + "\n" + short_run()
     expect sum_of_deltas(log) == 1 and not log.contains("baseline")
@@ -1291,7 +1337,7 @@ test "a run that's stopped as it starts forgets nothing" with scenarios {
 
 test "a run that can't watch, or has a bad option, leaves the state file as it was" with scenarios {
   with_machine(() => {
-    first_run_with(50)
+    save_state_after(50)
     saved = state_bytes()
     outcome = run_command("missing --state state --threshold 5")
     expect outcome.exit_code == 1 and not outcome.stderr.contains("resumed")
@@ -1302,11 +1348,12 @@ test "a run that can't watch, or has a bad option, leaves the state file as it w
 
 test "without --state, nothing is written or remembered" with scenarios {
   with_machine(() => {
-    var run = start_on_two_ports()
+    for name in ["ttyS0", "ttyS1"] { load(name, 1, 100) }
+    var run = start_past_baselines()
     changes = disk_changes()
     _ = run.stop()
     expect disk_changes() == changes
-    var next = Run { process: start_command("driver") }
+    var next = start()
     expect next.log_after(1s).count("baseline") == 2
   })
 }
@@ -1347,7 +1394,8 @@ const fifty_errors = """
 
 test "a delta that a dead log swallowed is logged by the next run, and warns" with scenarios {
   with_line_lost(2, "info", () => {
-    var run = first_run("--settle 1s")
+    load("ttyS0", 1, 0)
+    var run = start_past_baselines("--state state --settle 1s")
     set("ttyS0/parity", 50)
     if each(true, false) {
       expect run.process.wait_for_exit(2s) == 3
@@ -1363,7 +1411,8 @@ test "a delta that a dead log swallowed is logged by the next run, and warns" wi
 
 test "it's logged even if the driver has been reloaded since, with a higher total" with scenarios {
   with_line_lost(2, "info", () => {
-    run = first_run()
+    load("ttyS0", 1, 0)
+    run = start_past_baselines("--state state")
     set("ttyS0/parity", 50)
     expect run.process.wait_for_exit(2s) == 3
     write_in_turn([("parity", 60), ("generation", 2)])
@@ -1378,7 +1427,8 @@ test "it's logged even if the driver has been reloaded since, with a higher tota
 
 test "a warning that a dead log swallowed is logged by the next run, however late" with scenarios {
   with_line_lost(3, "info", () => {
-    run = first_run()
+    load("ttyS0", 1, 0)
+    run = start_past_baselines("--state state")
     set("ttyS0/parity", 50)
     expect run.process.wait_for_exit(2s) == 3
     is_late = each(false, true)
@@ -1396,7 +1446,7 @@ test "a warning that a dead log swallowed is logged by the next run, however lat
 // Plays the tour with a state file, and starts the watcher again whenever it has ended.
 fn tour_with_restarts() -> List<Text> {
   load("ttyS0", 1, 100)
-  var run = start_with_state("--window 3s"), log = ""
+  var run = start("--state state --window 3s"), log = ""
   for incident in Incident.all {
     // A run can't start without the driver's folder, so only the port goes.
     if incident is :lose_folder {
@@ -1407,7 +1457,7 @@ fn tour_with_restarts() -> List<Text> {
 
     for _ in 0..20 {
       log.add(run.log_after(100ms) + "\n")
-      if run.process.exit_code() == 3 { run = start_with_state("--window 3s") }
+      if run.process.exit_code() == 3 { run = start("--state state --window 3s") }
     }
   }
 
@@ -1430,7 +1480,7 @@ test "whichever line a stop loses, the next run logs the rest" with scenarios {
   with_line_lost(lost, "info", () => {
     load("ttyS0", 1, 0)
     set("ttyS0/parity", 4_294_967_290)
-    var run = start_with_state("--settle 1s")
+    var run = start("--state state --settle 1s")
     _ = run.log_after(3s)
     write_in_turn([("breaks", 1)])
     write_in_turn([("parity", 50)])
@@ -1452,7 +1502,7 @@ fn lines_from_stop(upset: Upset, lost: Int, gap: Duration) -> List<Text> {
   var log = ""
   with_line_lost(lost, "info", () => {
     load("ttyS0", 1, 4_294_967_293)
-    var run = start_with_state()
+    var run = start("--state state")
     _ = run.log_after(1s)
     for i, counter in ["breaks", "framing", "parity", "overruns"] {
       if upset.moves[i] is :rise { set("ttyS0/{counter}", 4_294_967_295) }
@@ -1494,7 +1544,8 @@ fn Run.kill(edit self) -> Text {
 test "a kill a second after a line repeats nothing, even while the ports are polled"
     with scenarios {
   with_machine(() => {
-    var run = first_run()
+    load("ttyS0", 1, 0)
+    var run = start_past_baselines("--state state")
     if each(false, true) {
       main_host().edit_disk(disk => { disk.max_watches = 2 })
       main_host().run_function(() => io.make_folders("driver/.new"))
@@ -1511,7 +1562,8 @@ test "a kill a second after a line repeats nothing, even while the ports are pol
 
 test "growth that a killed watcher held is logged, though its port has gone" with scenarios {
   with_machine(() => {
-    var run = first_run("--settle 1s")
+    load("ttyS0", 1, 0)
+    var run = start_past_baselines("--state state --settle 1s")
     set("ttyS0/parity", 50)
     expect run.log_after(500ms) + run.kill() == ""
     remove_port()
@@ -1521,7 +1573,8 @@ test "growth that a killed watcher held is logged, though its port has gone" wit
 
 test "saves that fail are warned of once, and tried until one works" with scenarios {
   with_machine(() => {
-    var run = first_run()
+    load("ttyS0", 1, 0)
+    var run = start_past_baselines("--state state")
     main_host().edit_disk(disk => { disk.free_bytes = 0 })
     set("ttyS0/parity", 9)
     expect run.log_after(1s) == """
@@ -1545,7 +1598,8 @@ test "saves that fail are warned of once, and tried until one works" with scenar
 
 test "a busy port is saved at most five times a second, and at least once" with scenarios {
   with_machine(() => {
-    _ = first_run()
+    load("ttyS0", 1, 0)
+    _ = start_past_baselines("--state state")
     var saved = state_bytes(), saves = List<Bool>()
     for total in 1..=300 {
       set("ttyS0/parity", total)
@@ -1560,7 +1614,8 @@ test "a busy port is saved at most five times a second, and at least once" with 
 
 test "readings that find nothing new cause no save" with scenarios {
   with_machine(() => {
-    _ = first_run("--window 5s")
+    load("ttyS0", 1, 0)
+    _ = start_past_baselines("--state state --window 5s")
     set("ttyS0/parity", 3)
     wait(20ms)
     is_gone = each(false, true)
@@ -1578,7 +1633,8 @@ test "readings that find nothing new cause no save" with scenarios {
 
 test "a state file that's removed is there again after a stop" with scenarios {
   with_machine(() => {
-    var run = first_run()
+    load("ttyS0", 1, 0)
+    var run = start_past_baselines("--state state")
     main_host().run_function(() => io.remove("state"))
     expect run.stop() == "" and short_run() == resumed(0)
   })
@@ -1597,15 +1653,15 @@ test "however runs end, no error is lost, and only a crash's last second is repe
   spells: Spells,
 ) with scenarios {
   with_machine(() => {
-    start = 4_294_967_290
+    first_total = 4_294_967_290
     load("ttyS0", 1, 0)
-    set("ttyS0/parity", start)
-    var run = start_with_state(), happened = 0, may_repeat = 0, log = ""
+    set("ttyS0/parity", first_total)
+    var run = start("--state state"), happened = 0, may_repeat = 0, log = ""
     var recent = List<Int>()  // this run's deltas, for each tenth of a second
     _ = run.log_after(2s)
     for spell in spells {
       happened += spell.errors
-      set("ttyS0/parity", (start + happened) % (1 << 32))
+      set("ttyS0/parity", (first_total + happened) % (1 << 32))
       for _ in 0..spell.lasts {
         lines = run.log_after(100ms)
         recent.push(sum_of_deltas(lines))
@@ -1623,7 +1679,7 @@ test "however runs end, no error is lost, and only a crash's last second is repe
       recent.clear()
       wait(100ms * spell.gap)
       if end is :power_loss { main_host().start() }
-      run = start_with_state()
+      run = start("--state state")
       wait(10ms)
     }
 
@@ -1638,7 +1694,8 @@ test "however runs end, no error is lost, and only a crash's last second is repe
 
 test "a reload that was logged without its totals resumes from what was counted" with scenarios {
   with_machine(() => {
-    var run = first_run("--settle 1s")
+    load("ttyS0", 1, 0)
+    var run = start_past_baselines("--state state --settle 1s")
     write_in_turn([("parity", 5), ("generation", 2), ("breaks", -1)])
     expect sum_of_deltas(run.log_after(3s) + run.stop()) == 5
     total = each(0, 3, 8)
@@ -1654,7 +1711,7 @@ test "a reload that was logged without its totals resumes from what was counted"
 test "a total that's reset after a stop logged its reload resumes from 0" with scenarios {
   with_machine(() => {
     for name in ["a", "b"] { load(name, 1, 100) }
-    var first = start_with_state("--settle 1s")
+    var first = start("--state state --settle 1s")
     _ = first.log_after(3s)
     set("b/parity", 0)
     wait(100ms)
@@ -1672,7 +1729,7 @@ test "a total that's reset after a stop logged its reload resumes from 0" with s
       info delta port=a counter=parity delta=4 total=104
       """
     load("a", 2, 0)
-    var second = start_with_state("--settle 1s")
+    var second = start("--state state --settle 1s")
     wait(300ms)
     set("a/parity", 3)
     expect second.log_after(5s) == """
@@ -1696,7 +1753,7 @@ test "wherever in a reload a run ends, the next one's deltas count from its `res
     options = "--settle 1s --threshold 99"
     load("ttyS0", 1, 0)
     set("ttyS0/parity", 2)
-    var first = start_with_state(options)
+    var first = start("--state state {options}")
     _ = first.log_after(3s)
 
     // Both rises have to be logged before it's known whose they are.
@@ -1708,7 +1765,7 @@ test "wherever in a reload a run ends, the next one's deltas count from its `res
     first_log = if first.process.exit_code() is none { first.stop() } else { first.log_after(0s) }
 
     write_in_turn([("parity", next_total), ("breaks", 0)])
-    var second = start_with_state(options)
+    var second = start("--state state {options}")
     wait(300ms)
     set("ttyS0/parity", next_total + later)
     log = second.log_after(5s)
@@ -1746,20 +1803,13 @@ fn totals_line(message: Str, name: Str, parity: Int, generation: Int = 1) -> Tex
   "info {message} port={name} generation={generation} {totals}"
 }
 
-// Starts a watcher on a and b, which have 40 parity errors, and skips their baselines.
-fn start_on_a_and_b(options: Str = "--forget 2s") -> Run {
-  for name in ["a", "b"] { plug_in(name, 40) }
-  var run = start_with_state(options)
-  expect run.log_after(10s).count("baseline") == 2
-  run
-}
-
 const a_is_gone = "warn unreadable port=a reason=its folder is gone"
 const a_is_forgotten = "info forgotten port=a"
 
 test "a port is forgotten once, when its folder has been gone for long enough" with scenarios {
   with_machine(() => {
-    var run = start_on_a_and_b()
+    for name in ["a", "b"] { plug_in(name, 40) }
+    var run = start_past_baselines("--state state --forget 2s")
     unplug("a")
     expect run.log_after(990ms) == "" and run.log_after(1s) == a_is_gone
     expect run.log_after(20ms) == a_is_forgotten and run.log_after(10s) == ""
@@ -1771,8 +1821,7 @@ test "a port is forgotten once, when its folder has been gone for long enough" w
 test "a forgotten port's name gets a new baseline, and keeps its own threshold" with scenarios {
   with_machine(() => {
     for name in ["a", "b"] { plug_in(name, 40) }
-    process = start_command("driver --forget 2s --port a=2{each("", " --state state")}")
-    var run = Run { process }
+    var run = start("--forget 2s --port a=2{each("", " --state state")}")
     _ = run.log_after(1s)
     unplug("a")
     expect run.log_after(4s) == "{a_is_gone}\n{a_is_forgotten}"
@@ -1788,7 +1837,8 @@ test "a forgotten port's name gets a new baseline, and keeps its own threshold" 
 
 test "the time starts again when the folder is back for a while" with scenarios {
   with_machine(() => {
-    var run = start_on_a_and_b("--forget 4s")
+    for name in ["a", "b"] { plug_in(name, 40) }
+    var run = start_past_baselines("--state state --forget 4s")
     unplug("a")
     expect run.log_after(3s) == a_is_gone
     plug_in("a", 40)
@@ -1805,7 +1855,8 @@ test "the time starts again when the folder is back for a while" with scenarios 
 
 test "a port whose file is garbled or missing isn't gone" with scenarios {
   with_machine(() => {
-    var run = start_on_a_and_b()
+    for name in ["a", "b"] { plug_in(name, 40) }
+    var run = start_past_baselines("--state state --forget 2s")
     if each(true, false) {
       main_host().write_file("driver/a/parity", "x\n")
     } else {
@@ -1824,7 +1875,8 @@ test "a port whose file is garbled or missing isn't gone" with scenarios {
 
 test "while the driver's whole folder is missing, its ports are gone too" with scenarios {
   with_machine(() => {
-    var run = start_on_a_and_b()
+    for name in ["a", "b"] { plug_in(name, 40) }
+    var run = start_past_baselines("--state state --forget 2s")
     main_host().run_function(() => io.rename("driver", "unloaded", durable: false))
     expect run.log_after(1990ms) == """
       warn watch lost reason=driver: no such file or folder
@@ -1840,7 +1892,7 @@ test "while the driver's whole folder is missing, its ports are gone too" with s
 test "a time to forget that's 0s or has no unit is refused, and the state file is left alone"
     with scenarios {
   with_machine(() => {
-    first_run_with(4)
+    save_state_after(4)
     saved = state_bytes()
     expect run_command("driver --state state --forget {each("0s", "5", "-1s")}").exit_code == 2
     expect state_bytes() == saved
@@ -1849,7 +1901,8 @@ test "a time to forget that's 0s or has no unit is refused, and the state file i
 
 test "what a port still holds is logged before it's forgotten, apart from a fall" with scenarios {
   with_machine(() => {
-    var run = start_on_a_and_b("--forget 500ms --settle 5s")
+    for name in ["a", "b"] { plug_in(name, 40) }
+    var run = start_past_baselines("--state state --forget 500ms --settle 5s")
     is_reloaded = each(false, true)
     set("a/parity", 0)
     set("a/breaks", 15)
@@ -1871,7 +1924,8 @@ const both_resumed = "{totals_line("resumed", "a", 40)}\n{totals_line("resumed",
 
 test "a forgotten port leaves the state file" with scenarios {
   with_machine(() => {
-    var run = start_on_a_and_b()
+    for name in ["a", "b"] { plug_in(name, 40) }
+    var run = start_past_baselines("--state state --forget 2s")
     unplug("a")
     expect run.log_after(2010ms) == "{a_is_gone}\n{a_is_forgotten}"
 
@@ -1890,12 +1944,13 @@ test "a forgotten port leaves the state file" with scenarios {
 
 test "time before the run doesn't count, and without --forget a port stays" with scenarios {
   with_machine(() => {
-    var first = start_on_a_and_b()
+    for name in ["a", "b"] { plug_in(name, 40) }
+    var first = start_past_baselines("--state state --forget 2s")
     _ = first.stop()
     unplug("a")
     wait(5s)
     is_forgetting = each(true, false)
-    var run = start_with_state(if is_forgetting { "--forget 2s" } else { "" })
+    var run = start(if is_forgetting { "--state state --forget 2s" } else { "--state state" })
     expect run.log_after(1990ms) == "{both_resumed}\n{a_is_gone}"
     expect run.log_after(100ms) == if is_forgetting { a_is_forgotten } else { "" }
     expect run.log_after(1m) + run.stop() == ""
@@ -1905,17 +1960,19 @@ test "time before the run doesn't count, and without --forget a port stays" with
 
 test "nor does the time for which an earlier run found the folder gone" with scenarios {
   with_machine(() => {
-    var first = start_on_a_and_b()
+    for name in ["a", "b"] { plug_in(name, 40) }
+    var first = start_past_baselines("--state state --forget 2s")
     unplug("a")
     expect first.log_after(1900ms) + first.stop() == a_is_gone
-    var run = start_with_state("--forget 2s")
+    var run = start("--state state --forget 2s")
     expect run.log_after(1990ms) == both_resumed and run.log_after(100ms) == a_is_forgotten
   })
 }
 
 test "a port that comes due while a stop waits is forgotten, and that's saved" with scenarios {
   with_machine(() => {
-    var run = start_on_a_and_b("--forget 2s --settle 5s")
+    for name in ["a", "b"] { plug_in(name, 40) }
+    var run = start_past_baselines("--state state --forget 2s --settle 5s")
     set("a/parity", 0)
     wait(100ms)
     unplug("a")
@@ -1929,7 +1986,8 @@ test "whichever of a port's last lines is lost, the next run logs it and then fo
   options = "--forget 500ms --settle 5s"
   lost = each(0..3)
   with_line_lost(3 + lost, "info", () => {
-    var run = start_on_a_and_b(options)
+    for name in ["a", "b"] { plug_in(name, 40) }
+    var run = start_past_baselines("--state state {options}")
     set("a/parity", 90)
     wait(100ms)
     unplug("a")
@@ -1952,7 +2010,7 @@ test "whichever of a port's last lines is lost, the next run logs it and then fo
 test "a port is forgotten though LOG_LEVEL leaves the line out" with scenarios {
   scenarios.run(main, autostart: false, settings: ["LOG_LEVEL=warn"], () => {
     plug_in("a", 40)
-    var run = start_with_state("--forget 2s")
+    var run = start("--state state --forget 2s")
     wait(1s)
     unplug("a")
     expect run.log_after(4s) + run.kill() == a_is_gone
@@ -1964,7 +2022,8 @@ test "a port is forgotten though LOG_LEVEL leaves the line out" with scenarios {
 test "the time starts again however briefly the folder is back, and even if it's empty"
     with scenarios {
   with_machine(() => {
-    var run = start_on_a_and_b()
+    for name in ["a", "b"] { plug_in(name, 40) }
+    var run = start_past_baselines("--state state --forget 2s")
     unplug("a")
     expect run.log_after(1500ms) == a_is_gone
     stay = each(0ms, 100ms, 5s)
@@ -1981,7 +2040,8 @@ test "the time starts again however briefly the folder is back, and even if it's
 
 test "a folder that came back unannounced isn't forgotten" with scenarios {
   with_machine(() => {
-    var run = start_on_a_and_b("--forget 2500ms")
+    for name in ["a", "b"] { plug_in(name, 40) }
+    var run = start_past_baselines("--state state --forget 2500ms")
     unplug("a")
     expect run.log_after(2490ms) == a_is_gone
     main_host().edit_disk(disk => disk.write_file("driver/a/notes", ""))
@@ -1991,7 +2051,8 @@ test "a folder that came back unannounced isn't forgotten" with scenarios {
 
 test "a port isn't gone while the watcher can't look for its folder" with scenarios {
   with_machine(() => {
-    var run = start_on_a_and_b()
+    for name in ["a", "b"] { plug_in(name, 40) }
+    var run = start_past_baselines("--state state --forget 2s")
     unplug("a")
     expect run.log_after(1500ms) == a_is_gone
     main_host().edit_disk(disk => { disk.denied = ["driver"] })
@@ -2006,7 +2067,8 @@ test "a plain file with a port's name doesn't keep it, and one that's no port is
     with scenarios {
   with_machine(() => {
     set("version", 1)
-    var run = start_on_a_and_b()
+    for name in ["a", "b"] { plug_in(name, 40) }
+    var run = start_past_baselines("--state state --forget 2s")
     main_host().run_function(() => io.remove("driver/version", durable: false))
     unplug("a")
     for contents in 0..4 {
@@ -2021,7 +2083,7 @@ test "a plain file with a port's name doesn't keep it, and one that's no port is
 test "a port that never had a baseline is forgotten too" with scenarios {
   with_machine(() => {
     plug_in("a", -1)
-    var run = start_with_state("--forget 2s")
+    var run = start("--state state --forget 2s")
     _ = run.log_after(5s)
     unplug("a")
     expect run.log_after(5s) == a_is_forgotten
@@ -2032,7 +2094,8 @@ test "a port that never had a baseline is forgotten too" with scenarios {
 
 test "a time to forget that's longer than any run never comes" with scenarios {
   with_machine(() => {
-    var run = start_on_a_and_b("--forget 319999999h")
+    for name in ["a", "b"] { plug_in(name, 40) }
+    var run = start_past_baselines("--state state --forget 319999999h")
     unplug("a")
     expect run.log_after(1m) + run.stop() == a_is_gone
   })
@@ -2047,7 +2110,8 @@ test "however a port comes and goes, its deltas are the errors that happened" (o
     with scenarios {
   with_machine(() => {
     options = "--forget 550ms --settle 1s"
-    var run = start_on_a_and_b(options), parity = 40
+    for name in ["a", "b"] { plug_in(name, 40) }
+    var run = start_past_baselines("--state state {options}"), parity = 40
     for outing in outings {
       parity += outing.errors
       set("a/parity", parity)
@@ -2056,7 +2120,7 @@ test "however a port comes and goes, its deltas are the errors that happened" (o
       var log = run.log_after(100ms * outing.away), longest_away = outing.away
       if outing.away_in_next_run is some(away) {
         log.add("\n{run.stop()}\n")
-        run = start_with_state(options)
+        run = start("--state state {options}")
         log.add(run.log_after(100ms * away + 10ms))
         longest_away = max(longest_away, away)
       }
@@ -2083,7 +2147,7 @@ test "a port's own folder, or an empty one, is warned of once, and still watched
       for file in ["breaks", "framing", "parity", "overruns", "generation"] { set(file, 0) }
     }
 
-    var run = Run { process: start_command("driver") }
+    var run = start()
     expect run.log_after(10ms) == no_ports
     set("parity", 500)
     expect run.log_after(10s) == ""
@@ -2104,7 +2168,8 @@ test "a port's own folder, or an empty one, is warned of once, and still watched
 
 test "`no ports yet` follows the lines from the state file" with scenarios {
   with_line_lost(2, "info", () => {
-    first = first_run()
+    load("ttyS0", 1, 0)
+    first = start_past_baselines("--state state")
     set("ttyS0/parity", 50)
     expect first.process.wait_for_exit(2s) == 3
     remove_port()
@@ -2168,7 +2233,7 @@ test "--help names every option, and a command with no arguments is refused" wit
 test "a plain file can't be watched" with scenarios {
   with_machine(() => {
     main_host().write_file("driver", "0\n")
-    var run = Run { process: start_command("driver") }
+    var run = start()
     log = run.log_after(1s)
     expect log.starts_with("error can't watch") and log.lines().size == 1
     expect run.process.exit_code() == 1
@@ -2178,7 +2243,7 @@ test "a plain file can't be watched" with scenarios {
 test "a generation that goes down is a reload too" with scenarios {
   with_machine(() => {
     for name in ["a", "b"] { load(name, 1, 0) }
-    var run = Run { process: start_command("driver") }
+    var run = start()
     _ = run.log_after(1s)
     set("a/parity", 4)
     wait(1s)
@@ -2194,7 +2259,7 @@ test "a generation that goes down is a reload too" with scenarios {
 test "a port that's renamed is a new port, without its old name's threshold" with scenarios {
   with_machine(() => {
     for name in ["a", "b"] { load(name, 1, 0) }
-    var run = Run { process: start_command("driver --forget 2s --port a=2") }
+    var run = start("--forget 2s --port a=2")
     _ = run.log_after(1s)
     set("a/parity", 2)
     expect run.log_after(1s) == "info delta port=a counter=parity delta=2 total=2"
