@@ -8,14 +8,21 @@ import server/scenarios { HostProcess, main_host, run_command, start_command, wa
 
 fn with_machine(scene: fn()) { scenarios.run(main, autostart: false, scene) }
 
-const port_files: List<Text> = ["generation", "breaks", "framing", "parity", "overruns"]
+fn with_log_level(level: Str, scene: fn()) {
+  scenarios.run(main, autostart: false, settings: ["LOG_LEVEL={level}"], scene)
+}
 
-fn set(path: Str, value: Int) { main_host().write_file("driver/{path}", "{value}\n") }
+const counter_files: List<Text> = ["breaks", "framing", "parity", "overruns"]
+const port_files: List<Text> = ["generation"] + counter_files
+
+fn set(path: Str, value: Int, driver: Str = "driver") {
+  main_host().write_file("{driver}/{path}", "{value}\n")
+}
 
 // Gives a port this generation, and this total in each of its counters.
-fn load(name: Str, generation: Int, total: Int) {
-  set("{name}/generation", generation)
-  for counter in ["breaks", "framing", "parity", "overruns"] { set("{name}/{counter}", total) }
+fn load(name: Str, generation: Int, total: Int, driver: Str = "driver") {
+  set("{name}/generation", generation, driver)
+  for counter in counter_files { set("{name}/{counter}", total, driver) }
 }
 
 // A running watcher, and how much of its log the test has seen.
@@ -294,17 +301,9 @@ test "a reload that replaces the driver's whole folder is followed" with scenari
   })
 }
 
-// Fills this folder with a ttyS0 that has this generation and no errors.
-fn make_driver(folder: Str, generation: Int) {
-  main_host().write_file("{folder}/ttyS0/generation", "{generation}\n")
-  for counter in ["breaks", "framing", "parity", "overruns"] {
-    main_host().write_file("{folder}/ttyS0/{counter}", "0\n")
-  }
-}
-
 test "a link to the driver's folder is followed when it's pointed at a new load" with scenarios {
   with_machine(() => {
-    for generation in 1..=2 { make_driver("load{generation}", generation) }
+    for generation in 1..=2 { load("ttyS0", generation, 0, driver: "load{generation}") }
     main_host().run_function(() => file_details.make_symlink("load1", "driver"))
     var run = start()
     _ = run.log_after(5s)
@@ -344,7 +343,7 @@ fn replace_driver(how: Replacement, generation: Int) {
 }
 
 fn link_new_driver(generation: Int) {
-  make_driver("lab/load{generation}/driver", generation)
+  load("ttyS0", generation, 0, driver: "lab/load{generation}/driver")
   main_host().run_function(() => {
     io.remove("lab/current", durable: false)
     file_details.make_symlink_below(io.Folder.open_to_edit("lab"), "current", "load{generation}")
@@ -413,7 +412,7 @@ test "a port warns once as its four counters pass the threshold, and again after
 }
 
 test "a port can have a threshold of its own" with scenarios {
-  scenarios.run(main, autostart: false, settings: ["LOG_LEVEL=warn"], () => {
+  with_log_level("warn", () => {
     for name in ["ttyS0", "ttyS1", "ttyS2"] { load(name, 1, 0) }
     var run = start("--threshold 5 --port ttyS0=0 --port ttyS1=6 --port ttyS3=1")
     expect run.log_after(1s) == "warn no such port yet port=ttyS3"
@@ -432,7 +431,7 @@ test "a port can have a threshold of its own" with scenarios {
 }
 
 test "LOG_LEVEL=warn leaves only the warnings" with scenarios {
-  scenarios.run(main, autostart: false, settings: ["LOG_LEVEL=warn"], () => {
+  with_log_level("warn", () => {
     for name in ["ttyS0", "ttyS1"] { load(name, 1, 100) }
     var run = start()
     wait(5s)
@@ -538,10 +537,6 @@ fn write_in_turn(writes: [(Str, Int)]) {
     set("ttyS0/{file}", value)
     wait(20ms)
   }
-}
-
-fn remove_port() {
-  main_host().run_function(() => io.remove_tree("driver/ttyS0", durable: false))
 }
 
 fn sum_of_deltas(log: Str) -> Int {
@@ -666,7 +661,7 @@ test "growth is logged, and warns, though the port then goes away" with scenario
     var run = start_past_baselines("--settle 1s")
     set("ttyS0/breaks", 15)
     wait(200ms)
-    remove_port()
+    unplug("ttyS0", :file_by_file)
     expect run.log_after(850ms) == """
       info delta port=ttyS0 counter=breaks delta=15 total=15
       warn over threshold port=ttyS0 window=60s threshold=10 errors=15
@@ -695,7 +690,7 @@ test "a reload's growth is logged though the port then goes away" with scenarios
     var run = start_past_baselines("--settle 1s")
     write_in_turn([("parity", 5), ("parity", 3), ("generation", 2)])
     wait(200ms)
-    remove_port()
+    unplug("ttyS0", :file_by_file)
     expect run.log_after(5s) == """
       info delta port=ttyS0 counter=parity delta=5 total=5
       info reload port=ttyS0 from=1 to=2
@@ -714,7 +709,7 @@ test "a fall isn't called a wrap when the port goes away, and holds up no growth
     set("ttyS0/parity", 50)
     var run = start_past_baselines("--settle 1s")
     write_in_turn([("parity", 0), ("framing", 6)])
-    remove_port()
+    unplug("ttyS0", :file_by_file)
     expect run.log_after(5s) == """
       info delta port=ttyS0 counter=framing delta=6 total=6
       warn unreadable port=ttyS0 reason=its folder is gone
@@ -841,7 +836,7 @@ test "a reload long after a port was lost is logged with its whole total" with s
     var run = start_past_baselines("--settle 1s")
     write_in_turn([("framing", 4)])
     if each(true, false) { write_in_turn([("generation", 2)]) }
-    if each(true, false) { remove_port() } else { set("ttyS0/breaks", -1) }
+    if each(true, false) { unplug("ttyS0", :file_by_file) } else { set("ttyS0/breaks", -1) }
     expect sum_of_deltas(run.log_after(5s)) == 4
     write_in_turn([
       ("generation", 3),
@@ -883,41 +878,53 @@ test "growth isn't kept waiting for a wrap to settle, when the watcher is stoppe
   })
 }
 
-// A log that refuses one line, by whichever port it's written, and takes those before and after.
-// It prints that line instead, so that the test can see what was lost.
-shared type FlakyLog { refused_line: Int, lines: Int = 0 }
+type Count { lines: Int = 0 }
 
-fn FlakyLog.accepts(edit self, line: Str) -> Bool {
+fn Count.next(edit self) -> Int {
   @lines += 1
-  if @lines == @refused_line { Console.print(line) }
-  @lines != @refused_line
+  @lines
 }
 
-FlakyLog is Log {
+shared port LineCount = Count { next }
+
+// A log that refuses one line, by whichever port it's written, and takes those before and after.
+// It prints that line instead, so that the test can see what was lost.
+data LosingLog { refused_line: Int }
+
+fn LosingLog.accepts(self, line: Str) -> Bool {
+  is_refused = LineCount.next() == @refused_line
+  if is_refused { Console.print(line) }
+  not is_refused
+}
+
+LosingLog is Log {
   forward is_enabled
 
-  fn line(edit self, line: LogLine) {
+  fn line(self, line: LogLine) {
     if @accepts(line) { Log.line(line) }
   }
 
-  fn record(edit self, record: system.LogRecord) {
+  fn record(self, record: system.LogRecord) {
     if @accepts(record.message) { Log.record(record) }
   }
 }
 
-FlakyLog is unix.Stderr {
-  fn write(edit self, bytes: [u8]) -> Stderr.write {
+LosingLog is unix.Stderr {
+  fn write(self, bytes: [u8]) -> Stderr.write {
     if @accepts(bytes.utf8_lossy()) { Stderr.write(bytes) } else { :failed(:full) }
   }
 }
 
-fn with_flaky_log(refused_line: Int, level: Str, scene: fn()) {
-  scenarios.run(
-    () => with Log, Stderr = FlakyLog { refused_line } { main() },
-    autostart: false,
-    settings: ["LOG_LEVEL={level}"],
-    scene,
-  )
+// Runs a scene in which the machine's log refuses this line, counted over all of its runs.
+fn with_line_lost(refused_line: Int, level: Str, scene: fn()) {
+  with LineCount = Count {} {
+    scenarios.run(
+      () => with Log, Stderr = LosingLog { refused_line } { main() },
+      autostart: false,
+      settings: ["LOG_LEVEL={level}"],
+      scene,
+    )
+  }
 }
 
 // What happens to the driver in a tour that has the watcher log every kind of line.
@@ -969,7 +976,7 @@ test "whichever line is lost, the watcher ends with 3, and its log has just the 
   level = each("info", "warn")
   lines = tour_log.filter(line => level == "info" or line.starts_with("warn"))
   written = each(0..=lines.size)
-  with_flaky_log(written + 1, level, () => {
+  with_line_lost(written + 1, level, () => {
     var run = tour_until_line_is_lost(() => {
       main_host().run_function(() => Watch.emit(-1, :events_lost, false, 0, []))
     })
@@ -980,7 +987,7 @@ test "whichever line is lost, the watcher ends with 3, and its log has just the 
 }
 
 test "a lost line ends the watcher at once, though a wrap or a reload is settling" with scenarios {
-  with_flaky_log(2, "info", () => {
+  with_line_lost(2, "info", () => {
     load("ttyS0", 1, 100)
     process = start_command("driver --settle 20s")
     wait(1m)
@@ -995,7 +1002,7 @@ test "after a stop the watcher ends by the signal, whichever line is lost" with 
   (signal, exit_code) = each<(unix.SignalKind, Int)>((:hup, 129), (:int, 130), (:term, 143))
 
   // After the baseline, the stop logs a delta, a wrap, its delta and a warning.
-  with_flaky_log(each(2..=5), "info", () => {
+  with_line_lost(each(2..=5), "info", () => {
     load("ttyS0", 1, 0)
     set("ttyS0/parity", 100)
     run = start_past_baselines("--settle 1s")
@@ -1115,7 +1122,7 @@ test "whatever --state names, either its saves work, or it's refused with nothin
     set("ttyS0/parity", 5)
     expect sum_of_deltas(run.log_after(1s) + run.stop()) == 5
     var next = Run { process: start_command(command) }
-    expect next.log_after(1s) == resumed(5)
+    expect next.log_after(1s) == totals_line("resumed", "ttyS0", 5)
   })
 }
 
@@ -1123,7 +1130,8 @@ test "a state file that only lacks the room for a save is accepted" with scenari
   with_machine(() => {
     save_state_after(4)
     main_host().edit_disk(disk => { disk.free_bytes = 0 })
-    expect short_run() == "{resumed(4)}\nwarn state not saved reason=state: the disk is full"
+    expect short_run()
+      == "{totals_line("resumed", "ttyS0", 4)}\nwarn state not saved reason=state: the disk is full"
   })
 }
 
@@ -1149,11 +1157,6 @@ test "of watchers that start together on a new state file, one runs" with scenar
   })
 }
 
-// The `resumed` line of a ttyS0 whose other totals are 0.
-fn resumed(parity: Int, generation: Int = 1) -> Text {
-  "info resumed port=ttyS0 generation={generation} breaks=0 framing=0 parity={parity} overruns=0"
-}
-
 // Leaves the state file of a run in which ttyS0, from totals of 0, got this many parity errors.
 fn save_state_after(parity: Int, options: Str = "") {
   load("ttyS0", 1, 0)
@@ -1169,12 +1172,12 @@ test "errors that came between two runs are logged once, and warn once" with sce
     save_state_after(4)
     set("ttyS0/parity", 504)
     expect short_run() == """
-      {resumed(4)}
+      {totals_line("resumed", "ttyS0", 4)}
       info delta port=ttyS0 counter=parity delta=500 total=504
       warn over threshold port=ttyS0 window=60s threshold=10 errors=504
       """
     var third = start("--state state")
-    expect third.log_after(1s) == resumed(504)
+    expect third.log_after(1s) == totals_line("resumed", "ttyS0", 504)
     changes = disk_changes()
     expect third.log_after(30s) == "" and third.stop() == "" and disk_changes() == changes
   })
@@ -1228,15 +1231,15 @@ test "an earlier run's errors count toward the rate, and its warning is cleared"
     var second = start("--state state --window 8s")
     set("ttyS0/parity", 12)
     expect second.log_after(1s) == """
-      {resumed(6)}
+      {totals_line("resumed", "ttyS0", 6)}
       info delta port=ttyS0 counter=parity delta=6 total=12
       warn over threshold port=ttyS0 window=8s threshold=10 errors=12
       """
     _ = second.stop()
     wait(9s)
     expect short_run("--window 8s")
-      == "{resumed(12)}\ninfo back within threshold port=ttyS0 window=8s threshold=10"
-    expect short_run("--window 8s") == resumed(12)
+      == "{totals_line("resumed", "ttyS0", 12)}\ninfo back within threshold port=ttyS0 window=8s threshold=10"
+    expect short_run("--window 8s") == totals_line("resumed", "ttyS0", 12)
   })
 }
 
@@ -1247,7 +1250,7 @@ test "they don't count once they're a window old, or under another limit" with s
     if options == "--window 8s" { wait(9s) }
     set("ttyS0/parity", 12)
     expect short_run(options)
-      == "{resumed(6)}\ninfo delta port=ttyS0 counter=parity delta=6 total=12"
+      == "{totals_line("resumed", "ttyS0", 6)}\ninfo delta port=ttyS0 counter=parity delta=6 total=12"
   })
 }
 
@@ -1256,7 +1259,7 @@ test "under another limit a port that stood warned is cleared, and can warn agai
     save_state_after(50)
     set("ttyS0/parity", 80)
     expect short_run("--threshold 20 --settle {each("0s", "100ms")}") == """
-      {resumed(50)}
+      {totals_line("resumed", "ttyS0", 50)}
       info back within threshold port=ttyS0 window=60s threshold=20
       info delta port=ttyS0 counter=parity delta=30 total=80
       warn over threshold port=ttyS0 window=60s threshold=20 errors=30
@@ -1268,9 +1271,9 @@ test "errors that the calendar dates in the future count from the start" with sc
   with_machine(() => {
     save_state_after(50)
     main_host().move_clock(-24h)
-    expect short_run() == resumed(50)
+    expect short_run() == totals_line("resumed", "ttyS0", 50)
     var run = start("--state state")
-    expect run.log_after(57s) == resumed(50)
+    expect run.log_after(57s) == totals_line("resumed", "ttyS0", 50)
     expect run.log_after(2s) == "info back within threshold port=ttyS0 window=60s threshold=10"
   })
 }
@@ -1285,7 +1288,7 @@ test "a step of the calendar during a run doesn't age its errors" with scenarios
     wait(30s)
     _ = run.stop()
     var next = start("--state state")
-    expect next.log_after(28s) == resumed(50)
+    expect next.log_after(28s) == totals_line("resumed", "ttyS0", 50)
     expect next.log_after(2s) == "info back within threshold port=ttyS0 window=60s threshold=10"
   })
 }
@@ -1319,8 +1322,9 @@ test "a total that a stop logged halfway through a reload isn't counted again" w
     set("ttyS0/generation", 2)
     wait(each(0s, 3s))
     main_host().move_clock(each(0s, -24h))
-    expect short_run(each("--settle 1s", "")) == "{resumed(24)}\ninfo reload port=ttyS0 from=1 to=2"
-    expect short_run() == resumed(24, generation: 2)
+    expect short_run(each("--settle 1s", ""))
+      == "{totals_line("resumed", "ttyS0", 24)}\ninfo reload port=ttyS0 from=1 to=2"
+    expect short_run() == totals_line("resumed", "ttyS0", 24, generation: 2)
   })
 }
 
@@ -1358,35 +1362,6 @@ test "without --state, nothing is written or remembered" with scenarios {
   })
 }
 
-// Runs a scene in which the machine's log refuses this line, counted over all of its runs.
-fn with_line_lost(refused_line: Int, level: Str, scene: fn()) {
-  with LineCount = Count {} {
-    scenarios.run(
-      () => with Stderr = LosingLog { refused_line } { main() },
-      autostart: false,
-      settings: ["LOG_LEVEL={level}"],
-      scene,
-    )
-  }
-}
-
-type Count { lines: Int = 0 }
-
-fn Count.next(edit self) -> Int {
-  @lines += 1
-  @lines
-}
-
-shared port LineCount = Count { next }
-
-data LosingLog { refused_line: Int }
-
-LosingLog is unix.Stderr {
-  fn write(self, bytes: [u8]) -> Stderr.write {
-    if LineCount.next() == @refused_line { :failed(:full) } else { Stderr.write(bytes) }
-  }
-}
-
 const fifty_errors = """
   info delta port=ttyS0 counter=parity delta=50 total=50
   warn over threshold port=ttyS0 window=60s threshold=10 errors=50
@@ -1404,8 +1379,8 @@ test "a delta that a dead log swallowed is logged by the next run, and warns" wi
       expect run.stop() == ""
     }
 
-    expect short_run() == "{resumed(0)}\n{fifty_errors}"
-    expect short_run() == resumed(50)
+    expect short_run() == "{totals_line("resumed", "ttyS0", 0)}\n{fifty_errors}"
+    expect short_run() == totals_line("resumed", "ttyS0", 50)
   })
 }
 
@@ -1417,7 +1392,7 @@ test "it's logged even if the driver has been reloaded since, with a higher tota
     expect run.process.wait_for_exit(2s) == 3
     write_in_turn([("parity", 60), ("generation", 2)])
     expect short_run() == """
-      {resumed(0)}
+      {totals_line("resumed", "ttyS0", 0)}
       {fifty_errors}
       info reload port=ttyS0 from=1 to=2
       info delta port=ttyS0 counter=parity delta=60 total=60
@@ -1434,7 +1409,7 @@ test "a warning that a dead log swallowed is logged by the next run, however lat
     is_late = each(false, true)
     if is_late { wait(2m) }
     expect short_run().lines().join(", ")
-      == "{resumed(50)}, warn over threshold port=ttyS0 window=60s threshold=10 errors=50"
+      == "{totals_line("resumed", "ttyS0", 50)}, warn over threshold port=ttyS0 window=60s threshold=10 errors=50"
         + if is_late {
           ", info back within threshold port=ttyS0 window=60s threshold=10"
         } else {
@@ -1450,7 +1425,7 @@ fn tour_with_restarts() -> List<Text> {
   for incident in Incident.all {
     // A run can't start without the driver's folder, so only the port goes.
     if incident is :lose_folder {
-      remove_port()
+      unplug("ttyS0", :file_by_file)
     } else {
       cause(incident, () => {})
     }
@@ -1486,7 +1461,7 @@ test "whichever line a stop loses, the next run logs the rest" with scenarios {
     write_in_turn([("parity", 50)])
     log = run.stop()
     expect log.lines().size == lost - 2
-    remove_port()
+    unplug("ttyS0", :file_by_file)
     whole_log = log + "\n" + if lost < 6 { short_run() } else { "" }
     expect sum_of_deltas(whole_log) == 57 and whole_log.count("errors=57") == 1
   })
@@ -1504,7 +1479,7 @@ fn lines_from_stop(upset: Upset, lost: Int, gap: Duration) -> List<Text> {
     load("ttyS0", 1, 4_294_967_293)
     var run = start("--state state")
     _ = run.log_after(1s)
-    for i, counter in ["breaks", "framing", "parity", "overruns"] {
+    for i, counter in counter_files {
       if upset.moves[i] is :rise { set("ttyS0/{counter}", 4_294_967_295) }
       if upset.moves[i] is :wrap { set("ttyS0/{counter}", 2) }
     }
@@ -1556,7 +1531,8 @@ test "a kill a second after a line repeats nothing, even while the ports are pol
     expect sum_of_deltas(run.log_after(1s) + run.kill()) == 5
     main_host().edit_disk(disk => { disk.max_watches = none })
     set("ttyS0/parity", 8)
-    expect short_run() == "{resumed(5)}\ninfo delta port=ttyS0 counter=parity delta=3 total=8"
+    expect short_run()
+      == "{totals_line("resumed", "ttyS0", 5)}\ninfo delta port=ttyS0 counter=parity delta=3 total=8"
   })
 }
 
@@ -1566,8 +1542,9 @@ test "growth that a killed watcher held is logged, though its port has gone" wit
     var run = start_past_baselines("--state state --settle 1s")
     set("ttyS0/parity", 50)
     expect run.log_after(500ms) + run.kill() == ""
-    remove_port()
-    expect short_run("--settle 1s").starts_with("{resumed(0)}\n{no_ports}\n{fifty_errors}")
+    unplug("ttyS0", :file_by_file)
+    expect short_run("--settle 1s")
+      .starts_with("{totals_line("resumed", "ttyS0", 0)}\n{no_ports}\n{fifty_errors}")
   })
 }
 
@@ -1589,9 +1566,10 @@ test "saves that fail are warned of once, and tried until one works" with scenar
     main_host().edit_disk(disk => { disk.free_bytes = 1_000_000 })
     if is_mended {
       expect run.log_after(1100ms) + run.kill() == "info state saved again"
-      expect short_run() == resumed(10)
+      expect short_run() == totals_line("resumed", "ttyS0", 10)
     } else {
-      expect short_run() == "{resumed(0)}\ninfo delta port=ttyS0 counter=parity delta=10 total=10"
+      expect short_run()
+        == "{totals_line("resumed", "ttyS0", 0)}\ninfo delta port=ttyS0 counter=parity delta=10 total=10"
     }
   })
 }
@@ -1619,7 +1597,7 @@ test "readings that find nothing new cause no save" with scenarios {
     set("ttyS0/parity", 3)
     wait(20ms)
     is_gone = each(false, true)
-    if is_gone { remove_port() }
+    if is_gone { unplug("ttyS0", :file_by_file) }
     wait(2s)
     saved = state_bytes()
     for _ in 0..10 {
@@ -1636,7 +1614,7 @@ test "a state file that's removed is there again after a stop" with scenarios {
     load("ttyS0", 1, 0)
     var run = start_past_baselines("--state state")
     main_host().run_function(() => io.remove("state"))
-    expect run.stop() == "" and short_run() == resumed(0)
+    expect run.stop() == "" and short_run() == totals_line("resumed", "ttyS0", 0)
   })
 }
 
@@ -1702,9 +1680,10 @@ test "a reload that was logged without its totals resumes from what was counted"
     write_in_turn([("parity", total), ("breaks", 0)])
     log = short_run()
     counts_from = if total < 5 { 0 } else { 5 }
-    expect log.starts_with(resumed(counts_from, generation: 2)) and not log.contains("reload")
+    expect log.starts_with(totals_line("resumed", "ttyS0", counts_from, generation: 2))
+      and not log.contains("reload")
     expect sum_of_deltas(log) == total - counts_from
-    expect short_run() == resumed(total, generation: 2)
+    expect short_run() == totals_line("resumed", "ttyS0", total, generation: 2)
   })
 }
 
@@ -1775,9 +1754,14 @@ test "wherever in a reload a run ends, the next one's deltas count from its `res
     old_errors = if is_reset { before_reload + with_reload - sum_of_deltas(first_log) } else { 0 }
     expect log.lines().first()
       == if first_log.contains("reload") {
-        resumed(next_total + later - (sum_of_deltas(log) - old_errors), generation: 2)
+        totals_line(
+          "resumed",
+          "ttyS0",
+          next_total + later - (sum_of_deltas(log) - old_errors),
+          generation: 2,
+        )
       } else {
-        resumed(2 + before_reload)
+        totals_line("resumed", "ttyS0", 2 + before_reload)
       }
   })
 }
@@ -1789,11 +1773,18 @@ fn plug_in(name: Str, parity: Int, generation: Int = 1) {
   main_host().run_function(() => io.rename("driver/.new", "driver/{name}", durable: false))
 }
 
-// Takes a port's folder away in one step.
-fn unplug(name: Str) {
+type Removal = in_one_step | file_by_file
+
+// Takes a port's folder away.
+fn unplug(name: Str, how: Removal = :in_one_step) {
   main_host().run_function(() => {
-    io.rename("driver/{name}", "unplugged", durable: false)
-    io.remove_tree("unplugged", durable: false)
+    match how {
+      :file_by_file => io.remove_tree("driver/{name}", durable: false)
+      :in_one_step => {
+        io.rename("driver/{name}", "unplugged", durable: false)
+        io.remove_tree("unplugged", durable: false)
+      }
+    }
   })
 }
 
@@ -2008,7 +1999,7 @@ test "whichever of a port's last lines is lost, the next run logs it and then fo
 }
 
 test "a port is forgotten though LOG_LEVEL leaves the line out" with scenarios {
-  scenarios.run(main, autostart: false, settings: ["LOG_LEVEL=warn"], () => {
+  with_log_level("warn", () => {
     plug_in("a", 40)
     var run = start("--state state --forget 2s")
     wait(1s)
@@ -2141,7 +2132,7 @@ const no_ports = "warn no ports yet"
 
 test "a port's own folder, or an empty one, is warned of once, and still watched" with scenarios {
   level = each("info", "warn")
-  scenarios.run(main, autostart: false, settings: ["LOG_LEVEL={level}"], () => {
+  with_log_level(level, () => {
     main_host().run_function(() => io.make_folders("driver"))
     if each(true, false) {
       for file in ["breaks", "framing", "parity", "overruns", "generation"] { set(file, 0) }
@@ -2172,9 +2163,9 @@ test "`no ports yet` follows the lines from the state file" with scenarios {
     first = start_past_baselines("--state state")
     set("ttyS0/parity", 50)
     expect first.process.wait_for_exit(2s) == 3
-    remove_port()
+    unplug("ttyS0", :file_by_file)
     expect short_run("--port ttyS0=10 --port b=1") == """
-      {resumed(0)}
+      {totals_line("resumed", "ttyS0", 0)}
       {fifty_errors}
       {no_ports}
       warn no such port yet port=b
@@ -2193,10 +2184,10 @@ test "the start says `no ports yet` exactly when there's no port's folder" (
   has_saved_port: Bool,
 ) with scenarios {
   with_machine(() => {
-    make_driver("elsewhere", 1)
+    load("ttyS0", 1, 0, driver: "elsewhere")
     load("ttyS0", 1, 0)
     if has_saved_port { _ = short_run() }
-    remove_port()
+    unplug("ttyS0", :file_by_file)
     for i, item in items {
       match item {
         :port => load("{i}", 1, 0)
