@@ -2,69 +2,16 @@
 import codec
 import file_details
 import io
-import system
 import unix
-import server/scenarios { HostProcess, main_host, run_command, start_command, wait }
-
-fn with_machine(scene: fn()) { scenarios.run(main, autostart: false, scene) }
-
-fn with_log_level(level: Str, scene: fn()) {
-  scenarios.run(main, autostart: false, settings: ["LOG_LEVEL={level}"], scene)
+import server/scenarios { main_host, run_command, start_command, wait }
+import ./scenes/lab {
+  Few, Run, Tenths, a_is_forgotten, a_is_gone, counter_files, disk_changes, fifty_errors, load,
+  no_ports, plug_in, save_state_after, set, short_run, start, start_past_baselines, state_bytes,
+  sum_of_deltas, totals_line, unplug, with_log_level, with_machine, write_in_turn,
 }
+import ./scenes/losing_log { with_line_lost }
 
-const counter_files: List<Text> = ["breaks", "framing", "parity", "overruns"]
-const port_files: List<Text> = ["generation"] + counter_files
-
-fn set(path: Str, value: Int, driver: Str = "driver") {
-  main_host().write_file("{driver}/{path}", "{value}\n")
-}
-
-// Gives a port this generation, and this total in each of its counters.
-fn load(name: Str, generation: Int, total: Int, driver: Str = "driver") {
-  set("{name}/generation", generation, driver)
-  for counter in counter_files { set("{name}/{counter}", total, driver) }
-}
-
-// A running watcher, and how much of its log the test has seen.
-type Run { process: HostProcess, seen: Size = 0 }
-
-// Lets time pass, and returns the new lines of the log without their times and punctuation.
-fn Run.log_after(edit self, time: Duration) -> Text {
-  wait(time)
-  log = @process.stderr()
-  lines = log[@seen..].lines().map(line => {
-    rest = line.cut_text(`"level":`).1 else panic("not a log record: {line}")
-    rest
-      .replace(`\"`, "")
-      .replace(`,"msg":`, " ")
-      .replace(`":`, "=")
-      .replace(`,"`, " ")
-      .replace(`"`, "")
-  })
-
-  @seen = log.size
-  lines.map(line => copy line.trim_suffix("}")).join("\n")
-}
-
-fn start(options: Str = "") -> Run { Run { process: start_command("driver {options}".trim()) } }
-
-// Starts a watcher, and waits for the baselines of the ports that are there. They have to be all
-// that it logs, and to agree with the files.
-fn start_past_baselines(options: Str = "") -> Run {
-  names = main_host().run_function(() => io.list_names("driver"))
-  baselines = names.filter_map(name => {
-    var line = "info baseline port={name}"
-    for file in port_files {
-      line.add(" {file}={(try main_host().read_file("driver/{name}/{file}")).trim()}")
-    }
-
-    line
-  })
-
-  var run = start(options)
-  expect run.log_after(10s) == baselines.join("\n")
-  run
-}
+pub fn run_main() -> u8 { main() }
 
 test "each port's first reading is logged as its baseline" with scenarios {
   with_machine(() => {
@@ -531,18 +478,6 @@ test "a disk call that fails, at any point, delays a delta but doesn't lose it" 
   })
 }
 
-// Writes ttyS0's files in this order, 20ms apart.
-fn write_in_turn(writes: [(Str, Int)]) {
-  for (file, value) in writes {
-    set("ttyS0/{file}", value)
-    wait(20ms)
-  }
-}
-
-fn sum_of_deltas(log: Str) -> Int {
-  log.words().filter_map(word => (try word.strip_prefix("delta=")).to_int()).sum()
-}
-
 test "a new load's total that's written before its generation is counted once" with scenarios {
   with_machine(() => {
     load("ttyS0", 1, 0)
@@ -878,55 +813,6 @@ test "growth isn't kept waiting for a wrap to settle, when the watcher is stoppe
   })
 }
 
-type Count { lines: Int = 0 }
-
-fn Count.next(edit self) -> Int {
-  @lines += 1
-  @lines
-}
-
-shared port LineCount = Count { next }
-
-// A log that refuses one line, by whichever port it's written, and takes those before and after.
-// It prints that line instead, so that the test can see what was lost.
-data LosingLog { refused_line: Int }
-
-fn LosingLog.accepts(self, line: Str) -> Bool {
-  is_refused = LineCount.next() == @refused_line
-  if is_refused { Console.print(line) }
-  not is_refused
-}
-
-LosingLog is Log {
-  forward is_enabled
-
-  fn line(self, line: LogLine) {
-    if @accepts(line) { Log.line(line) }
-  }
-
-  fn record(self, record: system.LogRecord) {
-    if @accepts(record.message) { Log.record(record) }
-  }
-}
-
-LosingLog is unix.Stderr {
-  fn write(self, bytes: [u8]) -> Stderr.write {
-    if @accepts(bytes.utf8_lossy()) { Stderr.write(bytes) } else { :failed(:full) }
-  }
-}
-
-// Runs a scene in which the machine's log refuses this line, counted over all of its runs.
-fn with_line_lost(refused_line: Int, level: Str, scene: fn()) {
-  with LineCount = Count {} {
-    scenarios.run(
-      () => with Log, Stderr = LosingLog { refused_line } { main() },
-      autostart: false,
-      settings: ["LOG_LEVEL={level}"],
-      scene,
-    )
-  }
-}
-
 // What happens to the driver in a tour that has the watcher log every kind of line.
 type Incident = start | wrap | quiet | reload | lose_events | lose_folder | restore_folder
 
@@ -1010,24 +896,6 @@ test "after a stop the watcher ends by the signal, whichever line is lost" with 
     run.process.signal(signal)
     expect run.process.wait_for_exit(2s) == exit_code and not run.process.stdout().is_empty()
   })
-}
-
-// Stops the watcher by a signal, and returns the rest of its log.
-fn Run.stop(edit self) -> Text {
-  @process.signal(:term)
-  expect @process.wait_for_exit(1m) == 143
-  @log_after(0s)
-}
-
-// The whole log of a run with the state file `state`, that's stopped after two seconds.
-fn short_run(options: Str = "") -> Text {
-  var run = start("--state state {options}")
-  wait(2s)
-  run.stop()
-}
-
-fn state_bytes() -> List<u8> {
-  main_host().read_file_bytes("state") else panic("no state file")
 }
 
 fn expect_refusal(state: Str, reason: Str) {
@@ -1156,16 +1024,6 @@ test "of watchers that start together on a new state file, one runs" with scenar
     expect runs.filter_map(run => run.process.exit_code()) == [4, 4]
   })
 }
-
-// Leaves the state file of a run in which ttyS0, from totals of 0, got this many parity errors.
-fn save_state_after(parity: Int, options: Str = "") {
-  load("ttyS0", 1, 0)
-  var run = start_past_baselines("--state state {options}")
-  set("ttyS0/parity", parity)
-  expect sum_of_deltas(run.log_after(1s)) == parity and run.stop() == ""
-}
-
-fn disk_changes() -> Int { main_host().edit_disk(disk => disk.changes_tried) }
 
 test "errors that came between two runs are logged once, and warn once" with scenarios {
   with_machine(() => {
@@ -1362,11 +1220,6 @@ test "without --state, nothing is written or remembered" with scenarios {
   })
 }
 
-const fifty_errors = """
-  info delta port=ttyS0 counter=parity delta=50 total=50
-  warn over threshold port=ttyS0 window=60s threshold=10 errors=50
-  """
-
 test "a delta that a dead log swallowed is logged by the next run, and warns" with scenarios {
   with_line_lost(2, "info", () => {
     load("ttyS0", 1, 0)
@@ -1509,13 +1362,6 @@ test "wherever a stop's log is cut off, the next run logs just the rest, however
   expect lines_from_stop(upset, lost: 2 + cut % whole.size, gap) == whole
 }
 
-// Kills the watcher, and returns the rest of its log.
-fn Run.kill(edit self) -> Text {
-  @process.signal(:kill)
-  expect @process.wait_for_exit(1s) is not none
-  @log_after(0s)
-}
-
 test "a kill a second after a line repeats nothing, even while the ports are polled"
     with scenarios {
   with_machine(() => {
@@ -1618,8 +1464,6 @@ test "a state file that's removed is there again after a stop" with scenarios {
   })
 }
 
-type Tenths = Int where 0 <= it <= 12
-type Few = Int where 0 <= it <= 9
 type End = stop | kill | power_loss
 
 // Errors come, and time passes. Then the watcher may end, and be started again after a gap.
@@ -1765,37 +1609,6 @@ test "wherever in a reload a run ends, the next one's deltas count from its `res
       }
   })
 }
-
-// Puts a port's folder in place in one step. Its other totals are 0.
-fn plug_in(name: Str, parity: Int, generation: Int = 1) {
-  load(".new", generation, 0)
-  set(".new/parity", parity)
-  main_host().run_function(() => io.rename("driver/.new", "driver/{name}", durable: false))
-}
-
-type Removal = in_one_step | file_by_file
-
-// Takes a port's folder away.
-fn unplug(name: Str, how: Removal = :in_one_step) {
-  main_host().run_function(() => {
-    match how {
-      :file_by_file => io.remove_tree("driver/{name}", durable: false)
-      :in_one_step => {
-        io.rename("driver/{name}", "unplugged", durable: false)
-        io.remove_tree("unplugged", durable: false)
-      }
-    }
-  })
-}
-
-// The `baseline` or `resumed` line of a port whose other totals are 0.
-fn totals_line(message: Str, name: Str, parity: Int, generation: Int = 1) -> Text {
-  totals = "breaks=0 framing=0 parity={parity} overruns=0"
-  "info {message} port={name} generation={generation} {totals}"
-}
-
-const a_is_gone = "warn unreadable port=a reason=its folder is gone"
-const a_is_forgotten = "info forgotten port=a"
 
 test "a port is forgotten once, when its folder has been gone for long enough" with scenarios {
   with_machine(() => {
@@ -2127,8 +1940,6 @@ test "however a port comes and goes, its deltas are the errors that happened" (o
     }
   })
 }
-
-const no_ports = "warn no ports yet"
 
 test "a port's own folder, or an empty one, is warned of once, and still watched" with scenarios {
   level = each("info", "warn")
