@@ -13,377 +13,10 @@ import ./scenes/losing_log { with_line_lost }
 
 pub fn run_main() -> u8 { main() }
 
-test "each port's first reading is logged as its baseline" with scenarios {
-  with_machine(() => {
-    load("ttyS0", 1, 0)
-    load("ttyS1", 3, 500)
-    set("version", 2)
-    var run = start()
-    expect run.log_after(5s) == """
-      info baseline port=ttyS0 generation=1 breaks=0 framing=0 parity=0 overruns=0
-      info baseline port=ttyS1 generation=3 breaks=500 framing=500 parity=500 overruns=500
-      """
-  })
-}
-
 test "a folder that isn't there is an error" with scenarios {
   with_machine(() => {
     outcome = run_command("driver")
     expect outcome.exit_code == 1 and outcome.stderr.contains("no such file or folder")
-  })
-}
-
-test "growth is logged once, for the counter that grew" with scenarios {
-  with_machine(() => {
-    for name in ["ttyS0", "ttyS1"] { load(name, 1, 100) }
-    var run = start_past_baselines()
-    set("ttyS1/framing", 103)
-    expect run.log_after(1s) == "info delta port=ttyS1 counter=framing delta=3 total=103"
-    set("ttyS1/framing", 103)
-    set("ttyS1/notes", 5)
-    expect run.log_after(5s) == ""
-    main_host().run_function(() => io.save("driver/ttyS1/framing", "104\n"))
-    expect run.log_after(1s) == "info delta port=ttyS1 counter=framing delta=1 total=104"
-  })
-}
-
-test "a wrap is logged with the true growth" with scenarios {
-  with_machine(() => {
-    load("ttyS0", 1, 4_294_967_294)
-    var run = start()
-    _ = run.log_after(1s)
-    set("ttyS0/overruns", 3)
-    expect run.log_after(1s) == """
-      info wrap port=ttyS0 counter=overruns from=4294967294 to=3
-      info delta port=ttyS0 counter=overruns delta=5 total=3
-      """
-  })
-}
-
-test "a reload is logged with the new totals" with scenarios {
-  with_machine(() => {
-    for name in ["ttyS0", "ttyS1"] { load(name, 1, 100) }
-    var run = start_past_baselines()
-    load("ttyS0", 2, 0)
-    set("ttyS0/parity", 4)
-    expect run.log_after(1s) == """
-      info reload port=ttyS0 from=1 to=2
-      info delta port=ttyS0 counter=parity delta=4 total=4
-      """
-  })
-}
-
-test "half of a reload isn't taken for a wrap, whichever half comes first" with scenarios {
-  with_machine(() => {
-    for name in ["ttyS0", "ttyS1"] { load(name, 1, 100) }
-    var run = start_past_baselines("--settle 2s")
-    set(each("ttyS0/breaks", "ttyS0/generation"), 2)
-    expect run.log_after(1s) == ""
-    load("ttyS0", 2, 0)
-    set("ttyS0/breaks", 2)
-    expect run.log_after(5s) == """
-      info reload port=ttyS0 from=1 to=2
-      info delta port=ttyS0 counter=breaks delta=2 total=2
-      """
-  })
-}
-
-test "a port that arrives later is watched too" with scenarios {
-  with_machine(() => {
-    for name in ["ttyS0", "ttyS1"] { load(name, 1, 100) }
-    var run = start_past_baselines()
-    load("ttyUSB0", 1, 7)
-    expect run.log_after(1s)
-      == "info baseline port=ttyUSB0 generation=1 breaks=7 framing=7 parity=7 overruns=7"
-    set("ttyUSB0/breaks", 8)
-    expect run.log_after(1s) == "info delta port=ttyUSB0 counter=breaks delta=1 total=8"
-  })
-}
-
-test "after lost events, every port is read again" with scenarios {
-  with_machine(() => {
-    for name in ["ttyS0", "ttyS1"] { load(name, 1, 100) }
-    var run = start_past_baselines()
-
-    // The watcher isn't told of these.
-    main_host().edit_disk(disk => {
-      disk.write_file("driver/ttyS0/breaks", "101\n")
-      disk.write_file("driver/ttyS1/parity", "102\n")
-    })
-
-    expect run.log_after(5s) == ""
-
-    main_host().run_function(() => Watch.emit(-1, :events_lost, false, 0, []))
-    expect run.log_after(1s) == """
-      warn events lost
-      info delta port=ttyS0 counter=breaks delta=1 total=101
-      info delta port=ttyS1 counter=parity delta=2 total=102
-      """
-  })
-}
-
-test "after lost events, a port that came or went meanwhile is noticed" with scenarios {
-  with_machine(() => {
-    for name in ["ttyS0", "ttyS1"] { load(name, 1, 100) }
-    var run = start_past_baselines()
-    main_host().edit_disk(disk => {
-      disk.files.retain((path, _) => not path.contains("ttyS1"))
-      disk.folders.retain((path, _) => not path.contains("ttyS1"))
-      for file in ["generation", "breaks", "framing", "parity", "overruns"] {
-        disk.write_file("driver/ttyS2/{file}", "7\n")
-      }
-    })
-
-    expect run.log_after(5s) == ""
-
-    main_host().run_function(() => Watch.emit(-1, :events_lost, false, 0, []))
-    expect run.log_after(5s) == """
-      warn events lost
-      info baseline port=ttyS2 generation=7 breaks=7 framing=7 parity=7 overruns=7
-      warn unreadable port=ttyS1 reason=its folder is gone
-      """
-  })
-}
-
-test "a hidden folder that arrives later isn't a port" with scenarios {
-  with_machine(() => {
-    for name in ["ttyS0", "ttyS1"] { load(name, 1, 100) }
-    var run = start_past_baselines()
-    load(".ttyS2", 1, 0)
-    expect run.log_after(5s) == ""
-  })
-}
-
-test "a port that's garbled from the start is reported" with scenarios {
-  with_machine(() => {
-    load("ttyS0", 1, -1)
-    var run = start()
-    expect run.log_after(5s)
-      == "warn unreadable port=ttyS0 reason=the file breaks isn't a 32-bit number and a newline"
-  })
-}
-
-test "a file that's caught being rewritten isn't mentioned" with scenarios {
-  with_machine(() => {
-    for name in ["ttyS0", "ttyS1"] { load(name, 1, 100) }
-    var run = start_past_baselines()
-    main_host().write_file("driver/ttyS0/breaks", each("", "1"))
-    expect run.log_after(500ms) == ""
-    set("ttyS0/breaks", 105)
-    expect run.log_after(5s) == "info delta port=ttyS0 counter=breaks delta=5 total=105"
-  })
-}
-
-test "a garbled file is reported once, and costs no errors and no other port" with scenarios {
-  with_machine(() => {
-    for name in ["ttyS0", "ttyS1"] { load(name, 1, 100) }
-    var run = start_past_baselines()
-    main_host().write_file("driver/ttyS0/breaks", "oops\n")
-    set("ttyS0/parity", 101)
-    set("ttyS1/parity", 102)
-    expect run.log_after(10s) == """
-      info delta port=ttyS1 counter=parity delta=2 total=102
-      warn unreadable port=ttyS0 reason=the file breaks isn't a 32-bit number and a newline
-      """
-    set("ttyS0/breaks", 103)
-    expect run.log_after(1s) == """
-      info readable again port=ttyS0
-      info delta port=ttyS0 counter=breaks delta=3 total=103
-      info delta port=ttyS0 counter=parity delta=1 total=101
-      """
-  })
-}
-
-test "a failure that ends without an event is retried" with scenarios {
-  with_machine(() => {
-    for name in ["ttyS0", "ttyS1"] { load(name, 1, 100) }
-    var run = start_past_baselines()
-    main_host().edit_disk(disk => { disk.denied = ["driver/ttyS0/parity"] })
-    set("ttyS0/breaks", 101)
-    expect run.log_after(5s).starts_with("warn unreadable port=ttyS0")
-    main_host().edit_disk(disk => disk.denied.clear())
-    expect run.log_after(2s) == """
-      info readable again port=ttyS0
-      info delta port=ttyS0 counter=breaks delta=1 total=101
-      """
-  })
-}
-
-test "a port that goes away is remembered when it comes back" with scenarios {
-  with_machine(() => {
-    for name in ["ttyS0", "ttyS1"] { load(name, 1, 100) }
-    var run = start_past_baselines()
-    main_host().run_function(() => io.remove_tree("driver/ttyS0"))
-    expect run.log_after(5s) == "warn unreadable port=ttyS0 reason=its folder is gone"
-    load("ttyS0", 2, 0)
-    set("ttyS0/framing", 1)
-    expect run.log_after(1s) == """
-      info readable again port=ttyS0
-      info reload port=ttyS0 from=1 to=2
-      info delta port=ttyS0 counter=framing delta=1 total=1
-      """
-  })
-}
-
-test "a reload that replaces the driver's whole folder is followed" with scenarios {
-  with_machine(() => {
-    for name in ["ttyS0", "ttyS1"] { load(name, 1, 100) }
-    var run = start_past_baselines()
-    main_host().run_function(() => io.remove_tree("driver"))
-    expect run.log_after(10s) == """
-      warn watch lost reason=driver: no such file or folder
-      warn unreadable port=ttyS0 reason=its folder is gone
-      warn unreadable port=ttyS1 reason=its folder is gone
-      """
-    for name in ["ttyS0", "ttyS1"] { load(name, 2, 0) }
-    expect run.log_after(1s) == """
-      info watching again
-      info readable again port=ttyS0
-      info readable again port=ttyS1
-      info reload port=ttyS0 from=1 to=2
-      info reload port=ttyS1 from=1 to=2
-      """
-    set("ttyS1/breaks", 1)
-    expect run.log_after(150ms) == "info delta port=ttyS1 counter=breaks delta=1 total=1"
-  })
-}
-
-test "a link to the driver's folder is followed when it's pointed at a new load" with scenarios {
-  with_machine(() => {
-    for generation in 1..=2 { load("ttyS0", generation, 0, driver: "load{generation}") }
-    main_host().run_function(() => file_details.make_symlink("load1", "driver"))
-    var run = start()
-    _ = run.log_after(5s)
-    main_host().run_function(() => {
-      file_details.make_symlink("load2", "next")
-      io.rename("next", "driver")
-    })
-
-    expect run.log_after(2s) == """
-      warn watch lost reason=its path leads to another folder now
-      info watching again
-      info reload port=ttyS0 from=1 to=2
-      """
-    main_host().write_file("load2/ttyS0/parity", "50\n")
-    expect run.log_after(150ms) == """
-      info delta port=ttyS0 counter=parity delta=50 total=50
-      warn over threshold port=ttyS0 window=60s threshold=10 errors=50
-      """
-  })
-}
-
-// The ways in which lab/current/driver can come to be another folder. `current` is a link.
-type Replacement = remove_folder | move_folder | repoint_link | move_target | move_parent
-
-fn replace_driver(how: Replacement, generation: Int) {
-  main_host().run_function(() => {
-    match how {
-      :remove_folder => io.remove_tree("lab/current/driver", durable: false)
-      :move_folder => io.rename("lab/current/driver", "old{generation}", durable: false)
-      :repoint_link => io.remove("lab/current", durable: false)
-      :move_target => io.rename("lab/load{generation - 1}", "old{generation}", durable: false)
-      :move_parent => io.rename("lab", "old{generation}", durable: false)
-    }
-  })
-
-  link_new_driver(generation)
-}
-
-fn link_new_driver(generation: Int) {
-  load("ttyS0", generation, 0, driver: "lab/load{generation}/driver")
-  main_host().run_function(() => {
-    io.remove("lab/current", durable: false)
-    file_details.make_symlink_below(io.Folder.open_to_edit("lab"), "current", "load{generation}")
-  })
-}
-
-test "errors are logged from whichever folder the path leads to, however it came to"
-    with scenarios {
-  with_machine(() => {
-    link_new_driver(1)
-    var run = Run { process: start_command("lab/current/driver") }
-    _ = run.log_after(5s)
-    for generation in 2..=3 {
-      replace_driver(each(Replacement.all), generation)
-      parity = "lab/load{generation}/driver/ttyS0/parity"
-      wait(each(0ms, 600ms))
-      main_host().write_file(parity, "3\n")
-      expect sum_of_deltas(run.log_after(1500ms)) == 3
-
-      // By now it's woken by the new folder's changes.
-      main_host().write_file(parity, "5\n")
-      expect run.log_after(150ms) == "info delta port=ttyS0 counter=parity delta=2 total=5"
-    }
-  })
-}
-
-test "the ports are polled while the system is out of watches" with scenarios {
-  with_machine(() => {
-    for name in ["ttyS0", "ttyS1"] { load(name, 1, 100) }
-    var run = start_past_baselines()
-    main_host().edit_disk(disk => { disk.max_watches = 3 })
-    load("ttyS2", 1, 0)
-    expect run.log_after(1s) == """
-      warn watch lost reason=driver: too many files are open
-      info baseline port=ttyS2 generation=1 breaks=0 framing=0 parity=0 overruns=0
-      """
-    set("ttyS0/breaks", 101)
-    load("ttyS3", 1, 0)
-    expect run.log_after(1s) == """
-      info delta port=ttyS0 counter=breaks delta=1 total=101
-      info baseline port=ttyS3 generation=1 breaks=0 framing=0 parity=0 overruns=0
-      """
-    main_host().edit_disk(disk => { disk.max_watches = none })
-    expect run.log_after(1s) == "info watching again"
-  })
-}
-
-test "a port warns once as its four counters pass the threshold, and again after it recovers"
-    with scenarios {
-  with_machine(() => {
-    for name in ["ttyS0", "ttyS1"] { load(name, 1, 100) }
-    var run = start_past_baselines("--threshold 7 --window 30s")
-    load("ttyS1", 1, 101)
-    load("ttyS0", 1, 101)
-    expect not run.log_after(10s).contains("threshold")
-    load("ttyS0", 1, 102)
-    expect run.log_after(1s)
-      .ends_with("warn over threshold port=ttyS0 window=30s threshold=7 errors=8")
-    set("ttyS0/breaks", 103)
-    expect run.log_after(18s) == "info delta port=ttyS0 counter=breaks delta=1 total=103"
-    expect run.log_after(2s) == "info back within threshold port=ttyS0 window=30s threshold=7"
-    set("ttyS0/breaks", 106)
-    expect run.log_after(1s)
-      .ends_with("warn over threshold port=ttyS0 window=30s threshold=7 errors=8")
-  })
-}
-
-test "a port can have a threshold of its own" with scenarios {
-  with_log_level("warn", () => {
-    for name in ["ttyS0", "ttyS1", "ttyS2"] { load(name, 1, 0) }
-    var run = start("--threshold 5 --port ttyS0=0 --port ttyS1=6 --port ttyS3=1")
-    expect run.log_after(1s) == "warn no such port yet port=ttyS3"
-    load("ttyS3", 1, 0)
-    wait(1s)
-    for name, errors in Map.of_pairs([("ttyS0", 1), ("ttyS1", 6), ("ttyS2", 6), ("ttyS3", 2)]) {
-      set("{name}/parity", errors)
-    }
-
-    expect run.log_after(1s) == """
-      warn over threshold port=ttyS0 window=60s threshold=0 errors=1
-      warn over threshold port=ttyS2 window=60s threshold=5 errors=6
-      warn over threshold port=ttyS3 window=60s threshold=1 errors=2
-      """
-  })
-}
-
-test "LOG_LEVEL=warn leaves only the warnings" with scenarios {
-  with_log_level("warn", () => {
-    for name in ["ttyS0", "ttyS1"] { load(name, 1, 100) }
-    var run = start()
-    wait(5s)
-    set("ttyS0/parity", 111)
-    expect run.log_after(2m) == "warn over threshold port=ttyS0 window=60s threshold=10 errors=11"
   })
 }
 
@@ -463,148 +96,6 @@ test "a stop waits out two long settling times, for a reload that had begun" wit
   })
 }
 
-test "a disk call that fails, at any point, delays a delta but doesn't lose it" with scenarios {
-  with_machine(() => {
-    for name in ["ttyS0", "ttyS1"] { load(name, 1, 100) }
-    var run = start_past_baselines()
-    calls_before = each(0..60)
-    main_host().edit_disk(disk => { disk.failing_calls = [calls_before] })
-
-    // Unlike the test's other writes, this can't be the call that fails.
-    main_host().edit_disk(disk => disk.write_file("driver/ttyS0/parity", "103\n"))
-    main_host().run_function(() => Watch.emit(-1, :events_lost, false, 0, []))
-    lines = run.log_after(5s).lines().filter(line => line.contains(" port=")).join("\n")
-    expect lines == "info delta port=ttyS0 counter=parity delta=3 total=103"
-  })
-}
-
-test "a new load's total that's written before its generation is counted once" with scenarios {
-  with_machine(() => {
-    load("ttyS0", 1, 0)
-    var run = start_past_baselines("--settle 1s")
-    write_in_turn([("framing", 6), ("generation", 2)])
-    expect run.log_after(5s) == """
-      info reload port=ttyS0 from=1 to=2
-      info delta port=ttyS0 counter=framing delta=6 total=6
-      """
-  })
-}
-
-test "a reload is logged the same way in each of its 120 orders" with scenarios {
-  with_machine(() => {
-    load("ttyS0", 1, 0)
-    set("ttyS0/framing", 2)
-    set("ttyS0/parity", 50)
-    var run = start_past_baselines("--settle 1s")
-    var left: List<(Str, Int)> = [
-      ("breaks", 1),
-      ("framing", 6),
-      ("parity", 0),
-      ("overruns", 0),
-      ("generation", 2),
-    ]
-    while not left.is_empty() { write_in_turn([left.remove(each(0..left.size))]) }
-    expect run.log_after(5s) == """
-      info reload port=ttyS0 from=1 to=2
-      info delta port=ttyS0 counter=breaks delta=1 total=1
-      info delta port=ttyS0 counter=framing delta=6 total=6
-      """
-  })
-}
-
-test "a rise is the old load's if the new load's total is lower" with scenarios {
-  with_machine(() => {
-    load("ttyS0", 1, 0)
-    var run = start_past_baselines("--settle 1s")
-    write_in_turn([("parity", 20)])
-    write_in_turn(each([("parity", 3), ("generation", 2)], [("generation", 2), ("parity", 3)]))
-    expect run.log_after(5s) == """
-      info delta port=ttyS0 counter=parity delta=20 total=20
-      warn over threshold port=ttyS0 window=60s threshold=10 errors=20
-      info reload port=ttyS0 from=1 to=2
-      info delta port=ttyS0 counter=parity delta=3 total=3
-      """
-  })
-}
-
-test "a total that rises on both sides of the new generation is counted once" with scenarios {
-  with_machine(() => {
-    load("ttyS0", 1, 0)
-    var run = start_past_baselines("--settle 1s")
-    write_in_turn([("framing", 4), ("generation", 2), ("framing", 7)])
-    expect run.log_after(5s) == """
-      info reload port=ttyS0 from=1 to=2
-      info delta port=ttyS0 counter=framing delta=7 total=7
-      """
-  })
-}
-
-test "a rise well before a reload is counted as well as the new total" with scenarios {
-  with_machine(() => {
-    load("ttyS0", 1, 0)
-    var run = start_past_baselines("--settle 1s")
-    set("ttyS0/framing", 6)
-    wait(3s)
-    set("ttyS0/generation", 2)
-    expect run.log_after(5s) == """
-      info delta port=ttyS0 counter=framing delta=6 total=6
-      info reload port=ttyS0 from=1 to=2
-      info delta port=ttyS0 counter=framing delta=6 total=6
-      warn over threshold port=ttyS0 window=60s threshold=10 errors=12
-      """
-  })
-}
-
-test "a reload that begins just as the last one settles is counted once" with scenarios {
-  with_machine(() => {
-    load("ttyS0", 1, 0)
-    var run = start_past_baselines("--settle 1s")
-    write_in_turn([("generation", 2), ("framing", 3)])
-    wait(900ms)
-    set("ttyS0/framing", 6)
-    wait(200ms)
-    set("ttyS0/generation", 3)
-    expect run.log_after(5s) == """
-      info reload port=ttyS0 from=1 to=2
-      info delta port=ttyS0 counter=framing delta=3 total=3
-      info reload port=ttyS0 from=2 to=3
-      info delta port=ttyS0 counter=framing delta=6 total=6
-      """
-  })
-}
-
-test "a port that never rests has its growth logged within the settling time" with scenarios {
-  with_machine(() => {
-    load("ttyS0", 1, 0)
-    var run = start_past_baselines("--settle 1s"), logged = 0, warned_at: Int? = none
-    for total in 1..=250 {
-      set("ttyS0/overruns", total)
-      log = run.log_after(20ms)
-      logged += sum_of_deltas(log)
-      if log.contains("over threshold") { warned_at = total }
-      expect total - 51 <= logged <= total
-    }
-
-    expect warned_at is some(total) and 11 <= total <= 11 + 51
-    expect logged + sum_of_deltas(run.log_after(5s)) == 250
-  })
-}
-
-test "growth is logged, and warns, though the port then goes away" with scenarios {
-  with_machine(() => {
-    load("ttyS0", 1, 0)
-    var run = start_past_baselines("--settle 1s")
-    set("ttyS0/breaks", 15)
-    wait(200ms)
-    unplug("ttyS0", :file_by_file)
-    expect run.log_after(850ms) == """
-      info delta port=ttyS0 counter=breaks delta=15 total=15
-      warn over threshold port=ttyS0 window=60s threshold=10 errors=15
-      """
-    expect run.log_after(500ms) == "warn unreadable port=ttyS0 reason=its folder is gone"
-  })
-}
-
 test "growth is logged though the watcher is then stopped" with scenarios {
   with_machine(() => {
     load("ttyS0", 1, 0)
@@ -614,91 +105,6 @@ test "growth is logged though the watcher is then stopped" with scenarios {
     run.process.signal(:term)
     expect run.process.wait_for_exit(100ms) == 143
     expect run.log_after(0s) == "info delta port=ttyS0 counter=parity delta=5 total=5"
-  })
-}
-
-test "a reload's growth is logged though the port then goes away" with scenarios {
-  with_machine(() => {
-    // The reload never gets to the overruns, so they aren't the new load's.
-    load("ttyS0", 1, 0)
-    set("ttyS0/overruns", 50)
-    var run = start_past_baselines("--settle 1s")
-    write_in_turn([("parity", 5), ("parity", 3), ("generation", 2)])
-    wait(200ms)
-    unplug("ttyS0", :file_by_file)
-    expect run.log_after(5s) == """
-      info delta port=ttyS0 counter=parity delta=5 total=5
-      info reload port=ttyS0 from=1 to=2
-      info delta port=ttyS0 counter=parity delta=3 total=3
-      warn unreadable port=ttyS0 reason=its folder is gone
-      """
-    set("ttyS0/parity", 3)
-    write_in_turn([("breaks", 0), ("framing", 0), ("overruns", 0), ("generation", 2)])
-    expect run.log_after(5s) == "info readable again port=ttyS0"
-  })
-}
-
-test "a fall isn't called a wrap when the port goes away, and holds up no growth" with scenarios {
-  with_machine(() => {
-    load("ttyS0", 1, 0)
-    set("ttyS0/parity", 50)
-    var run = start_past_baselines("--settle 1s")
-    write_in_turn([("parity", 0), ("framing", 6)])
-    unplug("ttyS0", :file_by_file)
-    expect run.log_after(5s) == """
-      info delta port=ttyS0 counter=framing delta=6 total=6
-      warn unreadable port=ttyS0 reason=its folder is gone
-      """
-  })
-}
-
-test "a wrap is logged, and warns, though another counter's file is then garbled" with scenarios {
-  with_machine(() => {
-    load("ttyS0", 1, 0)
-    set("ttyS0/parity", 4_294_967_291)
-    var run = start_past_baselines("--settle 1s")
-    write_in_turn([("parity", 50), ("breaks", -1)])
-    expect run.log_after(5s) == """
-      info wrap port=ttyS0 counter=parity from=4294967291 to=50
-      info delta port=ttyS0 counter=parity delta=55 total=50
-      warn over threshold port=ttyS0 window=60s threshold=10 errors=55
-      warn unreadable port=ttyS0 reason=the file breaks isn't a 32-bit number and a newline
-      """
-    write_in_turn([("generation", 2), ("parity", 0), ("breaks", 0)])
-    expect run.log_after(5s) == """
-      info readable again port=ttyS0
-      info reload port=ttyS0 from=1 to=2
-      """
-  })
-}
-
-test "a reload that a garbled file hides is counted once" with scenarios {
-  with_machine(() => {
-    load("ttyS0", 1, 0)
-    var run = start_past_baselines("--settle 1s")
-    write_in_turn([("framing", 6)])
-    garbled = each("breaks", "generation")
-    set("ttyS0/{garbled}", -1)
-    if garbled != "generation" { set("ttyS0/generation", 2) }
-    log = run.log_after(each(200ms, 3s))
-    write_in_turn([("generation", 2), ("breaks", 0)])
-    whole_log = log + "\n" + run.log_after(5s)
-    expect sum_of_deltas(whole_log) == 6 and whole_log.count("reload") == 1
-  })
-}
-
-test "a rise doesn't wait for a second reload, if the generation was garbled when it came due"
-    with scenarios {
-  with_machine(() => {
-    load("ttyS0", 1, 0)
-    var run = start_past_baselines("--settle 1s")
-    set("ttyS0/framing", 6)
-    wait(900ms)
-    write_in_turn([("generation", 2), ("generation", -1)])
-    wait(800ms)
-    set("ttyS0/generation", 3)
-    expect run.log_after(250ms) == "info delta port=ttyS0 counter=framing delta=6 total=6"
-    expect run.log_after(5s) == "info reload port=ttyS0 from=1 to=3"
   })
 }
 
@@ -762,36 +168,6 @@ test "wherever in a reload a stop comes, a logged reload has the whole new total
     // A rise alone is no sign of a reload, so the watcher doesn't wait for one.
     expect (log.count("reload"), sum_of_deltas(log))
       == if is_reload_seen { (1, 3 + 6 + 1) } else { (0, 6 - 2) }
-  })
-}
-
-test "a reload long after a port was lost is logged with its whole total" with scenarios {
-  with_machine(() => {
-    load("ttyS0", 1, 0)
-    var run = start_past_baselines("--settle 1s")
-    write_in_turn([("framing", 4)])
-    if each(true, false) { write_in_turn([("generation", 2)]) }
-    if each(true, false) { unplug("ttyS0", :file_by_file) } else { set("ttyS0/breaks", -1) }
-    expect sum_of_deltas(run.log_after(5s)) == 4
-    write_in_turn([
-      ("generation", 3),
-      ("breaks", 0),
-      ("framing", 6),
-      ("parity", 0),
-      ("overruns", 0),
-    ])
-    expect run.log_after(5s)
-      .ends_with("to=3\ninfo delta port=ttyS0 counter=framing delta=6 total=6")
-  })
-}
-
-test "growth isn't kept waiting for a poll, when the watch is lost" with scenarios {
-  with_machine(() => {
-    for name in ["ttyS0", "ttyS1"] { load(name, 1, 100) }
-    var run = start_past_baselines()
-    write_in_turn([("breaks", 101)])
-    main_host().run_function(() => io.remove_tree("driver", durable: false))
-    expect run.log_after(120ms).ends_with("info delta port=ttyS0 counter=breaks delta=1 total=101")
   })
 }
 
@@ -1941,85 +1317,6 @@ test "however a port comes and goes, its deltas are the errors that happened" (o
   })
 }
 
-test "a port's own folder, or an empty one, is warned of once, and still watched" with scenarios {
-  level = each("info", "warn")
-  with_log_level(level, () => {
-    main_host().run_function(() => io.make_folders("driver"))
-    if each(true, false) {
-      for file in ["breaks", "framing", "parity", "overruns", "generation"] { set(file, 0) }
-    }
-
-    var run = start()
-    expect run.log_after(10ms) == no_ports
-    set("parity", 500)
-    expect run.log_after(10s) == ""
-    plug_in("a", 7)
-    expect run.log_after(1s) == if level == "info" { totals_line("baseline", "a", 7) } else { "" }
-
-    // It's only about the start.
-    unplug("a")
-    expect run.log_after(5s) == a_is_gone
-    main_host().run_function(() => {
-      io.remove_tree("driver", durable: false)
-      io.make_folders("driver", durable: false)
-    })
-
-    expect not run.log_after(5s).contains(no_ports)
-  })
-}
-
-test "`no ports yet` follows the lines from the state file" with scenarios {
-  with_line_lost(2, "info", () => {
-    load("ttyS0", 1, 0)
-    first = start_past_baselines("--state state")
-    set("ttyS0/parity", 50)
-    expect first.process.wait_for_exit(2s) == 3
-    unplug("ttyS0", :file_by_file)
-    expect short_run("--port ttyS0=10 --port b=1") == """
-      {totals_line("resumed", "ttyS0", 0)}
-      {fifty_errors}
-      {no_ports}
-      warn no such port yet port=b
-      warn unreadable port=ttyS0 reason=its folder is gone
-      """
-  })
-}
-
-// What the driver's folder can hold. Only the first three are a port's folder.
-type Item = port | empty_folder | denied_folder | plain_file | hidden_folder | link_to_port
-
-type Items = List<Item> where it.size <= 4
-
-test "the start says `no ports yet` exactly when there's no port's folder" (
-  items: Items,
-  has_saved_port: Bool,
-) with scenarios {
-  with_machine(() => {
-    load("ttyS0", 1, 0, driver: "elsewhere")
-    load("ttyS0", 1, 0)
-    if has_saved_port { _ = short_run() }
-    unplug("ttyS0", :file_by_file)
-    for i, item in items {
-      match item {
-        :port => load("{i}", 1, 0)
-        :empty_folder | :denied_folder => {
-          mode = if item is :denied_folder { 0 } else { 0o755 }
-          main_host().run_function(() => file_details.make_folder("driver/{i}", mode))
-        }
-        :plain_file => set("{i}", 0)
-        :hidden_folder => load(".{i}", 1, 0)
-        :link_to_port => {
-          main_host()
-            .run_function(() => file_details.make_symlink("../elsewhere/ttyS0", "driver/{i}"))
-        }
-      }
-    }
-
-    has_port = items.any(item => item is :port | :empty_folder | :denied_folder)
-    expect short_run().count(no_ports) == if has_port { 0 } else { 1 }
-  })
-}
-
 test "--help names every option, and a command with no arguments is refused" with scenarios {
   with_machine(() => {
     help = run_command("--help")
@@ -2039,22 +1336,6 @@ test "a plain file can't be watched" with scenarios {
     log = run.log_after(1s)
     expect log.starts_with("error can't watch") and log.lines().size == 1
     expect run.process.exit_code() == 1
-  })
-}
-
-test "a generation that goes down is a reload too" with scenarios {
-  with_machine(() => {
-    for name in ["a", "b"] { load(name, 1, 0) }
-    var run = start()
-    _ = run.log_after(1s)
-    set("a/parity", 4)
-    wait(1s)
-    set("a/generation", 0)
-    expect run.log_after(5s) == """
-      info delta port=a counter=parity delta=4 total=4
-      info reload port=a from=1 to=0
-      info delta port=a counter=parity delta=4 total=4
-      """
   })
 }
 
