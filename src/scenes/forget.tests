@@ -181,7 +181,7 @@ test "a plain file with a port's name doesn't keep it, and one that's no port is
   })
 }
 
-test "the time starts again when the folder is back for a while" with scenarios {
+test "a port's time away starts again when its folder is back for a while" with scenarios {
   with_machine(() => {
     for name in ["a", "b"] { plug_in(name, 40) }
     var run = start_past_baselines("--state state --forget 4s")
@@ -199,7 +199,7 @@ test "the time starts again when the folder is back for a while" with scenarios 
   })
 }
 
-test "the time starts again however briefly the folder is back, and even if it's empty"
+test "a port's time away starts again however briefly its folder is back, even if empty"
     with scenarios {
   with_machine(() => {
     for name in ["a", "b"] { plug_in(name, 40) }
@@ -252,7 +252,7 @@ test "a port that comes due while a stop waits is forgotten, and that's saved" w
   })
 }
 
-test "time before the run doesn't count, and without --forget a port stays" with scenarios {
+test "a port's time away between runs doesn't count, and without --forget it stays" with scenarios {
   with_machine(() => {
     for name in ["a", "b"] { plug_in(name, 40) }
     var first = start_past_baselines("--state state --forget 2s")
@@ -268,7 +268,7 @@ test "time before the run doesn't count, and without --forget a port stays" with
   })
 }
 
-test "nor does the time for which an earlier run found the folder gone" with scenarios {
+test "a port's time away in an earlier run doesn't count toward --forget" with scenarios {
   with_machine(() => {
     for name in ["a", "b"] { plug_in(name, 40) }
     var first = start_past_baselines("--state state --forget 2s")

@@ -110,7 +110,8 @@ test "a delta that a dead log swallowed is logged by the next run, and warns" wi
   })
 }
 
-test "it's logged even if the driver has been reloaded since, with a higher total" with scenarios {
+test "a lost delta is logged by the next run, even after a reload with a higher total"
+    with scenarios {
   with_line_lost(2, "info", () => {
     load("ttyS0", 1, 0)
     run = start_past_baselines("--state state")

@@ -65,7 +65,7 @@ test "wraps, reloads and ports that come or go between runs follow the usual rul
   })
 }
 
-test "a run that's stopped as it starts forgets nothing" with scenarios {
+test "a run that's stopped as it starts loses nothing" with scenarios {
   with_machine(() => {
     save_state_after(4)
     set("ttyS0/parity", 5)
@@ -94,7 +94,8 @@ test "an earlier run's errors count toward the rate, and its warning is cleared"
   })
 }
 
-test "they don't count once they're a window old, or under another limit" with scenarios {
+test "an earlier run's errors don't count once they're a window old, or under another limit"
+    with scenarios {
   with_machine(() => {
     save_state_after(6, "--window 8s")
     options = each("--window 8s", "--window 8s --threshold 11", "--window 8s --port ttyS0=9", "")
