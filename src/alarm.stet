@@ -16,30 +16,30 @@ pub type Alarm {
   pub readonly limit: Limit,
   bursts: Deque<Burst> = Deque(),
   errors: Int = 0,
-  forgotten: ProofOnly<List<Burst>> = proof_only([]),  // the bursts before `bursts`
+  dropped: ProofOnly<List<Burst>> = proof_only([]),  // the bursts before `bursts`
   updated_at: MonotonicTime = MonotonicTime.distant_past(),
 }
   claim @errors == @bursts.items().sum(burst => burst.errors)
-  claim is_in_order(@forgotten, @bursts.items(), @updated_at)
+  claim is_in_order(@dropped, @bursts.items(), @updated_at)
   claim every burst in @bursts.items() { is_recent(burst, @updated_at, @limit.window) }
   claim @errors > @limit.threshold
-    or every burst in @forgotten { not is_recent(burst, @updated_at, @limit.window) }
+    or every burst in @dropped { not is_recent(burst, @updated_at, @limit.window) }
 
 spec fn is_recent(burst: Burst, now: MonotonicTime, window: Duration) -> Bool {
   now - burst.at < window
 }
 
-spec fn is_in_order(forgotten: [Burst], kept: [Burst], now: MonotonicTime) -> Bool {
+spec fn is_in_order(dropped: [Burst], kept: [Burst], now: MonotonicTime) -> Bool {
   (every i in 0..kept.size {
     every j in i..kept.size { kept[i].at <= kept[j].at <= now }
   })
-    and every past in forgotten {
+    and every past in dropped {
       past.at <= now and every burst in kept { past.at <= burst.at }
     }
 }
 
 // Every burst that the alarm was ever given.
-spec fn Alarm.history(self) -> [Burst] { @forgotten + @bursts.items() }
+spec fn Alarm.history(self) -> [Burst] { @dropped + @bursts.items() }
 
 // How many of all those errors are in the window at this time.
 spec fn Alarm.rate_at(self, time: MonotonicTime) -> Int {
@@ -48,8 +48,8 @@ spec fn Alarm.rate_at(self, time: MonotonicTime) -> Int {
 
 spec fn Alarm.rate(self) -> Int { @rate_at(@updated_at) }
 
-// Forgetting never changes which side of the threshold the rate is on.
-proof fn forgetting_is_safe(alarm: Alarm) {
+// Dropping bursts never changes which side of the threshold the rate is on.
+proof fn dropping_is_safe(alarm: Alarm) {
   claim alarm.is_over() == (alarm.rate() > alarm.limit.threshold)
 }
 
@@ -79,7 +79,7 @@ pub fn Alarm.update(edit self, now: MonotonicTime, errors: Size) -> Crossing? {
   claim (result is some(:over(_))) == (not was_too_high and @rate() > @limit.threshold)
   claim (result is some(:back_within)) == (was_too_high and @rate() <= @limit.threshold)
 
-  proof forgetting_is_safe(self)
+  proof dropping_is_safe(self)
   was_over = @is_over()
   @updated_at = now
   if errors > 0 {
@@ -87,28 +87,26 @@ pub fn Alarm.update(edit self, now: MonotonicTime, errors: Size) -> Crossing? {
     @errors += errors
   }
 
-  spec whole = @forgotten + @bursts.items()
+  spec whole = @dropped + @bursts.items()
   while @bursts.first() is some(oldest) and now - oldest.at >= @limit.window {
-    invariant @forgotten + @bursts.items() == whole
-      and is_in_order(@forgotten, @bursts.items(), now)
+    invariant @dropped + @bursts.items() == whole and is_in_order(@dropped, @bursts.items(), now)
 
     @errors -= oldest.errors
-    @forgotten = proof_only(@forgotten + [oldest])
+    @dropped = proof_only(@dropped + [oldest])
     @bursts.pop_front()
   }
 
   in_window = @errors
   while @bursts.first() is some(oldest) and @errors - oldest.errors > @limit.threshold {
-    invariant @forgotten + @bursts.items() == whole
-      and is_in_order(@forgotten, @bursts.items(), now)
+    invariant @dropped + @bursts.items() == whole and is_in_order(@dropped, @bursts.items(), now)
     invariant @errors == @bursts.items().sum(burst => burst.errors)
 
     @errors -= oldest.errors
-    @forgotten = proof_only(@forgotten + [oldest])
+    @dropped = proof_only(@dropped + [oldest])
     @bursts.pop_front()
   }
 
-  proof forgetting_is_safe(self)
+  proof dropping_is_safe(self)
   if @is_over() == was_over { none } else if was_over { :back_within } else { :over(in_window) }
 }
 

@@ -89,7 +89,7 @@ pub fn Audit.add(edit self, truth: Truth) -> List<Finding> {
   proved require truth.total == truth.sample.reading.total(@counter)
     and truth.is_timely(@tracker.settle)
   proved require if @last is some(earlier) { truth.can_follow(earlier) }
-  claim @found.errors == old @found.errors + errors_found(result, @counter)
+  claim @found.errors == old @found.errors + errors_in_findings(result, @counter)
 
   // The bound holds before this reading, and the rest of the function keeps it.
   proof no_error_is_counted_twice(self)
@@ -101,23 +101,23 @@ pub fn Audit.add(edit self, truth: Truth) -> List<Finding> {
 
   findings = @tracker.add(truth.sample)
   @last = truth
-  @found = proof_only(Tally { errors: @found.errors + errors_found(findings, @counter) })
+  @found = proof_only(Tally { errors: @found.errors + errors_in_findings(findings, @counter) })
   findings
 }
 
 pub fn Audit.miss(edit self, began: MonotonicTime, glimpse: Glimpse) -> List<Finding> {
   proved require if @last is some(truth) { truth.allows_miss(began, glimpse, @tracker.settle) }
-  claim @found.errors == old @found.errors + errors_found(result, @counter)
+  claim @found.errors == old @found.errors + errors_in_findings(result, @counter)
 
   findings = @tracker.miss(began, glimpse)
-  @found = proof_only(Tally { errors: @found.errors + errors_found(findings, @counter) })
+  @found = proof_only(Tally { errors: @found.errors + errors_in_findings(findings, @counter) })
   findings
 }
 
 pub fn Audit.flush(edit self) -> List<Finding> {
-  claim @found.errors == old @found.errors + errors_found(result, @counter)
+  claim @found.errors == old @found.errors + errors_in_findings(result, @counter)
 
   findings = @tracker.flush()
-  @found = proof_only(Tally { errors: @found.errors + errors_found(findings, @counter) })
+  @found = proof_only(Tally { errors: @found.errors + errors_in_findings(findings, @counter) })
   findings
 }

@@ -20,46 +20,46 @@ pub type Backlog { pub readonly entries: List<Entry> = [] }
     entry.growth.is_rise() or (not entry.is_logged and entry.growth.errors >= entry.growth.total)
   }
 
-pub spec fn errors_of(growth: Growth, counter: Counter) -> Int {
-  if growth.counter == counter { growth.errors } else { 0 }
+pub spec fn Growth.errors_of(self, counter: Counter) -> Int {
+  if @counter == counter { @errors } else { 0 }
 }
 
-pub spec fn errors_in(growths: [Growth], counter: Counter) -> Int {
-  growths.sum(growth => errors_of(growth, counter))
+pub spec fn errors_in_growths(growths: [Growth], counter: Counter) -> Int {
+  growths.sum(growth => growth.errors_of(counter))
 }
 
 pub spec fn Growth.is_fall_of(self, counter: Counter) -> Bool {
   @counter == counter and not @is_rise()
 }
 
-pub spec fn falls_in(growths: [Growth], counter: Counter) -> Int {
+pub spec fn falls_in_growths(growths: [Growth], counter: Counter) -> Int {
   growths.count(growth => growth.is_fall_of(counter))
 }
 
-// How many of a counter's falls are still to be logged.
+// How many of a counter's falls are held.
 pub spec fn Backlog.falls(self, counter: Counter) -> Int {
   opaque
   @entries.count(entry => not entry.is_logged and entry.growth.is_fall_of(counter))
 }
 
-pub spec fn Entry.owed(self, counter: Counter) -> Int {
-  if @is_logged { 0 } else { errors_of(@growth, counter) }
+pub spec fn Entry.held(self, counter: Counter) -> Int {
+  if @is_logged { 0 } else { @growth.errors_of(counter) }
 }
 
-// How many of a counter's errors are still to be logged.
-pub spec fn Backlog.owed(self, counter: Counter) -> Int {
+// How many of a counter's errors are held. Those that were logged early are only kept.
+pub spec fn Backlog.held(self, counter: Counter) -> Int {
   opaque
-  @entries.sum(entry => entry.owed(counter))
+  @entries.sum(entry => entry.held(counter))
 }
 
 // How many of those are rises, which are errors whether or not a reload comes.
-pub spec fn Backlog.owed_rises(self, counter: Counter) -> Int {
+pub spec fn Backlog.held_rises(self, counter: Counter) -> Int {
   opaque
   rises_in(@entries, counter)
 }
 
 spec fn rises_in(entries: [Entry], counter: Counter) -> Int {
-  entries.sum(entry => if entry.growth.is_rise() { entry.owed(counter) } else { 0 })
+  entries.sum(entry => if entry.growth.is_rise() { entry.held(counter) } else { 0 })
 }
 
 // A counter's entries from its last fall on. These are part of its latest total.
@@ -102,7 +102,7 @@ pub spec fn Backlog.share(self, counter: Counter, from: MonotonicTime) -> Int {
 
 pub spec fn Backlog.whole_share(self, counter: Counter) -> Int {
   claim every from: MonotonicTime { @share(counter, from) <= result }
-  claim if @has_only_rises() { result == @owed(counter) + @logged_early(counter) }
+  claim if @has_only_rises() { result == @held(counter) + @logged_early(counter) }
 
   @share(counter, MonotonicTime.distant_past())
 }
@@ -116,11 +116,11 @@ pub spec fn Entry.doubtful(self, counter: Counter, from: MonotonicTime) -> Int {
   }
 }
 
-// How many of the errors that are owed would be dropped, if a reload were read before `from`.
+// How many of the errors that are held would be dropped, if a reload were read before `from`.
 pub spec fn Backlog.doubtful(self, counter: Counter, from: MonotonicTime) -> Int {
   opaque
 
-  claim 0 <= result <= @owed(counter) and (result == 0 or not @has_only_rises())
+  claim 0 <= result <= @held(counter) and (result == 0 or not @has_only_rises())
 
   @entries.sum(entry => entry.doubtful(counter, from))
 }
@@ -129,10 +129,10 @@ pub spec fn Backlog.has_only_rises(self) -> Bool {
   every entry in @entries { entry.growth.is_rise() }
 }
 
-// Whether all the rises that `earlier` owed are still owed, or have been released.
+// Whether all the rises that `earlier` held are still held, or have been released.
 pub spec fn Backlog.keeps_rises(self, earlier: Backlog, released: [Growth]) -> Bool {
   every counter: Counter {
-    errors_in(released, counter) + @owed_rises(counter) >= earlier.owed_rises(counter)
+    errors_in_growths(released, counter) + @held_rises(counter) >= earlier.held_rises(counter)
   }
 }
 
@@ -179,14 +179,14 @@ pub fn Backlog.errors(self, counter: Counter, is_logged: Bool) -> Int {
 pub fn Backlog.part_of_total(self, counter: Counter) -> Int {
   claim result == @whole_share(counter)
 
-  var held = 0
+  var sum = 0
   for entry in @entries {
     if entry.growth.counter == counter {
-      held = if entry.growth.is_rise() { held + entry.growth.errors } else { entry.growth.total }
+      sum = if entry.growth.is_rise() { sum + entry.growth.errors } else { entry.growth.total }
     }
   }
 
-  held
+  sum
 }
 
 // Holds each total that has changed.
@@ -194,7 +194,7 @@ pub fn Backlog.add(edit self, step: Step, due_at: MonotonicTime) {
   require not step.is_reload()
   require (@last_due_at() else due_at) <= due_at
   claim every counter: Counter {
-    @owed(counter) == (old self).owed(counter) + step.delta(counter)
+    @held(counter) == (old self).held(counter) + step.delta(counter)
   }
 
   claim every counter: Counter {
@@ -208,8 +208,8 @@ pub fn Backlog.add(edit self, step: Step, due_at: MonotonicTime) {
   }
 
   claim every counter: Counter {
-    @owed_rises(counter)
-      == (old self).owed_rises(counter)
+    @held_rises(counter)
+      == (old self).held_rises(counter)
         + if step.is_wrap(counter) { 0 } else { step.delta(counter) }
   }
 
@@ -240,7 +240,7 @@ pub fn Backlog.add(edit self, step: Step, due_at: MonotonicTime) {
 fn Backlog.hold(edit self, growth: Growth, due_at: MonotonicTime) {
   proved require growth.is_rise() or growth.errors >= growth.total
   claim every counter: Counter {
-    @owed(counter) == (old self).owed(counter) + errors_of(growth, counter)
+    @held(counter) == (old self).held(counter) + growth.errors_of(counter)
       and @falls(counter)
         == (old self).falls(counter)
           + if growth.errors > 0 and growth.is_fall_of(counter) { 1 } else { 0 }
@@ -251,9 +251,9 @@ fn Backlog.hold(edit self, growth: Growth, due_at: MonotonicTime) {
   }
 
   claim every counter: Counter {
-    @owed_rises(counter)
-      == (old self).owed_rises(counter)
-        + if growth.is_rise() { errors_of(growth, counter) } else { 0 }
+    @held_rises(counter)
+      == (old self).held_rises(counter)
+        + if growth.is_rise() { growth.errors_of(counter) } else { 0 }
   }
 
   claim every counter: Counter, from: MonotonicTime {
@@ -320,11 +320,11 @@ pub fn Backlog.has_fall(self) -> Bool { @entries.any(entry => not entry.growth.i
 // Releases all that's due. There has been no reload, so a total that fell has wrapped.
 pub fn Backlog.confirm(edit self, now: MonotonicTime) -> List<Growth> {
   claim every counter: Counter {
-    errors_in(result, counter) + @owed(counter) == (old self).owed(counter)
+    errors_in_growths(result, counter) + @held(counter) == (old self).held(counter)
   }
 
   claim every counter: Counter {
-    falls_in(result, counter) + @falls(counter) == (old self).falls(counter)
+    falls_in_growths(result, counter) + @falls(counter) == (old self).falls(counter)
   }
 
   claim every growth in result {
@@ -347,7 +347,7 @@ pub fn Backlog.confirm(edit self, now: MonotonicTime) -> List<Growth> {
 // to, that many errors did happen. A fall may be no errors at all, so it has to wait.
 pub fn Backlog.release_rises(edit self, now: MonotonicTime) -> List<Growth> {
   claim every counter: Counter {
-    errors_in(result, counter) + @owed(counter) == (old self).owed(counter)
+    errors_in_growths(result, counter) + @held(counter) == (old self).held(counter)
   }
 
   claim result.all(growth => growth.is_rise()) and @has_no_new_fall(old self)
@@ -356,7 +356,7 @@ pub fn Backlog.release_rises(edit self, now: MonotonicTime) -> List<Growth> {
   }
 
   claim every counter: Counter {
-    @logged_early(counter) <= (old self).logged_early(counter) + errors_in(result, counter)
+    @logged_early(counter) <= (old self).logged_early(counter) + errors_in_growths(result, counter)
   }
 
   claim if every entry in old @entries { entry.due_at > now or not entry.growth.is_rise() } {
@@ -383,12 +383,12 @@ pub fn Backlog.release_rises(edit self, now: MonotonicTime) -> List<Growth> {
   released
 }
 
-// A reload has come after `time`. Releases and forgets the rises that were too early to be its.
+// A reload has come after `time`. Releases and drops the rises that were too early to be its.
 pub fn Backlog.close_load(edit self, time: MonotonicTime) -> List<Growth> {
   claim result.all(growth => growth.is_rise()) and @has_no_new_fall(old self)
 
   claim every counter: Counter {
-    errors_in(result, counter) + @owed(counter) == (old self).owed(counter)
+    errors_in_growths(result, counter) + @held(counter) == (old self).held(counter)
       and @logged_early(counter) <= (old self).logged_early(counter)
   }
 
@@ -408,13 +408,13 @@ pub fn Backlog.take_falls_as_resets(edit self) -> List<Growth> {
   claim @keeps_rises(old self, result)
   claim every counter: Counter {
     @logged_early(counter) == (old self).logged_early(counter)
-      and ((old self).falls(counter) > 0 or errors_in(result, counter) == 0)
+      and ((old self).falls(counter) > 0 or errors_in_growths(result, counter) == 0)
   }
 
   claim every counter: Counter, from: MonotonicTime {
     @share(counter, from) == (old self).share(counter, from)
-      and errors_in(result, counter) + @owed(counter)
-        <= (old self).owed(counter) - (old self).doubtful(counter, from)
+      and errors_in_growths(result, counter) + @held(counter)
+        <= (old self).held(counter) - (old self).doubtful(counter, from)
   }
 
   var released = List<Growth>()
@@ -423,13 +423,13 @@ pub fn Backlog.take_falls_as_resets(edit self) -> List<Growth> {
     invariant every counter: Counter {
       @logged_early(counter) == (old self).logged_early(counter)
         and ((old self).falls(counter) > 0
-          or (errors_in(released, counter) == 0 and @falls(counter) == 0))
+          or (errors_in_growths(released, counter) == 0 and @falls(counter) == 0))
     }
 
     invariant every counter: Counter, from: MonotonicTime {
       @share(counter, from) == (old self).share(counter, from)
-        and errors_in(released, counter) + @owed(counter) - @doubtful(counter, from)
-          <= (old self).owed(counter) - (old self).doubtful(counter, from)
+        and errors_in_growths(released, counter) + @held(counter) - @doubtful(counter, from)
+          <= (old self).held(counter) - (old self).doubtful(counter, from)
     }
 
     released += @take_fall_as_reset(next)
@@ -446,14 +446,14 @@ fn Backlog.take_fall_as_reset(edit self, counter: Counter) -> List<Growth> {
   claim @keeps_rises(old self, result)
   claim every other: Counter, from: MonotonicTime {
     @share(other, from) == (old self).share(other, from)
-      and errors_in(result, other) + @owed(other) - @doubtful(other, from)
-        <= (old self).owed(other) - (old self).doubtful(other, from)
+      and errors_in_growths(result, other) + @held(other) - @doubtful(other, from)
+        <= (old self).held(other) - (old self).doubtful(other, from)
   }
 
   claim every other: Counter { @logged_early(other) == (old self).logged_early(other) }
   claim every other: Counter {
     if other != counter or (old self).falls(counter) == 0 {
-      errors_in(result, other) == 0 and @falls(other) == (old self).falls(other)
+      errors_in_growths(result, other) == 0 and @falls(other) == (old self).falls(other)
     }
   }
 
@@ -470,7 +470,8 @@ fn Backlog.take_fall_as_reset(edit self, counter: Counter) -> List<Growth> {
   @entries.retain(entry => entry.growth.counter != counter)
 
   prove every other: Counter {
-    errors_in(released, other) == if other == counter { rises_in(before, counter) } else { 0 }
+    errors_in_growths(released, other)
+      == if other == counter { rises_in(before, counter) } else { 0 }
   }
 
   fall = from_fall.remove(0)
@@ -486,15 +487,13 @@ fn Backlog.take_fall_as_reset(edit self, counter: Counter) -> List<Growth> {
 // due when that change is.
 pub fn Backlog.start_load(edit self, counter: Counter, total: u32, settled_at: MonotonicTime) {
   proved require @has_only_rises() and @whole_share(counter) <= total
-  claim @entries.sum(entry => errors_of(entry.growth, counter)) == total
+  claim @entries.sum(entry => entry.growth.errors_of(counter)) == total
   claim @has_only_rises() and @keeps_rises(old self, [])
-  claim @owed(counter) + @logged_early(counter) == total
+  claim @held(counter) + @logged_early(counter) == total
   claim every other: Counter {
     @logged_early(other) == (old self).logged_early(other)
-      and (other == counter or @owed(other) == (old self).owed(other))
+      and (other == counter or @held(other) == (old self).held(other))
   }
-
-  claim @has_no_new_fall(old self)
 
   // The rest is due no sooner than any of the counter's rises.
   claim every other: Counter, from: MonotonicTime {
@@ -513,16 +512,22 @@ pub fn Backlog.start_load(edit self, counter: Counter, total: u32, settled_at: M
 
 // Puts growth in the order of its counters, and joins each run of rises into one.
 pub fn combined(growths: [Growth]) -> List<Growth> {
-  claim every counter: Counter { errors_in(result, counter) == errors_in(growths, counter) }
-  claim every counter: Counter { falls_in(result, counter) == falls_in(growths, counter) }
+  claim every counter: Counter {
+    errors_in_growths(result, counter) == errors_in_growths(growths, counter)
+  }
+
+  claim every counter: Counter {
+    falls_in_growths(result, counter) == falls_in_growths(growths, counter)
+  }
+
   claim every growth in result { growth.is_rise() or growths.has(growth) }
 
   var joined = List<Growth>()
   sorted = growths.sorted_by(growth => Int(growth.counter))
   for at, growth in sorted {
     invariant every counter: Counter {
-      errors_in(joined, counter) == errors_in(sorted[..at], counter)
-        and falls_in(joined, counter) == falls_in(sorted[..at], counter)
+      errors_in_growths(joined, counter) == errors_in_growths(sorted[..at], counter)
+        and falls_in_growths(joined, counter) == falls_in_growths(sorted[..at], counter)
     }
 
     if edit joined.last() is some(last)

@@ -31,7 +31,7 @@ proof fn only_rises(backlog: Backlog, counter: Counter) {
   spec rises = backlog.entries.filter(entry => entry.growth.counter == counter)
   claim backlog.whole_share(counter) == rises.sum(entry => entry.growth.errors)
   claim backlog.whole_share(counter)
-    == backlog.entries.sum(entry => errors_of(entry.growth, counter))
+    == backlog.entries.sum(entry => entry.growth.errors_of(counter))
   claim every from: MonotonicTime {
     backlog.share(counter, from) == 0 or (rises.last() is some(last) and last.due_at >= from)
   }
@@ -76,8 +76,8 @@ proof fn since_fall_of_logged(entries: [Entry], counter: Counter, now: Monotonic
 
 proof fn logged_early_was_owed(entries: [Entry], counter: Counter, now: MonotonicTime) {
   spec logged = logged_if_due(entries, now)
-  claim logged_errors(since_fall(logged, counter)) + logged.sum(entry => entry.owed(counter))
-    <= logged_errors(since_fall(entries, counter)) + entries.sum(entry => entry.owed(counter))
+  claim logged_errors(since_fall(logged, counter)) + logged.sum(entry => entry.held(counter))
+    <= logged_errors(since_fall(entries, counter)) + entries.sum(entry => entry.held(counter))
 }
 
 proof fn logging_early(earlier: Backlog, later: Backlog, now: MonotonicTime) {
@@ -89,8 +89,8 @@ proof fn logging_early(earlier: Backlog, later: Backlog, now: MonotonicTime) {
   }
 
   claim every counter: Counter {
-    later.logged_early(counter) + later.owed(counter)
-      <= earlier.logged_early(counter) + earlier.owed(counter)
+    later.logged_early(counter) + later.held(counter)
+      <= earlier.logged_early(counter) + earlier.held(counter)
   } by {
     logged_early_was_owed(earlier.entries, counter, now)
   }
@@ -117,8 +117,8 @@ proof fn closing(earlier: Backlog, logged: Backlog, later: Backlog, time: Monoto
   claim later.entries == closed(earlier.entries, time) and later.keeps_shares(earlier, after: time)
   claim every counter: Counter {
     later.logged_early(counter) <= earlier.logged_early(counter)
-      and later.owed(counter) == logged.owed(counter)
-      and later.owed_rises(counter) == logged.owed_rises(counter)
+      and later.held(counter) == logged.held(counter)
+      and later.held_rises(counter) == logged.held_rises(counter)
   }
 
   closed_of_logged(earlier.entries, time)
@@ -193,17 +193,17 @@ proof fn resetting(earlier: Backlog, later: Backlog, before: [Entry], fall: Entr
 
   claim every counter: Counter {
     if counter == fall.growth.counter {
-      later.owed_rises(counter) + rises_in(before, counter) >= earlier.owed_rises(counter)
+      later.held_rises(counter) + rises_in(before, counter) >= earlier.held_rises(counter)
     } else {
-      later.owed_rises(counter) == earlier.owed_rises(counter)
+      later.held_rises(counter) == earlier.held_rises(counter)
         and later.falls(counter) == earlier.falls(counter)
     }
   }
 
   claim every counter: Counter, from: MonotonicTime {
     released = if counter == fall.growth.counter { rises_in(before, counter) } else { 0 }
-    released + later.owed(counter) - later.doubtful(counter, from)
-      <= earlier.owed(counter) - earlier.doubtful(counter, from)
+    released + later.held(counter) - later.doubtful(counter, from)
+      <= earlier.held(counter) - earlier.doubtful(counter, from)
   } by {
     dropping_falls(before, fall.growth.counter, counter, from)
   }
@@ -214,8 +214,8 @@ proof fn dropping_falls(entries: [Entry], dropped: Counter, counter: Counter, fr
 
   spec kept = without_counter(entries, dropped)
   claim (if counter == dropped { rises_in(entries, counter) } else { 0 })
-      + kept.sum(entry => entry.owed(counter))
+      + kept.sum(entry => entry.held(counter))
       - kept.sum(entry => entry.doubtful(counter, from))
-    <= entries.sum(entry => entry.owed(counter))
+    <= entries.sum(entry => entry.held(counter))
       - entries.sum(entry => entry.doubtful(counter, from))
 }

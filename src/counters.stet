@@ -64,20 +64,20 @@ pub fn Step.delta(self, counter: Counter) -> Int {
 }
 
 // A reading, beside how many errors one counter has really had since the driver was loaded.
-pub spec data Truth { reading: Reading, count: Int }
+pub spec data TrueCount { reading: Reading, count: Int }
 
 // The errors that really happened between two readings. Those that an old load counted after its
 // last reading are in no file, so they're left out.
-pub spec fn true_growth(earlier: Truth, later: Truth) -> Int {
+pub spec fn true_growth(earlier: TrueCount, later: TrueCount) -> Int {
   is_same_load = later.reading.generation == earlier.reading.generation
   later.count - if is_same_load { earlier.count } else { 0 }
 }
 
 // However often a counter wraps or is reloaded, its deltas add up to what really happened, as long
 // as it's read before it has grown by 2^32.
-pub proof fn deltas_add_up(run: [Truth], counter: Counter) {
-  require every truth in run {
-    truth.count >= 0 and truth.reading.total(counter) == truth.count % (1 << 32)
+pub proof fn deltas_add_up(run: [TrueCount], counter: Counter) {
+  require every known in run {
+    known.count >= 0 and known.reading.total(counter) == known.count % (1 << 32)
   }
 
   require every i in 1..run.size { 0 <= true_growth(run[i - 1], run[i]) < 1 << 32 }

@@ -3,7 +3,7 @@
 // A reload changes five files, one at a time. Halfway through, a new total may stand under the old
 // generation, where it looks like growth or a wrap, or an old total under the new generation. So
 // every change is held back until any reload has had time to finish.
-import ./backlog { Backlog, Entry, Growth, combined, errors_in, errors_of, falls_in }
+import ./backlog { Backlog, Entry, Growth, combined, errors_in_growths, falls_in_growths }
 import ./counters { Counter, Generation, Reading, Step }
 import ./driver { Glimpse }
 
@@ -41,13 +41,13 @@ pub type Tracker {
     every counter: Counter { @backlog.whole_share(counter) <= reading.total(counter) }
   }
 
-spec fn errors_found(findings: [Finding], counter: Counter) -> Int {
+spec fn errors_in_findings(findings: [Finding], counter: Counter) -> Int {
   claim result >= 0
 
-  findings.sum(finding => if finding is :growth(growth) { errors_of(growth, counter) } else { 0 })
+  findings.sum(finding => if finding is :growth(growth) { growth.errors_of(counter) } else { 0 })
 }
 
-spec fn falls_found(findings: [Finding], counter: Counter) -> Int {
+spec fn falls_in_findings(findings: [Finding], counter: Counter) -> Int {
   findings.count(finding => finding is :growth(growth) and growth.is_fall_of(counter))
 }
 
@@ -61,7 +61,7 @@ spec fn has_no_wrap(findings: [Finding]) -> Bool {
 spec fn errors_since_reload(findings: [Finding], counter: Counter) -> Int {
   last = findings.last() else return 0
   if last is :reload(_, _) { return 0 }
-  errors_since_reload(findings[..findings.size - 1], counter) + errors_found([last], counter)
+  errors_since_reload(findings[..findings.size - 1], counter) + errors_in_findings([last], counter)
 }
 
 // Whether there's one `reload` if these generations differ, with both of them, and none otherwise.
@@ -138,9 +138,9 @@ pub fn Tracker.add(edit self, sample: Sample) -> List<Finding> {
     every counter: Counter {
       step = Step { earlier, later: sample.reading }
       wraps = if step.is_wrap(counter) { 1 } else { 0 }
-      errors_found(result, counter) + @backlog.owed(counter)
-          == (old @backlog).owed(counter) + step.delta(counter)
-        and falls_found(result, counter) + @backlog.falls(counter)
+      errors_in_findings(result, counter) + @backlog.held(counter)
+          == (old @backlog).held(counter) + step.delta(counter)
+        and falls_in_findings(result, counter) + @backlog.falls(counter)
           == (old @backlog).falls(counter) + wraps
     }
   }
@@ -149,8 +149,8 @@ pub fn Tracker.add(edit self, sample: Sample) -> List<Finding> {
   claim if old @accepted is not none and old @latest is some(earlier) {
     every counter: Counter {
       rise = max(Int(sample.reading.total(counter)) - earlier.total(counter), 0)
-      errors_found(result, counter) + @backlog.owed_rises(counter)
-        >= (old @backlog).owed_rises(counter) + rise
+      errors_in_findings(result, counter) + @backlog.held_rises(counter)
+        >= (old @backlog).held_rises(counter) + rise
     }
   }
 
@@ -200,7 +200,7 @@ pub fn Tracker.add(edit self, sample: Sample) -> List<Finding> {
       has_fallen = total < earlier.total(counter)
       early = if has_fallen { 0 } else { (old @backlog).logged_early(counter) }
       if @logged_generation != old @logged_generation or not has_fallen {
-        errors_since_reload(result, counter) + @backlog.owed(counter) + early == total
+        errors_since_reload(result, counter) + @backlog.held(counter) + early == total
       }
     }
   }
@@ -209,7 +209,9 @@ pub fn Tracker.add(edit self, sample: Sample) -> List<Finding> {
   // reading has given the `reload`. None of the total is lost there either.
   claim if starts_load {
     every counter: Counter {
-      errors_found(result, counter) + @backlog.owed(counter) + (old @backlog).logged_early(counter)
+      errors_in_findings(result, counter)
+          + @backlog.held(counter)
+          + (old @backlog).logged_early(counter)
         >= sample.reading.total(counter)
     }
   }
@@ -219,13 +221,13 @@ pub fn Tracker.add(edit self, sample: Sample) -> List<Finding> {
     is_overdue = not is_same_generation and old @tried_at > old @checked_at
     @backlog.logged_early(counter)
       <= (old @backlog).logged_early(counter)
-        + if is_overdue { errors_found(result, counter) } else { 0 }
+        + if is_overdue { errors_in_findings(result, counter) } else { 0 }
   }
 
   // No error is counted twice. audit.stet says what that means, and what it assumes.
   claim every counter: Counter, earlier: Truth, truth: Truth, counted: Int {
     if is_next(old self, counter, earlier, truth, counted) and truth.sample == sample {
-      is_sound(self, counter, truth, counted + errors_found(result, counter))
+      is_sound(self, counter, truth, counted + errors_in_findings(result, counter))
     }
   }
 
@@ -237,10 +239,18 @@ pub fn Tracker.add(edit self, sample: Sample) -> List<Finding> {
   released = as_findings(@record(sample))
   prove every counter: Counter, earlier: Truth, truth: Truth, counted: Int {
     if is_next(old self, counter, earlier, truth, counted) and truth.sample == sample {
-      is_sound(self, counter, truth, counted + errors_found(released, counter))
+      is_sound(self, counter, truth, counted + errors_in_findings(released, counter))
     }
   } by {
-    recording(old self, self, counter, earlier, truth, counted, errors_found(released, counter))
+    recording(
+      old self,
+      self,
+      counter,
+      earlier,
+      truth,
+      counted,
+      errors_in_findings(released, counter),
+    )
   }
 
   spec recorded = self
@@ -256,10 +266,10 @@ pub fn Tracker.add(edit self, sample: Sample) -> List<Finding> {
   confirmed = as_findings(@accept(sample))
   prove every counter: Counter, truth: Truth, counted: Int {
     if is_sound(recorded, counter, truth, counted) and truth.sample == sample {
-      is_sound(self, counter, truth, counted + errors_found(confirmed, counter))
+      is_sound(self, counter, truth, counted + errors_in_findings(confirmed, counter))
     }
   } by {
-    accepting(recorded, self, counter, truth, counted, errors_found(confirmed, counter))
+    accepting(recorded, self, counter, truth, counted, errors_in_findings(confirmed, counter))
   }
 
   proof joining(released, reloads, confirmed)
@@ -271,11 +281,11 @@ pub fn Tracker.miss(edit self, began: MonotonicTime, glimpse: Glimpse) -> List<F
   claim @latest == old @latest and @tried_at == began
   claim @accepted == old @accepted and @paused_until == old @paused_until and @settle == old @settle
   claim every counter: Counter {
-    errors_found(result, counter) + @backlog.owed(counter) == (old @backlog).owed(counter)
-      and errors_found(result, counter) + @backlog.owed_rises(counter)
-        >= (old @backlog).owed_rises(counter)
+    errors_in_findings(result, counter) + @backlog.held(counter) == (old @backlog).held(counter)
+      and errors_in_findings(result, counter) + @backlog.held_rises(counter)
+        >= (old @backlog).held_rises(counter)
       and @backlog.logged_early(counter)
-        <= (old @backlog).logged_early(counter) + errors_found(result, counter)
+        <= (old @backlog).logged_early(counter) + errors_in_findings(result, counter)
   }
 
   // A rise that's due doesn't wait for the port, unless a new load is being waited for.
@@ -325,11 +335,11 @@ pub fn Tracker.flush(edit self) -> List<Finding> {
   claim @accepted == old @accepted and @paused_until == old @paused_until and @settle == old @settle
   claim @tried_at == old @tried_at
   claim every counter: Counter {
-    errors_found(result, counter) + @backlog.owed(counter) == (old @backlog).owed(counter)
-      and errors_found(result, counter) + @backlog.owed_rises(counter)
-        >= (old @backlog).owed_rises(counter)
+    errors_in_findings(result, counter) + @backlog.held(counter) == (old @backlog).held(counter)
+      and errors_in_findings(result, counter) + @backlog.held_rises(counter)
+        >= (old @backlog).held_rises(counter)
       and @backlog.logged_early(counter)
-        <= (old @backlog).logged_early(counter) + errors_found(result, counter)
+        <= (old @backlog).logged_early(counter) + errors_in_findings(result, counter)
   }
 
   claim every entry in @backlog.entries { entry.is_logged or not entry.growth.is_rise() }
@@ -357,7 +367,7 @@ fn Tracker.record(edit self, sample: Sample) -> List<Growth> {
         @backlog.logged_early(counter) == 0
       } else {
         @backlog.logged_early(counter) == (old @backlog).logged_early(counter)
-          and errors_in(result, counter) == 0
+          and errors_in_growths(result, counter) == 0
       }
     }
   }
@@ -366,14 +376,14 @@ fn Tracker.record(edit self, sample: Sample) -> List<Growth> {
     is_overdue = not is_same_generation and old @tried_at > old @checked_at
     @backlog.logged_early(counter)
       <= (old @backlog).logged_early(counter)
-        + if is_overdue { errors_in(result, counter) } else { 0 }
+        + if is_overdue { errors_in_growths(result, counter) } else { 0 }
   }
 
   claim if @accepted is not none and old @latest is some(earlier) {
     every counter: Counter {
       rise = max(Int(sample.reading.total(counter)) - earlier.total(counter), 0)
-      errors_in(result, counter) + @backlog.owed_rises(counter)
-        >= (old @backlog).owed_rises(counter) + rise
+      errors_in_growths(result, counter) + @backlog.held_rises(counter)
+        >= (old @backlog).held_rises(counter) + rise
     }
   }
 
@@ -382,7 +392,7 @@ fn Tracker.record(edit self, sample: Sample) -> List<Growth> {
       and old @latest is some(earlier) {
     result == [] and every counter: Counter {
       step = Step { earlier, later: sample.reading }
-      @backlog.owed(counter) == (old @backlog).owed(counter) + step.delta(counter)
+      @backlog.held(counter) == (old @backlog).held(counter) + step.delta(counter)
         and @backlog.falls(counter)
           == (old @backlog).falls(counter) + if step.is_wrap(counter) { 1 } else { 0 }
     }
@@ -396,7 +406,7 @@ fn Tracker.record(edit self, sample: Sample) -> List<Growth> {
   }
 
   claim every counter: Counter, from: MonotonicTime {
-    is_recorded(old self, self, sample, counter, from, errors_in(result, counter))
+    is_recorded(old self, self, sample, counter, from, errors_in_growths(result, counter))
   }
 
   reading = sample.reading
@@ -434,11 +444,14 @@ fn Tracker.accept(edit self, sample: Sample) -> List<Growth> {
 
   claim every counter: Counter {
     if (old self).has_new_generation() {
-      errors_in(result, counter) + @backlog.owed(counter) + (old @backlog).logged_early(counter)
+      errors_in_growths(result, counter)
+          + @backlog.held(counter)
+          + (old @backlog).logged_early(counter)
         == sample.reading.total(counter)
     } else {
-      errors_in(result, counter) + @backlog.owed(counter) == (old @backlog).owed(counter)
-        and falls_in(result, counter) + @backlog.falls(counter) == (old @backlog).falls(counter)
+      errors_in_growths(result, counter) + @backlog.held(counter) == (old @backlog).held(counter)
+        and falls_in_growths(result, counter) + @backlog.falls(counter)
+          == (old @backlog).falls(counter)
     }
   }
 
@@ -475,7 +488,7 @@ fn Tracker.announce_reload(edit self) -> List<Finding> {
       []
     }
 
-  claim every counter: Counter { errors_found(result, counter) == 0 }
+  claim every counter: Counter { errors_in_findings(result, counter) == 0 }
 
   from = @logged_generation else return []
   to = @latest?.generation else return []
@@ -487,7 +500,7 @@ fn Tracker.start_load(edit self, step: Step) {
   proved require @accepted == step.later and @latest == step.later
   proved require step.is_reload() and @backlog.has_only_rises()
   claim every counter: Counter {
-    @backlog.owed(counter) + @backlog.logged_early(counter) == step.later.total(counter)
+    @backlog.held(counter) + @backlog.logged_early(counter) == step.later.total(counter)
       and @backlog.logged_early(counter) == (old @backlog).logged_early(counter)
   }
 
@@ -511,8 +524,14 @@ fn Tracker.start_load(edit self, step: Step) {
 }
 
 fn as_findings(growths: [Growth]) -> List<Finding> {
-  claim every counter: Counter { errors_found(result, counter) == errors_in(growths, counter) }
-  claim every counter: Counter { falls_found(result, counter) == falls_in(growths, counter) }
+  claim every counter: Counter {
+    errors_in_findings(result, counter) == errors_in_growths(growths, counter)
+  }
+
+  claim every counter: Counter {
+    falls_in_findings(result, counter) == falls_in_growths(growths, counter)
+  }
+
   claim result.count(finding => finding is :reload(_, _)) == 0
   claim every finding in result {
     finding is :growth(growth) and (growth.is_rise() or growths.has(growth))

@@ -8,7 +8,7 @@ spec fn is_sound(tracker: Tracker, counter: Counter, truth: Truth, counted: Int)
   opaque
   backlog = tracker.backlog
   reload_ends = truth.reload_began + tracker.settle
-  promised = counted + backlog.owed(counter)
+  promised = counted + backlog.held(counter)
   before_total = truth.happened - truth.total
   new_share = backlog.share(counter, reload_ends)
   old_share = backlog.whole_share(counter)
@@ -73,16 +73,16 @@ spec fn is_recorded(
       and (not is_same_generation
         or has_fallen
         or after.backlog.whole_share(counter) == before.backlog.whole_share(counter) + step)
-      and released + after.backlog.owed(counter) - after.backlog.doubtful(counter, from)
-        <= before.backlog.owed(counter)
+      and released + after.backlog.held(counter) - after.backlog.doubtful(counter, from)
+        <= before.backlog.held(counter)
           + step
           - if is_same_generation or before.checked_at < from {
             before.backlog.doubtful(counter, from)
           } else {
             0
           }
-      and released + after.backlog.owed(counter)
-        <= before.backlog.owed(counter) + (total -% earlier.total(counter))
+      and released + after.backlog.held(counter)
+        <= before.backlog.held(counter) + (total -% earlier.total(counter))
   } else {
     true
   }
@@ -119,7 +119,7 @@ proof fn recording(
 
   // What's sure to be logged had all happened by the last reading.
   prove counted
-      + before.backlog.owed(counter)
+      + before.backlog.held(counter)
       - (if earlier.is_ahead() {
         before.backlog.doubtful(counter, earlier.reload_began + before.settle)
       } else {
@@ -127,7 +127,7 @@ proof fn recording(
       })
     <= earlier.happened
 
-  promised = counted + released + after.backlog.owed(counter)
+  promised = counted + released + after.backlog.held(counter)
 
   // So once the new load has written its total, all but the total's own share came before it.
   prove if not truth.is_behind() and after.has_new_generation() {
@@ -178,11 +178,11 @@ proof fn accepting(
   })
 
   require every from: MonotonicTime { is_accepted(before, after, sample, counter, from) }
-  require released + after.backlog.owed(counter)
+  require released + after.backlog.held(counter)
     == if before.has_new_generation() {
       sample.reading.total(counter) - before.backlog.logged_early(counter)
     } else {
-      before.backlog.owed(counter)
+      before.backlog.held(counter)
     }
 
   claim is_sound(after, counter, truth, counted + released)
@@ -194,7 +194,7 @@ proof fn joining(released: [Finding], reloads: [Finding], confirmed: [Finding]) 
   require reloads == [] or (reloads.size == 1 and reloads[0] is :reload(_, _))
   claim every counter: Counter {
     errors_since_reload(released + reloads + confirmed, counter)
-      == errors_found(confirmed, counter)
-        + if reloads == [] { errors_found(released, counter) } else { 0 }
+      == errors_in_findings(confirmed, counter)
+        + if reloads == [] { errors_in_findings(released, counter) } else { 0 }
   }
 }
