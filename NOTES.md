@@ -1,12 +1,12 @@
 # Notes
 
 ## Open questions
-1. **Should a `resumed` total that's too high be mended?** Say that a `reload` is logged before its
-   totals have settled, the log dies on the delta of 5 that follows, and the total falls to 3 between
-   runs. The next run rightly logs 5 for the old load and 3 for the new. But the run after that has 8
-   in its `resumed` line, and not 3. No delta or warning is wrong. It was found in a tidying that was
-   to change no answer, so it stays. To mend it, have `Monitor.log_owed` always pass `was_unsettled:
-   true`, and delete `was_read_to_resume`.
+**Should a `resumed` total that's too high be mended?** Say that a `reload` is logged before its
+totals have settled, the log dies on the delta of 5 that follows, and the total falls to 3 between
+runs. The next run rightly logs 5 for the old load and 3 for the new. But the run after that has 8
+in its `resumed` line, and not 3. No delta or warning is wrong. This was found in a tidying that was
+to change no answer, so it stays. To mend it, have `Monitor.log_owed` always pass true for
+`was_unsettled`, and delete `was_read_to_resume`.
 
 ## Rules that must always hold
 Their only exceptions are the limits in README.md.
