@@ -35,7 +35,8 @@ pub type Monitor {
   pub readonly gone_since: MonotonicTime? = none,
   // False while the name has never been a folder, as with a plain file beside the ports.
   pub readonly is_port: Bool = false,
-  was_read_to_resume: Bool = false,  // Only `log_owed` uses this.
+  // Whether it was read before its `resumed` line. `log_owed` says why that matters.
+  was_read_to_resume: Bool = false,
 }
 
 pub fn Monitor.new(name: Str, settle: Duration, limit: Limit) -> Monitor {
@@ -57,6 +58,21 @@ pub fn Monitor.due_at(self) -> MonotonicTime? {
 pub fn Monitor.settles_at(self) -> MonotonicTime? { @tracker.settles_at() }
 pub fn Monitor.is_settling(self) -> Bool { @tracker.is_settling() }
 
+// A port counts as gone exactly while its readings find no folder, from the first that did.
+spec fn times_absence(earlier: MonotonicTime?, later: MonotonicTime?) -> Bool {
+  (later is not none)
+      == (driver.read_port failed Unreadable(:absent) and driver.glimpse_port returned :gone)
+    and if later is some(since) {
+      if earlier is some(first) {
+        since == first
+      } else {
+        Clock.monotonic.calls.get(2)?.result == since
+      }
+    } else {
+      true
+    }
+}
+
 // Reads the port, and logs what has happened.
 pub fn Monitor.check(edit self, top: Path) {
   // The port is read once. All that the tracker finds in that is logged, once, and nothing else is.
@@ -65,17 +81,7 @@ pub fn Monitor.check(edit self, top: Path) {
   claim before try_reading(_, name) { name == old @name }
   claim before Monitor.track(_, _, given) { last try_reading returned attempt and attempt == given }
   claim before Monitor.log(_, given) { last Monitor.track returned batch and batch == given }
-
-  // A port counts as gone exactly while its checks find no folder, from the first that did.
-  claim (@gone_since is not none)
-    == (driver.read_port failed Unreadable(:absent) and driver.glimpse_port returned :gone)
-  claim if @gone_since is some(since) {
-    if old @gone_since is some(first) {
-      since == first
-    } else {
-      Clock.monotonic.calls.get(2)?.result == since
-    }
-  }
+  claim times_absence(old @gone_since, @gone_since)
 
   attempt = try_reading(top, @name)
   if @update_trouble(attempt) is some(notice) { @ledger.announce(@name, notice) }
@@ -206,8 +212,9 @@ fn Monitor.track(edit self, top: Path, attempt: Attempt) -> Batch {
   @batch_of(findings, was_unsettled)
 }
 
-// Around a reload, a batch has the tracker's totals. Those add up its whole backlog, which is too
-// slow to do at every reading of a busy port, and at other times the deltas say as much.
+// `was_unsettled` is whether the tracker was waiting for a new load when it began to find these.
+// Only around a reload does a batch have the tracker's totals. They add up its whole backlog, which
+// is too slow for every reading of a busy port, and at other times the deltas say as much.
 fn Monitor.batch_of(self, take findings: List<Finding>, was_unsettled: Bool) -> Batch {
   is_around_reload = was_unsettled or has_reload(findings)
   Batch { findings, leads_to: if is_around_reload { @tracker.passed_on() } else { none } }

@@ -91,6 +91,7 @@ fn Monitor.read_to_resume(edit self, top: Path) {
   claim before try_reading(_, name) { name == old @name }
   claim before Monitor.track(_, _, given) { last try_reading returned attempt and attempt == given }
   claim before Ledger.owe(_, given) { last Monitor.track returned batch and batch == given }
+  claim times_absence(old @gone_since, @gone_since)
 
   attempt = try_reading(top, @name)
   if @update_trouble(attempt) is some(notice) { @ledger.owe_notice(notice) }

@@ -7,7 +7,7 @@ import unix
 import ./stop_limits { line_grace, reader_grace }
 
 // How much longer the reader is waited for. A deadline is a plain number of microseconds, since
-// Monitor.check's claims count the calls of `Clock.monotonic`.
+// the monitor's claims count the calls of `Clock.monotonic`.
 type Stage =
   | unlimited                 // There has been no stop.
   | stopping(deadline: Int)   // Lines go on until one finds no room after the deadline.
