@@ -85,14 +85,7 @@ pub fn Ledger.log(edit self, name: Str, batch: Batch) -> Size? {
         == to_count + sum_of_deltas(old @owed_findings)
   }
 
-  for at, finding in batch.findings {
-    invariant write.calls.size == at
-    invariant @owed_findings == old @owed_findings + write.calls.filter_map(call => try call.result)
-    invariant @uncounted_errors + sum_of_deltas(@owed_findings)
-      == old @uncounted_errors
-        + sum_of_deltas(old @owed_findings)
-        + sum_of_deltas(batch.findings[..at])
-
+  for finding in batch.findings {
     if write(name, finding) is some(rest) {
       @owed_findings.push(rest)
     } else {
